@@ -1,0 +1,36 @@
+# Notes
+
+## Open questions
+- **What if the last independent reviewer leaves the company?** Locking a leaver out can't wait, so their account can always be disabled. That's the only way an item can be left with nobody. It's then flagged, and nobody can sign on to it or to its source until a lead qualifies someone.
+- **Is listing an item a contribution?** We say no. The register holds an item's title and where to find it, and never its wording. A lead who helps write one signs on like anyone else.
+- **Should a void request for changes still hold an item back?** The brief voids "such reviews", so we void both kinds of verdict. If someone else has approved the item, it's then verified until a contributor issues a revision.
+- **Can an item derive from several others?** The brief says "the item it directly derives from", so each has at most one, which we call its *source*.
+- **Does the team want the page in French?** It's in English, like the brief.
+
+## Rules that always hold
+Someone is *independent* for an item if they're qualified for it, can sign in, and have signed on to neither it nor its source.
+
+1. Nobody records a verdict on an item unless they're independent for it.
+2. Signing on is permanent. Nobody can take it back, not even an admin.
+3. Signing on voids that person's verdicts on the item and on those derived directly from it. A void verdict stays on record, and never counts again.
+4. Signing on is refused if the item, or one derived directly from it, would have nobody independent, even when two people try at once.
+5. No item is listed, or has its qualified reviewers changed, so that nobody is independent for it.
+6. Nobody signs on or records a verdict in someone else's name.
+7. An item's identifier, kind and source never change, so a bar can't be lifted by moving it.
+8. An item that anyone has signed on to, reviewed or derived another from is never removed.
+9. Only a contributor issues a revision of an item.
+10. Verdicts and the history are never edited or removed, and every change to an item is in the history.
+11. Only a quality lead or an admin lists, edits, retires or removes an item, or says who's qualified for it.
+12. Only people who were invited see the register. Each of them sees all of it, but only leads and admins see email addresses.
+
+## Other rules
+- Engineers, quality leads and admins can all sign on, and review what they're qualified for. Leads also invite and disable engineers. Admins also give roles.
+- A bar reaches one step down. It doesn't cover an item's source, its siblings or what derives from it indirectly. It does cover derived items that are listed later.
+- Someone can be qualified once they've accepted their invitation, and not while they're disabled.
+- An item is *verified* if a verdict that counts approves it and none that counts asks for changes. A request for changes has to say what to change.
+- A reviewer's latest verdict on an item replaces their earlier ones.
+- A new revision of an item, or of its source, makes the verdicts on it out of date. Someone else's signing on doesn't.
+- A verdict still counts after its reviewer is disabled or taken off the qualified list, since they were independent when they gave it.
+- An item can be reviewed before anyone has signed on to it, as when a supplier wrote it.
+- Retiring an item is final, and waits until those derived from it are retired. It keeps its record, needs no reviewer, takes no more changes, and is left out of the totals.
+- Identifiers are saved in capitals, so `hlr-1` and `HLR-1` are the same item.
