@@ -1,0 +1,28 @@
+// The rows that the server saves. A form shows the message that follows each `where`.
+
+pub type UserName = Text
+  where not it.is_blank() and it.char_count() <= 100, "Enter a name of up to 100 characters."
+
+// An item's identifier, such as HLR-012.
+pub type Code = Text
+  where 1 <= it.size <= 32
+      and it[0] != '.'
+      and it.bytes.all(c => c is 'A'..='Z' | 'a'..='z' | '0'..='9' | '-' | '_' | '.'),
+    "Use up to 32 letters, digits, hyphens and dots, as in HLR-012."
+
+pub type Title = Text
+  where not it.is_blank() and it.char_count() <= 160, "Enter a title of up to 160 characters."
+
+pub type Location = Text where it.char_count() <= 300, "Keep this to 300 characters."
+
+pub table Kind | label: Str {
+  requirement  | "Requirement"
+  test         | "Test"
+}
+
+pub data Item {
+  kind: Kind,
+  title: Title,
+  location: Location = "",
+  source: Text? = none,  // The code of the item that it directly derives from.
+}
