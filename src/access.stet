@@ -2,6 +2,27 @@
 // So each function that gives out a row takes a User, which only a signed-in call has.
 part of state
 
+// ## People
+
+pub fn State.everyone(self, _user: User) -> List<Text> { @people.all().keys() }
+
+pub fn State.name_of(self, _user: User, id: Str) -> Text { @people.get(id)?.name else "" }
+
+pub fn State.is_active(self, id: Str) -> Bool {
+  @people.get(id) is some(person) and person.has_joined and not person.is_disabled
+}
+
+pub fn State.put_person(edit self, id: Str, take person: Person) { @people.put(id, person) }
+pub fn State.remove_person(edit self, id: Str) { @people.remove(id) }
+
+pub fn State.set_joined(edit self, id: Str) {
+  _ = @people.update(id, person => { person.has_joined = true })
+}
+
+pub fn State.set_disabled(edit self, id: Str, is_disabled: Bool) {
+  _ = @people.update(id, person => { person.is_disabled = is_disabled })
+}
+
 // ## Items
 
 pub fn State.all_items(self, _user: User) -> List<(Text, Item)> { @items.all().to_list() }

@@ -9,9 +9,7 @@ import ./state { database, State }
 
 pub type UserName = records.UserName
 
-pub fn name_of(db: State, user_id: Str) -> Text { db.names.get(user_id) else "" }
-
-export query my_name(user: User, db: State) -> Text { name_of(db, user.id) }
+export query my_name(user: User, db: State) -> Text { db.name_of(user, user.id) }
 
 export query is_lead(user: User) -> Bool { user.role >= Role.lead.rank() }
 export query is_admin(user: User) -> Bool { user.role >= Role.admin.rank() }
@@ -32,7 +30,7 @@ export mutation join(
   if not anyone_may_join { fail calls.forbidden("You need an invitation to join.") }
   account_mail.check_can_send()
   backend.sign_up_with_code(edit session, email, password, code, database, (draft, user) => {
-    draft.state.names.insert(user.id, name)
+    draft.state.put_person(user.id, records.Person { name })
   })
 }
 

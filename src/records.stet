@@ -3,6 +3,9 @@
 pub type UserName = Text
   where not it.is_blank() and it.char_count() <= 100, "Enter a name of up to 100 characters."
 
+// This follows the person's account, so that the rules can tell who is still able to review.
+pub data Person { name: UserName, has_joined: Bool = true, is_disabled: Bool = false }
+
 // An item's identifier, such as HLR-012.
 pub type Code = Text
   where 1 <= it.size <= 32

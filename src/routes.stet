@@ -6,6 +6,7 @@ import ./account_mail
 
 import ./listing
 import ./register
+import ./team
 import ./people
 import ./reset
 import ./state { database }
@@ -23,6 +24,7 @@ pub fn add(edit router: backend.Router) {
 
   listing.add_routes(edit router)
   register.add_routes(edit router)
+  team.add_routes(edit router)
   people.add_routes(edit router)
   reset.add_routes(edit router)
   backend.add_sign_out(edit router, database)

@@ -5,7 +5,7 @@ part of state
 fn is_by_lead(tx: Tx) -> Bool { tx.role >= Role.lead.rank() }
 
 fn people_rules(before: State, after: State, edit tx: Tx) {
-  is_own = after.names.all_changes(before.names, (id, _, _) => id == tx.user_id)
+  is_own = after.people.all_changes(before.people, (id, _, _) => id == tx.user_id)
   tx.guard_rule("only a lead changes someone else's record", is_own or is_by_lead(tx))
 }
 

@@ -8,11 +8,11 @@ import server/backend { User }
 import server/members
 import server/saved_state { Tx }
 import server/store
-import ./records { Item, UserName }
+import ./records { Item, Person }
 import ./roles { Role }
 
 pub type State {
-  pub names: store.Table<Text, UserName> = store.Table(),                       // by account id
+  people: store.Table<Text, Person> = store.Table(),                            // by account id
   items: store.Table<Text, Item, store.InMemory, ItemIndexes> = store.Table(),  // by code
 }
 
@@ -44,7 +44,7 @@ pub State is saved_state.Stored {
 
   fn rules(before: State, after: State, edit tx: Tx) {
     // A new table won't compile until it's listed here, as a reminder to give it rules.
-    State { names: _, items: _ } = after
+    State { people: _, items: _ } = after
 
     people_rules(before, after, edit tx)
     listing_rules(before, after, edit tx)

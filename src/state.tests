@@ -23,9 +23,9 @@ fn broken_by_item_edit(user_id: Str, role: Role, code: Str, make_edit: fn(edit I
 }
 
 test "only a lead changes someone else's record" {
-  expect broken_by("ann", :engineer, db => db.names.put("ann", "Anne")) == ""
-  expect broken_by("lea", :lead, db => db.names.put("ann", "Anne")) == ""
-  expect broken_by("bo", :engineer, db => db.names.put("ann", "Anne"))
+  expect broken_by("ann", :engineer, db => db.people.put("ann", Person { name: "Annie" })) == ""
+  expect broken_by("lea", :lead, db => db.people.put("ann", Person { name: "Annie" })) == ""
+  expect broken_by("bo", :engineer, db => db.people.put("ann", Person { name: "Annie" }))
     == "only a lead changes someone else's record"
 }
 

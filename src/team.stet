@@ -1,0 +1,17 @@
+// The people on the team, as any of them may see the others.
+import extra/text_order
+import server/backend { User }
+import ./state { State }
+
+pub data Colleague { key id: Text, name: Text }
+
+pub fn colleagues(db: State, user: User, ids: [Text]) -> List<Colleague> {
+  var found = ids.map(id => Colleague { id, name: db.name_of(user, id) })
+  text_order.sort_by(edit found, colleague => colleague.name)
+  found
+}
+
+// Those who can sign in, and so can be qualified to review.
+export query active(user: User, db: State) -> List<Colleague> {
+  colleagues(db, user, db.everyone(user).filter(id => db.is_active(id)))
+}
