@@ -10,6 +10,11 @@
 .code { font-family: ui-monospace, "DejaVu Sans Mono", monospace; font-size: 0.92em; font-weight: 600; white-space: nowrap }
 .person { display: inline-flex; align-items: center; gap: 0.5rem; color: inherit; text-decoration: none }
 
+/* Forms */
+.form { max-width: 42rem }
+.pair { display: grid; grid-template-columns: 1fr 1fr; gap: 1rem; align-items: start }
+.picker { display: grid; gap: 0.375rem }
+
 /* Signing in */
 .doorway { display: grid; grid-template-columns: 1fr 1fr; min-height: 100dvh }
 .doorway > .stack { place-self: center; width: min(24rem, 100% - 2rem); padding-block: 2rem }

@@ -4,7 +4,21 @@ import server/backend { Staff, Tx, User }
 import ./records { Code, Item, Kind, Location, Title }
 import ./state { State }
 
-pub data NewItem { code: Code, kind: Kind, title: Title, location: Location, source: Text? }
+pub data NewItem {
+  code: Code,
+  kind: Kind,
+  title: Title,
+  location: Location,
+  source: Text?,
+  qualified: List<Text>,
+}
+
+pub data Source { key code: Text, title: Text }
+
+// The items that a new one can derive from.
+export query sources(lead: Staff, db: State) -> List<Source> {
+  db.all_items(User.of_staff(lead)).map(((code, item)) => Source { code, title: item.title })
+}
 
 // Returns the code as it was saved.
 export mutation add(lead: Staff, edit db: State, edit _tx: Tx, new: NewItem) -> Text {
@@ -15,12 +29,28 @@ export mutation add(lead: Staff, edit db: State, edit _tx: Tx, new: NewItem) -> 
   }
 
   if new.source is some(source) { _ = db.item(user, source) }
-  db.put_item(code, Item {
+  item = Item {
     kind: new.kind,
     title: new.title,
     location: new.location,
     source: new.source,
-  })
+    qualified: [],
+  }
 
+  db.put_item(code, with_qualified(db, item, new.qualified))
   code
+}
+
+// Someone who is named twice still counts as one reviewer.
+fn with_qualified(db: State, item: Item, ids: [Text]) -> Item {
+  if ids.any(id => not db.is_active(id) and not item.qualified.has(id)) {
+    fail calls.invalid("You can only qualify people who have joined and can still sign in.")
+  }
+
+  changed = Item { ..item, qualified: Set.of(ids).into_list() }
+  if not db.has_reviewer(changed) {
+    fail calls.invalid("Qualify at least one person who is independent for this item.")
+  }
+
+  changed
 }

@@ -27,5 +27,6 @@ pub data Item {
   kind: Kind,
   title: Title,
   location: Location = "",
-  source: Text? = none,  // The code of the item that it directly derives from.
+  source: Text? = none,   // The code of the item that it directly derives from.
+  qualified: List<Text>,  // The ids of those whom a lead has qualified to review it.
 }

@@ -23,3 +23,13 @@ fn listing_rules(before: State, after: State, edit tx: Tx) {
   kept_place = tx.keeps_rule("an item's kind and source never change", stays_put)
   proved require kept_place
 }
+
+fn cover_rules(before: State, after: State, edit tx: Tx) {
+  keeps_reviewer = after.items.all_changes(before.items, (_, old_item, new_item) => {
+    now = new_item else return true
+    (old_item is some(was) and now.qualified == was.qualified) or after.has_reviewer(now)
+  })
+
+  kept_reviewer = tx.keeps_rule("an item keeps an independent reviewer", keeps_reviewer)
+  proved require kept_reviewer
+}

@@ -1,6 +1,7 @@
-// What the server saves. The tables are private to this module and its two parts, so every other
+// What the server saves. The tables are private to this module and its parts, so every other
 // module gets its rows from access.stet, and every change has to pass rules.stet.
 part access
+part independence
 part rules
 
 import calls
@@ -48,5 +49,6 @@ pub State is saved_state.Stored {
 
     people_rules(before, after, edit tx)
     listing_rules(before, after, edit tx)
+    cover_rules(before, after, edit tx)
   }
 }

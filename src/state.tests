@@ -4,8 +4,21 @@
 // TEST derives from REQ.
 fn sample_state() -> State {
   var sample = State {}
-  sample.items.insert("REQ", Item { kind: :requirement, title: "Stall warning" })
-  sample.items.insert("TEST", Item { kind: :test, title: "Stall test", source: "REQ" })
+  for id in ["ann", "bo", "cy", "di"] { sample.people.insert(id, Person { name: "Someone" }) }
+  sample.people.insert("gone", Person { name: "Someone", is_disabled: true })
+  sample.items.insert("REQ", Item {
+    kind: :requirement,
+    title: "Stall warning",
+    qualified: ["ann", "bo"],
+  })
+
+  sample.items.insert("TEST", Item {
+    kind: :test,
+    title: "Stall test",
+    source: "REQ",
+    qualified: ["ann", "cy"],
+  })
+
   sample
 }
 
@@ -43,4 +56,16 @@ test "an item's kind and source never change" {
   rule = "an item's kind and source never change"
   expect broken_by_item_edit("lea", :admin, "TEST", item => { item.source = none }) == rule
   expect broken_by_item_edit("lea", :admin, "REQ", item => { item.kind = :test }) == rule
+}
+
+test "an item keeps an independent reviewer" {
+  rule = "an item keeps an independent reviewer"
+  expect broken_by_item_edit("lea", :lead, "TEST", item => { item.qualified = ["bo"] }) == ""
+  expect broken_by_item_edit("lea", :lead, "TEST", item => { item.qualified = [] }) == rule
+  expect broken_by_item_edit("lea", :lead, "TEST", item => { item.qualified = ["gone"] }) == rule
+  expect broken_by("lea", :lead, db => db.items.put("NEW", Item {
+    kind: :test,
+    title: "New",
+    qualified: [],
+  })) == rule
 }

@@ -11,6 +11,10 @@ pub fn colleagues(db: State, user: User, ids: [Text]) -> List<Colleague> {
   found
 }
 
+pub fn names(db: State, user: User, ids: [Text]) -> List<Text> {
+  colleagues(db, user, ids).map(colleague => colleague.name)
+}
+
 // Those who can sign in, and so can be qualified to review.
 export query active(user: User, db: State) -> List<Colleague> {
   colleagues(db, user, db.everyone(user).filter(id => db.is_active(id)))

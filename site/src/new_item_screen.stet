@@ -1,0 +1,67 @@
+// Where a lead lists an item.
+import router
+import text_search
+import widgets/combobox { Option, SearchableSelect }
+import ../../src/listing { Source }
+import ../../src/records { Kind }
+import ../../src/team
+import ./layout { Field, Shell }
+import ./reviewer_picker { ReviewerPicker }
+
+view NewItemScreen(source: Text = "") at "/new-item" in Shell {
+  live sources = await Server.listing.sources()
+  live people = await Server.team.active()
+  var qualified = List<Option>()
+
+  <title>"List an item"</title>
+  <hgroup>
+    <h1>"List an item"</h1>
+    <p>"Its identifier, kind and source can't be changed afterward."</p>
+  </hgroup>
+  <form
+    class="card form"
+    on.submit={
+      _ = await Server.listing.add(form)
+      router.push("/")
+    }
+  >
+    <div class="pair">
+      <Field label="Identifier" name="code" placeholder="HLR-012" required autocomplete="off"/>
+      <label>
+        "Kind"
+        <select name="kind">
+          for kind in Kind.all { <option value={kind.name}>{kind.label}</option> }
+        </select>
+      </label>
+    </div>
+    <Field label="Title" name="title" required autocomplete="off"/>
+    <Field
+      label="Where to find it"
+      name="location"
+      placeholder="A document and section, or a path (optional)"
+    />
+    <SourcePicker sources={@sources} initial={source}/>
+    <ReviewerPicker team={@people} chosen={edit @qualified}/>
+    <footer>
+      <button type="button" on.click={router.push("/")}>"Cancel"</button>
+      <button class="primary">"Add to the register"</button>
+    </footer>
+  </form>
+}
+
+view SourcePicker(sources: List<Source>, initial: Str) {
+  var search = ""
+  live options = sources.map(it => Option { value: it.code, label: "{it.code} · {it.title}" })
+
+  <div class="picker">
+    <label for="source">"Derives from"</label>
+    <SearchableSelect
+      id="source"
+      name="source"
+      placeholder="Nothing, or search for an item"
+      initial={@options.first_where(option => option.value == initial)}
+      options={@options.filter(option => text_search.contains(option.label, @search))}
+      on.search={@search = value}
+    />
+  </div>
+}

@@ -1,0 +1,48 @@
+// The people that scenes use, and what they do.
+import test_tabs { BrowserTab }
+import server/scenarios { TestClient }
+import ./listing { NewItem }
+import ./people { invited }
+import ./records { Code, Title }
+import ./register { Summary }
+import ./roles { Role }
+
+pub data Actor { client: TestClient, id: Text }
+
+pub fn hire(login: Str, name: Str, role: Role = :engineer) -> Actor {
+  (client, id) = invited(login, role, name)
+  Actor { client, id }
+}
+
+// Léa is the quality lead, and the others are engineers.
+pub fn crew() -> (Actor, Actor, Actor, Actor) {
+  (hire("lea", "Léa", :lead), hire("anne", "Anne"), hire("bruno", "Bruno"), hire("chloe", "Chloé"))
+}
+
+pub fn ids(people: [Actor]) -> List<Text> { people.map(person => person.id) }
+
+pub fn Actor.open(self, address: Str) -> BrowserTab { @client.open_tab(address) }
+
+// An item is a test if its code starts with TC.
+pub fn Actor.list(
+  self,
+  code: Code,
+  qualified: [Actor],
+  source: Text? = none,
+  title: Title = "Stall warning",
+) {
+  kind: records.Kind = if code.starts_with("TC") { :test } else { :requirement }
+  _ = @client.send(Server.listing.add(NewItem {
+    code,
+    kind,
+    title,
+    location: "",
+    source,
+    qualified: ids(qualified),
+  }))
+}
+
+pub fn Actor.summary(self, code: Str) -> Summary {
+  @client.send(Server.register.list()).first_where(item => item.code == code)
+    else panic("it isn't listed")
+}
