@@ -33,4 +33,7 @@ pub fn State.item(self, _user: User, code: Str) -> Item {
   @items.get(code) else fail calls.not_found("That item isn't in the register.")
 }
 
+// An item's code, and then those of the items derived directly from it.
+pub fn State.with_derived(self, _user: User, code: Str) -> List<Text> { @reach_of(code) }
+
 pub fn State.put_item(edit self, code: Str, take item: Item) { @items.put(code, item) }

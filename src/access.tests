@@ -2,6 +2,7 @@ import server/access_test { Customer }
 import server/scenarios { anonymous }
 import server/two_worlds
 import ./account { joined, signed_in }
+import ./crew { hire }
 import ./main { play }
 import ./people { invited }
 
@@ -13,6 +14,7 @@ test "each route keeps users apart" with scenarios {
     :shared("/_calls/account/join"),
     :shared("/_calls/reset/*"),
     :shared("/_calls/register/*"),
+    :shared("/_calls/signing_on/*"),
     :shared("/_calls/team/*"),
   ])
 }
@@ -42,15 +44,18 @@ const only_for_admins = """
 // This is called for each of two users, on one server. If the test can't make an export work, it
 // prints a line to add here, and a release waits for that.
 fn set_up_users(name: Str) -> Customer {
-  (user, signed_out, admin) = (joined(name), joined("old-{name}"), signed_in("admin"))
+  (user, signed_out, admin) = (hire(name, name), joined("old-{name}"), signed_in("admin"))
   expect signed_out.post("/_calls/sign_out", "").status() == 204
-  ((clerk, _), (leaver, leaver_id)) =
-    (invited("clerk-{name}", :lead), invited("left-{name}", :lead))
+  (clerk, leaver) = (hire("clerk-{name}", "Clerk", :lead), hire("left-{name}", "Leaver", :lead))
+  code = name.upper_ascii()
+  clerk.list(code, [user, clerk, leaver])
+  clerk.list("TC-{code}", [user, clerk, leaver], source: code)
+  user.sign_on("TC-{code}")
   Customer {
-    people: [user],
-    staff: [copy admin, copy clerk],  // They may see every user's data.
+    people: [user.client],
+    staff: [copy admin, copy clerk.client],  // They may see every user's data.
     staff_only: ["/_calls/people/*", "/_calls/listing/*"],
-    refused: [(signed_out, "/_calls/account/my_name"), (clerk, only_for_admins)],
-    leavers: [(leaver, admin.new_call(Server.people.set_disabled(leaver_id, true)))],
+    refused: [(signed_out, "/_calls/account/my_name"), (clerk.client, only_for_admins)],
+    leavers: [(leaver.client, admin.new_call(Server.people.set_disabled(leaver.id, true)))],
   }
 }

@@ -1,4 +1,5 @@
 // The people that scenes use, and what they do.
+import calls { ExportCall, Seen }
 import test_tabs { BrowserTab }
 import server/scenarios { TestClient }
 import ./listing { NewItem }
@@ -6,6 +7,7 @@ import ./people { invited }
 import ./records { Code, Title }
 import ./register { Summary }
 import ./roles { Role }
+import ./signing_on
 
 pub data Actor { client: TestClient, id: Text }
 
@@ -46,3 +48,10 @@ pub fn Actor.summary(self, code: Str) -> Summary {
   @client.send(Server.register.list()).first_where(item => item.code == code)
     else panic("it isn't listed")
 }
+
+// The call that the page would make now, which a test can send later.
+pub fn Actor.signing_on(self, code: Str) -> ExportCall<()> {
+  Server.signing_on.sign_on(Seen.of(@client.send(Server.signing_on.preview(code)).commitment))
+}
+
+pub fn Actor.sign_on(self, code: Str) { @client.send(@signing_on(code)) }

@@ -1,26 +1,102 @@
-// Who is independent for an item. The rules, the mutations and the page all go by these answers.
+// Who is independent for an item, and what signing on does to that. The rules, the mutations and
+// the page all go by these answers, so each has a claim that's worded from the rows alone.
 part of state
+
+// ## What the words mean
+
+spec fn State.wrote(self, id: Str, code: Str) -> Bool {
+  @items.row(code) is some(item) and item.contributors.has(id)
+}
+
+spec fn State.wrote_neither(self, id: Str, item: Item) -> Bool {
+  not item.contributors.has(id) and not (item.source is some(source) and @wrote(id, source))
+}
+
+spec fn State.can_review(self, id: Str, item: Item) -> Bool {
+  item.qualified.has(id)
+    and @wrote_neither(id, item)
+    and @people.row(id) is some(person)
+    and person.has_joined
+    and not person.is_disabled
+}
+
+// ## Who is independent
 
 // Whether someone can review an item, and if not, why not.
 pub table Standing | label: Str {
   independent      | "Independent"
+  wrote_item       | "Helped write it"
+  wrote_source     | "Helped write its source"
   not_qualified    | "Not qualified"
   disabled         | "Account disabled"
 }
 
 pub fn State.standing(self, id: Str, item: Item) -> Standing {
+  claim (result is :independent) == @can_review(id, item)
+
+  if item.contributors.has(id) { return :wrote_item }
+  if @source_of(item) is some(source) and source.contributors.has(id) { return :wrote_source }
   if not item.qualified.has(id) { return :not_qualified }
   if @is_active(id) { :independent } else { :disabled }
 }
+
+fn State.source_of(self, item: Item) -> Item? { @items.get(try item.source) }
 
 pub fn State.is_independent(self, id: Str, item: Item) -> Bool {
   @standing(id, item) is :independent
 }
 
 pub fn State.independent_for(self, item: Item) -> List<Text> {
+  claim every id: Text { result.has(id) == @can_review(id, item) }
+
   item.qualified.filter(id => @is_independent(id, item))
 }
 
 pub fn State.has_reviewer(self, item: Item) -> Bool {
+  claim result == any id in item.qualified { @can_review(id, item) }
+
   item.qualified.any(id => @is_independent(id, item))
+}
+
+// ## Signing on
+
+// The items that a contribution to this one bars its author from.
+fn State.reach_of(self, code: Str) -> List<Text> {
+  claim every other: Text {
+    result.has(other)
+      == (other == code or (@items.row(other) is some(item) and item.source == code))
+  }
+
+  var codes = @items.all_with_key(it => it.source, code).keys()
+  codes.insert(0, code)
+  codes
+}
+
+// Whether nobody else is independent for the item.
+fn State.depends_on(self, id: Str, code: Str) -> Bool {
+  item = @items.get(code) else return false
+  not item.qualified.any(other => other != id and @is_independent(other, item))
+}
+
+// Returns false, and changes nothing, if it would leave an item with nobody to review it.
+pub fn State.sign_on(edit self, id: Str, code: Str) -> Bool {
+  // It's refused just when it has to be.
+  claim result == every other: Text {
+    if (old self).items.row(other) is some(item) and (other == code or item.source == code) {
+      any reviewer in item.qualified { reviewer != id and (old self).can_review(reviewer, item) }
+    }
+  }
+
+  claim if result and (old self).items.row(code) is not none { @wrote(id, code) }
+
+  // No item anywhere in the register loses its last reviewer.
+  claim every other: Text {
+    if (old self).items.row(other) is some(was) and (old self).has_reviewer(was) {
+      @items.row(other) is some(now) and @has_reviewer(now)
+    }
+  }
+
+  if @reach_of(code).any(other => @depends_on(id, other)) { return false }
+  _ = @items.update(code, item => { item.contributors.push(id) })
+  true
 }

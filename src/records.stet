@@ -27,6 +27,7 @@ pub data Item {
   kind: Kind,
   title: Title,
   location: Location = "",
-  source: Text? = none,   // The code of the item that it directly derives from.
-  qualified: List<Text>,  // The ids of those whom a lead has qualified to review it.
+  source: Text? = none,           // The code of the item that it directly derives from.
+  qualified: List<Text>,          // The ids of those whom a lead has qualified to review it.
+  contributors: List<Text> = [],  // The ids of those who have signed on.
 }

@@ -13,12 +13,13 @@ pub table Cover | label: Str {
   several       | "Several"
 }
 
-// `independent` has people's names.
+// `contributors` and `independent` have people's names.
 pub data Summary {
   key code: Text,
   kind: Kind,
   title: Text,
   source: Text?,
+  contributors: List<Text>,
   independent: List<Text>,
   cover: Cover,
 }
@@ -32,6 +33,7 @@ pub fn summarize(db: State, user: User, code: Str, item: Item) -> Summary {
     kind: item.kind,
     title: item.title,
     source: item.source,
+    contributors: team.names(db, user, item.contributors),
     independent: team.names(db, user, independent),
     cover: cover_by(independent.size),
   }

@@ -7,6 +7,7 @@ import ./account_mail
 import ./listing
 import ./register
 import ./team
+import ./signing_on
 import ./people
 import ./reset
 import ./state { database }
@@ -25,6 +26,7 @@ pub fn add(edit router: backend.Router) {
   listing.add_routes(edit router)
   register.add_routes(edit router)
   team.add_routes(edit router)
+  signing_on.add_routes(edit router)
   people.add_routes(edit router)
   reset.add_routes(edit router)
   backend.add_sign_out(edit router, database)

@@ -1,35 +1,56 @@
-// The rules that every change has to follow, whichever mutation makes it. A change that breaks one
-// saves nothing, and each `proved require` shows that no mutation ever does.
+// What each of the rules in state.stet tests. They look only at the rows that a change has touched.
 part of state
 
-fn is_by_lead(tx: Tx) -> Bool { tx.role >= Role.lead.rank() }
+// ## Listing
 
-fn people_rules(before: State, after: State, edit tx: Tx) {
-  is_own = after.people.all_changes(before.people, (id, _, _) => id == tx.user_id)
-  tx.guard_rule("only a lead changes someone else's record", is_own or is_by_lead(tx))
+fn is_same_listing(before: State, after: State) -> Bool {
+  after.items.all_changes(before.items, (_, old_item, new_item) => {
+    (some(was), some(now)) = (old_item, new_item) else return false
+    now == Item { ..was, contributors: now.contributors }
+  })
 }
 
-fn listing_rules(before: State, after: State, edit tx: Tx) {
-  is_same_listing = after.items.all_changes(before.items, (_, _, _) => false)
-  kept_listing =
-    tx.keeps_rule("only a lead changes what's listed", is_by_lead(tx) or is_same_listing)
-  proved require kept_listing
-
-  stays_put = after.items.all_changes(before.items, (_, old_item, new_item) => {
+fn items_stay_put(before: State, after: State) -> Bool {
+  after.items.all_changes(before.items, (_, old_item, new_item) => {
     (some(was), some(now)) = (old_item, new_item) else return true
     now.kind == was.kind and now.source == was.source
   })
-
-  kept_place = tx.keeps_rule("an item's kind and source never change", stays_put)
-  proved require kept_place
 }
 
-fn cover_rules(before: State, after: State, edit tx: Tx) {
-  keeps_reviewer = after.items.all_changes(before.items, (_, old_item, new_item) => {
-    now = new_item else return true
-    (old_item is some(was) and now.qualified == was.qualified) or after.has_reviewer(now)
-  })
+// ## Signing on
 
-  kept_reviewer = tx.keeps_rule("an item keeps an independent reviewer", keeps_reviewer)
-  proved require kept_reviewer
+fn contributors_stay(before: State, after: State) -> Bool {
+  after.items.all_changes(before.items, (_, old_item, new_item) => {
+    was = old_item else return true
+    was.contributors.all(id => new_item is some(now) and now.contributors.has(id))
+  })
+}
+
+fn only_signs_on(user_id: Str, before: State, after: State) -> Bool {
+  after.items.all_changes(before.items, (_, old_item, new_item) => {
+    now = new_item else return true
+    now.contributors.all(
+      id => id == user_id or (old_item is some(was) and was.contributors.has(id))
+    )
+  })
+}
+
+// Disabling an account isn't limited, since locking out a leaver can't wait for their replacement.
+fn items_keep_a_reviewer(before: State, after: State) -> Bool {
+  after.items.all_changes(before.items, (_, old_item, new_item) => {
+    now = new_item else return true
+    has_same_people = old_item is some(was)
+      and now.qualified == was.qualified
+      and now.contributors == was.contributors
+    has_same_people or after.has_reviewer(now)
+  })
+}
+
+fn derived_items_keep_a_reviewer(before: State, after: State) -> Bool {
+  after.items.all_changes(before.items, (code, old_item, new_item) => {
+    (some(was), some(now)) = (old_item, new_item) else return true
+    now.contributors == was.contributors or after.reach_of(code).all(other => {
+      after.items.get(other) is some(item) and after.has_reviewer(item)
+    })
+  })
 }

@@ -43,12 +43,42 @@ pub State is saved_state.Stored {
   keeps_jobs = true
   staff_role = Role.lead.rank()  // The lowest rank for an export that takes `Staff`.
 
+  // A change that breaks one of these saves nothing, and each `proved require` shows that no
+  // mutation ever does.
   fn rules(before: State, after: State, edit tx: Tx) {
     // A new table won't compile until it's listed here, as a reminder to give it rules.
     State { people: _, items: _ } = after
 
-    people_rules(before, after, edit tx)
-    listing_rules(before, after, edit tx)
-    cover_rules(before, after, edit tx)
+    is_lead = tx.role >= Role.lead.rank()
+
+    is_own_record = after.people.all_changes(before.people, (id, _, _) => id == tx.user_id)
+    tx.guard_rule("only a lead changes someone else's record", is_lead or is_own_record)
+
+    kept_listing =
+      tx.keeps_rule("only a lead changes what's listed", is_lead or is_same_listing(before, after))
+    proved require kept_listing
+
+    kept_place =
+      tx.keeps_rule("an item's kind and source never change", items_stay_put(before, after))
+    proved require kept_place
+
+    kept_contributors = tx.keeps_rule("signing on is permanent", contributors_stay(before, after))
+    proved require kept_contributors
+
+    kept_own_name = tx.keeps_rule(
+      "nobody signs on in someone else's name",
+      only_signs_on(tx.user_id, before, after),
+    )
+    proved require kept_own_name
+
+    kept_reviewer =
+      tx.keeps_rule("an item keeps an independent reviewer", items_keep_a_reviewer(before, after))
+    proved require kept_reviewer
+
+    kept_derived = tx.keeps_rule(
+      "signing on leaves each derived item a reviewer",
+      derived_items_keep_a_reviewer(before, after),
+    )
+    proved require kept_derived
   }
 }

@@ -1,7 +1,7 @@
 // These tests break each rule on purpose. The mutations never do, so nothing else would notice if
 // one were weakened.
 
-// TEST derives from REQ.
+// Anne wrote REQ, and TEST derives from it. That leaves Bo to review REQ, and Cy to review TEST.
 fn sample_state() -> State {
   var sample = State {}
   for id in ["ann", "bo", "cy", "di"] { sample.people.insert(id, Person { name: "Someone" }) }
@@ -10,6 +10,7 @@ fn sample_state() -> State {
     kind: :requirement,
     title: "Stall warning",
     qualified: ["ann", "bo"],
+    contributors: ["ann"],
   })
 
   sample.items.insert("TEST", Item {
@@ -68,4 +69,24 @@ test "an item keeps an independent reviewer" {
     title: "New",
     qualified: [],
   })) == rule
+}
+
+test "the last reviewer can't sign on to an item, or to its source" {
+  expect broken_by_item_edit("di", :engineer, "REQ", item => item.contributors.push("di")) == ""
+  expect broken_by_item_edit("cy", :engineer, "TEST", item => item.contributors.push("cy"))
+    == "an item keeps an independent reviewer"
+  expect broken_by_item_edit("cy", :engineer, "REQ", item => item.contributors.push("cy"))
+    == "signing on leaves each derived item a reviewer"
+}
+
+test "signing on is permanent" {
+  rule = "signing on is permanent"
+  expect broken_by_item_edit(each("ann", "lea"), :admin, "REQ", item => item.contributors.clear())
+    == rule
+  expect broken_by("lea", :admin, db => db.items.remove("REQ")) == rule
+}
+
+test "nobody signs on in someone else's name" {
+  expect broken_by_item_edit("lea", :admin, "REQ", item => item.contributors.push("di"))
+    == "nobody signs on in someone else's name"
 }

@@ -18,6 +18,8 @@ view NewItemScreen(source: Text = "") at "/new-item" in Shell {
     <h1>"List an item"</h1>
     <p>"Its identifier, kind and source can't be changed afterward."</p>
   </hgroup>
+
+  // allow(unchecked-edit): It only adds an item, and the source is just a suggestion.
   <form
     class="card form"
     on.submit={
