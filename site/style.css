@@ -10,6 +10,26 @@
 .code { font-family: ui-monospace, "DejaVu Sans Mono", monospace; font-size: 0.92em; font-weight: 600; white-space: nowrap }
 .person { display: inline-flex; align-items: center; gap: 0.5rem; color: inherit; text-decoration: none }
 
+/* An item */
+.eyebrow { display: flex; flex-wrap: wrap; align-items: center; gap: 0.25rem 1rem }
+.eyebrow .code { color: var(--primary-text) }
+hgroup, .node { overflow-wrap: anywhere }
+.item-columns { display: grid; grid-template-columns: minmax(0, 1fr) 25rem; gap: 1.5rem; align-items: start }
+.item-columns h2 { font-size: 1rem }
+.people { display: grid; gap: 0.625rem; margin: 0; padding: 0; list-style: none }
+.people li { display: flex; align-items: center; gap: 0.625rem }
+.people .name { flex: 1 }
+.effects .end { text-align: end }
+
+.trace { display: grid; grid-template-columns: 1fr auto 1fr auto 1fr; gap: 0.75rem; align-items: start; padding: 1rem; border-radius: calc(var(--radius) * 1.5); background: var(--muted) }
+.trace > div { display: grid; gap: 0.5rem; max-height: 22rem; overflow-y: auto }
+.trace > svg { margin-top: 4rem; color: var(--muted-foreground) }
+.trace h2 { color: var(--muted-foreground); font-size: 0.75rem; letter-spacing: 0.06em; text-transform: uppercase }
+.node { display: grid; gap: 0.25rem; padding: 0.625rem 0.75rem; border: 1px solid var(--border); border-radius: var(--radius); background: var(--card) }
+.node.blank { border: 1px dashed var(--input); background: none; color: var(--muted-foreground) }
+.node > .row { justify-content: space-between }
+.current .node { border-color: var(--primary); box-shadow: inset 3px 0 var(--primary) }
+
 /* Forms */
 .form { max-width: 42rem }
 .pair { display: grid; grid-template-columns: 1fr 1fr; gap: 1rem; align-items: start }
@@ -28,6 +48,11 @@
 .sign-in-again > .row { order: -1 }
 .sign-in-again::backdrop { background: var(--background) }
 fieldset[name=code] { display: contents }
+
+@media (width < 60rem) {
+  .item-columns, .trace { grid-template-columns: minmax(0, 1fr) }
+  .trace > svg { margin: 0 auto; rotate: 90deg }
+}
 
 @media (width < 48rem) {
   .doorway { grid-template: auto 1fr / 1fr }

@@ -25,7 +25,7 @@ pub fn State.set_disabled(edit self, id: Str, is_disabled: Bool) {
 
 // ## Items
 
-pub fn State.all_items(self, _user: User) -> List<(Text, Item)> { @items.all().to_list() }
+pub fn State.codes(self, _user: User) -> List<Text> { @items.all().keys() }
 
 pub fn State.is_listed(self, _user: User, code: Str) -> Bool { @items.has(code) }
 

@@ -17,7 +17,8 @@ pub data Source { key code: Text, title: Text }
 
 // The items that a new one can derive from.
 export query sources(lead: Staff, db: State) -> List<Source> {
-  db.all_items(User.of_staff(lead)).map(((code, item)) => Source { code, title: item.title })
+  user = User.of_staff(lead)
+  db.codes(user).map(code => Source { code, title: db.item(user, code).title })
 }
 
 // Returns the code as it was saved.

@@ -26,7 +26,8 @@ pub data Summary {
 
 pub Summary is fields.Fields
 
-pub fn summarize(db: State, user: User, code: Str, item: Item) -> Summary {
+pub fn summarize(db: State, user: User, code: Str) -> Summary {
+  item = db.item(user, code)
   independent = db.independent_for(item)
   Summary {
     code,
@@ -45,8 +46,11 @@ table cover_by(reviewers: Size) -> Cover {
   else => :several
 }
 
-export query list(user: User, db: State) -> List<Summary> {
-  var summaries = db.all_items(user).map(((code, item)) => summarize(db, user, code, item))
-  text_order.sort_by(edit summaries, summary => summary.code)
-  summaries
+// HLR-9 comes before HLR-10.
+pub fn summaries(db: State, user: User, codes: [Text]) -> List<Summary> {
+  var found = codes.map(code => summarize(db, user, code))
+  text_order.sort_by(edit found, summary => summary.code)
+  found
 }
+
+export query list(user: User, db: State) -> List<Summary> { summaries(db, user, db.codes(user)) }

@@ -8,6 +8,7 @@ import ./listing
 import ./register
 import ./team
 import ./signing_on
+import ./items
 import ./people
 import ./reset
 import ./state { database }
@@ -27,6 +28,7 @@ pub fn add(edit router: backend.Router) {
   register.add_routes(edit router)
   team.add_routes(edit router)
   signing_on.add_routes(edit router)
+  items.add_routes(edit router)
   people.add_routes(edit router)
   reset.add_routes(edit router)
   backend.add_sign_out(edit router, database)

@@ -6,6 +6,7 @@ import ./layout { Doorway }
 import ./account_screen
 import ./register_screen
 import ./new_item_screen
+import ./item_screen
 import ./people_screen
 import ./reset_screens
 import ./sign_in { SignInForm }

@@ -23,8 +23,8 @@ view NewItemScreen(source: Text = "") at "/new-item" in Shell {
   <form
     class="card form"
     on.submit={
-      _ = await Server.listing.add(form)
-      router.push("/")
+      code = await Server.listing.add(form)
+      router.push("/items/{code}")
     }
   >
     <div class="pair">

@@ -1,0 +1,86 @@
+// One item: where it comes from, who has helped write it, and who can still review it.
+import avatar { Avatar }
+import icons { Icon }
+import ../../src/items { ItemFile }
+import ./labels { StandingBadge }
+import ./layout { Shell }
+import ./sign_on_dialog { SignOnDialog }
+import ./trace { Trace }
+
+view ItemScreen(code: Text) at "/items/{code}" in Shell {
+  live file = await Server.items.get(code)
+  live item = @file.summary
+  var is_signing_on = false
+
+  <title>"{code} · {@item.title}"</title>
+  <header>
+    <hgroup>
+      <p class="eyebrow"><span class="code">{code}</span> <span>{@item.kind.label}</span></p>
+      <h1>{@item.title}</h1>
+      if not @file.location.is_blank() { <p class="location">{@file.location}</p> }
+    </hgroup>
+    if @file.my_standing is not :wrote_item {
+      <button on.click={@is_signing_on = true}>
+        <Icon name={icons.pen_line}/>"Sign on to contribute"
+      </button>
+    }
+  </header>
+  <CoverWarning file={@file}/>
+  <Trace file={@file}/>
+  <div class="item-columns">
+    <aside class="stack">
+      <Reviewers file={@file}/>
+      <Contributors names={@item.contributors}/>
+    </aside>
+  </div>
+  if @is_signing_on {
+    <SignOnDialog code={code} on.close={@is_signing_on = false}/>
+  }
+}
+
+view CoverWarning(file: ItemFile) {
+  places = if file.source is some(source) { "it or to {source.code}" } else { "it" }
+
+  if file.summary.cover is :nobody {
+    <p class="alert danger">
+      "Nobody is left to review this item. No one can sign on to {places} until a quality lead qualifies a reviewer."
+    </p>
+  } else if file.summary.independent is [name] {
+    who = if file.my_standing is :independent { "You are" } else { "{name} is" }
+    <p class="alert warning">
+      "{who} the last independent reviewer of this item, and so can't sign on to {places}."
+    </p>
+  }
+}
+
+view Reviewers(file: ItemFile) {
+  <section class="card stack" id="reviewers">
+    <div class="row">
+      <h2>"Qualified reviewers"</h2>
+    </div>
+    <ul class="people">
+      for reviewer in file.reviewers key reviewer.person.id {
+        <li class.muted={reviewer.standing is not :independent}>
+          <Avatar name={reviewer.person.name}/>
+          <span class="name">{reviewer.person.name}</span>
+          <StandingBadge standing={reviewer.standing}/>
+        </li>
+      }
+    </ul>
+  </section>
+}
+
+view Contributors(names: List<Text>) {
+  <section class="card stack" id="contributors">
+    <h2>"Contributors"</h2>
+    if names.is_empty() {
+      <p class="muted">"Nobody has signed on."</p>
+    } else {
+      <ul class="people">
+        for i, name in names key i {
+          <li><Avatar name={name}/><span class="name">{name}</span></li>
+        }
+      </ul>
+    }
+  </section>
+}

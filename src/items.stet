@@ -1,0 +1,31 @@
+// One item, with all that its screen shows.
+import server/backend { User }
+import ./register { Summary, summarize }
+import ./state { Standing, State }
+import ./team { Colleague }
+
+pub data Reviewer { person: Colleague, standing: Standing }
+
+pub data ItemFile {
+  summary: Summary,
+  location: Text,
+  source: Summary?,
+  derived: List<Summary>,
+  reviewers: List<Reviewer>,  // All who are qualified, with the independent ones first.
+  my_standing: Standing,
+}
+
+export query get(user: User, db: State, code: Text) -> ItemFile {
+  item = db.item(user, code)
+  reviewers = team.colleagues(db, user, item.qualified)
+    .map(person => Reviewer { person, standing: db.standing(person.id, item) })
+  derived = db.with_derived(user, code).filter(other => other != code)
+  ItemFile {
+    summary: summarize(db, user, code),
+    location: item.location,
+    source: item.source.map(source => summarize(db, user, source)),
+    derived: register.summaries(db, user, derived),
+    reviewers: reviewers.sorted_by(reviewer => Int(reviewer.standing)),
+    my_standing: db.standing(user.id, item),
+  }
+}
