@@ -37,3 +37,14 @@ pub fn State.item(self, _user: User, code: Str) -> Item {
 pub fn State.with_derived(self, _user: User, code: Str) -> List<Text> { @reach_of(code) }
 
 pub fn State.put_item(edit self, code: Str, take item: Item) { @items.put(code, item) }
+
+// ## Verdicts
+
+// These are oldest first.
+pub fn State.reviews_of(self, _user: User, code: Str) -> List<Review> {
+  @reviews.all().under(code).values()
+}
+
+pub fn State.add_review(edit self, code: Str, take review: Review) {
+  @reviews.insert((code, @reviews.count_under(code)), review)
+}

@@ -15,6 +15,7 @@ test "each route keeps users apart" with scenarios {
     :shared("/_calls/reset/*"),
     :shared("/_calls/items/*"),
     :shared("/_calls/register/*"),
+    :shared("/_calls/reviews/*"),
     :shared("/_calls/signing_on/*"),
     :shared("/_calls/team/*"),
   ])

@@ -2,10 +2,12 @@
 import calls { ExportCall, Seen }
 import test_tabs { BrowserTab }
 import server/scenarios { TestClient }
+import ./items
 import ./listing { NewItem }
 import ./people { invited }
-import ./records { Code, Title }
+import ./records { Code, Comment, Title, Verdict }
 import ./register { Summary }
+import ./reviews
 import ./roles { Role }
 import ./signing_on
 
@@ -55,3 +57,17 @@ pub fn Actor.signing_on(self, code: Str) -> ExportCall<()> {
 }
 
 pub fn Actor.sign_on(self, code: Str) { @client.send(@signing_on(code)) }
+
+pub fn Actor.file(self, code: Str) -> items.ItemFile { @client.send(Server.items.get(code)) }
+
+pub fn Actor.reviewing(self, code: Str, verdict: Verdict, comment: Comment = "") -> ExportCall<()> {
+  Server.reviews.record(Seen.of(@file(code).subject), verdict, comment)
+}
+
+pub fn Actor.approve(self, code: Str, comment: Comment = "") {
+  @client.send(@reviewing(code, :approved, comment))
+}
+
+pub fn Actor.object(self, code: Str, comment: Comment = "Give the tolerance.") {
+  @client.send(@reviewing(code, :changes_requested, comment))
+}

@@ -1,6 +1,7 @@
 // One item, with all that its screen shows.
 import server/backend { User }
 import ./register { Summary, summarize }
+import ./reviews { ShownReview, Subject }
 import ./state { Standing, State }
 import ./team { Colleague }
 
@@ -13,6 +14,9 @@ pub data ItemFile {
   derived: List<Summary>,
   reviewers: List<Reviewer>,  // All who are qualified, with the independent ones first.
   my_standing: Standing,
+  subject: Subject,
+  reviews: List<ShownReview>,
+  review_refusal: Text?,
 }
 
 export query get(user: User, db: State, code: Text) -> ItemFile {
@@ -27,5 +31,8 @@ export query get(user: User, db: State, code: Text) -> ItemFile {
     derived: register.summaries(db, user, derived),
     reviewers: reviewers.sorted_by(reviewer => Int(reviewer.standing)),
     my_standing: db.standing(user.id, item),
+    subject: reviews.subject(db, user, code),
+    reviews: reviews.newest_first(db, user, code),
+    review_refusal: reviews.refusal_for(db.standing(user.id, item)),
   }
 }

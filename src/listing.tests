@@ -40,7 +40,7 @@ test "a lead lists an item by the form, which explains their mistakes" with test
     tab.type("Derives from", "stall")
     tab.click("HLR-1 · Stall warning")
     tab.click("Add to the register")
-    expect tab.is_visible("Use up to 32 letters, digits, hyphens and dots, as in HLR-012.")
+    expect tab.is_visible("Use up to 40 letters, digits, hyphens and dots, as in HLR-012.")
     tab.type("Identifier", "tc-1.2")
     tab.click("Add to the register")
     expect tab.is_visible("Qualify at least one person who is independent for this item.")

@@ -8,10 +8,10 @@ pub data Person { name: UserName, has_joined: Bool = true, is_disabled: Bool = f
 
 // An item's identifier, such as HLR-012.
 pub type Code = Text
-  where 1 <= it.size <= 32
+  where 1 <= it.size <= 40
       and it[0] != '.'
       and it.bytes.all(c => c is 'A'..='Z' | 'a'..='z' | '0'..='9' | '-' | '_' | '.'),
-    "Use up to 32 letters, digits, hyphens and dots, as in HLR-012."
+    "Use up to 40 letters, digits, hyphens and dots, as in HLR-012."
 
 pub type Title = Text
   where not it.is_blank() and it.char_count() <= 160, "Enter a title of up to 160 characters."
@@ -31,3 +31,12 @@ pub data Item {
   qualified: List<Text>,          // The ids of those whom a lead has qualified to review it.
   contributors: List<Text> = [],  // The ids of those who have signed on.
 }
+
+pub type Comment = Text where it.char_count() <= 4_000, "Keep this to 4,000 characters."
+
+pub table Verdict   | label: Str {
+  approved          | "Approved"
+  changes_requested | "Changes requested"
+}
+
+pub data Review { reviewer_id: Text, verdict: Verdict, comment: Comment, at: Moment }

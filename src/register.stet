@@ -3,7 +3,7 @@ import fields
 import extra/text_order
 import server/backend { User }
 import ./records { Item, Kind }
-import ./state { State }
+import ./state { State, Status }
 import ./team
 
 // How many people are still able to review an item.
@@ -22,6 +22,7 @@ pub data Summary {
   contributors: List<Text>,
   independent: List<Text>,
   cover: Cover,
+  status: Status,
 }
 
 pub Summary is fields.Fields
@@ -37,6 +38,7 @@ pub fn summarize(db: State, user: User, code: Str) -> Summary {
     contributors: team.names(db, user, item.contributors),
     independent: team.names(db, user, independent),
     cover: cover_by(independent.size),
+    status: db.status(item, db.reviews_of(user, code)),
   }
 }
 

@@ -9,6 +9,7 @@ import ./register
 import ./team
 import ./signing_on
 import ./items
+import ./reviews
 import ./people
 import ./reset
 import ./state { database }
@@ -29,6 +30,7 @@ pub fn add(edit router: backend.Router) {
   team.add_routes(edit router)
   signing_on.add_routes(edit router)
   items.add_routes(edit router)
+  reviews.add_routes(edit router)
   people.add_routes(edit router)
   reset.add_routes(edit router)
   backend.add_sign_out(edit router, database)

@@ -54,3 +54,15 @@ fn derived_items_keep_a_reviewer(before: State, after: State) -> Bool {
     })
   })
 }
+
+// ## Verdicts
+
+fn only_adds_own_verdicts(user_id: Str, before: State, after: State) -> Bool {
+  after.reviews.all_changes(before.reviews, ((code, _), old_review, new_review) => {
+    old_review is none
+      and new_review is some(review)
+      and review.reviewer_id == user_id
+      and after.items.get(code) is some(item)
+      and after.is_independent(user_id, item)
+  })
+}

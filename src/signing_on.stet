@@ -1,11 +1,13 @@
 // Signing on to an item, which a person does before they contribute to it.
 import calls { Seen }
 import server/backend { Tx, User }
+import ./reviews
 import ./state { State }
 import ./team
 
 // What a person agrees to. It can't be undone, so they're asked again if it changes meanwhile.
-pub data Commitment { code: Text, title: Text, barred_from: List<Text> }
+// `voids` has the codes of the items on which they would lose a verdict that counts.
+pub data Commitment { code: Text, title: Text, barred_from: List<Text>, voids: List<Text> }
 
 // The names of those who would still be independent for an item.
 pub data Effect { key code: Text, remaining: List<Text> }
@@ -31,7 +33,9 @@ export mutation sign_on(user: User, edit db: State, edit tx: Tx, seen: Seen<Comm
 
 fn commitment_to(db: State, user: User, code: Str) -> Commitment {
   title = db.item(user, code).title
-  Commitment { code, title, barred_from: db.with_derived(user, code) }
+  barred_from = db.with_derived(user, code)
+  voids = barred_from.filter(other => reviews.has_reviewed(db, user, other))
+  Commitment { code, title, barred_from, voids }
 }
 
 fn effects_of(db: State, user: User, code: Str) -> List<Effect> {

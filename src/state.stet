@@ -3,18 +3,20 @@
 part access
 part independence
 part rules
+part verification
 
 import calls
 import server/backend { User }
 import server/members
 import server/saved_state { Tx }
 import server/store
-import ./records { Item, Person }
+import ./records { Item, Person, Review }
 import ./roles { Role }
 
 pub type State {
-  people: store.Table<Text, Person> = store.Table(),                            // by account id
+  people: store.Table<Text, Person> = store.Table(),  // by account id
   items: store.Table<Text, Item, store.InMemory, ItemIndexes> = store.Table(),  // by code
+  reviews: store.Table<(Text, Int), Review> = store.Table(),  // by code, and then in order
 }
 
 pub State is store.Tables
@@ -47,7 +49,7 @@ pub State is saved_state.Stored {
   // mutation ever does.
   fn rules(before: State, after: State, edit tx: Tx) {
     // A new table won't compile until it's listed here, as a reminder to give it rules.
-    State { people: _, items: _ } = after
+    State { people: _, items: _, reviews: _ } = after
 
     is_lead = tx.role >= Role.lead.rank()
 
@@ -80,5 +82,11 @@ pub State is saved_state.Stored {
       derived_items_keep_a_reviewer(before, after),
     )
     proved require kept_derived
+
+    kept_independence = tx.keeps_rule(
+      "a verdict is an independent reviewer's own, and never changes",
+      only_adds_own_verdicts(tx.user_id, before, after),
+    )
+    proved require kept_independence
   }
 }

@@ -20,7 +20,12 @@ fn sample_state() -> State {
     qualified: ["ann", "cy"],
   })
 
+  sample.add_review("REQ", approval_by("bo"))
   sample
+}
+
+fn approval_by(reviewer_id: Str) -> Review {
+  Review { reviewer_id, verdict: :approved, comment: "", at: Moment.epoch() }
 }
 
 // Returns the name of the first rule that the edit breaks, or "" if it's allowed.
@@ -89,4 +94,19 @@ test "signing on is permanent" {
 test "nobody signs on in someone else's name" {
   expect broken_by_item_edit("lea", :admin, "REQ", item => item.contributors.push("di"))
     == "nobody signs on in someone else's name"
+}
+
+test "a verdict is an independent reviewer's own, and never changes" {
+  rule = "a verdict is an independent reviewer's own, and never changes"
+  expect broken_by("cy", :engineer, db => db.add_review("TEST", approval_by("cy"))) == ""
+  expect broken_by("cy", :admin, db => db.add_review("TEST", approval_by("bo"))) == rule
+  expect broken_by(
+    "ann",
+    :admin,
+    db => db.add_review(each("REQ", "TEST", "NONE"), approval_by("ann")),
+  ) == rule
+  expect broken_by("di", :admin, db => db.add_review("TEST", approval_by("di"))) == rule
+  expect broken_by("bo", :admin, db => db.reviews.remove(("REQ", 0))) == rule
+  reworded = Review { ..approval_by("bo"), comment: "Reworded" }
+  expect broken_by("bo", :admin, db => db.reviews.put(("REQ", 0), reworded)) == rule
 }

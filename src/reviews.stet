@@ -1,0 +1,72 @@
+// Recording a verdict on an item.
+import calls { Seen }
+import server/backend { Tx, User }
+import ./records { Comment, Review, Verdict }
+import ./state { Force, Standing, State }
+
+// What a reviewer was looking at when they decided.
+pub data Subject { code: Text, title: Text }
+
+pub data ShownReview {
+  key number: Int,
+  reviewer: Text,
+  verdict: Verdict,
+  comment: Text,
+  at: Moment,
+  force: Force,
+}
+
+pub fn subject(db: State, user: User, code: Str) -> Subject {
+  item = db.item(user, code)
+  Subject { code, title: item.title }
+}
+
+pub fn newest_first(db: State, user: User, code: Str) -> List<ShownReview> {
+  (item, reviews) = (db.item(user, code), db.reviews_of(user, code))
+  var shown = List<ShownReview>()
+  for number, review in reverse reviews {
+    shown.push(ShownReview {
+      number,
+      reviewer: db.name_of(user, review.reviewer_id),
+      verdict: review.verdict,
+      comment: review.comment,
+      at: review.at,
+      force: db.force(item, reviews, number),
+    })
+  }
+
+  shown
+}
+
+// Whether the user has given a verdict on the item that still counts.
+pub fn has_reviewed(db: State, user: User, code: Str) -> Bool {
+  db.counted(db.item(user, code), db.reviews_of(user, code))
+    .any(review => review.reviewer_id == user.id)
+}
+
+export mutation record(
+  user: User,
+  edit db: State,
+  edit tx: Tx,
+  seen: Seen<Subject>,
+  verdict: Verdict,
+  comment: Comment,
+) {
+  code = seen.value.code
+  item = db.item(user, code)
+  if refusal_for(db.standing(tx.user_id, item)) is some(reason) { fail calls.forbidden(reason) }
+  seen.check_unchanged(subject(db, user, code))
+  if verdict is :changes_requested and comment.is_blank() {
+    fail calls.invalid("Say what has to change.", field: "comment")
+  }
+
+  db.add_review(code, Review { reviewer_id: tx.user_id, verdict, comment, at: tx.now })
+}
+
+pub table refusal_for(standing: Standing) -> Str? {
+  :independent   => none
+  :wrote_item    => "You helped write this item, so you can't review it."
+  :wrote_source  => "You helped write the item that this derives from, so you can't review it."
+  :not_qualified => "You aren't qualified to review this item."
+  :disabled      => "Your account has been disabled."
+}

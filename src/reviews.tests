@@ -1,0 +1,89 @@
+import tasks
+import server/scenarios
+import ./crew { Actor, crew }
+import ./items
+import ./main { play }
+import ./people
+import ./signing_on
+
+with scenarios
+
+fn forces(actor: Actor, code: Str) -> List<Force> {
+  actor.client.send(Server.items.get(code)).reviews.map(review => review.force)
+}
+
+test "only someone independent records a verdict, and the others are told why not" {
+  play(() => {
+    (lea, anne, bruno, chloe) = crew()
+    lea.list("HLR-1", [chloe])
+    lea.list("TC-1", [anne, bruno, chloe], source: "HLR-1")
+    anne.sign_on("HLR-1")
+    bruno.sign_on("TC-1")
+    expect anne.approve("TC-1") fails e and e.message.contains("the item that this derives from")
+    expect bruno.approve("TC-1") fails e and e.message.contains("You helped write this item")
+    expect lea.approve("TC-1") fails e and e.message.contains("You aren't qualified")
+    expect chloe.object("TC-1", " ") fails e and e.message == "Say what has to change."
+    chloe.approve("TC-1")
+    expect lea.summary("TC-1").status is :verified
+    expect lea.summary("HLR-1").status is :awaiting_review
+  })
+}
+
+test "signing on voids that person's verdicts on the item and one step down, and no others" {
+  play(() => {
+    (lea, anne, bruno, _) = crew()
+    codes: List<Text> = ["SYS-1", "HLR-1", "LLR-1", "TC-1"]
+    for i, code in codes {
+      lea.list(code, [anne, bruno], source: codes.get(i - 1))
+      anne.approve(code)
+    }
+
+    bruno.approve("HLR-1")
+    expect anne.client.send(Server.signing_on.preview("HLR-1")).commitment.voids
+      == ["HLR-1", "LLR-1"]
+    anne.sign_on("HLR-1")
+    expect codes.map(code => lea.summary(code).status)
+      == [:verified, :verified, :awaiting_review, :verified]
+    expect forces(lea, "HLR-1") == [:counts, :void] and forces(lea, "LLR-1") == [:void]
+  })
+}
+
+test "an objection outweighs a later approval, until its reviewer replaces it" {
+  play(() => {
+    (lea, anne, bruno, _) = crew()
+    lea.list("HLR-1", [anne, bruno])
+    lea.list("HLR-10", [anne])
+    anne.object("HLR-10")
+    anne.object("HLR-1")
+    bruno.approve("HLR-1")
+    expect lea.summary("HLR-1").status is :changes_requested
+    anne.approve("HLR-1")
+    expect lea.summary("HLR-1").status is :verified
+    expect forces(lea, "HLR-1") == [:counts, :counts, :replaced]
+  })
+}
+
+test "a verdict still counts after its reviewer leaves" {
+  play(() => {
+    (lea, anne, _, _) = crew()
+    lea.list("HLR-1", [anne])
+    anne.approve("HLR-1")
+    lea.client.send(Server.people.set_disabled(anne.id, true))
+    expect lea.summary("HLR-1").status is :verified
+  })
+}
+
+test "someone who approves and signs on at once never verifies their own work" {
+  set_time_limit(2m)
+  play(() => {
+    (lea, anne, bruno, _) = crew()
+    lea.list("HLR-1", [anne, bruno])
+    requests = [anne.reviewing("HLR-1", :approved), anne.signing_on("HLR-1")]
+    simulate(only: [], () => {
+      replies = tasks.map_index(2, i => anne.client.post_call(requests[i]))
+      expect replies.count(reply => reply.status() == 200) == 1
+      item = lea.summary("HLR-1")
+      expect (item.status is :verified) == item.contributors.is_empty()
+    })
+  })
+}

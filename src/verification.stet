@@ -1,0 +1,58 @@
+// Which verdicts count, and what they add up to. That's worked out from the rows each time, so
+// signing on has nothing to mark as void, and can't miss one.
+part of state
+
+pub table Force | label: Str {
+  counts        | "Counts"
+  void          | "Void"
+  replaced      | "Replaced"
+}
+
+pub table Status    | label: Str {
+  changes_requested | "Changes requested"
+  awaiting_review   | "Awaiting review"
+  verified          | "Verified"
+}
+
+// `reviews` has all of the item's, oldest first.
+pub fn State.force(self, item: Item, reviews: [Review], at: Size) -> Force {
+  require at < reviews.size
+  spec review = reviews[at]
+  claim (result is :void) == not @wrote_neither(review.reviewer_id, item)
+  claim (result is :counts)
+    == (@wrote_neither(review.reviewer_id, item)
+      and every later in reviews[at + 1..] { later.reviewer_id != review.reviewer_id })
+
+  id = reviews[at].reviewer_id
+  if @standing(id, item) is :wrote_item | :wrote_source { return :void }
+  if reviews[at + 1..].any(later => later.reviewer_id == id) { :replaced } else { :counts }
+}
+
+pub fn State.status(self, item: Item, reviews: [Review]) -> Status {
+  // Nothing is verified on the word of someone who helped write it or its source.
+  claim if result is :verified {
+    any review in reviews {
+      review.verdict is :approved and @wrote_neither(review.reviewer_id, item)
+    }
+  }
+
+  // Nor is it verified over an objection.
+  claim if result is :verified {
+    every at in 0..reviews.size {
+      reviews[at].verdict is :approved or @force(item, reviews, at) is not :counts
+    }
+  }
+
+  verdicts = @counted(item, reviews).map(review => review.verdict)
+  if verdicts.has(:changes_requested) { return :changes_requested }
+  if verdicts.has(:approved) { :verified } else { :awaiting_review }
+}
+
+pub fn State.counted(self, item: Item, reviews: [Review]) -> List<Review> {
+  var counted = List<Review>()
+  for at, review in reviews {
+    if @force(item, reviews, at) is :counts { counted.push(review) }
+  }
+
+  counted
+}
