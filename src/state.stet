@@ -10,7 +10,7 @@ import server/backend { User }
 import server/members
 import server/saved_state { Tx }
 import server/store
-import ./records { Item, Person, Review }
+import ./records { Item, Person, Review, Verdict }
 import ./roles { Role }
 
 pub type State {

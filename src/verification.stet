@@ -43,16 +43,18 @@ pub fn State.status(self, item: Item, reviews: [Review]) -> Status {
     }
   }
 
-  verdicts = @counted(item, reviews).map(review => review.verdict)
-  if verdicts.has(:changes_requested) { return :changes_requested }
-  if verdicts.has(:approved) { :verified } else { :awaiting_review }
+  if @has_verdict(item, reviews, :changes_requested) { return :changes_requested }
+  if @has_verdict(item, reviews, :approved) { :verified } else { :awaiting_review }
 }
 
-pub fn State.counted(self, item: Item, reviews: [Review]) -> List<Review> {
-  var counted = List<Review>()
-  for at, review in reviews {
-    if @force(item, reviews, at) is :counts { counted.push(review) }
+fn State.has_verdict(self, item: Item, reviews: [Review], verdict: Verdict) -> Bool {
+  claim result == any at in 0..reviews.size {
+    reviews[at].verdict == verdict and @force(item, reviews, at) is :counts
   }
 
-  counted
+  for at, review in reviews {
+    if review.verdict == verdict and @force(item, reviews, at) is :counts { return true }
+  }
+
+  false
 }
