@@ -21,6 +21,13 @@ hgroup, .node { overflow-wrap: anywhere }
 .people .name { flex: 1 }
 .effects .end { text-align: end }
 
+.review { display: grid; grid-template-columns: auto minmax(0, 1fr); gap: 0.75rem; align-items: start }
+.review > div { display: grid; gap: 0.25rem; padding-top: 0.2rem }
+.review.lapsed { color: var(--muted-foreground) }
+.review.lapsed .verdict { text-decoration: line-through }
+.comment { white-space: pre-wrap; overflow-wrap: anywhere }
+.your-turn { padding-top: 1rem; border-top: 1px solid var(--border) }
+
 .trace { display: grid; grid-template-columns: 1fr auto 1fr auto 1fr; gap: 0.75rem; align-items: start; padding: 1rem; border-radius: calc(var(--radius) * 1.5); background: var(--muted) }
 .trace > div { display: grid; gap: 0.5rem; max-height: 22rem; overflow-y: auto }
 .trace > svg { margin-top: 4rem; color: var(--muted-foreground) }

@@ -1,4 +1,5 @@
 import tasks
+import test_tabs { css }
 import server/scenarios
 import ./crew { Actor, crew }
 import ./items
@@ -85,5 +86,35 @@ test "someone who approves and signs on at once never verifies their own work" {
       item = lea.summary("HLR-1")
       expect (item.status is :verified) == item.contributors.is_empty()
     })
+  })
+}
+
+// ## Through the page
+
+test "a reviewer objects, approves, and is warned before signing on voids both" with test_tabs {
+  play(() => {
+    (lea, anne, bruno, _) = crew()
+    lea.list("HLR-1", [anne, bruno])
+    tab = anne.open("/items/HLR-1")
+    tab.click("Request changes")
+    tab.click("Record verdict")
+    expect tab.is_visible("Say what has to change.")
+    tab.type("Comment", "Give the tolerance.")
+    tab.click("Record verdict")
+    expect tab.texts(css("hgroup .status")) == ["Changes requested"]
+
+    tab.click("Approve")
+    tab.click("Record verdict")
+    expect tab.texts(css("hgroup .status")) == ["Verified"]
+    expect tab.texts(css(".review .verdict")) == ["Approved", "Changes requested"]
+    expect tab.texts(css(".review .comment")) == ["Give the tolerance."]
+    expect tab.texts(css(".review .why")) == ["Replaced by their later verdict."]
+
+    tab.click("Sign on to contribute")
+    expect tab.is_visible("This voids your verdict on HLR-1.")
+    tab.click("Sign on for good")
+    expect tab.texts(css("hgroup .status")) == ["Awaiting review"]
+    expect tab.count(css(".why.danger")) == 2 and not tab.is_visible("Record verdict")
+    expect tab.is_visible("You helped write this item, so you can't review it.")
   })
 }

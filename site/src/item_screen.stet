@@ -2,10 +2,11 @@
 import avatar { Avatar }
 import icons { Icon }
 import ../../src/items { ItemFile }
-import ./labels { StandingBadge }
+import ./labels { StandingBadge, StatusLabel }
 import ./layout { Shell }
 import ./sign_on_dialog { SignOnDialog }
 import ./trace { Trace }
+import ./verdicts { Verdicts }
 
 view ItemScreen(code: Text) at "/items/{code}" in Shell {
   live file = await Server.items.get(code)
@@ -15,7 +16,11 @@ view ItemScreen(code: Text) at "/items/{code}" in Shell {
   <title>"{code} · {@item.title}"</title>
   <header>
     <hgroup>
-      <p class="eyebrow"><span class="code">{code}</span> <span>{@item.kind.label}</span></p>
+      <p class="eyebrow">
+        <span class="code">{code}</span> <span>{@item.kind.label}</span> <StatusLabel
+          status={@item.status}
+        />
+      </p>
       <h1>{@item.title}</h1>
       if not @file.location.is_blank() { <p class="location">{@file.location}</p> }
     </hgroup>
@@ -28,6 +33,9 @@ view ItemScreen(code: Text) at "/items/{code}" in Shell {
   <CoverWarning file={@file}/>
   <Trace file={@file}/>
   <div class="item-columns">
+    <div class="stack">
+      <Verdicts file={@file}/>
+    </div>
     <aside class="stack">
       <Reviewers file={@file}/>
       <Contributors names={@item.contributors}/>

@@ -1,7 +1,7 @@
 // The small pieces that several screens show.
 import icons { Icon }
 import ../../src/register { Summary }
-import ../../src/state { Standing }
+import ../../src/state { Standing, Status }
 
 pub view ItemLink(code: Str) { <a class="code" href="/items/{code}">{code}</a> }
 
@@ -18,4 +18,14 @@ pub view Independent(item: Summary) {
 
 pub view StandingBadge(standing: Standing) {
   <span class="badge" class.success={standing is :independent}>{standing.label}</span>
+}
+
+pub view StatusLabel(status: Status) {
+  <span
+    class="status"
+    class.success={status is :verified}
+    class.danger={status is :changes_requested}
+  >
+    {status.label}
+  </span>
 }

@@ -1,5 +1,6 @@
 // Shows what signing on would do, before the person commits to it.
 import calls
+import locale
 import widgets/dialog
 import widgets/toasts
 import ../../src/signing_on { Effect, Preview }
@@ -36,6 +37,11 @@ view Consequences(preview: Preview, on.close) {
     <ul class="list effects">
       for effect in preview.effects { <EffectRow effect={effect}/> }
     </ul>
+    if not preview.commitment.voids.is_empty() {
+      <p class="alert warning">
+        "This voids your verdict on {locale.list(preview.commitment.voids)}."
+      </p>
+    }
     if preview.refusal is some(reason) { <p class="alert danger">{reason}</p> }
     <footer>
       <button type="button" on.click={on.close()}>"Cancel"</button>

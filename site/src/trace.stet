@@ -2,7 +2,7 @@
 import icons { Icon }
 import ../../src/items { ItemFile }
 import ../../src/register { Summary }
-import ./labels { Independent, ItemLink }
+import ./labels { Independent, ItemLink, StatusLabel }
 
 pub view Trace(file: ItemFile) {
   <div class="trace">
@@ -30,7 +30,7 @@ pub view Trace(file: ItemFile) {
 
 view Node(item: Summary) {
   <div class="node">
-    <div class="row"><ItemLink code={item.code}/></div>
+    <div class="row"><ItemLink code={item.code}/><StatusLabel status={item.status}/></div>
     <p>{item.title}</p>
     <small class="muted">
       if item.cover is :several { "Independent: " } <Independent item={item}/>
