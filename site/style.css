@@ -37,6 +37,14 @@ hgroup, .node { overflow-wrap: anywhere }
 .node > .row { justify-content: space-between }
 .current .node { border-color: var(--primary); box-shadow: inset 3px 0 var(--primary) }
 
+/* History */
+.timeline { margin: 0; padding: 0 0 0 0.25rem; list-style: none }
+.timeline li { position: relative; display: flex; flex-wrap: wrap; justify-content: space-between; gap: 0 1rem; margin: 0; padding: 0 0 0.875rem 1.125rem; border-left: 1px solid var(--border) }
+.timeline li:last-child { padding-bottom: 0 }
+.timeline li::before { content: ""; position: absolute; top: 0.45rem; left: -4px; width: 7px; height: 7px; border-radius: 50%; background: var(--primary) }
+.timeline time { font-size: 0.875em }
+.timeline small { flex-basis: 100% }
+
 /* Forms */
 .form { max-width: 42rem }
 .pair { display: grid; grid-template-columns: 1fr 1fr; gap: 1rem; align-items: start }

@@ -48,3 +48,18 @@ pub fn State.reviews_of(self, _user: User, code: Str) -> List<Review> {
 pub fn State.add_review(edit self, code: Str, take review: Review) {
   @reviews.insert((code, @reviews.count_under(code)), review)
 }
+
+// ## History, newest first
+
+pub fn State.history_of(self, _user: User, code: Str) -> List<Event> {
+  @history.all().under(code).reversed().values()
+}
+
+pub fn State.history_page(self, _user: User, cursor: Str, size: Int) -> store.Page<Event> {
+  @history.all_by(it => it.number).reversed().page(cursor, size, (_, event) => some(copy event))
+}
+
+pub fn State.log(edit self, tx: Tx, code: Str, take action: Action) {
+  number = @history.size()
+  @history.insert((code, number), Event { number, at: tx.now, actor_id: tx.user_id, code, action })
+}

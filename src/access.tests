@@ -17,6 +17,7 @@ test "each route keeps users apart" with scenarios {
     :shared("/_calls/register/*"),
     :shared("/_calls/reviews/*"),
     :shared("/_calls/signing_on/*"),
+    :shared("/_calls/history/*"),
     :shared("/_calls/team/*"),
   ])
 }

@@ -1,5 +1,6 @@
 // One item, with all that its screen shows.
 import server/backend { User }
+import ./history { Entry }
 import ./register { Summary, summarize }
 import ./reviews { ShownReview, Subject }
 import ./state { Standing, State }
@@ -17,6 +18,7 @@ pub data ItemFile {
   subject: Subject,
   reviews: List<ShownReview>,
   review_refusal: Text?,
+  history: List<Entry>,
 }
 
 export query get(user: User, db: State, code: Text) -> ItemFile {
@@ -31,6 +33,7 @@ export query get(user: User, db: State, code: Text) -> ItemFile {
     derived: register.summaries(db, user, derived),
     reviewers: reviewers.sorted_by(reviewer => Int(reviewer.standing)),
     my_standing: db.standing(user.id, item),
+    history: history.of_item(db, user, code),
     subject: reviews.subject(db, user, code),
     reviews: reviews.newest_first(db, user, code),
     review_refusal: reviews.refusal_for(db.standing(user.id, item)),

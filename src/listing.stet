@@ -22,7 +22,7 @@ export query sources(lead: Staff, db: State) -> List<Source> {
 }
 
 // Returns the code as it was saved.
-export mutation add(lead: Staff, edit db: State, edit _tx: Tx, new: NewItem) -> Text {
+export mutation add(lead: Staff, edit db: State, edit tx: Tx, new: NewItem) -> Text {
   user = User.of_staff(lead)
   code = new.code.upper_ascii()
   if db.is_listed(user, code) {
@@ -38,7 +38,9 @@ export mutation add(lead: Staff, edit db: State, edit _tx: Tx, new: NewItem) -> 
     qualified: [],
   }
 
-  db.put_item(code, with_qualified(db, item, new.qualified))
+  listed = with_qualified(db, item, new.qualified)
+  db.log(tx, code, :listed(listed.title, listed.qualified))
+  db.put_item(code, listed)
   code
 }
 

@@ -40,3 +40,12 @@ pub table Verdict   | label: Str {
 }
 
 pub data Review { reviewer_id: Text, verdict: Verdict, comment: Comment, at: Moment }
+
+pub type Action =
+  | listed(title: Text, qualified: List<Text>)
+  | signed_on
+  | reviewed(Verdict)
+  | voided(cause: Text)  // The code of the item that they signed on to.
+
+// An entry in the history. They're numbered in order across the whole register.
+pub data Event { number: Int, at: Moment, actor_id: Text, code: Text, action: Action }

@@ -62,6 +62,7 @@ export mutation record(
   }
 
   db.add_review(code, Review { reviewer_id: tx.user_id, verdict, comment, at: tx.now })
+  db.log(tx, code, :reviewed(verdict))
 }
 
 pub table refusal_for(standing: Standing) -> Str? {

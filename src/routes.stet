@@ -10,6 +10,7 @@ import ./team
 import ./signing_on
 import ./items
 import ./reviews
+import ./history
 import ./people
 import ./reset
 import ./state { database }
@@ -31,6 +32,7 @@ pub fn add(edit router: backend.Router) {
   signing_on.add_routes(edit router)
   items.add_routes(edit router)
   reviews.add_routes(edit router)
+  history.add_routes(edit router)
   people.add_routes(edit router)
   reset.add_routes(edit router)
   backend.add_sign_out(edit router, database)

@@ -66,3 +66,23 @@ fn only_adds_own_verdicts(user_id: Str, before: State, after: State) -> Bool {
       and after.is_independent(user_id, item)
   })
 }
+
+// ## History
+
+fn only_adds_own_events(user_id: Str, before: State, after: State) -> Bool {
+  after.history.all_changes(before.history, (_, old_event, new_event) => {
+    old_event is none and new_event is some(event) and event.actor_id == user_id
+  })
+}
+
+fn changes_are_recorded(before: State, after: State) -> Bool {
+  after.items.all_changes(before.items, (code, _, _) => has_new_event(code, before, after))
+    and after.reviews.all_changes(
+      before.reviews,
+      ((code, _), _, _) => has_new_event(code, before, after),
+    )
+}
+
+fn has_new_event(code: Str, before: State, after: State) -> Bool {
+  after.history.count_under(code) > before.history.count_under(code)
+}

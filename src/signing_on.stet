@@ -24,11 +24,15 @@ export query preview(user: User, db: State, code: Text) -> Preview {
 export mutation sign_on(user: User, edit db: State, edit tx: Tx, seen: Seen<Commitment>) {
   code = seen.value.code
   if db.item(user, code).contributors.has(tx.user_id) { return }
-  seen.check_unchanged(commitment_to(db, user, code))
+  commitment = commitment_to(db, user, code)
+  seen.check_unchanged(commitment)
   if not db.sign_on(tx.user_id, code) {
     reason = refusal_for(effects_of(db, user, code)) else panic("a refusal has a reason")
     fail calls.invalid(reason)
   }
+
+  db.log(tx, code, :signed_on)
+  for other in commitment.voids { db.log(tx, other, :voided(code)) }
 }
 
 fn commitment_to(db: State, user: User, code: Str) -> Commitment {

@@ -10,13 +10,14 @@ import server/backend { User }
 import server/members
 import server/saved_state { Tx }
 import server/store
-import ./records { Item, Person, Review, Verdict }
+import ./records { Action, Event, Item, Person, Review, Verdict }
 import ./roles { Role }
 
 pub type State {
   people: store.Table<Text, Person> = store.Table(),  // by account id
   items: store.Table<Text, Item, store.InMemory, ItemIndexes> = store.Table(),  // by code
   reviews: store.Table<(Text, Int), Review> = store.Table(),  // by code, and then in order
+  history: store.Table<(Text, Int), Event, store.InMemory, EventIndexes> = store.Table(),
 }
 
 pub State is store.Tables
@@ -27,6 +28,12 @@ pub ItemIndexes is store.Indexes<Text, Item> {
   fn add_keys(edit self, _code: Text, item: Item) {
     if item.source is some(source) { @source.add(source) }
   }
+}
+
+pub data EventIndexes { number: store.Index<Int> }
+
+pub EventIndexes is store.Indexes<(Text, Int), Event> {
+  fn add_keys(edit self, _key: (Text, Int), event: Event) { @number.add(event.number) }
 }
 
 pub const database = saved_state.Database<State>.new()
@@ -49,7 +56,7 @@ pub State is saved_state.Stored {
   // mutation ever does.
   fn rules(before: State, after: State, edit tx: Tx) {
     // A new table won't compile until it's listed here, as a reminder to give it rules.
-    State { people: _, items: _, reviews: _ } = after
+    State { people: _, items: _, reviews: _, history: _ } = after
 
     is_lead = tx.role >= Role.lead.rank()
 
@@ -88,5 +95,17 @@ pub State is saved_state.Stored {
       only_adds_own_verdicts(tx.user_id, before, after),
     )
     proved require kept_independence
+
+    kept_history = tx.keeps_rule(
+      "the history only gains the caller's own entries",
+      only_adds_own_events(tx.user_id, before, after),
+    )
+    proved require kept_history
+
+    kept_record = tx.keeps_rule(
+      "every change to an item is in the history",
+      changes_are_recorded(before, after),
+    )
+    proved require kept_record
   }
 }

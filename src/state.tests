@@ -20,6 +20,7 @@ fn sample_state() -> State {
     qualified: ["ann", "cy"],
   })
 
+  log_as(edit sample, "ann", "REQ")
   sample.add_review("REQ", approval_by("bo"))
   sample
 }
@@ -29,12 +30,24 @@ fn approval_by(reviewer_id: Str) -> Review {
 }
 
 // Returns the name of the first rule that the edit breaks, or "" if it's allowed.
-fn broken_by(user_id: Str, role: Role, make_edit: fn(edit State)) -> Text {
+fn broken_by_unlogged(user_id: Str, role: Role, make_edit: fn(edit State)) -> Text {
   before = sample_state()
   var after = copy before, tx = saved_state.fake_tx(user_id, Moment.epoch(), role.rank())
   make_edit(edit after)
   saved_state.run_rules(before, after, edit tx)
   if tx.broken_rule is some(rule) { "{rule.text()}" } else { "" }
+}
+
+// The same, for an edit that's put in each item's history.
+fn broken_by(user_id: Str, role: Role, make_edit: fn(edit State)) -> Text {
+  broken_by_unlogged(user_id, role, db => {
+    make_edit(edit db)
+    for code in ["REQ", "TEST", "NEW"] { log_as(edit db, user_id, code) }
+  })
+}
+
+fn log_as(edit db: State, user_id: Str, code: Str) {
+  db.log(saved_state.fake_tx(user_id, Moment.epoch()), code, :signed_on)
 }
 
 fn broken_by_item_edit(user_id: Str, role: Role, code: Str, make_edit: fn(edit Item)) -> Text {
@@ -109,4 +122,19 @@ test "a verdict is an independent reviewer's own, and never changes" {
   expect broken_by("bo", :admin, db => db.reviews.remove(("REQ", 0))) == rule
   reworded = Review { ..approval_by("bo"), comment: "Reworded" }
   expect broken_by("bo", :admin, db => db.reviews.put(("REQ", 0), reworded)) == rule
+}
+
+test "the history only gains the caller's own entries" {
+  rule = "the history only gains the caller's own entries"
+  expect broken_by("ann", :admin, db => log_as(edit db, "bo", "REQ")) == rule
+  expect broken_by_unlogged("ann", :admin, db => db.history.remove(("REQ", 0))) == rule
+  expect broken_by("ann", :admin, db => {
+    _ = db.history.update(("REQ", 0), event => { event.at += 1h })
+  }) == rule
+}
+
+test "every change to an item is in the history" {
+  rule = "every change to an item is in the history"
+  expect broken_by_unlogged("di", :engineer, db => { _ = db.sign_on("di", "REQ") }) == rule
+  expect broken_by_unlogged("bo", :engineer, db => db.add_review("REQ", approval_by("bo"))) == rule
 }

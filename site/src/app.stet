@@ -7,6 +7,7 @@ import ./account_screen
 import ./register_screen
 import ./new_item_screen
 import ./item_screen
+import ./history_screen
 import ./people_screen
 import ./reset_screens
 import ./sign_in { SignInForm }

@@ -2,6 +2,7 @@
 import avatar { Avatar }
 import icons { Icon }
 import ../../src/items { ItemFile }
+import ./history_screen { Timeline }
 import ./labels { StandingBadge, StatusLabel }
 import ./layout { Shell }
 import ./sign_on_dialog { SignOnDialog }
@@ -35,6 +36,7 @@ view ItemScreen(code: Text) at "/items/{code}" in Shell {
   <div class="item-columns">
     <div class="stack">
       <Verdicts file={@file}/>
+      <section class="card stack"><h2>"History"</h2><Timeline entries={@file.history}/></section>
     </div>
     <aside class="stack">
       <Reviewers file={@file}/>

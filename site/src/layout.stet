@@ -45,6 +45,9 @@ pub view Shell(children: view()) in Layout {
         <a href="/" aria-current={if is_at("") { "page" }}>
           <Icon name={icons.list_checks}/>"Register"
         </a>
+        <a href="/history" aria-current={if is_at("history") { "page" }}>
+          <Icon name={icons.history}/>"History"
+        </a>
         if @is_lead {
           <a href="/people" aria-current={if is_at("people") { "page" }}>
             <Icon name={icons.users}/>"People"

@@ -1,0 +1,51 @@
+// Who did what, and when.
+import server/backend { User }
+import ./records { Action, Event }
+import ./state { State }
+import ./team
+
+// It reads as "{actor} {verb} {code}", with the detail under that.
+pub data Entry { key number: Int, at: Moment, actor: Text, verb: Text, code: Text, detail: Text }
+
+// `next` is what to pass as `before` for the following page, if there is one.
+pub data HistoryPage { entries: List<Entry>, next: Text? }
+
+const page_size = 50
+
+export query recent(user: User, db: State, before: Text?) -> HistoryPage {
+  page = db.history_page(user, before else "", page_size)
+  HistoryPage { entries: page.items.map(event => describe(db, user, event)), next: page.next }
+}
+
+pub fn of_item(db: State, user: User, code: Str) -> List<Entry> {
+  db.history_of(user, code).map(event => describe(db, user, event))
+}
+
+fn describe(db: State, user: User, event: Event) -> Entry {
+  Entry {
+    number: event.number,
+    at: event.at,
+    actor: db.name_of(user, event.actor_id),
+    verb: verb_for(event.action),
+    code: event.code,
+    detail: detail_of(db, user, event.action),
+  }
+}
+
+table verb_for(action: Action) -> Str {
+  :listed(_, _)                 => "listed"
+  :signed_on                    => "signed on to"
+  :reviewed(:approved)          => "approved"
+  :reviewed(:changes_requested) => "requested changes to"
+  :voided(_)                    => "voided their verdict on"
+}
+
+fn detail_of(db: State, user: User, action: Action) -> Text {
+  match action {
+    :listed(title, qualified) => "“{title}”, with {names(db, user, qualified)} qualified."
+    :voided(cause) => "They signed on to {cause}."
+    else => ""
+  }
+}
+
+fn names(db: State, user: User, ids: [Text]) -> Text { team.names(db, user, ids).join(", ") }

@@ -1,0 +1,45 @@
+import test_tabs { css }
+import server/scenarios
+import ./crew { crew }
+import ./main { play }
+
+with scenarios
+
+test "the history has each change, newest first, and none that was refused" with test_tabs {
+  play(() => {
+    (lea, anne, bruno, _) = crew()
+    expect anne.open("/history").is_visible("Nothing has happened yet.")
+    lea.list("HLR-1", [bruno])
+    lea.list("TC-1", [anne, bruno], source: "HLR-1")
+    anne.approve("TC-1")
+    bruno.object("HLR-1")
+    anne.sign_on("HLR-1")
+    expect bruno.sign_on("TC-1") fails _
+
+    tab = bruno.open("/history")
+    expect tab.texts(css(".timeline p")) == [
+      "Anne voided their verdict on TC-1",
+      "Anne signed on to HLR-1",
+      "Bruno requested changes to HLR-1",
+      "Anne approved TC-1",
+      "Léa listed TC-1",
+      "Léa listed HLR-1",
+    ]
+
+    tab.visit("/items/TC-1")
+    expect tab.count(css(".timeline li")) == 3
+    expect tab.texts(css(".timeline small"))
+      == ["They signed on to HLR-1.", "“Stall warning”, with Anne, Bruno qualified."]
+  })
+}
+
+test "the second page of the history starts where the first ends" with test_tabs {
+  play(() => {
+    (lea, anne, _, _) = crew()
+    for number in 1..=52 { lea.list("HLR-{number}", [anne]) }
+    tab = anne.open("/history")
+    expect tab.texts(css(".timeline .code")) == List.filled_by(50, i => Text("HLR-{52 - i}"))
+    tab.click("Older")
+    expect tab.texts(css(".timeline .code")) == ["HLR-2", "HLR-1"]
+  })
+}
