@@ -63,3 +63,12 @@ pub fn State.log(edit self, tx: Tx, code: Str, take action: Action) {
   number = @history.size()
   @history.insert((code, number), Event { number, at: tx.now, actor_id: tx.user_id, code, action })
 }
+
+pub fn State.log_signing_on(edit self, tx: Tx, code: Str, voided: [Text]) {
+  @log(tx, code, :signed_on)
+  for other in voided {
+    invariant @history.count_in(:under(code)) > (old self).history.count_in(:under(code))
+
+    @log(tx, other, :voided(code))
+  }
+}

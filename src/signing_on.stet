@@ -31,8 +31,7 @@ export mutation sign_on(user: User, edit db: State, edit tx: Tx, seen: Seen<Comm
     fail calls.invalid(reason)
   }
 
-  db.log(tx, code, :signed_on)
-  for other in commitment.voids { db.log(tx, other, :voided(code)) }
+  db.log_signing_on(tx, code, commitment.voids)
 }
 
 fn commitment_to(db: State, user: User, code: Str) -> Commitment {
