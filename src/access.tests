@@ -18,6 +18,7 @@ test "each route keeps users apart" with scenarios {
     :shared("/_calls/reviews/*"),
     :shared("/_calls/signing_on/*"),
     :shared("/_calls/history/*"),
+    :shared("/_calls/revisions/*"),
     :shared("/_calls/team/*"),
   ])
 }
@@ -54,6 +55,7 @@ fn set_up_users(name: Str) -> Customer {
   clerk.list(code, [user, clerk, leaver])
   clerk.list("TC-{code}", [user, clerk, leaver], source: code)
   user.sign_on("TC-{code}")
+  user.revise("TC-{code}")
   Customer {
     people: [user.client],
     staff: [copy admin, copy clerk.client],  // They may see every user's data.

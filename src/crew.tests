@@ -8,6 +8,7 @@ import ./people { invited }
 import ./records { Code, Comment, Title, Verdict }
 import ./register { Summary }
 import ./reviews
+import ./revisions
 import ./roles { Role }
 import ./signing_on
 
@@ -70,4 +71,8 @@ pub fn Actor.approve(self, code: Str, comment: Comment = "") {
 
 pub fn Actor.object(self, code: Str, comment: Comment = "Give the tolerance.") {
   @client.send(@reviewing(code, :changes_requested, comment))
+}
+
+pub fn Actor.revise(self, code: Str, note: Comment = "Gave the tolerance.") {
+  @client.send(Server.revisions.issue(Seen.of(@file(code).subject), note))
 }

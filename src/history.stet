@@ -35,6 +35,7 @@ fn describe(db: State, user: User, event: Event) -> Entry {
 table verb_for(action: Action) -> Str {
   :listed(_, _)                 => "listed"
   :signed_on                    => "signed on to"
+  :revised(_, _)                => "revised"
   :reviewed(:approved)          => "approved"
   :reviewed(:changes_requested) => "requested changes to"
   :voided(_)                    => "voided their verdict on"
@@ -43,6 +44,7 @@ table verb_for(action: Action) -> Str {
 fn detail_of(db: State, user: User, action: Action) -> Text {
   match action {
     :listed(title, qualified) => "“{title}”, with {names(db, user, qualified)} qualified."
+    :revised(revision, note) => "Revision {revision}: {note}"
     :voided(cause) => "They signed on to {cause}."
     else => ""
   }

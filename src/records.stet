@@ -30,6 +30,7 @@ pub data Item {
   source: Text? = none,           // The code of the item that it directly derives from.
   qualified: List<Text>,          // The ids of those whom a lead has qualified to review it.
   contributors: List<Text> = [],  // The ids of those who have signed on.
+  revision: Int = 1,
 }
 
 pub type Comment = Text where it.char_count() <= 4_000, "Keep this to 4,000 characters."
@@ -39,11 +40,21 @@ pub table Verdict   | label: Str {
   changes_requested | "Changes requested"
 }
 
-pub data Review { reviewer_id: Text, verdict: Verdict, comment: Comment, at: Moment }
+// The revisions of an item and its source that a verdict is about.
+pub data Baseline { revision: Int, source_revision: Int? }
+
+pub data Review {
+  reviewer_id: Text,
+  baseline: Baseline,
+  verdict: Verdict,
+  comment: Comment,
+  at: Moment,
+}
 
 pub type Action =
   | listed(title: Text, qualified: List<Text>)
   | signed_on
+  | revised(revision: Int, note: Text)
   | reviewed(Verdict)
   | voided(cause: Text)  // The code of the item that they signed on to.
 

@@ -1,15 +1,16 @@
 // Recording a verdict on an item.
 import calls { Seen }
 import server/backend { Tx, User }
-import ./records { Comment, Review, Verdict }
+import ./records { Baseline, Comment, Review, Verdict }
 import ./state { Force, Standing, State }
 
 // What a reviewer was looking at when they decided.
-pub data Subject { code: Text, title: Text }
+pub data Subject { code: Text, title: Text, baseline: Baseline }
 
 pub data ShownReview {
   key number: Int,
   reviewer: Text,
+  revision: Int,
   verdict: Verdict,
   comment: Text,
   at: Moment,
@@ -18,7 +19,7 @@ pub data ShownReview {
 
 pub fn subject(db: State, user: User, code: Str) -> Subject {
   item = db.item(user, code)
-  Subject { code, title: item.title }
+  Subject { code, title: item.title, baseline: db.baseline(item) }
 }
 
 pub fn newest_first(db: State, user: User, code: Str) -> List<ShownReview> {
@@ -28,6 +29,7 @@ pub fn newest_first(db: State, user: User, code: Str) -> List<ShownReview> {
     shown.push(ShownReview {
       number,
       reviewer: db.name_of(user, review.reviewer_id),
+      revision: review.baseline.revision,
       verdict: review.verdict,
       comment: review.comment,
       at: review.at,
@@ -61,7 +63,14 @@ export mutation record(
     fail calls.invalid("Say what has to change.", field: "comment")
   }
 
-  db.add_review(code, Review { reviewer_id: tx.user_id, verdict, comment, at: tx.now })
+  db.add_review(code, Review {
+    reviewer_id: tx.user_id,
+    baseline: db.baseline(item),
+    verdict,
+    comment,
+    at: tx.now,
+  })
+
   db.log(tx, code, :reviewed(verdict))
 }
 

@@ -11,6 +11,7 @@ import ./signing_on
 import ./items
 import ./reviews
 import ./history
+import ./revisions
 import ./people
 import ./reset
 import ./state { database }
@@ -33,6 +34,7 @@ pub fn add(edit router: backend.Router) {
   items.add_routes(edit router)
   reviews.add_routes(edit router)
   history.add_routes(edit router)
+  revisions.add_routes(edit router)
   people.add_routes(edit router)
   reset.add_routes(edit router)
   backend.add_sign_out(edit router, database)

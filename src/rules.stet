@@ -6,7 +6,7 @@ part of state
 fn is_same_listing(before: State, after: State) -> Bool {
   after.items.all_changes(before.items, (_, old_item, new_item) => {
     (some(was), some(now)) = (old_item, new_item) else return false
-    now == Item { ..was, contributors: now.contributors }
+    now == Item { ..was, contributors: now.contributors, revision: now.revision }
   })
 }
 
@@ -52,6 +52,13 @@ fn derived_items_keep_a_reviewer(before: State, after: State) -> Bool {
     now.contributors == was.contributors or after.reach_of(code).all(other => {
       after.items.get(other) is some(item) and after.has_reviewer(item)
     })
+  })
+}
+
+fn only_revises_own(user_id: Str, before: State, after: State) -> Bool {
+  after.items.all_changes(before.items, (_, old_item, new_item) => {
+    (some(was), some(now)) = (old_item, new_item) else return true
+    now.revision == was.revision or (now.revision > was.revision and was.contributors.has(user_id))
   })
 }
 

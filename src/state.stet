@@ -10,7 +10,7 @@ import server/backend { User }
 import server/members
 import server/saved_state { Tx }
 import server/store
-import ./records { Action, Event, Item, Person, Review, Verdict }
+import ./records { Action, Baseline, Event, Item, Person, Review, Verdict }
 import ./roles { Role }
 
 pub type State {
@@ -107,5 +107,11 @@ pub State is saved_state.Stored {
       changes_are_recorded(before, after),
     )
     proved require kept_record
+
+    kept_revisions = tx.keeps_rule(
+      "only a contributor issues a new revision",
+      only_revises_own(tx.user_id, before, after),
+    )
+    proved require kept_revisions
   }
 }

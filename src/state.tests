@@ -26,7 +26,8 @@ fn sample_state() -> State {
 }
 
 fn approval_by(reviewer_id: Str) -> Review {
-  Review { reviewer_id, verdict: :approved, comment: "", at: Moment.epoch() }
+  baseline = Baseline { revision: 1, source_revision: none }
+  Review { reviewer_id, baseline, verdict: :approved, comment: "", at: Moment.epoch() }
 }
 
 // Returns the name of the first rule that the edit breaks, or "" if it's allowed.
@@ -137,4 +138,11 @@ test "every change to an item is in the history" {
   rule = "every change to an item is in the history"
   expect broken_by_unlogged("di", :engineer, db => { _ = db.sign_on("di", "REQ") }) == rule
   expect broken_by_unlogged("bo", :engineer, db => db.add_review("REQ", approval_by("bo"))) == rule
+}
+
+test "only a contributor issues a new revision" {
+  rule = "only a contributor issues a new revision"
+  expect broken_by_item_edit("ann", :engineer, "REQ", item => { item.revision = 2 }) == ""
+  expect broken_by_item_edit("ann", :engineer, "REQ", item => { item.revision = 0 }) == rule
+  expect broken_by_item_edit("lea", :admin, "REQ", item => { item.revision = 2 }) == rule
 }

@@ -6,6 +6,7 @@ pub table Force | label: Str {
   counts        | "Counts"
   void          | "Void"
   replaced      | "Replaced"
+  out_of_date   | "Out of date"
 }
 
 pub table Status    | label: Str {
@@ -21,18 +22,36 @@ pub fn State.force(self, item: Item, reviews: [Review], at: Size) -> Force {
   claim (result is :void) == not @wrote_neither(review.reviewer_id, item)
   claim (result is :counts)
     == (@wrote_neither(review.reviewer_id, item)
+      and @is_current(item, review.baseline)
       and every later in reviews[at + 1..] { later.reviewer_id != review.reviewer_id })
 
   id = reviews[at].reviewer_id
   if @standing(id, item) is :wrote_item | :wrote_source { return :void }
+  if not @is_current(item, reviews[at].baseline) { return :out_of_date }
   if reviews[at + 1..].any(later => later.reviewer_id == id) { :replaced } else { :counts }
 }
 
+pub fn State.baseline(self, item: Item) -> Baseline {
+  Baseline { revision: item.revision, source_revision: @source_of(item)?.revision }
+}
+
+fn State.is_current(self, item: Item, baseline: Baseline) -> Bool {
+  claim if result { baseline.revision == item.revision }
+  claim if result and item.source is some(code) and @items.row(code) is some(source) {
+    baseline.source_revision == source.revision
+  }
+
+  baseline == @baseline(item)
+}
+
 pub fn State.status(self, item: Item, reviews: [Review]) -> Status {
-  // Nothing is verified on the word of someone who helped write it or its source.
+  // Nothing is verified on the word of someone who helped write it or its source, or who saw an
+  // earlier revision.
   claim if result is :verified {
     any review in reviews {
-      review.verdict is :approved and @wrote_neither(review.reviewer_id, item)
+      review.verdict is :approved
+        and @wrote_neither(review.reviewer_id, item)
+        and @is_current(item, review.baseline)
     }
   }
 

@@ -5,28 +5,36 @@ import ../../src/items { ItemFile }
 import ./history_screen { Timeline }
 import ./labels { StandingBadge, StatusLabel }
 import ./layout { Shell }
+import ./revision_dialog { RevisionDialog }
 import ./sign_on_dialog { SignOnDialog }
 import ./trace { Trace }
 import ./verdicts { Verdicts }
 
+type Dialog = sign_on | revision
+
 view ItemScreen(code: Text) at "/items/{code}" in Shell {
   live file = await Server.items.get(code)
   live item = @file.summary
-  var is_signing_on = false
+  var opened: Dialog? = none
 
   <title>"{code} · {@item.title}"</title>
   <header>
     <hgroup>
       <p class="eyebrow">
-        <span class="code">{code}</span> <span>{@item.kind.label}</span> <StatusLabel
+        <span class="code">{code}</span> <span>{@item.kind.label}</span>
+        <span>"Revision {@file.subject.baseline.revision}"</span> <StatusLabel
           status={@item.status}
         />
       </p>
       <h1>{@item.title}</h1>
       if not @file.location.is_blank() { <p class="location">{@file.location}</p> }
     </hgroup>
-    if @file.my_standing is not :wrote_item {
-      <button on.click={@is_signing_on = true}>
+    if @file.my_standing is :wrote_item {
+      <button on.click={@opened = :revision}>
+        <Icon name={icons.git_commit_horizontal}/>"Issue a revision"
+      </button>
+    } else {
+      <button on.click={@opened = :sign_on}>
         <Icon name={icons.pen_line}/>"Sign on to contribute"
       </button>
     }
@@ -43,8 +51,10 @@ view ItemScreen(code: Text) at "/items/{code}" in Shell {
       <Contributors names={@item.contributors}/>
     </aside>
   </div>
-  if @is_signing_on {
-    <SignOnDialog code={code} on.close={@is_signing_on = false}/>
+  match @opened {
+    some(:sign_on) => <SignOnDialog code={code} on.close={@opened = none}/>
+    some(:revision) => <RevisionDialog subject={@file.subject} on.close={@opened = none}/>
+    none => {}
   }
 }
 

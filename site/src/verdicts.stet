@@ -33,13 +33,16 @@ view ReviewEntry(review: ShownReview) {
         >
           {review.verdict.label}
         </span>
-        <small class="muted end">{locale.date_time(review.at)}</small>
+        <small class="muted end">"Rev. {review.revision} · {locale.date_time(review.at)}"</small>
       </div>
       if not review.comment.is_blank() { <p class="comment">{review.comment}</p> }
       match review.force {
         :counts => {}
         :void => <small class="why danger">
           "Void, since {review.reviewer} then signed on to this item or its source."
+        </small>
+        :out_of_date => <small class="why">
+          "Out of date, since this item or its source has been revised."
         </small>
         :replaced => <small class="why">"Replaced by their later verdict."</small>
       }
