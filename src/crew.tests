@@ -1,5 +1,5 @@
 // The people that scenes use, and what they do.
-import calls { ExportCall, Seen }
+import calls { Edit, ExportCall, Seen }
 import test_tabs { BrowserTab }
 import server/scenarios { TestClient }
 import ./items
@@ -75,4 +75,13 @@ pub fn Actor.object(self, code: Str, comment: Comment = "Give the tolerance.") {
 
 pub fn Actor.revise(self, code: Str, note: Comment = "Gave the tolerance.") {
   @client.send(Server.revisions.issue(Seen.of(@file(code).subject), note))
+}
+
+pub fn Actor.qualifying(self, code: Str, qualified: [Actor]) -> ExportCall<listing.Details> {
+  seen = @file(code).details
+  Server.listing.update(code, Edit.of(seen, listing.Details { ..seen, qualified: ids(qualified) }))
+}
+
+pub fn Actor.qualify(self, code: Str, qualified: [Actor]) {
+  _ = @client.send(@qualifying(code, qualified))
 }

@@ -34,6 +34,9 @@ fn describe(db: State, user: User, event: Event) -> Entry {
 
 table verb_for(action: Action) -> Str {
   :listed(_, _)                 => "listed"
+  :retitled(_)                  => "changed the title of"
+  :relocated(_)                 => "changed the location of"
+  :requalified(_)               => "changed who is qualified for"
   :signed_on                    => "signed on to"
   :revised(_, _)                => "revised"
   :reviewed(:approved)          => "approved"
@@ -45,6 +48,8 @@ fn detail_of(db: State, user: User, action: Action) -> Text {
   match action {
     :listed(title, qualified) => "“{title}”, with {names(db, user, qualified)} qualified."
     :revised(revision, note) => "Revision {revision}: {note}"
+    :retitled(text) | :relocated(text) => "It's now “{text}”."
+    :requalified(qualified) => "Now qualified: {names(db, user, qualified)}."
     :voided(cause) => "They signed on to {cause}."
     else => ""
   }

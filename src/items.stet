@@ -1,6 +1,7 @@
 // One item, with all that its screen shows.
 import server/backend { User }
 import ./history { Entry }
+import ./listing { Details }
 import ./register { Summary, summarize }
 import ./reviews { ShownReview, Subject }
 import ./state { Standing, State }
@@ -10,7 +11,7 @@ pub data Reviewer { person: Colleague, standing: Standing }
 
 pub data ItemFile {
   summary: Summary,
-  location: Text,
+  details: Details,
   source: Summary?,
   derived: List<Summary>,
   reviewers: List<Reviewer>,  // All who are qualified, with the independent ones first.
@@ -28,7 +29,7 @@ export query get(user: User, db: State, code: Text) -> ItemFile {
   derived = db.with_derived(user, code).filter(other => other != code)
   ItemFile {
     summary: summarize(db, user, code),
-    location: item.location,
+    details: listing.details_of(item),
     source: item.source.map(source => summarize(db, user, source)),
     derived: register.summaries(db, user, derived),
     reviewers: reviewers.sorted_by(reviewer => Int(reviewer.standing)),

@@ -1,5 +1,5 @@
 // What a quality lead does to the register.
-import calls
+import calls { Edit }
 import server/backend { Staff, Tx, User }
 import ./records { Code, Item, Kind, Location, Title }
 import ./state { State }
@@ -42,6 +42,33 @@ export mutation add(lead: Staff, edit db: State, edit tx: Tx, new: NewItem) -> T
   db.log(tx, code, :listed(listed.title, listed.qualified))
   db.put_item(code, listed)
   code
+}
+
+pub data Details { title: Title, location: Location, qualified: List<Text> }
+
+pub fn details_of(item: Item) -> Details {
+  Details { title: item.title, location: item.location, qualified: item.qualified }
+}
+
+export mutation update(
+  lead: Staff,
+  edit db: State,
+  edit tx: Tx,
+  code: Text,
+  change: Edit<Details>,
+) -> Details {
+  was = db.item(User.of_staff(lead), code)
+  Details { title, location, qualified } = change.over(details_of(was))
+  var item = Item { ..was, title, location }
+  if title != was.title { db.log(tx, code, :retitled(title)) }
+  if location != was.location { db.log(tx, code, :relocated(location)) }
+  if not Set.of(qualified).same_as(Set.of(was.qualified)) {
+    item = with_qualified(db, item, qualified)
+    db.log(tx, code, :requalified(item.qualified))
+  }
+
+  if item != was { db.put_item(code, item) }
+  details_of(item)
 }
 
 // Someone who is named twice still counts as one reviewer.

@@ -1,3 +1,4 @@
+import tasks
 import test_tabs { css }
 import server/scenarios
 import ./crew { crew }
@@ -50,5 +51,57 @@ test "a lead lists an item by the form, which explains their mistakes" with test
 
     added = lea.summary("TC-1.2")
     expect added.kind is :test and added.source == "HLR-1" and added.independent == ["Chloé"]
+  })
+}
+
+test "a lead frees the last reviewer by qualifying another, but can't leave nobody" with test_tabs {
+  play(() => {
+    (lea, anne, bruno, chloe) = crew()
+    lea.list("HLR-1", [anne, bruno])
+    anne.sign_on("HLR-1")
+    expect lea.qualify("HLR-1", [anne]) fails e and e.message.starts_with("Qualify at least one")
+    expect bruno.qualify("HLR-1", [chloe]) fails e and e.kind is :forbidden
+    expect not bruno.open("/items/HLR-1").is_visible("Edit")
+
+    tab = lea.open("/items/HLR-1")
+    tab.click("Edit")
+    tab.type("Title", "Stick shaker")
+    tab.type(css("#qualified"), "chl")
+    tab.click(css("[role=option]", text: "Chloé"))
+    tab.click("Save")
+    expect tab.texts(css(".timeline small"))[..2]
+      == ["Now qualified: Anne, Bruno, Chloé.", "It's now “Stick shaker”."]
+    bruno.sign_on("HLR-1")
+    expect lea.summary("HLR-1").independent == ["Chloé"]
+  })
+}
+
+test "an edit from a screen that's behind doesn't undo another" {
+  play(() => {
+    (lea, anne, bruno, chloe) = crew()
+    lea.list("HLR-1", [anne])
+    stale = lea.qualifying("HLR-1", [anne, bruno])
+    lea.qualify("HLR-1", [chloe])
+    expect lea.client.send(stale) fails e and e.code == "changed_elsewhere"
+    expect lea.summary("HLR-1").independent == ["Chloé"]
+  })
+}
+
+test "if a lead drops one reviewer just as the other signs on, one of the two is refused" {
+  set_time_limit(2m)
+  play(() => {
+    (lea, anne, bruno, _) = crew()
+    lea.list("HLR-1", [anne, bruno])
+    (dropping, signing) = (lea.qualifying("HLR-1", [anne]), anne.signing_on("HLR-1"))
+    simulate(only: [], () => {
+      replies = tasks.map_index(2, i => if i == 0 {
+        lea.client.post_call(dropping)
+      } else {
+        anne.client.post_call(signing)
+      })
+
+      expect replies.count(reply => reply.status() == 200) == 1
+      expect lea.summary("HLR-1").cover is :one
+    })
   })
 }

@@ -53,6 +53,9 @@ pub data Review {
 
 pub type Action =
   | listed(title: Text, qualified: List<Text>)
+  | retitled(Text)
+  | relocated(Text)
+  | requalified(List<Text>)
   | signed_on
   | revised(revision: Int, note: Text)
   | reviewed(Verdict)

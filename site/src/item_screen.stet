@@ -1,7 +1,10 @@
 // One item: where it comes from, who has helped write it, and who can still review it.
 import avatar { Avatar }
 import icons { Icon }
+import ../../src/account
 import ../../src/items { ItemFile }
+import ../../src/team
+import ./edit_dialog { EditDialog }
 import ./history_screen { Timeline }
 import ./labels { StandingBadge, StatusLabel }
 import ./layout { Shell }
@@ -10,10 +13,12 @@ import ./sign_on_dialog { SignOnDialog }
 import ./trace { Trace }
 import ./verdicts { Verdicts }
 
-type Dialog = sign_on | revision
+type Dialog = sign_on | revision | details
 
 view ItemScreen(code: Text) at "/items/{code}" in Shell {
   live file = await Server.items.get(code)
+  live is_lead = await Server.account.is_lead()
+  live active = await Server.team.active()
   live item = @file.summary
   var opened: Dialog? = none
 
@@ -27,8 +32,16 @@ view ItemScreen(code: Text) at "/items/{code}" in Shell {
         />
       </p>
       <h1>{@item.title}</h1>
-      if not @file.location.is_blank() { <p class="location">{@file.location}</p> }
+      if not @file.details.location.is_blank() { <p class="location">{@file.details.location}</p> }
     </hgroup>
+    if @is_lead {
+      <button class="ghost" on.click={@opened = :details}>
+        <Icon name={icons.settings_2}/>"Edit"
+      </button>
+      <a class="button ghost" href="/new-item?source={code}">
+        <Icon name={icons.git_branch}/>"Derive an item"
+      </a>
+    }
     if @file.my_standing is :wrote_item {
       <button on.click={@opened = :revision}>
         <Icon name={icons.git_commit_horizontal}/>"Issue a revision"
@@ -54,6 +67,7 @@ view ItemScreen(code: Text) at "/items/{code}" in Shell {
   match @opened {
     some(:sign_on) => <SignOnDialog code={code} on.close={@opened = none}/>
     some(:revision) => <RevisionDialog subject={@file.subject} on.close={@opened = none}/>
+    some(:details) => <EditDialog file={@file} active={@active} on.close={@opened = none}/>
     none => {}
   }
 }
@@ -75,9 +89,7 @@ view CoverWarning(file: ItemFile) {
 
 view Reviewers(file: ItemFile) {
   <section class="card stack" id="reviewers">
-    <div class="row">
-      <h2>"Qualified reviewers"</h2>
-    </div>
+    <h2>"Qualified reviewers"</h2>
     <ul class="people">
       for reviewer in file.reviewers key reviewer.person.id {
         <li class.muted={reviewer.standing is not :independent}>

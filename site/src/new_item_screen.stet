@@ -11,7 +11,7 @@ import ./reviewer_picker { ReviewerPicker }
 view NewItemScreen(source: Text = "") at "/new-item" in Shell {
   live sources = await Server.listing.sources()
   live people = await Server.team.active()
-  var qualified = List<Option>()
+  var qualified = List<Text>()
 
   <title>"List an item"</title>
   <hgroup>
@@ -43,7 +43,12 @@ view NewItemScreen(source: Text = "") at "/new-item" in Shell {
       placeholder="A document and section, or a path (optional)"
     />
     <SourcePicker sources={@sources} initial={source}/>
-    <ReviewerPicker team={@people} chosen={edit @qualified}/>
+    <ReviewerPicker
+      people={@people}
+      name="qualified"
+      chosen={@qualified}
+      on.change={@qualified = value}
+    />
     <footer>
       <button type="button" on.click={router.push("/")}>"Cancel"</button>
       <button class="primary">"Add to the register"</button>

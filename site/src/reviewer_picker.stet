@@ -1,29 +1,31 @@
-// The field in which a lead chooses who is qualified. A form reads it as `qualified`.
+// The field in which a lead chooses who is qualified.
 import text_search
 import widgets/combobox { MultiSelect, Option }
 import ../../src/team { Colleague }
 
-pub view ReviewerPicker(team: List<Colleague>, edit chosen: List<Option>) {
+// `chosen` has the ids of some of `people`.
+pub view ReviewerPicker(
+  people: List<Colleague>,
+  chosen: List<Text>,
+  name: HtmlName? = none,
+  on.change: List<Text>,
+) {
   var search = ""
-  live matches = as_options(team.filter(person => text_search.contains(person.name, @search)))
+  live options = people.map(person => Option { value: person.id, label: person.name })
 
   <div class="picker">
     <label for="qualified">"Qualified reviewers"</label>
     <MultiSelect
       id="qualified"
-      name="qualified"
+      name={name}
       placeholder="Type a name"
-      chosen={@chosen}
-      options={@matches}
+      chosen={chosen.filter_map(id => @options.first_where(option => option.value == id))}
+      options={@options.filter(option => text_search.contains(option.label, @search))}
       on.search={@search = value}
-      on.change={@chosen = value}
+      on.change={on.change(value.map(option => option.value))}
     />
     <small class="muted">
       "Choose two or more if you can. Any of them who helps write the item or its source stops counting."
     </small>
   </div>
-}
-
-pub fn as_options(people: [Colleague]) -> List<Option> {
-  people.map(person => Option { value: person.id, label: person.name })
 }
