@@ -33,10 +33,31 @@ pub fn State.item(self, _user: User, code: Str) -> Item {
   @items.get(code) else fail calls.not_found("That item isn't in the register.")
 }
 
+// Returns an item that can still be changed.
+pub fn State.item_in_use(self, user: User, code: Str) -> Item {
+  item = @item(user, code)
+  if item.is_retired { fail calls.invalid("{code} has been retired.") }
+  item
+}
+
+pub fn State.in_use(self, user: User, codes: [Text]) -> List<Text> {
+  codes.filter(code => not @item(user, code).is_retired)
+}
+
+// Whether the item has nothing on record that has to be kept.
+pub fn State.is_unused(self, code: Str) -> Bool {
+  @items.get(code) is some(item)
+    and item.contributors.is_empty()
+    and not item.is_retired
+    and @reviews.count_under(code) == 0
+    and @items.count_by(it => it.source, code) == 0
+}
+
 // An item's code, and then those of the items derived directly from it.
 pub fn State.with_derived(self, _user: User, code: Str) -> List<Text> { @reach_of(code) }
 
 pub fn State.put_item(edit self, code: Str, take item: Item) { @items.put(code, item) }
+pub fn State.remove_item(edit self, code: Str) { @items.remove(code) }
 
 // ## Verdicts
 

@@ -4,7 +4,7 @@ import server/two_worlds
 import ./account { joined, signed_in }
 import ./crew { hire }
 import ./main { play }
-import ./people { invited }
+import ./people { id_of, invited }
 
 // This fails if a user can see or change what's another's, or use what's only for staff. It finds
 // each export by itself. What the whole team shares is listed here.
@@ -45,6 +45,11 @@ const only_for_admins = """
   /_calls/people/set_disabled
   """
 
+const only_for_the_team = """
+  /_calls/* except /_calls/account/join /_calls/account/sign_in /_calls/reset/* /_calls/session
+  /_calls/sign_out
+  """
+
 // This is called for each of two users, on one server. If the test can't make an export work, it
 // prints a line to add here, and a release waits for that.
 fn set_up_users(name: Str) -> Customer {
@@ -56,11 +61,14 @@ fn set_up_users(name: Str) -> Customer {
   clerk.list("TC-{code}", [user, clerk, leaver], source: code)
   user.sign_on("TC-{code}")
   user.revise("TC-{code}")
+  clerk.list("SPARE-{code}", [user])
+  admin.send(Server.people.invite("Newcomer", "new-{name}@example.com", :engineer))
+  admin.send(Server.people.withdraw(id_of(admin, "new-{name}")))
   Customer {
     people: [user.client],
     staff: [copy admin, copy clerk.client],  // They may see every user's data.
-    staff_only: ["/_calls/people/*", "/_calls/listing/*"],
-    refused: [(signed_out, "/_calls/account/my_name"), (clerk.client, only_for_admins)],
+    staff_only: ["/_calls/people/*", "/_calls/listing/*", "/_calls/retiring/*"],
+    refused: [(signed_out, only_for_the_team), (clerk.client, only_for_admins)],
     leavers: [(leaver.client, admin.new_call(Server.people.set_disabled(leaver.id, true)))],
   }
 }

@@ -7,6 +7,7 @@ import ./listing { NewItem }
 import ./people { invited }
 import ./records { Code, Comment, Title, Verdict }
 import ./register { Summary }
+import ./retiring
 import ./reviews
 import ./revisions
 import ./roles { Role }
@@ -84,4 +85,12 @@ pub fn Actor.qualifying(self, code: Str, qualified: [Actor]) -> ExportCall<listi
 
 pub fn Actor.qualify(self, code: Str, qualified: [Actor]) {
   _ = @client.send(@qualifying(code, qualified))
+}
+
+pub fn Actor.remove(self, code: Str) {
+  @client.send(Server.retiring.remove(Seen.of(@file(code).subject)))
+}
+
+pub fn Actor.retire(self, code: Str) {
+  @client.send(Server.retiring.retire(Seen.of(@file(code).subject)))
 }

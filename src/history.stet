@@ -37,6 +37,8 @@ table verb_for(action: Action) -> Str {
   :retitled(_)                  => "changed the title of"
   :relocated(_)                 => "changed the location of"
   :requalified(_)               => "changed who is qualified for"
+  :retired                      => "retired"
+  :removed                      => "removed"
   :signed_on                    => "signed on to"
   :revised(_, _)                => "revised"
   :reviewed(:approved)          => "approved"

@@ -72,17 +72,20 @@ fn State.reach_of(self, code: Str) -> List<Text> {
   codes
 }
 
-// Whether nobody else is independent for the item.
+// Whether the item needs a reviewer, and nobody else is independent for it.
 fn State.depends_on(self, id: Str, code: Str) -> Bool {
   item = @items.get(code) else return false
-  not item.qualified.any(other => other != id and @is_independent(other, item))
+  not item.is_retired
+    and not item.qualified.any(other => other != id and @is_independent(other, item))
 }
 
 // Returns false, and changes nothing, if it would leave an item with nobody to review it.
 pub fn State.sign_on(edit self, id: Str, code: Str) -> Bool {
   // It's refused just when it has to be.
   claim result == every other: Text {
-    if (old self).items.row(other) is some(item) and (other == code or item.source == code) {
+    if (old self).items.row(other) is some(item)
+        and not item.is_retired
+        and (other == code or item.source == code) {
       any reviewer in item.qualified { reviewer != id and (old self).can_review(reviewer, item) }
     }
   }

@@ -12,6 +12,7 @@ pub data Reviewer { person: Colleague, standing: Standing }
 pub data ItemFile {
   summary: Summary,
   details: Details,
+  is_unused: Bool,
   source: Summary?,
   derived: List<Summary>,
   reviewers: List<Reviewer>,  // All who are qualified, with the independent ones first.
@@ -30,6 +31,7 @@ export query get(user: User, db: State, code: Text) -> ItemFile {
   ItemFile {
     summary: summarize(db, user, code),
     details: listing.details_of(item),
+    is_unused: db.is_unused(code),
     source: item.source.map(source => summarize(db, user, source)),
     derived: register.summaries(db, user, derived),
     reviewers: reviewers.sorted_by(reviewer => Int(reviewer.standing)),
@@ -37,6 +39,10 @@ export query get(user: User, db: State, code: Text) -> ItemFile {
     history: history.of_item(db, user, code),
     subject: reviews.subject(db, user, code),
     reviews: reviews.newest_first(db, user, code),
-    review_refusal: reviews.refusal_for(db.standing(user.id, item)),
+    review_refusal: if item.is_retired {
+      "This item has been retired."
+    } else {
+      reviews.refusal_for(db.standing(user.id, item))
+    },
   }
 }

@@ -18,7 +18,7 @@ pub data Source { key code: Text, title: Text }
 // The items that a new one can derive from.
 export query sources(lead: Staff, db: State) -> List<Source> {
   user = User.of_staff(lead)
-  db.codes(user).map(code => Source { code, title: db.item(user, code).title })
+  db.in_use(user, db.codes(user)).map(code => Source { code, title: db.item(user, code).title })
 }
 
 // Returns the code as it was saved.
@@ -29,8 +29,8 @@ export mutation add(lead: Staff, edit db: State, edit tx: Tx, new: NewItem) -> T
     fail calls.invalid("{code} is already in the register.", field: "code")
   }
 
-  if new.source is some(source) { _ = db.item(user, source) }
-  item = Item {
+  if new.source is some(source) { _ = db.item_in_use(user, source) }
+  var item = Item {
     kind: new.kind,
     title: new.title,
     location: new.location,
@@ -38,9 +38,9 @@ export mutation add(lead: Staff, edit db: State, edit tx: Tx, new: NewItem) -> T
     qualified: [],
   }
 
-  listed = with_qualified(db, item, new.qualified)
-  db.log(tx, code, :listed(listed.title, listed.qualified))
-  db.put_item(code, listed)
+  set_qualified(db, edit item, new.qualified)
+  db.log(tx, code, :listed(item.title, item.qualified))
+  db.put_item(code, item)
   code
 }
 
@@ -57,13 +57,13 @@ export mutation update(
   code: Text,
   change: Edit<Details>,
 ) -> Details {
-  was = db.item(User.of_staff(lead), code)
+  was = db.item_in_use(User.of_staff(lead), code)
   Details { title, location, qualified } = change.over(details_of(was))
   var item = Item { ..was, title, location }
   if title != was.title { db.log(tx, code, :retitled(title)) }
   if location != was.location { db.log(tx, code, :relocated(location)) }
   if not Set.of(qualified).same_as(Set.of(was.qualified)) {
-    item = with_qualified(db, item, qualified)
+    set_qualified(db, edit item, qualified)
     db.log(tx, code, :requalified(item.qualified))
   }
 
@@ -72,15 +72,13 @@ export mutation update(
 }
 
 // Someone who is named twice still counts as one reviewer.
-fn with_qualified(db: State, item: Item, ids: [Text]) -> Item {
+fn set_qualified(db: State, edit item: Item, ids: [Text]) {
   if ids.any(id => not db.is_active(id) and not item.qualified.has(id)) {
     fail calls.invalid("You can only qualify people who have joined and can still sign in.")
   }
 
-  changed = Item { ..item, qualified: Set.of(ids).into_list() }
-  if not db.has_reviewer(changed) {
+  item.qualified = Set.of(ids).into_list()
+  if not db.has_reviewer(item) {
     fail calls.invalid("Qualify at least one person who is independent for this item.")
   }
-
-  changed
 }

@@ -61,10 +61,11 @@ test "a lead frees the last reviewer by qualifying another, but can't leave nobo
     anne.sign_on("HLR-1")
     expect lea.qualify("HLR-1", [anne]) fails e and e.message.starts_with("Qualify at least one")
     expect bruno.qualify("HLR-1", [chloe]) fails e and e.kind is :forbidden
-    expect not bruno.open("/items/HLR-1").is_visible("Edit")
+    expect not bruno.open("/items/HLR-1").is_visible("Manage")
 
     tab = lea.open("/items/HLR-1")
-    tab.click("Edit")
+    tab.click("Manage")
+    tab.click("Edit details and reviewers")
     tab.type("Title", "Stick shaker")
     tab.type(css("#qualified"), "chl")
     tab.click(css("[role=option]", text: "Chloé"))

@@ -31,6 +31,7 @@ pub data Item {
   qualified: List<Text>,          // The ids of those whom a lead has qualified to review it.
   contributors: List<Text> = [],  // The ids of those who have signed on.
   revision: Int = 1,
+  is_retired: Bool = false,
 }
 
 pub type Comment = Text where it.char_count() <= 4_000, "Keep this to 4,000 characters."
@@ -56,6 +57,8 @@ pub type Action =
   | retitled(Text)
   | relocated(Text)
   | requalified(List<Text>)
+  | retired
+  | removed
   | signed_on
   | revised(revision: Int, note: Text)
   | reviewed(Verdict)

@@ -11,6 +11,7 @@ pub table Cover | label: Str {
   nobody        | "Nobody left"
   one           | "One left"
   several       | "Several"
+  not_needed    | "Not needed"
 }
 
 // `contributors` and `independent` have people's names.
@@ -37,7 +38,7 @@ pub fn summarize(db: State, user: User, code: Str) -> Summary {
     source: item.source,
     contributors: team.names(db, user, item.contributors),
     independent: team.names(db, user, independent),
-    cover: cover_by(independent.size),
+    cover: if item.is_retired { :not_needed } else { cover_by(independent.size) },
     status: db.status(item, db.reviews_of(user, code)),
   }
 }

@@ -56,7 +56,7 @@ export mutation record(
   comment: Comment,
 ) {
   code = seen.value.code
-  item = db.item(user, code)
+  item = db.item_in_use(user, code)
   if refusal_for(db.standing(tx.user_id, item)) is some(reason) { fail calls.forbidden(reason) }
   seen.check_unchanged(subject(db, user, code))
   if verdict is :changes_requested and comment.is_blank() {

@@ -7,7 +7,7 @@ import ./state { State }
 
 export mutation issue(user: User, edit db: State, edit tx: Tx, seen: Seen<Subject>, note: Comment) {
   code = seen.value.code
-  var item = db.item(user, code)
+  var item = db.item_in_use(user, code)
   if not item.contributors.has(tx.user_id) {
     fail calls.forbidden("Sign on to this item before you revise it.")
   }

@@ -12,6 +12,7 @@ import ./items
 import ./reviews
 import ./history
 import ./revisions
+import ./retiring
 import ./people
 import ./reset
 import ./state { database }
@@ -35,6 +36,7 @@ pub fn add(edit router: backend.Router) {
   reviews.add_routes(edit router)
   history.add_routes(edit router)
   revisions.add_routes(edit router)
+  retiring.add_routes(edit router)
   people.add_routes(edit router)
   reset.add_routes(edit router)
   backend.add_sign_out(edit router, database)

@@ -17,6 +17,14 @@ fn items_stay_put(before: State, after: State) -> Bool {
   })
 }
 
+fn records_are_kept(before: State, after: State) -> Bool {
+  after.items.all_old_rows(before.items, item => not item.is_retired)
+    and after.items.all_changes(
+      before.items,
+      (code, _, new_item) => new_item is not none or before.is_unused(code),
+    )
+}
+
 // ## Signing on
 
 fn contributors_stay(before: State, after: State) -> Bool {
@@ -50,7 +58,7 @@ fn derived_items_keep_a_reviewer(before: State, after: State) -> Bool {
   after.items.all_changes(before.items, (code, old_item, new_item) => {
     (some(was), some(now)) = (old_item, new_item) else return true
     now.contributors == was.contributors or after.reach_of(code).all(other => {
-      after.items.get(other) is some(item) and after.has_reviewer(item)
+      after.items.get(other) is some(item) and (item.is_retired or after.has_reviewer(item))
     })
   })
 }
@@ -70,6 +78,7 @@ fn only_adds_own_verdicts(user_id: Str, before: State, after: State) -> Bool {
       and new_review is some(review)
       and review.reviewer_id == user_id
       and after.items.get(code) is some(item)
+      and not item.is_retired
       and after.is_independent(user_id, item)
   })
 }

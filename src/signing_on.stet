@@ -23,7 +23,7 @@ export query preview(user: User, db: State, code: Text) -> Preview {
 // first already signed on.
 export mutation sign_on(user: User, edit db: State, edit tx: Tx, seen: Seen<Commitment>) {
   code = seen.value.code
-  if db.item(user, code).contributors.has(tx.user_id) { return }
+  if db.item_in_use(user, code).contributors.has(tx.user_id) { return }
   commitment = commitment_to(db, user, code)
   seen.check_unchanged(commitment)
   if not db.sign_on(tx.user_id, code) {
@@ -42,7 +42,7 @@ fn commitment_to(db: State, user: User, code: Str) -> Commitment {
 }
 
 fn effects_of(db: State, user: User, code: Str) -> List<Effect> {
-  db.with_derived(user, code).map(other => {
+  db.in_use(user, db.with_derived(user, code)).map(other => {
     remaining = db.independent_for(db.item(user, other)).filter(id => id != user.id)
     Effect { code: other, remaining: team.names(db, user, remaining) }
   })

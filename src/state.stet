@@ -113,5 +113,11 @@ pub State is saved_state.Stored {
       only_revises_own(tx.user_id, before, after),
     )
     proved require kept_revisions
+
+    kept_items = tx.keeps_rule(
+      "a used item isn't removed, and a retired one isn't changed",
+      records_are_kept(before, after),
+    )
+    proved require kept_items
   }
 }

@@ -146,3 +146,18 @@ test "only a contributor issues a new revision" {
   expect broken_by_item_edit("ann", :engineer, "REQ", item => { item.revision = 0 }) == rule
   expect broken_by_item_edit("lea", :admin, "REQ", item => { item.revision = 2 }) == rule
 }
+
+test "a used item isn't removed, and a retired one isn't changed" {
+  var before = sample_state()
+  unused = before.items.get("TEST") else never
+  use = each("none", "verdict", "derived item", "retirement")
+  if use == "verdict" { before.add_review("TEST", approval_by("cy")) }
+  if use == "derived item" { before.put_item("NEW", Item { ..unused, source: "TEST" }) }
+  if use == "retirement" { before.put_item("TEST", Item { ..unused, is_retired: true }) }
+
+  var after = copy before
+  after.put_item("TEST", Item { ..unused, title: "Other" })
+  expect records_are_kept(before, after) == (use != "retirement")
+  after.remove_item("TEST")
+  expect records_are_kept(before, after) == (use == "none")
+}

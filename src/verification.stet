@@ -13,6 +13,7 @@ pub table Status    | label: Str {
   changes_requested | "Changes requested"
   awaiting_review   | "Awaiting review"
   verified          | "Verified"
+  retired           | "Retired"
 }
 
 // `reviews` has all of the item's, oldest first.
@@ -62,6 +63,7 @@ pub fn State.status(self, item: Item, reviews: [Review]) -> Status {
     }
   }
 
+  if item.is_retired { return :retired }
   if @has_verdict(item, reviews, :changes_requested) { return :changes_requested }
   if @has_verdict(item, reviews, :approved) { :verified } else { :awaiting_review }
 }

@@ -8,6 +8,7 @@ import ./edit_dialog { EditDialog }
 import ./history_screen { Timeline }
 import ./labels { StandingBadge, StatusLabel }
 import ./layout { Shell }
+import ./manage_menu { ManageMenu }
 import ./revision_dialog { RevisionDialog }
 import ./sign_on_dialog { SignOnDialog }
 import ./trace { Trace }
@@ -34,22 +35,17 @@ view ItemScreen(code: Text) at "/items/{code}" in Shell {
       <h1>{@item.title}</h1>
       if not @file.details.location.is_blank() { <p class="location">{@file.details.location}</p> }
     </hgroup>
-    if @is_lead {
-      <button class="ghost" on.click={@opened = :details}>
-        <Icon name={icons.settings_2}/>"Edit"
-      </button>
-      <a class="button ghost" href="/new-item?source={code}">
-        <Icon name={icons.git_branch}/>"Derive an item"
-      </a>
-    }
-    if @file.my_standing is :wrote_item {
-      <button on.click={@opened = :revision}>
-        <Icon name={icons.git_commit_horizontal}/>"Issue a revision"
-      </button>
-    } else {
-      <button on.click={@opened = :sign_on}>
-        <Icon name={icons.pen_line}/>"Sign on to contribute"
-      </button>
+    if @item.status is not :retired {
+      if @is_lead { <ManageMenu file={@file} on.edit={@opened = :details}/> }
+      if @file.my_standing is :wrote_item {
+        <button on.click={@opened = :revision}>
+          <Icon name={icons.git_commit_horizontal}/>"Issue a revision"
+        </button>
+      } else {
+        <button on.click={@opened = :sign_on}>
+          <Icon name={icons.pen_line}/>"Sign on to contribute"
+        </button>
+      }
     }
   </header>
   <CoverWarning file={@file}/>
@@ -79,7 +75,7 @@ view CoverWarning(file: ItemFile) {
     <p class="alert danger">
       "Nobody is left to review this item. No one can sign on to {places} until a quality lead qualifies a reviewer."
     </p>
-  } else if file.summary.independent is [name] {
+  } else if file.summary.cover is :one and file.summary.independent is [name] {
     who = if file.my_standing is :independent { "You are" } else { "{name} is" }
     <p class="alert warning">
       "{who} the last independent reviewer of this item, and so can't sign on to {places}."

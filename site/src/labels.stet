@@ -12,6 +12,7 @@ pub view Independent(item: Summary) {
   match item.cover {
     :nobody => <span class="badge danger"><Icon name={icons.octagon_alert}/>"Nobody left"</span>
     :one => <span class="badge warning"><Icon name={icons.triangle_alert}/>"Only {names}"</span>
+    :not_needed => <span class="muted">"Needs no reviewer"</span>
     :several => <span>{names}</span>
   }
 }

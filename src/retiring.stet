@@ -1,0 +1,31 @@
+// Taking an item out of use. One that was listed by mistake is removed, which frees its identifier.
+// One that has been used is retired, and keeps its record.
+import calls { Seen }
+import server/backend { Staff, Tx, User }
+import ./reviews { Subject }
+import ./state { State }
+
+export mutation remove(lead: Staff, edit db: State, edit tx: Tx, seen: Seen<Subject>) {
+  code = seen.value.code
+  seen.check_unchanged(reviews.subject(db, User.of_staff(lead), code))
+  if not db.is_unused(code) {
+    fail calls.invalid("{code} now has a record that must be kept, so it can't be removed.")
+  }
+
+  db.remove_item(code)
+  db.log(tx, code, :removed)
+}
+
+export mutation retire(lead: Staff, edit db: State, edit tx: Tx, seen: Seen<Subject>) {
+  (user, code) = (User.of_staff(lead), seen.value.code)
+  var item = db.item_in_use(user, code)
+  seen.check_unchanged(reviews.subject(db, user, code))
+  derived = db.in_use(user, db.with_derived(user, code)).filter(other => other != code)
+  if not derived.is_empty() {
+    fail calls.invalid("First retire or remove what derives from it: {derived.join(", ")}.")
+  }
+
+  item.is_retired = true
+  db.put_item(code, item)
+  db.log(tx, code, :retired)
+}
