@@ -92,9 +92,11 @@ pub fn State.sign_on(edit self, id: Str, code: Str) -> Bool {
 
   claim if result and (old self).items.row(code) is not none { @wrote(id, code) }
 
-  // No item anywhere in the register loses its last reviewer.
+  // No item in use, anywhere in the register, loses its last reviewer.
   claim every other: Text {
-    if (old self).items.row(other) is some(was) and (old self).has_reviewer(was) {
+    if (old self).items.row(other) is some(was)
+        and not was.is_retired
+        and (old self).has_reviewer(was) {
       @items.row(other) is some(now) and @has_reviewer(now)
     }
   }

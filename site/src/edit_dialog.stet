@@ -10,6 +10,7 @@ import ./reviewer_picker { ReviewerPicker }
 pub view EditDialog(file: ItemFile, active: List<Colleague>, on.close) {
   live code = file.summary.code
   live leavers = file.reviewers.map(it => it.person).filter(person => not active.has(person))
+  live people = active + @leavers
   var draft = Draft.of(file.details)
 
   <dialog.Dialog aria-label="Edit {@code}" on.close={on.close()}>
@@ -26,7 +27,7 @@ pub view EditDialog(file: ItemFile, active: List<Colleague>, on.close) {
       <Field label="Where to find it" value={edit @draft.location}/>
       <div form-part={edit @draft.qualified}>
         <ReviewerPicker
-          people={active + @leavers}
+          people={@people}
           chosen={@draft.qualified.value() else []}
           on.change={@draft.qualified.set(value)}
         />
