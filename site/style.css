@@ -3,12 +3,21 @@
 /* As on a flight deck, amber is a caution and red is a warning. The rest is blue and gray. */
 @palette { color: #1f56b0; gray: cool }
 
-:root { --radius: 6px; --night: #0e1d38 }
+:root { --radius: 6px; --night: #0e1d38; --caution: light-dark(#935700, #f5b942) }
 
 .shell > header { background: var(--night) }
 .shell > main { max-width: 84rem }
 .code { font-family: ui-monospace, "DejaVu Sans Mono", monospace; font-size: 0.92em; font-weight: 600; white-space: nowrap }
 .person { display: inline-flex; align-items: center; gap: 0.5rem; color: inherit; text-decoration: none }
+
+/* The register */
+.stats > div { position: relative }
+.stats a { color: inherit; text-decoration: none }
+.stats a::after { content: ""; position: absolute; inset: 0 }
+.stats a:hover { text-decoration: underline }
+.stats .caution :is(dt, dd) { color: var(--caution) }
+.item-name { display: grid; color: inherit; font-weight: 400; text-decoration: none }
+.item-name .code { color: var(--primary-text) }
 
 /* An item */
 .eyebrow { display: flex; flex-wrap: wrap; align-items: center; gap: 0.25rem 1rem }
