@@ -5,22 +5,25 @@
 
 :root { --radius: 6px; --night: #0e1d38; --caution: light-dark(#935700, #f5b942) }
 
-.shell > header { background: var(--night) }
-.shell > main { max-width: 84rem }
+.shell > header, .shell > header > nav { background: var(--night) }
+.shell > header nav a[aria-current] { background: #ffffff1f }
+.alert { max-width: none }
+:is(.node, .review, .timeline, dialog form) :is(p, ul) { margin: 0 }
 .code { font-family: ui-monospace, "DejaVu Sans Mono", monospace; font-size: 0.92em; font-weight: 600; white-space: nowrap }
 .person { display: inline-flex; align-items: center; gap: 0.5rem; color: inherit; text-decoration: none }
 
 /* The register */
+.stats { margin-bottom: 1.5rem }
 .stats > div { position: relative }
 .stats a { color: inherit; text-decoration: none }
 .stats a::after { content: ""; position: absolute; inset: 0 }
 .stats a:hover { text-decoration: underline }
 .stats .caution :is(dt, dd) { color: var(--caution) }
-.item-name { display: grid; color: inherit; font-weight: 400; text-decoration: none }
+.item-name { display: grid; padding-block: 0.375rem; color: inherit; font-weight: 400; text-decoration: none }
 .item-name .code { color: var(--primary-text) }
 
 /* An item */
-.eyebrow { display: flex; flex-wrap: wrap; align-items: center; gap: 0.25rem 1rem }
+.eyebrow { display: flex; flex-wrap: wrap; align-items: center; gap: 0.25rem 1rem; margin-bottom: 0.375rem }
 .eyebrow .code { color: var(--primary-text) }
 hgroup, .node { overflow-wrap: anywhere }
 .item-columns { display: grid; grid-template-columns: minmax(0, 1fr) 25rem; gap: 1.5rem; align-items: start }
@@ -28,6 +31,7 @@ hgroup, .node { overflow-wrap: anywhere }
 .people { display: grid; gap: 0.625rem; margin: 0; padding: 0; list-style: none }
 .people li { display: flex; align-items: center; gap: 0.625rem }
 .people .name { flex: 1 }
+.effects li { align-items: baseline }
 .effects .end { text-align: end }
 
 .review { display: grid; grid-template-columns: auto minmax(0, 1fr); gap: 0.75rem; align-items: start }
@@ -35,7 +39,8 @@ hgroup, .node { overflow-wrap: anywhere }
 .review.lapsed { color: var(--muted-foreground) }
 .review.lapsed .verdict { text-decoration: line-through }
 .comment { white-space: pre-wrap; overflow-wrap: anywhere }
-.your-turn { padding-top: 1rem; border-top: 1px solid var(--border) }
+.your-turn .row { --gap: 1.5rem }
+.your-turn { max-width: none; padding-top: 1rem; border-top: 1px solid var(--border) }
 
 .trace { display: grid; grid-template-columns: 1fr auto 1fr auto 1fr; gap: 0.75rem; align-items: start; padding: 1rem; border-radius: calc(var(--radius) * 1.5); background: var(--muted) }
 .trace > div { display: grid; gap: 0.5rem; max-height: 22rem; overflow-y: auto }
@@ -58,6 +63,7 @@ hgroup, .node { overflow-wrap: anywhere }
 .form { max-width: 42rem }
 .pair { display: grid; grid-template-columns: 1fr 1fr; gap: 1rem; align-items: start }
 .picker { display: grid; gap: 0.375rem }
+input#source { width: 100% }
 
 /* Signing in */
 .doorway { display: grid; grid-template-columns: 1fr 1fr; min-height: 100dvh }

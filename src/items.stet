@@ -16,6 +16,7 @@ pub data ItemFile {
   source: Summary?,
   derived: List<Summary>,
   reviewers: List<Reviewer>,  // All who are qualified, with the independent ones first.
+  barred: List<Text>,         // The ids of those who helped write it or its source.
   my_standing: Standing,
   subject: Subject,
   reviews: List<ShownReview>,
@@ -35,6 +36,7 @@ export query get(user: User, db: State, code: Text) -> ItemFile {
     source: item.source.map(source => summarize(db, user, source)),
     derived: register.summaries(db, user, derived),
     reviewers: reviewers.sorted_by(reviewer => Int(reviewer.standing)),
+    barred: db.everyone(user).filter(id => db.standing(id, item) is :wrote_item | :wrote_source),
     my_standing: db.standing(user.id, item),
     history: history.of_item(db, user, code),
     subject: reviews.subject(db, user, code),

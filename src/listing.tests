@@ -66,6 +66,7 @@ test "a lead frees the last reviewer by qualifying another, but can't leave nobo
     tab = lea.open("/items/HLR-1")
     tab.click("Manage")
     tab.click("Edit details and reviewers")
+    expect tab.is_visible("Anne (barred)") and not tab.is_visible("Bruno (barred)")
     tab.type("Title", "Stick shaker")
     tab.type(css("#qualified"), "chl")
     tab.click(css("[role=option]", text: "Chloé"))

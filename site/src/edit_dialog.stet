@@ -28,6 +28,7 @@ pub view EditDialog(file: ItemFile, active: List<Colleague>, on.close) {
       <div form-part={edit @draft.qualified}>
         <ReviewerPicker
           people={@people}
+          barred={file.barred}
           chosen={@draft.qualified.value() else []}
           on.change={@draft.qualified.set(value)}
         />

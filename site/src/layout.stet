@@ -20,7 +20,9 @@ pub view Layout(children: view()) {
 }
 
 // Goes around the screens that a visitor can see.
-pub view Doorway(children: view()) in Layout {
+pub view Doorway(children: view()) in Layout { <Entrance>children()</Entrance> }
+
+pub view Entrance(children: view()) {
   <main class="doorway">
     <div class="pitch">
       <p class="wordmark"><Icon name={icons.scan_eye}/>"Second Regard"</p>
@@ -42,7 +44,7 @@ pub view Shell(children: view()) in Layout {
     <header class="dark">
       <a class="brand" href="/"><Icon name={icons.scan_eye}/>"Second Regard"</a>
       <nav>
-        <a href="/" aria-current={if is_at("") { "page" }}>
+        <a href="/" aria-current={if is_at("") or is_at("items") or is_at("new-item") { "page" }}>
           <Icon name={icons.list_checks}/>"Register"
         </a>
         <a href="/history" aria-current={if is_at("history") { "page" }}>

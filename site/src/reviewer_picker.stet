@@ -3,15 +3,19 @@ import text_search
 import widgets/combobox { MultiSelect, Option }
 import ../../src/team { Colleague }
 
-// `chosen` has the ids of some of `people`.
+// `chosen` and `barred` have the ids of some of `people`.
 pub view ReviewerPicker(
   people: List<Colleague>,
   chosen: List<Text>,
+  barred: List<Text> = [],
   name: HtmlName? = none,
   on.change: List<Text>,
 ) {
   var search = ""
-  live options = people.map(person => Option { value: person.id, label: person.name })
+  live options = people.map(person => Option {
+    value: person.id,
+    label: if barred.has(person.id) { "{person.name} (barred)" } else { person.name },
+  })
 
   <div class="picker">
     <label for="qualified">"Qualified reviewers"</label>

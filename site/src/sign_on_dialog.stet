@@ -31,18 +31,19 @@ view Consequences(preview: Preview, on.close) {
     }
   >
     <p>
-      "You could never review these items, or any that's later derived directly from this one. "
+      "This bars you from reviewing the items below, and any that's later derived directly from {preview.commitment.code}. "
       <strong>"It can't be undone."</strong>
     </p>
     <ul class="list effects">
       for effect in preview.effects { <EffectRow effect={effect}/> }
     </ul>
-    if not preview.commitment.voids.is_empty() {
+    if preview.refusal is some(reason) {
+      <p class="alert danger">{reason}</p>
+    } else if not preview.commitment.voids.is_empty() {
       <p class="alert warning">
         "This voids your verdict on {locale.list(preview.commitment.voids)}."
       </p>
     }
-    if preview.refusal is some(reason) { <p class="alert danger">{reason}</p> }
     <footer>
       <button type="button" on.click={on.close()}>"Cancel"</button>
       <button class="primary" disabled={preview.refusal is not none}>"Sign on for good"</button>
