@@ -51,6 +51,11 @@ hgroup, .node { overflow-wrap: anywhere }
 .node > .row { justify-content: space-between }
 .current .node { border-color: var(--primary); box-shadow: inset 3px 0 var(--primary) }
 
+/* My desk */
+.desk { display: grid; grid-template-columns: repeat(auto-fit, minmax(min(18rem, 100%), 1fr)); gap: 1rem; align-items: start }
+.tray { display: grid; gap: 0.5rem; padding: 1rem; border-radius: calc(var(--radius) * 1.5); background: var(--muted) }
+.tray h2 { font-size: 1rem }
+
 /* History */
 .timeline { margin: 0; padding: 0 0 0 0.25rem; list-style: none }
 .timeline li { position: relative; display: flex; flex-wrap: wrap; justify-content: space-between; gap: 0 1rem; margin: 0; padding: 0 0 0.875rem 1.125rem; border-left: 1px solid var(--border) }

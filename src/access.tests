@@ -19,6 +19,7 @@ test "each route keeps users apart" with scenarios {
     :shared("/_calls/signing_on/*"),
     :shared("/_calls/history/*"),
     :shared("/_calls/revisions/*"),
+    :shared("/_calls/desk/*"),
     :shared("/_calls/team/*"),
   ])
 }

@@ -13,6 +13,7 @@ import ./reviews
 import ./history
 import ./revisions
 import ./retiring
+import ./desk
 import ./people
 import ./reset
 import ./state { database }
@@ -37,6 +38,7 @@ pub fn add(edit router: backend.Router) {
   history.add_routes(edit router)
   revisions.add_routes(edit router)
   retiring.add_routes(edit router)
+  desk.add_routes(edit router)
   people.add_routes(edit router)
   reset.add_routes(edit router)
   backend.add_sign_out(edit router, database)

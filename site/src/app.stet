@@ -8,6 +8,7 @@ import ./register_screen
 import ./new_item_screen
 import ./item_screen
 import ./history_screen
+import ./desk_screen
 import ./people_screen
 import ./reset_screens
 import ./sign_in { SignInForm }

@@ -47,6 +47,9 @@ pub view Shell(children: view()) in Layout {
         <a href="/" aria-current={if is_at("") or is_at("items") or is_at("new-item") { "page" }}>
           <Icon name={icons.list_checks}/>"Register"
         </a>
+        <a href="/desk" aria-current={if is_at("desk") { "page" }}>
+          <Icon name={icons.inbox}/>"My desk"
+        </a>
         <a href="/history" aria-current={if is_at("history") { "page" }}>
           <Icon name={icons.history}/>"History"
         </a>

@@ -28,7 +28,7 @@ pub view Trace(file: ItemFile) {
   </div>
 }
 
-view Node(item: Summary) {
+pub view Node(item: Summary) {
   <div class="node">
     <div class="row"><ItemLink code={item.code}/><StatusLabel status={item.status}/></div>
     <p>{item.title}</p>
