@@ -56,6 +56,16 @@ hgroup, .node { overflow-wrap: anywhere }
 .tray { display: grid; gap: 0.5rem; padding: 1rem; border-radius: calc(var(--radius) * 1.5); background: var(--muted) }
 .tray h2 { font-size: 1rem }
 
+/* The matrix */
+.legend { --gap: 0.5rem 1.25rem }
+.legend > span { display: inline-flex; align-items: center; gap: 0.5rem }
+.matrix .item-name { width: min(20rem, 36vw) }
+.matrix tr > :nth-child(n + 3) { text-align: center; white-space: normal }
+.mark { display: inline-grid; place-items: center; width: 1.875rem; height: 1.875rem; border-radius: var(--radius); color: var(--muted-foreground); vertical-align: middle }
+.mark-independent { background: light-dark(#dcf5e4, #12351f); color: light-dark(#0b6b31, #6fdc96) }
+.mark-wrote_item, .mark-wrote_source { background: color-mix(in srgb, currentColor 14%, transparent) }
+.mark.last { background: #f5b942; color: #3b2500 }
+
 /* History */
 .timeline { margin: 0; padding: 0 0 0 0.25rem; list-style: none }
 .timeline li { position: relative; display: flex; flex-wrap: wrap; justify-content: space-between; gap: 0 1rem; margin: 0; padding: 0 0 0.875rem 1.125rem; border-left: 1px solid var(--border) }

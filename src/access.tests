@@ -20,6 +20,7 @@ test "each route keeps users apart" with scenarios {
     :shared("/_calls/history/*"),
     :shared("/_calls/revisions/*"),
     :shared("/_calls/desk/*"),
+    :shared("/_calls/matrix/*"),
     :shared("/_calls/team/*"),
   ])
 }

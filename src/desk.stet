@@ -1,7 +1,6 @@
 // What needs one person's attention.
 import server/backend { User }
 import ./register { Summary }
-import ./reviews
 import ./state { State }
 
 pub data Desk {

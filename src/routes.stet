@@ -14,6 +14,7 @@ import ./history
 import ./revisions
 import ./retiring
 import ./desk
+import ./matrix
 import ./people
 import ./reset
 import ./state { database }
@@ -39,6 +40,7 @@ pub fn add(edit router: backend.Router) {
   revisions.add_routes(edit router)
   retiring.add_routes(edit router)
   desk.add_routes(edit router)
+  matrix.add_routes(edit router)
   people.add_routes(edit router)
   reset.add_routes(edit router)
   backend.add_sign_out(edit router, database)

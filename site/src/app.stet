@@ -9,6 +9,7 @@ import ./new_item_screen
 import ./item_screen
 import ./history_screen
 import ./desk_screen
+import ./matrix_screen
 import ./people_screen
 import ./reset_screens
 import ./sign_in { SignInForm }

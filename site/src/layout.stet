@@ -50,6 +50,9 @@ pub view Shell(children: view()) in Layout {
         <a href="/desk" aria-current={if is_at("desk") { "page" }}>
           <Icon name={icons.inbox}/>"My desk"
         </a>
+        <a href="/matrix" aria-current={if is_at("matrix") { "page" }}>
+          <Icon name={icons.grid_3x3}/>"Matrix"
+        </a>
         <a href="/history" aria-current={if is_at("history") { "page" }}>
           <Icon name={icons.history}/>"History"
         </a>
