@@ -1,9 +1,10 @@
-// What staff and admins do to other people's accounts. Each can change those of a lower rank, and
+// What leads and admins do to other people's accounts. Each can change those of a lower rank, and
 // admins can also demote or disable each other. Nobody can change their own, so an admin is always
 // left.
 //
 // Nothing here sets a password or an address, since whoever can do that can sign in as anyone, and
 // read what's private to them. People choose their own passwords, by a link that's mailed to them.
+import fields
 import server/backend { After, Staff, Tx, User }
 import server/members
 import server/password_reset
@@ -35,12 +36,18 @@ pub data Person {
   is_invited: Bool,
   is_disabled: Bool,
   may_change: Bool,
+  last_reviewer_of: List<Text>,
 }
 
+pub Person is fields.Fields
+
 export query list(staff: Staff) -> List<Person> {
+  (db, user) = (database.state(), User.of_staff(staff))
+  held = items_by_last_reviewer(db, user)
   database.members().list().items.map(member => Person {
     id: member.id,
-    name: database.state().name_of(User.of_staff(staff), member.id),
+    name: db.name_of(user, member.id),
+    last_reviewer_of: held.get(member.id) else [],
     email: member.name,
     role: roles.with_rank(member.role),
     is_invited: member.invited,
@@ -48,6 +55,15 @@ export query list(staff: Staff) -> List<Person> {
     may_change: member.role < staff.role
       or (member.role == staff.role and staff.role >= Role.admin.rank() and member.id != staff.id),
   })
+}
+
+fn items_by_last_reviewer(db: State, user: User) -> Map<Text, List<Text>> {
+  var held = Map<Text, List<Text>>()
+  for code in db.in_use(user, db.codes(user)) {
+    if db.independent_for(db.item(user, code)) is [id] { held.get_or_insert(id, []).push(code) }
+  }
+
+  held
 }
 
 // Adds a member, and mails them a link. Until they've used it, inviting them again sends a new one.

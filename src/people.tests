@@ -1,8 +1,9 @@
-import test_tabs { open_tab }
+import test_tabs { css, open_tab }
 import server/scenarios { TestClient, anonymous, checkpoint }
 import ./account { mailed_code, signed_in }
 import ./main { play }
 import ./people
+import ./programme { programme }
 import ./reset
 import ./roles { Role }
 
@@ -19,7 +20,7 @@ pub fn id_of(staff: TestClient, name: Str) -> Text {
   copy (everyone.first_where(it => it.email == "{name}@example.com") else panic("not listed")).id
 }
 
-test "an admin invites someone as staff, demotes them, and disables them"
+test "an admin invites someone as a lead, demotes them, and disables them"
     with scenarios, test_tabs {
   play(() => {
     (office, since) = (signed_in("admin").open_tab("/account"), checkpoint())
@@ -32,14 +33,17 @@ test "an admin invites someone as staff, demotes them, and disables them"
 
     ann = signed_in("ann")
     expect ann.send(Server.people.list()).size == 2
-    office.click("Make ann@example.com engineer")
+    for button in ["Manage ann@example.com", "Make engineer"] { office.click(button) }
     expect ann.send(Server.people.list()) fails e and e.kind is :forbidden
-    office.click("Disable ann@example.com")
+    for button in ["Manage ann@example.com", "Disable", "Disable their account"] {
+      office.click(button)
+    }
+
     expect ann.send(Server.people.list()) fails e and e.kind is :signed_out
   })
 }
 
-test "staff can't give a role, or change their equals or an admin" with scenarios {
+test "leads can't give a role, or change their equals or an admin" with scenarios {
   play(() => {
     ((ann, _), _) = (invited("ann", :lead), invited("bo", :lead))
     inviting = Server.people.invite("cy", "cy@example.com", :lead)
@@ -56,5 +60,20 @@ test "an admin can disable another, even the first, but not themselves" with sce
     ann.send(Server.people.set_disabled(id_of(ann, "admin"), true))
     expect first.send(Server.people.list()) fails e and e.kind is :signed_out
     expect ann.send(Server.people.set_disabled(ann_id, true)) fails e and e.kind is :forbidden
+  })
+}
+
+test "a lead is warned before they disable a last reviewer" with scenarios, test_tabs {
+  play(() => {
+    lea = programme().0
+    tab = lea.open("/people")
+    expect tab.texts(css("tbody .code")) == ["HLR-9", "TC-101"]
+    for button in ["Manage chloe@example.com", "Disable"] { tab.click(button) }
+    expect tab.has_text(css("dialog"), "Nobody will be left to review HLR-9 and TC-101")
+    tab.click("Disable their account")
+    expect lea.summary("HLR-9").cover is :nobody
+    expect tab.texts(css("tbody .code")) == ["HLR-10"]
+    for button in ["Manage chloe@example.com", "Enable"] { tab.click(button) }
+    expect lea.summary("HLR-9").cover is :one
   })
 }

@@ -2,7 +2,11 @@
 // in place of `User` refuses anyone whose rank is below a quality lead's.
 import calls
 
-pub type Role = engineer | lead | admin
+pub table Role | label: Str {
+  engineer     | "Engineer"
+  lead         | "Quality lead"
+  admin        | "Admin"
+}
 
 // The gap is for roles that you add later, since a saved rank can't change its meaning.
 pub table Role.rank(self) -> Int {

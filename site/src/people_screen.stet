@@ -1,4 +1,11 @@
-// The staff's list of accounts. For anyone else the query is refused, and they get the error page.
+// The leads' list of accounts. For anyone else the query is refused, and they get the error page.
+import avatar { Avatar }
+import icons { Icon }
+import locale
+import extra/data_table { column }
+import widgets/dialog
+import widgets/menus { Menu, MenuItem }
+import widgets/toasts
 import ../../src/account
 import ../../src/people { Person }
 import ../../src/roles { Role }
@@ -7,70 +14,116 @@ import ./layout { Field, Shell }
 view PeopleScreen() at "/people" in Shell {
   live everyone = await Server.people.list()
   live is_admin = await Server.account.is_admin()
+  live columns = [
+    column("name", "Name"),
+    column("email", "Email"),
+    column("role", "Role"),
+    column("last_reviewer_of", "Last reviewer of", sortable: false, cell_class: "wrap"),
+    data_table.actions_column("Actions"),
+  ]
+  live table = data_table.table(@everyone, person => person.id, @columns, default_sort: "name")
 
   <title>"People"</title>
-  <h1>"People"</h1>
-  <ul class="list">
-    for person in @everyone { <PersonRow person={person} is_admin={@is_admin}/> }
-  </ul>
-  <h2>"Invite someone"</h2>
+  <header>
+    <h1>"People"</h1>
+    <data_table.Search table={@table}/>
+  </header>
+  <data_table.Table table={@table} label="Accounts">
+    view cell(person, field) {
+      <Cell person={person} field={field} is_admin={@is_admin}/>
+    }
+  </data_table.Table>
+  <data_table.Footer table={@table}/>
+  <InvitationForm is_admin={@is_admin}/>
+}
+
+view Cell(person: Person, field: Str, is_admin: Bool) {
+  match field {
+    "name" => <span class="person">
+      <Avatar name={person.name}/>
+      {person.name}
+      if person.is_invited { <span class="badge">"Invited"</span> }
+      if person.is_disabled { <span class="badge danger">"Disabled"</span> }
+    </span>
+    "email" => "{person.email}"
+    "role" => "{person.role.label}"
+    "last_reviewer_of" => <div class="row">
+      for code in person.last_reviewer_of {
+        <a class="badge warning code" href="/items/{code}">{code}</a>
+      }
+    </div>
+    else => if person.may_change { <AccountMenu person={person} is_admin={is_admin}/> }
+  }
+}
+
+view AccountMenu(person: Person, is_admin: Bool) {
+  action disable() {
+    skip if running
+
+    detail = if person.last_reviewer_of.is_empty() {
+      "They'll be signed out, and will stop counting as a reviewer. Their verdicts stay."
+    } else {
+      "Nobody will be left to review {locale.list(person.last_reviewer_of)} until you qualify someone else."
+    }
+
+    if await dialog.confirm(
+      "Disable {person.name}?",
+      detail,
+      accept: "Disable their account",
+      is_destructive: true,
+    ) {
+      await Server.people.set_disabled(person.id, true)
+    }
+  }
+
+  <Menu aria-label="Manage {person.email}" class="ghost icon">
+    view label() { <Icon name={icons.ellipsis}/> }
+    for role in Role.all.filter(it => is_admin and it != person.role) key role {
+      <MenuItem on.click={await Server.people.set_role(person.id, role)}>
+        "Make {role.label.lower_ascii()}"
+      </MenuItem>
+    }
+    if person.is_disabled {
+      <MenuItem on.click={await Server.people.set_disabled(person.id, false)}>"Enable"</MenuItem>
+    } else {
+      <MenuItem on.click={disable()}>"Disable"</MenuItem>
+    }
+    if person.is_invited {
+      <MenuItem on.click={await Server.people.withdraw(person.id)}>
+        "Withdraw the invitation"
+      </MenuItem>
+    }
+  </Menu>
+}
+
+view InvitationForm(is_admin: Bool) {
   <form
-    class="card"
+    class="card form"
     on.submit={
       await Server.people.invite(form)
       form.reset()
+      toasts.show("The invitation is on its way.", kind: :success)
     }
   >
-    <Field label="Their name" name="name" required autocomplete="off"/>
-    <Field label="Their email" name="email" type="email" required autocomplete="off"/>
+    <h2>"Invite someone"</h2>
+    <div class="pair">
+      <Field label="Their name" name="name" required autocomplete="off"/>
+      <Field label="Their email" name="email" type="email" required autocomplete="off"/>
+    </div>
     <label>
       "Their role"
       <select name="role">
-        for role in Role.all.filter(it => @is_admin or it is :engineer) key role {
-          <option value={role}>{role.name}</option>
+        for role in Role.all.filter(it => is_admin or it is :engineer) key role {
+          <option value={role}>{role.label}</option>
         }
       </select>
     </label>
-    if @is_admin {
-      <p class="muted">"An admin can demote or disable any other admin, including you."</p>
-    }
+    <p class="muted">
+      if is_admin {
+        "An admin can demote or disable any other admin, including you. "
+      }
+      "Give each person just one account, since a second would look independent of the first."
+    </p>
     <button class="primary">"Invite"</button>
   </form>
-}
-
-view PersonRow(person: Person, is_admin: Bool) {
-  <li tabindex="-1">
-    <div>
-      "{person.name} ({person.email})"
-      <small>
-        {person.role.name}
-        if person.is_invited { ", invited" }
-      </small>
-    </div>
-    if person.may_change {
-      for role in Role.all.filter(it => is_admin and it != person.role) key role {
-        <button
-          aria-label="Make {person.email} {role.name}"
-          on.click={await Server.people.set_role(person.id, role)}
-        >
-          "Make {role.name}"
-        </button>
-      }
-      verb = if person.is_disabled { "Enable" } else { "Disable" }
-      <button
-        aria-label="{verb} {person.email}"
-        on.click={await Server.people.set_disabled(person.id, not person.is_disabled)}
-      >
-        {verb}
-      </button>
-      if person.is_invited {
-        <button
-          aria-label="Delete {person.email}"
-          on.click={await Server.people.withdraw(person.id)}
-        >
-          "Delete"
-        </button>
-      }
-    }
-  </li>
 }
