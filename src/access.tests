@@ -21,6 +21,7 @@ test "each route keeps users apart" with scenarios {
     :shared("/_calls/revisions/*"),
     :shared("/_calls/desk/*"),
     :shared("/_calls/matrix/*"),
+    :shared("/register.csv"),
     :shared("/_calls/team/*"),
   ])
 }

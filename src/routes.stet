@@ -15,6 +15,7 @@ import ./revisions
 import ./retiring
 import ./desk
 import ./matrix
+import ./evidence
 import ./people
 import ./reset
 import ./state { database }
@@ -41,6 +42,7 @@ pub fn add(edit router: backend.Router) {
   retiring.add_routes(edit router)
   desk.add_routes(edit router)
   matrix.add_routes(edit router)
+  evidence.add_routes(edit router)
   people.add_routes(edit router)
   reset.add_routes(edit router)
   backend.add_sign_out(edit router, database)

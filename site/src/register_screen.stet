@@ -42,6 +42,9 @@ view RegisterScreen(
         "Each item is checked by someone who helped write neither it nor the item it derives from."
       </p>
     </hgroup>
+    <a class="button ghost wide-only" href="/register.csv" download="register.csv">
+      <Icon name={icons.download}/>"Download"
+    </a>
     if @is_lead {
       <a class="button primary" href="/new-item"><Icon name={icons.plus}/>"List an item"</a>
     }

@@ -1,0 +1,60 @@
+// The register as a spreadsheet, to hand to an auditor.
+import csv
+import server/backend { User }
+import server/http { Request }
+import server/sheets
+import server/verbs { Verbs }
+import ./register { Summary }
+import ./reviews
+import ./state { database, State }
+import ./team
+
+pub fn add_routes(edit router: backend.Router) {
+  router.read("GET /register.csv", (user: User, request: Request) => {
+    database.read(request, db => {
+      filled = sheet(db, user) catch _ { panic("every item that the register names is in it") }
+      sheets.download("register.csv", filled)
+    })
+  })
+}
+
+const headings: List<Text> = [
+  "Item",
+  "Kind",
+  "Title",
+  "Revision",
+  "Derives from",
+  "Contributors",
+  "Contributors to its source",
+  "Independent",
+  "Status",
+  "Approved by",
+]
+
+fn sheet(db: State, user: User) -> csv.Writer {
+  var writer = csv.Writer.for_people(';')  // A French spreadsheet expects semicolons.
+  writer.write_row(headings)
+  for summary in register.summaries(db, user, db.codes(user)) {
+    writer.write_row(row(db, user, summary))
+  }
+
+  writer
+}
+
+fn row(db: State, user: User, summary: Summary) -> List<Text> {
+  source_contributors = summary.source.map(code => db.item(user, code).contributors) else []
+  approvals = reviews.newest_first(db, user, summary.code)
+    .filter(review => review.verdict is :approved and review.force is :counts)
+  [
+    summary.code,
+    summary.kind.label,
+    summary.title,
+    "{db.item(user, summary.code).revision}",
+    summary.source else "",
+    summary.contributors.join(", "),
+    team.names(db, user, source_contributors).join(", "),
+    summary.independent.join(", "),
+    summary.status.label,
+    approvals.map(review => review.reviewer).join(", "),
+  ]
+}
