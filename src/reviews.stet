@@ -5,7 +5,7 @@ import ./records { Baseline, Comment, Review, Verdict }
 import ./state { Force, Standing, State }
 
 // What a reviewer was looking at when they decided.
-pub data Subject { code: Text, title: Text, baseline: Baseline }
+pub data Subject { code: Text, title: Text, location: Text, source: Text?, baseline: Baseline }
 
 pub data ShownReview {
   key number: Int,
@@ -19,7 +19,13 @@ pub data ShownReview {
 
 pub fn subject(db: State, user: User, code: Str) -> Subject {
   item = db.item(user, code)
-  Subject { code, title: item.title, baseline: db.baseline(item) }
+  Subject {
+    code,
+    title: item.title,
+    location: item.location,
+    source: item.source,
+    baseline: db.baseline(item),
+  }
 }
 
 pub fn newest_first(db: State, user: User, code: Str) -> List<ShownReview> {

@@ -74,6 +74,18 @@ test "a verdict still counts after its reviewer leaves" {
   })
 }
 
+test "a verdict doesn't land on another item that has taken the same identifier" {
+  play(() => {
+    (lea, anne, _, _) = crew()
+    for code in ["HLR-1", "HLR-2"] { lea.list(code, [anne]) }
+    lea.list("TC-1", [anne], source: "HLR-1")
+    stale = anne.reviewing("TC-1", :approved)
+    lea.remove("TC-1")
+    lea.list("TC-1", [anne], source: "HLR-2")
+    expect anne.client.send(stale) fails e and e.code == "changed_elsewhere"
+  })
+}
+
 test "someone who approves and signs on at once never verifies their own work" {
   set_time_limit(2m)
   play(() => {
