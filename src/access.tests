@@ -58,7 +58,8 @@ const only_for_the_team = """
 fn set_up_users(name: Str) -> Customer {
   (user, signed_out, admin) = (hire(name, name), joined("old-{name}"), signed_in("admin"))
   expect signed_out.post("/_calls/sign_out", "").status() == 204
-  (clerk, leaver) = (hire("clerk-{name}", "Clerk", :lead), hire("left-{name}", "Leaver", :lead))
+  (clerk, leaver) =
+    (hire("clerk-{name}", "Clerk {name}", :lead), hire("left-{name}", "Leaver {name}", :lead))
   code = name.upper_ascii()
   clerk.list(code, [user, clerk, leaver])
   clerk.list("TC-{code}", [user, clerk, leaver], source: code)

@@ -4,7 +4,9 @@
 //
 // Nothing here sets a password or an address, since whoever can do that can sign in as anyone, and
 // read what's private to them. People choose their own passwords, by a link that's mailed to them.
+import calls
 import fields
+import unicode
 import server/backend { After, Staff, Tx, User }
 import server/members
 import server/password_reset
@@ -81,7 +83,20 @@ Invitation is backend.Change {
     if @role is not :engineer { roles.check_at_least(staff.role, :admin) }
     member = password_reset.invite(edit tx, @email, members.as_staff(staff), database)
     members.set_role(edit tx, member.id, @role.rank(), members.as_staff(staff), database)
+    check_name_is_free(db, User.of_staff(staff), member.id, @name)
     db.put_person(member.id, records.Person { name: @name, has_joined: false })
+  }
+}
+
+// Verdicts and the history show only names, so two people mustn't share one.
+fn check_name_is_free(db: State, user: User, own_id: Str, name: Str) {
+  wanted = unicode.name_key(name)
+  if db.everyone(user)
+      .any(id => id != own_id and unicode.name_key(db.name_of(user, id)) == wanted) {
+    fail calls.invalid(
+      "Someone already has that name. If this is another person, add an initial.",
+      field: "name",
+    )
   }
 }
 

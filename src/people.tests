@@ -77,3 +77,16 @@ test "a lead is warned before they disable a last reviewer" with scenarios, test
     expect lea.summary("HLR-9").cover is :one
   })
 }
+
+test "someone can be invited again, but nobody else can take their name" with scenarios {
+  play(() => {
+    admin = signed_in("admin")
+    for _ in 0..2 {
+      admin.send(Server.people.invite("Anne Roux", "anne@example.com", :engineer))
+    }
+
+    expect admin.send(Server.people.invite("anne ROUX", "other@example.com", :engineer)) fails e
+      and e.message.starts_with("Someone already has that name.")
+    expect admin.send(Server.people.list()).size == 2
+  })
+}
