@@ -8,7 +8,7 @@
 .shell > header, .shell > header > nav { background: var(--night) }
 .shell > header nav a[aria-current] { background: #ffffff1f }
 .alert { max-width: none }
-:is(.node, .review, .timeline, dialog form) :is(p, ul) { margin: 0 }
+:is(.node, .review, .timeline, .pitch, dialog form) :is(p, ul) { margin: 0 }
 .code { font-family: ui-monospace, "DejaVu Sans Mono", monospace; font-size: 0.92em; font-weight: 600; white-space: nowrap }
 .person { display: inline-flex; align-items: center; gap: 0.5rem; color: inherit; text-decoration: none }
 
@@ -54,6 +54,7 @@ hgroup, .node { overflow-wrap: anywhere }
 /* My desk */
 .desk { display: grid; grid-template-columns: repeat(auto-fit, minmax(min(18rem, 100%), 1fr)); gap: 1rem; align-items: start }
 .tray { display: grid; gap: 0.5rem; padding: 1rem; border-radius: calc(var(--radius) * 1.5); background: var(--muted) }
+.tray > * { margin: 0 }
 .tray h2 { font-size: 1rem }
 
 /* The matrix */
@@ -75,6 +76,7 @@ hgroup, .node { overflow-wrap: anywhere }
 .timeline small { flex-basis: 100% }
 
 /* Forms */
+.finder { flex: 0 1 20rem }
 .form { max-width: 42rem }
 .pair { display: grid; grid-template-columns: 1fr 1fr; gap: 1rem; align-items: start }
 .picker { display: grid; gap: 0.375rem }
@@ -96,6 +98,7 @@ fieldset[name=code] { display: contents }
 
 @media (width < 60rem) {
   .item-columns, .trace { grid-template-columns: minmax(0, 1fr) }
+  .item-columns > aside { order: -1 }
   .trace > svg { margin: 0 auto; rotate: 90deg }
 }
 

@@ -30,7 +30,7 @@ view DeskScreen() at "/desk" in Shell {
       id="contributions"
       title="You helped write"
       items={@mine.contributions}
-      empty="You haven't signed on to anything."
+      empty="You haven't signed on to any item that's in use."
     >
       "When you've changed one, issue a revision so that it's reviewed again."
     </Tray>

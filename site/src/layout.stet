@@ -26,7 +26,7 @@ pub view Entrance(children: view()) {
   <main class="doorway">
     <div class="pitch">
       <p class="wordmark"><Icon name={icons.scan_eye}/>"Second Regard"</p>
-      <p>"The verification register that always keeps one reviewer independent."</p>
+      <p>"The verification register that keeps one reviewer independent."</p>
     </div>
     <div class="stack">children()</div>
   </main>

@@ -18,7 +18,7 @@ view MatrixScreen() at "/matrix" in Shell {
       <h1>"Independence matrix"</h1>
       <p>"Who can still review what, starting with the items that have the fewest people left."</p>
     </hgroup>
-    <data_table.Search table={@table}/>
+    <div class="finder"><data_table.Search table={@table}/></div>
   </header>
   <Legend/>
   <data_table.Table

@@ -26,7 +26,7 @@ view PeopleScreen() at "/people" in Shell {
   <title>"People"</title>
   <header>
     <h1>"People"</h1>
-    <data_table.Search table={@table}/>
+    <div class="finder"><data_table.Search table={@table}/></div>
   </header>
   <data_table.Table table={@table} label="Accounts">
     view cell(person, field) {
