@@ -76,7 +76,7 @@ hgroup, .node { overflow-wrap: anywhere }
 .timeline small { flex-basis: 100% }
 
 /* Forms */
-.finder { flex: 0 1 20rem }
+.finder { flex: none }
 .form { max-width: 42rem }
 .pair { display: grid; grid-template-columns: 1fr 1fr; gap: 1rem; align-items: start }
 .picker { display: grid; gap: 0.375rem }
