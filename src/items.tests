@@ -21,6 +21,12 @@ test "an item's screen says who is independent, and why the others aren't" with 
     expect tab.texts(css("#contributors .name")) == ["Bruno"]
     expect tab.texts(css("#source .code")) == ["HLR-1"]
     expect tab.texts(css("#derived .code")) == ["TC-9", "TC-10"]
+    expect tab.texts(css(".node small")) == [
+      "Independent: Bruno, Chloé",
+      "Only Chloé",
+      "Independent: Anne, Chloé",
+      "Independent: Anne, Chloé",
+    ]
     expect tab.texts(css(".alert")) == [
       "Chloé is the last independent reviewer of this item, and so can't sign on to it or to HLR-1.",
     ]

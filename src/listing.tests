@@ -54,6 +54,27 @@ test "a lead lists an item by the form, which explains their mistakes" with test
   })
 }
 
+test "the form starts with no source, unless it's opened from an item" with test_tabs {
+  play(() => {
+    (lea, anne, _, _) = crew()
+    lea.list("SYS-1", [anne])
+    source: Text? = each(none, "SYS-1")
+    tab = lea.open(if source is none { "/new-item" } else { "/items/SYS-1" })
+    if source is not none {
+      for button in ["Manage", "List a derived item"] { tab.click(button) }
+    }
+
+    tab.type("Identifier", "HLR-1")
+    tab.type("Title", "Stick shaker")
+    tab.type("Where to find it", "SRD, section 3.2")
+    tab.type("Qualified reviewers", "anne")
+    tab.click(css("[role=option]", text: "Anne"))
+    tab.click("Add to the register")
+    expect tab.address() == "/items/HLR-1" and tab.is_visible("SRD, section 3.2")
+    expect lea.summary("HLR-1").source == source
+  })
+}
+
 test "a lead frees the last reviewer by qualifying another, but can't leave nobody" with test_tabs {
   play(() => {
     (lea, anne, bruno, chloe) = crew()

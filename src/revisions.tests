@@ -29,6 +29,12 @@ test "a revision sends an item back for review, with those derived directly from
 
     bruno.approve("LLR-1")
     expect lea.summary("LLR-1").status is :verified
+
+    bruno.object("HLR-1")
+    tab.reload()
+    expect tab.texts(css(".review .end")).map(text => Text(text.first_bytes(6)))
+      == ["Rev. 2", "Rev. 1"]
+    expect tab.texts(css(".node .status")) == ["Verified", "Changes requested", "Verified"]
   })
 }
 
