@@ -12,8 +12,13 @@ pub fn State.is_active(self, id: Str) -> Bool {
   @people.get(id) is some(person) and person.has_joined and not person.is_disabled
 }
 
-pub fn State.put_person(edit self, id: Str, take person: Person) { @people.put(id, person) }
-pub fn State.remove_person(edit self, id: Str) { @people.remove(id) }
+pub fn State.add_person(edit self, id: Str, take person: Person) { @people.insert(id, person) }
+
+// Their account has refused this already if they've joined, since it then has a password.
+pub fn State.remove_invitee(edit self, id: Str) {
+  if @people.get(id)?.has_joined == true { fail calls.invalid("They have already joined.") }
+  @people.remove(id)
+}
 
 pub fn State.set_joined(edit self, id: Str) {
   _ = @people.update(id, person => { person.has_joined = true })

@@ -25,7 +25,7 @@ pub fn add_first_admin() {
     database,
     Role.admin.rank(),
     (draft, admin) => {
-      draft.state.put_person(admin.id, records.Person { name: "Admin" })
+      draft.state.add_person(admin.id, records.Person { name: "Admin" })
     },
   )
 }
@@ -84,7 +84,8 @@ Invitation is backend.Change {
     member = password_reset.invite(edit tx, @email, members.as_staff(staff), database)
     members.set_role(edit tx, member.id, @role.rank(), members.as_staff(staff), database)
     check_name_is_free(db, User.of_staff(staff), member.id, @name)
-    db.put_person(member.id, records.Person { name: @name, has_joined: false })
+    db.remove_invitee(member.id)  // They may have been invited before.
+    db.add_person(member.id, records.Person { name: @name, has_joined: false })
   }
 }
 
@@ -103,7 +104,7 @@ fn check_name_is_free(db: State, user: User, own_id: Str, name: Str) {
 // Removes someone who hasn't accepted, which ends their link and frees their address.
 export mutation withdraw(staff: Staff, edit db: State, edit tx: Tx, id: Text) {
   members.withdraw_invitation(edit tx, id, members.as_staff(staff), database)
-  db.remove_person(id)
+  db.remove_invitee(id)
 }
 
 export mutation set_role(staff: Staff, edit _db: State, edit tx: Tx, id: Text, role: Role) {

@@ -90,3 +90,17 @@ test "someone can be invited again, but nobody else can take their name" with sc
     expect admin.send(Server.people.list()).size == 2
   })
 }
+
+test "an invitation can be withdrawn, which frees its name, but not once it's accepted"
+    with scenarios {
+  play(() => {
+    admin = signed_in("admin")
+    admin.send(Server.people.invite("Anne", "wrong@example.com", :engineer))
+    admin.send(Server.people.withdraw(id_of(admin, "wrong")))
+    (anne, id) = invited("anne", :engineer, "Anne")
+    expect admin.send(Server.people.withdraw(id)) fails e and e.kind is :invalid
+    expect admin.send(Server.people.invite("Annie", "anne@example.com", :engineer)) fails e
+      and e.kind is :invalid
+    expect anne.send(Server.account.my_name()) == "Anne"
+  })
+}

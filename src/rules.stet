@@ -1,6 +1,22 @@
 // What each of the rules in state.stet tests. They look only at the rows that a change has touched.
 part of state
 
+// ## People
+
+// Verdicts, sign-ons and the history hold only a person's id, and get the name from this row.
+fn people_stay(before: State, after: State) -> Bool {
+  after.people.all_changes(before.people, (_, old_person, new_person) => {
+    was = old_person else return true
+    not was.has_joined or (new_person is some(now) and now.has_joined and now.name == was.name)
+  })
+}
+
+fn same_people_are_disabled(before: State, after: State) -> Bool {
+  after.people.all_changes(before.people, (_, was, now) => {
+    (was?.is_disabled else false) == (now?.is_disabled else false)
+  })
+}
+
 // ## Listing
 
 fn is_same_listing(before: State, after: State) -> Bool {

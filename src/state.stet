@@ -1,6 +1,7 @@
 // What the server saves. The tables are private to this module and its parts, so every other
 // module gets its rows from access.stet, and every change has to pass rules.stet.
 part access
+part harms
 part independence
 part rules
 part verification
@@ -61,7 +62,21 @@ pub State is saved_state.Stored {
     is_lead = tx.role >= Role.lead.rank()
 
     is_own_record = after.people.all_changes(before.people, (id, _, _) => id == tx.user_id)
-    tx.guard_rule("only a lead changes someone else's record", is_lead or is_own_record)
+    kept_own_record =
+      tx.keeps_rule("only a lead changes someone else's record", is_lead or is_own_record)
+    proved require kept_own_record
+
+    kept_people = tx.keeps_rule(
+      "someone who has joined stays on record, under the same name",
+      people_stay(before, after),
+    )
+    proved require kept_people
+
+    kept_accounts = tx.keeps_rule(
+      "only a lead disables or enables someone",
+      is_lead or same_people_are_disabled(before, after),
+    )
+    proved require kept_accounts
 
     kept_listing =
       tx.keeps_rule("only a lead changes what's listed", is_lead or is_same_listing(before, after))
@@ -119,5 +134,11 @@ pub State is saved_state.Stored {
       records_are_kept(before, after),
     )
     proved require kept_items
+
+    // These are the harms that the rules are there to prevent. They're about every row, and never
+    // run.
+    if not tx.skips_proof {
+      proved require only_disabling_strands_an_item(before, after)
+    }
   }
 }

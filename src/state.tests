@@ -6,6 +6,7 @@ fn sample_state() -> State {
   var sample = State {}
   for id in ["ann", "bo", "cy", "di"] { sample.people.insert(id, Person { name: "Someone" }) }
   sample.people.insert("gone", Person { name: "Someone", is_disabled: true })
+  sample.people.insert("invited", Person { name: "Someone", has_joined: false })
   sample.items.insert("REQ", Item {
     kind: :requirement,
     title: "Stall warning",
@@ -55,11 +56,34 @@ fn broken_by_item_edit(user_id: Str, role: Role, code: Str, make_edit: fn(edit I
   broken_by(user_id, role, db => { _ = db.items.update(code, item => make_edit(edit item)) })
 }
 
+fn broken_by_person_edit(user_id: Str, role: Role, id: Str, make_edit: fn(edit Person)) -> Text {
+  broken_by(user_id, role, db => { _ = db.people.update(id, person => make_edit(edit person)) })
+}
+
 test "only a lead changes someone else's record" {
-  expect broken_by("ann", :engineer, db => db.people.put("ann", Person { name: "Annie" })) == ""
-  expect broken_by("lea", :lead, db => db.people.put("ann", Person { name: "Annie" })) == ""
-  expect broken_by("bo", :engineer, db => db.people.put("ann", Person { name: "Annie" }))
+  expect broken_by("invited", :engineer, db => db.set_joined("invited")) == ""
+  expect broken_by("lea", :lead, db => db.set_joined("invited")) == ""
+  expect broken_by("bo", :engineer, db => db.set_joined("invited"))
     == "only a lead changes someone else's record"
+}
+
+test "someone who has joined stays on record, under the same name" {
+  rule = "someone who has joined stays on record, under the same name"
+  expect broken_by("lea", :lead, db => db.people.remove("invited")) == ""
+  expect broken_by_person_edit("lea", :lead, "invited", person => { person.name = "Other" }) == ""
+
+  (caller, id) = (each("lea", "bo"), each("bo", "gone"))
+  expect broken_by(caller, :admin, db => db.people.remove(id)) == rule
+  expect broken_by_person_edit(caller, :admin, id, person => { person.has_joined = false }) == rule
+  expect broken_by_person_edit(caller, :admin, id, person => { person.name = "Other" }) == rule
+}
+
+test "only a lead disables or enables someone" {
+  rule = "only a lead disables or enables someone"
+  expect broken_by("lea", :lead, db => db.set_disabled("bo", true)) == ""
+  expect broken_by("lea", :lead, db => db.set_disabled("gone", false)) == ""
+  expect broken_by("bo", :engineer, db => db.set_disabled("bo", true)) == rule
+  expect broken_by("gone", :engineer, db => db.set_disabled("gone", false)) == rule
 }
 
 test "only a lead changes what's listed" {

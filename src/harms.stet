@@ -1,0 +1,17 @@
+// What no change may ever do, whichever tables it edits. These are worded from the team's side, and
+// don't use rules.stet, so a gap between the rules shows up as a failed proof.
+part of state
+
+// An item that could be reviewed, and is still in use, still can be, unless a person who could
+// review it has just been disabled.
+spec fn only_disabling_strands_an_item(before: State, after: State) -> Bool {
+  every code: Text, id: Text {
+    if before.items.row(code) is some(was)
+        and before.can_review(id, was)
+        and after.items.row(code) is some(now)
+        and not now.is_retired {
+      after.people.row(id)?.is_disabled == true
+        or any other in now.qualified { after.can_review(other, now) }
+    }
+  }
+}
