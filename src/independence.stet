@@ -33,6 +33,8 @@ pub table Standing | label: Str {
 
 pub fn State.standing(self, id: Str, item: Item) -> Standing {
   claim (result is :independent) == @can_review(id, item)
+  claim (result is :wrote_item) == item.contributors.has(id)
+  claim (result is :wrote_item | :wrote_source) == not @wrote_neither(id, item)
 
   if item.contributors.has(id) { return :wrote_item }
   if @source_of(item) is some(source) and source.contributors.has(id) { return :wrote_source }

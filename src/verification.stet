@@ -2,6 +2,44 @@
 // signing on has nothing to mark as void, and can't miss one.
 part of state
 
+// ## What the words mean
+
+// Whether these are the revisions that the item and its source are at now.
+spec fn State.is_at(self, item: Item, baseline: Baseline) -> Bool {
+  baseline.revision == item.revision
+    and if item.source is some(code) and @items.row(code) is some(source) {
+      baseline.source_revision == source.revision
+    } else {
+      baseline.source_revision is none
+    }
+}
+
+spec fn State.counts(self, item: Item, reviews: [Review], at: Int) -> Bool {
+  review = reviews.get(at) else return false
+  @wrote_neither(review.reviewer_id, item)
+    and @is_at(item, review.baseline)
+    and every later in reviews[at + 1..] { later.reviewer_id != review.reviewer_id }
+}
+
+spec fn State.stands(self, item: Item, reviews: [Review], verdict: Verdict) -> Bool {
+  any at in 0..reviews.size {
+    reviews[at].verdict == verdict and @counts(item, reviews, at)
+  }
+}
+
+spec fn State.has_status(self, item: Item, reviews: [Review], status: Status) -> Bool {
+  is_approved = @stands(item, reviews, :approved)
+  is_objected_to = @stands(item, reviews, :changes_requested)
+  match status {
+    :retired => item.is_retired
+    :changes_requested => not item.is_retired and is_objected_to
+    :verified => not item.is_retired and is_approved and not is_objected_to
+    :awaiting_review => not item.is_retired and not is_approved and not is_objected_to
+  }
+}
+
+// ## Working them out
+
 pub table Force | label: Str {
   counts        | "Counts"
   void          | "Void"
@@ -21,10 +59,9 @@ pub fn State.force(self, item: Item, reviews: [Review], at: Size) -> Force {
   require at < reviews.size
   spec review = reviews[at]
   claim (result is :void) == not @wrote_neither(review.reviewer_id, item)
-  claim (result is :counts)
-    == (@wrote_neither(review.reviewer_id, item)
-      and @is_current(item, review.baseline)
-      and every later in reviews[at + 1..] { later.reviewer_id != review.reviewer_id })
+  claim (result is :out_of_date)
+    == (@wrote_neither(review.reviewer_id, item) and not @is_at(item, review.baseline))
+  claim (result is :counts) == @counts(item, reviews, at)
 
   id = reviews[at].reviewer_id
   if @standing(id, item) is :wrote_item | :wrote_source { return :void }
@@ -37,22 +74,21 @@ pub fn State.baseline(self, item: Item) -> Baseline {
 }
 
 fn State.is_current(self, item: Item, baseline: Baseline) -> Bool {
-  claim if result { baseline.revision == item.revision }
-  claim if result and item.source is some(code) and @items.row(code) is some(source) {
-    baseline.source_revision == source.revision
-  }
+  claim result == @is_at(item, baseline)
 
   baseline == @baseline(item)
 }
 
 pub fn State.status(self, item: Item, reviews: [Review]) -> Status {
+  claim @has_status(item, reviews, result)
+
   // Nothing is verified on the word of someone who helped write it or its source, or who saw an
   // earlier revision.
   claim if result is :verified {
     any review in reviews {
       review.verdict is :approved
         and @wrote_neither(review.reviewer_id, item)
-        and @is_current(item, review.baseline)
+        and @is_at(item, review.baseline)
     }
   }
 
@@ -69,9 +105,7 @@ pub fn State.status(self, item: Item, reviews: [Review]) -> Status {
 }
 
 fn State.has_verdict(self, item: Item, reviews: [Review], verdict: Verdict) -> Bool {
-  claim result == any at in 0..reviews.size {
-    reviews[at].verdict == verdict and @force(item, reviews, at) is :counts
-  }
+  claim result == @stands(item, reviews, verdict)
 
   for at, review in reviews {
     if review.verdict == verdict and @force(item, reviews, at) is :counts { return true }
