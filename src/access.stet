@@ -94,6 +94,12 @@ pub fn State.log_signing_on(edit self, tx: Tx, code: Str, voided: [Text]) {
   @log(tx, code, :signed_on)
   for other in voided {
     invariant @history.count_in(:under(code)) > (old self).history.count_in(:under(code))
+    invariant @history.size() > (old self).history.size()
+    invariant every key: (Text, Int) {
+      if @history.row(key) is not none and (old self).history.row(key) is none {
+        (old self).history.size() <= key.1 < @history.size()
+      }
+    }
 
     @log(tx, other, :voided(code))
   }

@@ -99,11 +99,47 @@ fn only_adds_own_verdicts(user_id: Str, before: State, after: State) -> Bool {
   })
 }
 
+// One that named a later revision would start to count when that was issued.
+fn new_verdicts_are_current(before: State, after: State) -> Bool {
+  after.reviews.all_changes(before.reviews, ((code, _), _, new_review) => {
+    review = new_review else return true
+    after.items.get(code) is some(item) and after.is_current(item, review.baseline)
+  })
+}
+
+fn objections_have_reasons(before: State, after: State) -> Bool {
+  after.reviews.all_changes(before.reviews, (_, _, new_review) => {
+    review = new_review else return true
+    review.verdict is :approved or not review.comment.is_blank()
+  })
+}
+
+// A verdict's number decides whether it replaces another, or is replaced.
+fn verdicts_go_last(now: Moment, before: State, after: State) -> Bool {
+  after.reviews.all_changes(before.reviews, ((code, number), _, new_review) => {
+    review = new_review else return true
+    review.at == now
+      and before.reviews.count_under(code) <= number < after.reviews.count_under(code)
+  })
+}
+
 // ## History
 
 fn only_adds_own_events(user_id: Str, before: State, after: State) -> Bool {
   after.history.all_changes(before.history, (_, old_event, new_event) => {
     old_event is none and new_event is some(event) and event.actor_id == user_id
+  })
+}
+
+// An item's history goes by an entry's key, and the register's by its fields, so they have to
+// agree.
+fn events_go_last(now: Moment, before: State, after: State) -> Bool {
+  after.history.all_changes(before.history, ((code, number), _, new_event) => {
+    event = new_event else return true
+    event.at == now
+      and event.code == code
+      and event.number == number
+      and before.history.size() <= number < after.history.size()
   })
 }
 

@@ -111,11 +111,29 @@ pub State is saved_state.Stored {
     )
     proved require kept_independence
 
+    kept_baselines = tx.keeps_rule(
+      "a verdict is about the current revisions",
+      new_verdicts_are_current(before, after),
+    )
+    proved require kept_baselines
+
+    kept_reasons = tx.keeps_rule(
+      "a request for changes says what to change",
+      objections_have_reasons(before, after),
+    )
+    proved require kept_reasons
+
     kept_history = tx.keeps_rule(
       "the history only gains the caller's own entries",
       only_adds_own_events(tx.user_id, before, after),
     )
     proved require kept_history
+
+    kept_order = tx.keeps_rule(
+      "no verdict or entry is backdated",
+      verdicts_go_last(tx.now, before, after) and events_go_last(tx.now, before, after),
+    )
+    proved require kept_order
 
     kept_record = tx.keeps_rule(
       "every change to an item is in the history",

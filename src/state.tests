@@ -22,12 +22,13 @@ fn sample_state() -> State {
   })
 
   log_as(edit sample, "ann", "REQ")
-  sample.add_review("REQ", approval_by("bo"))
+  sample.add_review("REQ", approval_by("bo", source_revision: none))
   sample
 }
 
-fn approval_by(reviewer_id: Str) -> Review {
-  baseline = Baseline { revision: 1, source_revision: none }
+// By default, this fits TEST.
+fn approval_by(reviewer_id: Str, revision: Int = 1, source_revision: Int? = 1) -> Review {
+  baseline = Baseline { revision, source_revision }
   Review { reviewer_id, baseline, verdict: :approved, comment: "", at: Moment.epoch() }
 }
 
@@ -145,8 +146,48 @@ test "a verdict is an independent reviewer's own, and never changes" {
   ) == rule
   expect broken_by("di", :admin, db => db.add_review("TEST", approval_by("di"))) == rule
   expect broken_by("bo", :admin, db => db.reviews.remove(("REQ", 0))) == rule
-  reworded = Review { ..approval_by("bo"), comment: "Reworded" }
+  reworded = Review { ..approval_by("bo", source_revision: none), comment: "Reworded" }
   expect broken_by("bo", :admin, db => db.reviews.put(("REQ", 0), reworded)) == rule
+}
+
+fn broken_by_verdict(review: Review, number: Int = 0) -> Text {
+  broken_by("cy", :engineer, db => db.reviews.insert(("TEST", number), review))
+}
+
+test "a verdict is about the current revisions" {
+  rule = "a verdict is about the current revisions"
+  expect broken_by_verdict(approval_by("cy")) == ""
+  expect broken_by_verdict(approval_by("cy", revision: each(0, 2))) == rule
+  source_revision: Int? = each(none, 0, 2)
+  expect broken_by_verdict(approval_by("cy", source_revision: source_revision)) == rule
+}
+
+test "a request for changes says what to change" {
+  objection = Review { ..approval_by("cy"), verdict: :changes_requested }
+  expect broken_by_verdict(Review { ..objection, comment: "Give the tolerance." }) == ""
+  expect broken_by_verdict(Review { ..objection, comment: " " })
+    == "a request for changes says what to change"
+}
+
+test "no verdict is backdated" {
+  rule = "no verdict or entry is backdated"
+  expect broken_by_verdict(Review { ..approval_by("cy"), at: Moment.epoch() - 1h }) == rule
+  expect broken_by_verdict(approval_by("cy"), number: each(-1, 1)) == rule
+}
+
+fn broken_by_event(number: Int, event: Event) -> Text {
+  broken_by_unlogged("ann", :engineer, db => db.history.insert(("TEST", number), event))
+}
+
+test "no entry is backdated" {
+  rule = "no verdict or entry is backdated"
+  next = Event { number: 1, at: Moment.epoch(), actor_id: "ann", code: "TEST", action: :signed_on }
+  expect broken_by_event(1, next) == ""
+  expect broken_by_event(1, Event { ..next, at: next.at - 1h }) == rule
+  expect broken_by_event(1, Event { ..next, code: "REQ" }) == rule
+  number = each(0, 2)
+  expect broken_by_event(1, Event { ..next, number }) == rule
+  expect broken_by_event(number, Event { ..next, number }) == rule
 }
 
 test "the history only gains the caller's own entries" {
@@ -161,7 +202,7 @@ test "the history only gains the caller's own entries" {
 test "every change to an item is in the history" {
   rule = "every change to an item is in the history"
   expect broken_by_unlogged("di", :engineer, db => { _ = db.sign_on("di", "REQ") }) == rule
-  expect broken_by_unlogged("bo", :engineer, db => db.add_review("REQ", approval_by("bo"))) == rule
+  expect broken_by_unlogged("cy", :engineer, db => db.add_review("TEST", approval_by("cy"))) == rule
 }
 
 test "only a contributor issues a new revision" {
