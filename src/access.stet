@@ -46,11 +46,26 @@ pub fn State.item_in_use(self, user: User, code: Str) -> Item {
 }
 
 pub fn State.in_use(self, user: User, codes: [Text]) -> List<Text> {
+  claim if succeeds {
+    every code: Text {
+      result.has(code) == (codes.has(code) and @items.row(code)?.is_retired == false)
+    }
+  }
+
   codes.filter(code => not @item(user, code).is_retired)
 }
 
 // Whether the item has nothing on record that has to be kept.
 pub fn State.is_unused(self, code: Str) -> Bool {
+  spec has_verdict = any number: Int { @reviews.row((code, number)) is not none }
+  spec has_derived = any other: Text { @items.row(other) is some(item) and item.source == code }
+  claim result
+    == (@items.row(code) is some(item)
+      and item.contributors.is_empty()
+      and not item.is_retired
+      and not has_verdict
+      and not has_derived)
+
   @items.get(code) is some(item)
     and item.contributors.is_empty()
     and not item.is_retired

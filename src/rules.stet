@@ -33,6 +33,31 @@ fn items_stay_put(before: State, after: State) -> Bool {
   })
 }
 
+// The source was listed before the item was, so nothing derives from itself, even indirectly.
+fn new_sources_are_in_use(before: State, after: State) -> Bool {
+  after.items.all_changes(before.items, (_, old_item, new_item) => {
+    (none, some(now)) = (old_item, new_item) else return true
+    code = now.source else return true
+    before.items.has(code) and after.items.get(code) is some(source) and not source.is_retired
+  })
+}
+
+fn derived_items_retire_first(before: State, after: State) -> Bool {
+  after.items.all_changes(before.items, (code, _, new_item) => {
+    new_item?.is_retired != true
+      or after.reach_of(code).all(other => after.items.get(other)?.is_retired == true)
+  })
+}
+
+fn only_qualifies_active(before: State, after: State) -> Bool {
+  after.items.all_changes(before.items, (_, old_item, new_item) => {
+    now = new_item else return true
+    now.qualified.all(
+      id => after.is_active(id) or (old_item is some(was) and was.qualified.has(id))
+    )
+  })
+}
+
 fn records_are_kept(before: State, after: State) -> Bool {
   after.items.all_old_rows(before.items, item => not item.is_retired)
     and after.items.all_changes(

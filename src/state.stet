@@ -86,6 +86,18 @@ pub State is saved_state.Stored {
       tx.keeps_rule("an item's kind and source never change", items_stay_put(before, after))
     proved require kept_place
 
+    kept_sources = tx.keeps_rule(
+      "a new item derives only from another that's in use",
+      new_sources_are_in_use(before, after),
+    )
+    proved require kept_sources
+
+    kept_retirements = tx.keeps_rule(
+      "an item is retired only after those derived from it",
+      derived_items_retire_first(before, after),
+    )
+    proved require kept_retirements
+
     kept_contributors = tx.keeps_rule("signing on is permanent", contributors_stay(before, after))
     proved require kept_contributors
 
@@ -98,6 +110,12 @@ pub State is saved_state.Stored {
     kept_reviewer =
       tx.keeps_rule("an item keeps an independent reviewer", items_keep_a_reviewer(before, after))
     proved require kept_reviewer
+
+    kept_qualified = tx.keeps_rule(
+      "only someone who can sign in is newly qualified",
+      only_qualifies_active(before, after),
+    )
+    proved require kept_qualified
 
     kept_derived = tx.keeps_rule(
       "signing on leaves each derived item a reviewer",
@@ -157,6 +175,7 @@ pub State is saved_state.Stored {
     // run.
     if not tx.skips_proof {
       proved require only_disabling_strands_an_item(before, after)
+      proved require no_bar_is_lifted(before, after)
     }
   }
 }

@@ -103,11 +103,54 @@ test "an item's kind and source never change" {
   expect broken_by_item_edit("lea", :admin, "REQ", item => { item.kind = :test }) == rule
 }
 
+fn derived_from(source: Str) -> Item {
+  Item { kind: :test, title: "New", source, qualified: ["di"] }
+}
+
+fn retire(edit db: State, code: Str) {
+  _ = db.items.update(code, item => { item.is_retired = true })
+}
+
+test "a new item derives only from another that's in use" {
+  rule = "a new item derives only from another that's in use"
+  expect broken_by("lea", :lead, db => db.put_item("NEW", derived_from("TEST"))) == ""
+  expect broken_by("lea", :lead, db => db.put_item("NEW", derived_from(each("NONE", "NEW"))))
+    == rule
+  expect broken_by("lea", :lead, db => {
+    db.put_item("NEW", derived_from("OTHER"))
+    db.put_item("OTHER", derived_from("NEW"))
+  }) == rule
+
+  expect broken_by("lea", :lead, db => {
+    retire(edit db, "TEST")
+    db.put_item("NEW", derived_from("TEST"))
+  }) == rule
+}
+
+test "an item is retired only after those derived from it" {
+  expect broken_by("lea", :lead, db => retire(edit db, "TEST")) == ""
+  expect broken_by("lea", :lead, db => {
+    for code in ["TEST", "REQ"] { retire(edit db, code) }
+  }) == ""
+
+  expect broken_by("lea", :lead, db => retire(edit db, "REQ"))
+    == "an item is retired only after those derived from it"
+}
+
+test "only someone who can sign in is newly qualified" {
+  expect broken_by_item_edit("lea", :lead, "TEST", item => item.qualified.push("di")) == ""
+  id: Text = each("gone", "invited", "stranger")
+  expect broken_by_item_edit("lea", :lead, "TEST", item => item.qualified.push(id))
+    == "only someone who can sign in is newly qualified"
+}
+
 test "an item keeps an independent reviewer" {
   rule = "an item keeps an independent reviewer"
   expect broken_by_item_edit("lea", :lead, "TEST", item => { item.qualified = ["bo"] }) == ""
   expect broken_by_item_edit("lea", :lead, "TEST", item => { item.qualified = [] }) == rule
   expect broken_by_item_edit("lea", :lead, "TEST", item => { item.qualified = ["gone"] }) == rule
+  expect broken_by_item_edit("lea", :lead, "TEST", item => { item.qualified = ["ann"] }) == rule
+
   expect broken_by("lea", :lead, db => db.items.put("NEW", Item {
     kind: :test,
     title: "New",
