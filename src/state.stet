@@ -3,6 +3,7 @@
 part access
 part harms
 part independence
+part invariants
 part rules
 part verification
 
@@ -176,6 +177,17 @@ pub State is saved_state.Stored {
     if not tx.skips_proof {
       proved require only_disabling_strands_an_item(before, after)
       proved require no_bar_is_lifted(before, after)
+      proved require if before.is_valid() { no_verdict_is_revived(before, after) }
     }
+  }
+
+  // A new release starts by testing all the rows, as a change from an empty register. From there
+  // on, it's proved that every change keeps them valid.
+  fn invariants(before: State, after: State, edit checks: saved_state.Checks) {
+    are_valid = before.items.size() > 0 or after.has_valid_rows()
+    checks.guard_rule("the saved rows are valid", are_valid)
+
+    // The prover doesn't get `are_valid` from `have_passed` at a start, so it's named as well.
+    proved require if before.is_valid() and are_valid and checks.have_passed() { after.is_valid() }
   }
 }

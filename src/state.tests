@@ -269,3 +269,35 @@ test "a used item isn't removed, and a retired one isn't changed" {
   after.remove_item("TEST")
   expect records_are_kept(before, after) == (use == "none")
 }
+
+// ## Rows that another release saved
+
+fn is_valid_with(make_edit: fn(edit State)) -> Bool {
+  var db = sample_state()
+  make_edit(edit db)
+  db.has_valid_rows()
+}
+
+test "an item isn't valid with a missing source, or with someone qualified twice" {
+  expect is_valid_with(db => db.put_item("NEW", derived_from("TEST")))
+  expect not is_valid_with(db => db.put_item("NEW", derived_from(each("NONE", "NEW"))))
+  twice = Item { ..derived_from("TEST"), qualified: ["di", "bo", "di"] }
+  expect not is_valid_with(db => db.put_item("NEW", twice))
+}
+
+test "a verdict isn't valid unless its item and its revisions exist" {
+  expect is_valid_with(db => db.add_review("TEST", approval_by("cy")))
+  expect not is_valid_with(db => db.add_review("NONE", approval_by("cy")))
+  expect not is_valid_with(db => db.add_review("TEST", approval_by("cy", revision: 2)))
+  expect not is_valid_with(db => db.add_review("TEST", approval_by("cy", source_revision: 2)))
+}
+
+test "a start, which is a change from an empty register, refuses rows that aren't valid" {
+  before = State {}
+  var after = copy before, tx = saved_state.fake_tx("lea", Moment.epoch(), Role.lead.rank())
+  after.add_person("bo", Person { name: "Bo" })
+  after.put_item("REQ", Item { kind: :requirement, title: "Stall", qualified: ["bo", "bo"] })
+  log_as(edit after, "lea", "REQ")
+  saved_state.run_rules(before, after, edit tx)
+  expect tx.broken_rule is some(rule) and "{rule.text()}" == "the saved rows are valid"
+}
