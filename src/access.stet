@@ -83,6 +83,15 @@ pub fn State.remove_item(edit self, code: Str) { @items.remove(code) }
 
 // These are oldest first.
 pub fn State.reviews_of(self, _user: User, code: Str) -> List<Review> {
+  claim result == @verdicts_on(code)
+  claim every number: Int {
+    if @reviews.row((code, number)) is some(review) { result.has(review) }
+  }
+
+  claim every review in result {
+    any key: (Text, Int) { key.0 == code and @reviews.row(key) == review }
+  }
+
   @reviews.all().under(code).values()
 }
 

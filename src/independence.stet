@@ -4,6 +4,12 @@ part of state
 
 // ## What the words mean
 
+pub spec fn State.listed(self, code: Str) -> Item? { @items.row(code) }
+
+pub spec fn State.is_called(self, id: Str, name: Str) -> Bool {
+  @people.row(id) is some(person) and person.name == name
+}
+
 spec fn State.wrote(self, id: Str, code: Str) -> Bool {
   @items.row(code) is some(item) and item.contributors.has(id)
 }
@@ -12,12 +18,21 @@ spec fn State.wrote_neither(self, id: Str, item: Item) -> Bool {
   not item.contributors.has(id) and not (item.source is some(source) and @wrote(id, source))
 }
 
-spec fn State.can_review(self, id: Str, item: Item) -> Bool {
+pub spec fn State.can_review(self, id: Str, item: Item) -> Bool {
   item.qualified.has(id)
     and @wrote_neither(id, item)
     and @people.row(id) is some(person)
     and person.has_joined
     and not person.is_disabled
+}
+
+pub spec fn State.is_last_reviewer(self, id: Str, code: Str) -> Bool {
+  opaque
+
+  @items.row(code) is some(item)
+    and not item.is_retired
+    and @can_review(id, item)
+    and every other: Text { other == id or not @can_review(other, item) }
 }
 
 // ## Who is independent
@@ -50,6 +65,7 @@ pub fn State.is_independent(self, id: Str, item: Item) -> Bool {
 
 pub fn State.independent_for(self, item: Item) -> List<Text> {
   claim every id: Text { result.has(id) == @can_review(id, item) }
+  claim if item.qualified.all_distinct(id => id) { result.all_distinct(id => id) }
 
   item.qualified.filter(id => @is_independent(id, item))
 }
@@ -58,6 +74,15 @@ pub fn State.has_reviewer(self, item: Item) -> Bool {
   claim result == any id in item.qualified { @can_review(id, item) }
 
   item.qualified.any(id => @is_independent(id, item))
+}
+
+pub fn State.last_reviewer(self, user: User, code: Str) -> Text? {
+  claim if succeeds and @is_valid() {
+    every id: Text { (result == id) == @is_last_reviewer(id, code) }
+  }
+
+  item = @item(user, code)
+  if not item.is_retired and @independent_for(item) is [id] { id } else { none }
 }
 
 // ## Signing on

@@ -60,9 +60,25 @@ export query list(staff: Staff) -> List<Person> {
 }
 
 fn items_by_last_reviewer(db: State, user: User) -> Map<Text, List<Text>> {
+  // So a lead who is about to disable someone is told of each item that would be left with nobody.
+  claim if succeeds and db.is_valid() {
+    every code: Text, id: Text {
+      if db.is_last_reviewer(id, code) { result.get(id) is some(codes) and codes.has(code) }
+    }
+  }
+
   var held = Map<Text, List<Text>>()
-  for code in db.in_use(user, db.codes(user)) {
-    if db.independent_for(db.item(user, code)) is [id] { held.get_or_insert(id, []).push(code) }
+  listed = db.codes(user)
+  for at, code in listed {
+    invariant every done in listed[..at] {
+      every id: Text {
+        if db.is_valid() and db.is_last_reviewer(id, done) {
+          held.get(id) is some(codes) and codes.has(done)
+        }
+      }
+    }
+
+    if db.last_reviewer(user, code) is some(id) { held.get_or_insert(id, []).push(code) }
   }
 
   held

@@ -28,7 +28,41 @@ pub data Summary {
 
 pub Summary is fields.Fields
 
+// This counts different people, and not the entries in a list.
+spec fn has_cover(db: State, item: Item, cover: Cover) -> Bool {
+  has_one = any id: Text { db.can_review(id, item) }
+  has_two = any id: Text, other: Text {
+    id != other and db.can_review(id, item) and db.can_review(other, item)
+  }
+
+  match cover {
+    :not_needed => item.is_retired
+    :nobody => not item.is_retired and not has_one
+    :one => not item.is_retired and has_one and not has_two
+    :several => not item.is_retired and has_two
+  }
+}
+
+spec fn names_reviewers(db: State, item: Item, names: [Text]) -> Bool {
+  every name: Text {
+    names.has(name) == any id: Text { db.can_review(id, item) and db.is_called(id, name) }
+  }
+}
+
+spec fn is_true_of(db: State, summary: Summary) -> Bool {
+  opaque
+
+  db.listed(summary.code) is some(item)
+    and names_reviewers(db, item, summary.independent)
+    and has_cover(db, item, summary.cover)
+    and db.has_status(item, db.verdicts_on(summary.code), summary.status)
+}
+
 pub fn summarize(db: State, user: User, code: Str) -> Summary {
+  claim succeeds == (db.listed(code) is not none)
+  claim if succeeds { result.code == code }
+  claim if succeeds and db.is_valid() { is_true_of(db, result) }
+
   item = db.item(user, code)
   independent = db.independent_for(item)
   Summary {
@@ -51,9 +85,33 @@ table cover_by(reviewers: Size) -> Cover {
 
 // HLR-9 comes before HLR-10.
 pub fn summaries(db: State, user: User, codes: [Text]) -> List<Summary> {
+  claim succeeds == every code in codes { db.listed(code) is not none }
+  claim if succeeds {
+    every code in codes {
+      any summary in result { summary.code == code }
+    }
+  }
+
+  claim if succeeds and db.is_valid() {
+    every summary in result { is_true_of(db, summary) }
+  }
+
   var found = codes.map(code => summarize(db, user, code))
   text_order.sort_by(edit found, summary => summary.code)
   found
 }
 
-export query list(user: User, db: State) -> List<Summary> { summaries(db, user, db.codes(user)) }
+export query list(user: User, db: State) -> List<Summary> {
+  // No item is left out, so none can go without its warning.
+  claim succeeds and every code: Text {
+    if db.listed(code) is not none {
+      any summary in result { summary.code == code }
+    }
+  }
+
+  claim if succeeds and db.is_valid() {
+    every summary in result { is_true_of(db, summary) }
+  }
+
+  summaries(db, user, db.codes(user))
+}

@@ -12,6 +12,12 @@ pub fn colleagues(db: State, user: User, ids: [Text]) -> List<Colleague> {
 }
 
 pub fn names(db: State, user: User, ids: [Text]) -> List<Text> {
+  claim result.size == ids.size
+  claim every id in ids { result.has(db.name_of(user, id)) }
+  claim every name in result {
+    any id in ids { db.name_of(user, id) == name }
+  }
+
   colleagues(db, user, ids).map(colleague => colleague.name)
 }
 

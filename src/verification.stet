@@ -14,6 +14,9 @@ spec fn State.is_at(self, item: Item, baseline: Baseline) -> Bool {
     }
 }
 
+// These are in the order of their numbers, and so oldest first.
+pub spec fn State.verdicts_on(self, code: Str) -> [Review] { @reviews.all().under(code).values() }
+
 spec fn State.counts(self, item: Item, reviews: [Review], at: Int) -> Bool {
   review = reviews.get(at) else return false
   @wrote_neither(review.reviewer_id, item)
@@ -27,7 +30,7 @@ spec fn State.stands(self, item: Item, reviews: [Review], verdict: Verdict) -> B
   }
 }
 
-spec fn State.has_status(self, item: Item, reviews: [Review], status: Status) -> Bool {
+pub spec fn State.has_status(self, item: Item, reviews: [Review], status: Status) -> Bool {
   is_approved = @stands(item, reviews, :approved)
   is_objected_to = @stands(item, reviews, :changes_requested)
   match status {
