@@ -2,12 +2,16 @@
 // out which verdicts count when it's asked, while the model throws each away when it stops
 // counting.
 import random
-import server/scenarios
+import server/scenarios { kill, start }
 import ./account
 import ./crew { Actor, crew }
+import ./desk
+import ./history
 import ./main { play }
+import ./matrix
 import ./people
-import ./register
+import ./register { Summary }
+import ./signing_on
 
 // The model knows people and items by their places in these lists.
 const names: List<Text> = ["Anne", "Bruno", "Chloé"]
@@ -36,11 +40,15 @@ data ModelItem {
   qualified: List<Int>,
   authors: List<Int> = [],
   verdicts: List<(Int, Bool)> = [],
+  revision: Int = 1,
   was_reviewed: Bool = false,
   is_retired: Bool = false,
 }
 
 data Model { items: Map<Int, ModelItem> = Map(), disabled: List<Int> = [] }
+
+fn named(people: [Int]) -> List<Text> { people.map(person => names[person]) }
+fn coded(items: [Int]) -> List<Text> { items.map(item => codes[item]) }
 
 // ## The model
 
@@ -120,6 +128,7 @@ fn Model.after(self, step: Step) -> Model? {
     }
     :revise => {
       if not @items[item].authors.has(person) { return none }
+      next.items[item].revision += 1
       for other in @with_derived(item) { next.items[other].verdicts.clear() }
     }
   }
@@ -137,6 +146,36 @@ fn Model.status(self, item: Int) -> Str {
 fn Model.warning(self, item: Int) -> Str {
   if not @is_in_use(item) { return "Not needed" }
   ["Nobody left", "One left", "Several", "Several"][@independent(item).size]
+}
+
+fn Model.last_reviewer_of(self, person: Int) -> List<Int> {
+  @listed().filter(item => @is_in_use(item) and @independent(item) == [person])
+}
+
+// The items on which signing on to this one would cost the person a verdict.
+fn Model.voided_by(self, person: Int, item: Int) -> List<Int> {
+  @with_derived(item).filter(other => @items[other].verdicts.any(verdict => verdict.0 == person))
+}
+
+// What a step that's accepted adds to the history, oldest first.
+fn Model.entries_for(self, step: Step) -> List<Text> {
+  (name, code) = (names[step.person], codes[step.item])
+  match step.move {
+    :list => ["Léa listed {code}"]
+    :retire => ["Léa retired {code}"]
+    :remove => ["Léa removed {code}"]
+    :toggle_qualified => ["Léa changed who is qualified for {code}"]
+    :toggle_disabled => []
+    :sign_on if @items[step.item].authors.has(step.person) => []
+    :sign_on => {
+      voided = coded(@voided_by(step.person, step.item))
+      [Text("{name} signed on to {code}")]
+        + voided.map(it => Text("{name} voided their verdict on {it}"))
+    }
+    :approve => ["{name} approved {code}"]
+    :object => ["{name} requested changes to {code}"]
+    :revise => ["{name} revised {code}"]
+  }
 }
 
 // ## The runs
@@ -217,8 +256,6 @@ test "the runs have every move accepted and refused, and reach every status and 
 
 // ## The comparison
 
-fn named(people: [Int]) -> List<Text> { people.map(person => names[person]) }
-
 fn send(step: Step, model: Model, lead: Actor, engineers: [Actor]) {
   (actor, code) = (engineers[step.person], codes[step.item])
   match step.move {
@@ -243,7 +280,7 @@ fn send(step: Step, model: Model, lead: Actor, engineers: [Actor]) {
 
 fn compare_register(model: Model, lead: Actor) {
   summaries = lead.client.send(Server.register.list())
-  expect summaries.map(summary => summary.code) == model.listed().map(item => codes[item])
+  expect summaries.map(summary => summary.code) == coded(model.listed())
   for at, item in model.listed() {
     shown = summaries[at]
     expect shown.source == model.items[item].source.map(source => codes[source])
@@ -254,13 +291,90 @@ fn compare_register(model: Model, lead: Actor) {
   }
 }
 
+fn compare_spreadsheet(model: Model, lead: Actor) {
+  // A row is put in quotes if it has a comma.
+  lines = lead.client.get("/register.csv").body.lines().map(line => line.replace("\"", ""))
+  expect lines[1..] == model.listed().map(item => {
+    ModelItem { source, authors, verdicts, revision, .. } = model.items[item]
+    cells: List<Text> = [
+      "{codes[item]};Requirement;Stall warning;{revision}",
+      source.map(it => codes[it]) else "",
+      named(authors).join(", "),
+      named(model.source_authors(item)).join(", "),
+      named(model.independent(item)).join(", "),
+      model.status(item),
+      named(verdicts.filter(verdict => verdict.1).map(verdict => verdict.0)).join(", "),
+    ]
+
+    cells.join(";")
+  })
+}
+
+// The server keeps its own record of who is disabled, and this list has the accounts'.
+fn compare_accounts(model: Model, lead: Actor) {
+  accounts = lead.client.send(Server.people.list())
+  for person, name in names {
+    shown = accounts.first_where(it => it.name == name) else panic("they aren't listed")
+    expect shown.is_disabled == model.disabled.has(person)
+    expect shown.last_reviewer_of == coded(model.last_reviewer_of(person))
+  }
+}
+
+fn compare_matrix(model: Model, lead: Actor) {
+  shown = lead.client.send(Server.matrix.get())
+  in_use = model.listed().filter(item => model.is_in_use(item))
+  expect shown.rows.map(row => row.code) == coded(in_use)
+  for at, item in in_use {
+    row = shown.rows[at]
+    expect row.left == model.independent(item).size and row.cover.label == model.warning(item)
+    var marked = List<Text>()
+    for column, person in shown.people {
+      if row.standings[column] is :independent { marked.push(person.name) }
+    }
+
+    expect marked == named(model.independent(item))
+  }
+}
+
+fn sorted_codes(summaries: [Summary]) -> List<Text> { summaries.map(it => it.code).sorted() }
+
+fn compare_desk(model: Model, person: Int, actor: Actor) {
+  shown = actor.client.send(Server.desk.mine())
+  in_use = model.listed().filter(item => model.is_in_use(item))
+  waiting = in_use.filter(item => model.items[item].verdicts.is_empty())
+  expect sorted_codes(shown.to_review)
+    == coded(waiting.filter(item => model.independent(item).has(person)))
+  expect sorted_codes(shown.last_reviewer_of) == coded(model.last_reviewer_of(person))
+  expect sorted_codes(shown.contributions)
+    == coded(in_use.filter(item => model.items[item].authors.has(person)))
+}
+
+// What someone is told before they sign on has to be what would then happen.
+fn compare_preview(model: Model, person: Int, item: Int, actor: Actor) {
+  if not model.is_in_use(item) or model.items[item].authors.has(person) { return }
+  shown = actor.client.send(Server.signing_on.preview(codes[item]))
+  expect (shown.refusal is none) == (model.after(Step { move: :sign_on, person, item }) is not none)
+  expect shown.commitment.barred_from == coded(model.with_derived(item))
+  expect shown.commitment.voids == coded(model.voided_by(person, item))
+  affected = model.with_derived(item).filter(other => model.is_in_use(other))
+  expect shown.effects.map(effect => effect.code) == coded(affected)
+  expect shown.effects.map(effect => effect.remaining)
+    == affected.map(other => named(model.independent(other).filter(it => it != person)))
+}
+
+fn compare_history(entries: [Text], lead: Actor) {
+  newest = lead.client.send(Server.history.recent(none)).entries
+  expect newest.map(entry => Text("{entry.actor} {entry.verb} {entry.code}"))
+    == entries.reversed().first_items(50)
+}
+
 test "the server accepts, refuses and shows just what the model does" with scenarios {
   set_time_limit(5m)
   steps = steps_from(seeds[each(0..seeds.size)])
   play(() => {
     (lea, anne, bruno, chloe) = crew()
-    var engineers = [anne, bruno, chloe], model = Model {}
-    for step in steps {
+    var engineers = [anne, bruno, chloe], model = Model {}, entries = List<Text>()
+    for at, step in steps {
       expected = model.after(step)
       needed = if step.move is :list { step.source } else { step.item }
       is_missing = needed is some(item) and not model.items.has(item)
@@ -272,8 +386,24 @@ test "the server accepts, refuses and shows just what the model does" with scena
         engineers[step.person].client = account.signed_in(logins[step.person])
       }
 
-      if expected is some(next) { model = copy next }
+      if expected is some(next) {
+        entries.append(model.entries_for(step))
+        model = copy next
+      }
+
+      if at == steps.size / 2 {
+        kill()
+        start([])
+      }
+
       compare_register(model, lea)
+      compare_spreadsheet(model, lea)
+      compare_accounts(model, lea)
+      compare_matrix(model, lea)
+      compare_history(entries, lea)
+      if model.disabled.has(step.person) { continue }
+      compare_desk(model, step.person, engineers[step.person])
+      compare_preview(model, step.person, step.item, engineers[step.person])
     }
   })
 }
