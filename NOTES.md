@@ -34,4 +34,5 @@ Someone is *independent* for an item if they're qualified for it, can sign in, a
 - An item can be reviewed before anyone has signed on to it, as when a supplier wrote it.
 - Retiring an item is final, and waits until those derived from it are retired. It keeps its record, needs no reviewer, takes no more changes, and is left out of the totals.
 - Identifiers are saved in capitals, so `hlr-1` and `HLR-1` are the same item.
-- Nobody is invited under a name that someone already has, since verdicts and the history show only names.
+- Nobody is given a name that someone already has, since verdicts and the history show only names. An admin who is added by ADMIN_EMAIL is called Admin, or if that's taken, Admin 2 and so on.
+- Someone's name can be corrected, by inviting them again, until they've joined. After that it never changes, and they're never removed.

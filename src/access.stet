@@ -12,6 +12,21 @@ pub fn State.is_active(self, id: Str) -> Bool {
   @people.get(id) is some(person) and person.has_joined and not person.is_disabled
 }
 
+pub fn State.is_name_taken(self, name: Str) -> Bool { not @people_called(name).is_empty() }
+
+fn State.people_called(self, name: Str) -> List<Text> {
+  claim every id: Text {
+    result.has(id)
+      == (@people.row(id) is some(person)
+        and unicode.name_key(person.name) == unicode.name_key(name))
+  }
+
+  wanted = unicode.name_key(name)
+  @people.all()
+    .keys()
+    .filter(id => @people.get(id) is some(person) and unicode.name_key(person.name) == wanted)
+}
+
 pub fn State.add_person(edit self, id: Str, take person: Person) { @people.insert(id, person) }
 
 // Their account has refused this already if they've joined, since it then has a password.

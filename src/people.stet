@@ -6,7 +6,6 @@
 // read what's private to them. People choose their own passwords, by a link that's mailed to them.
 import calls
 import fields
-import unicode
 import server/backend { After, Staff, Tx, User }
 import server/members
 import server/password_reset
@@ -25,9 +24,19 @@ pub fn add_first_admin() {
     database,
     Role.admin.rank(),
     (draft, admin) => {
-      draft.state.add_person(admin.id, records.Person { name: "Admin" })
+      draft.state.add_person(admin.id, records.Person { name: name_for_admin(draft.state) })
     },
   )
+}
+
+fn name_for_admin(db: State) -> UserName {
+  var name: UserName = "Admin", number = 1
+  while db.is_name_taken(name) {
+    number += 1
+    name = UserName.of("Admin {number}") else panic("it's short, and isn't blank")
+  }
+
+  name
 }
 
 pub data Person {
@@ -99,21 +108,15 @@ Invitation is backend.Change {
     if @role is not :engineer { roles.check_at_least(staff.role, :admin) }
     member = password_reset.invite(edit tx, @email, members.as_staff(staff), database)
     members.set_role(edit tx, member.id, @role.rank(), members.as_staff(staff), database)
-    check_name_is_free(db, User.of_staff(staff), member.id, @name)
     db.remove_invitee(member.id)  // They may have been invited before.
-    db.add_person(member.id, records.Person { name: @name, has_joined: false })
-  }
-}
+    if db.is_name_taken(@name) {
+      fail calls.invalid(
+        "Someone already has that name. If this is another person, add an initial.",
+        field: "name",
+      )
+    }
 
-// Verdicts and the history show only names, so two people mustn't share one.
-fn check_name_is_free(db: State, user: User, own_id: Str, name: Str) {
-  wanted = unicode.name_key(name)
-  if db.everyone(user)
-      .any(id => id != own_id and unicode.name_key(db.name_of(user, id)) == wanted) {
-    fail calls.invalid(
-      "Someone already has that name. If this is another person, add an initial.",
-      field: "name",
-    )
+    db.add_person(member.id, records.Person { name: @name, has_joined: false })
   }
 }
 

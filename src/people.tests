@@ -1,11 +1,12 @@
 import test_tabs { css, open_tab }
-import server/scenarios { TestClient, anonymous, checkpoint }
+import server/scenarios { TestClient, anonymous, checkpoint, kill, start }
 import ./account { mailed_code, signed_in }
 import ./main { play }
 import ./people
 import ./programme { programme }
 import ./reset
 import ./roles { Role }
+import ./team
 
 // Returns someone whom the admin has invited, and their account's id.
 pub fn invited(name: Str, role: Role = :engineer, full_name: Str? = none) -> (TestClient, Text) {
@@ -102,5 +103,29 @@ test "an invitation can be withdrawn, which frees its name, but not once it's ac
     expect admin.send(Server.people.invite("Annie", "anne@example.com", :engineer)) fails e
       and e.kind is :invalid
     expect anne.send(Server.account.my_name()) == "Anne"
+  })
+}
+
+test "an admin who is added by a later ADMIN_EMAIL gets a name of their own" with scenarios {
+  play(() => {
+    _ = invited("ann", :engineer, "admin 2")
+    kill()
+    start(["ADMIN_EMAIL=second@example.com"])
+    expect signed_in("second").send(Server.account.my_name()) == "Admin 3"
+    expect signed_in("admin").send(Server.account.my_name()) == "Admin"
+  })
+}
+
+test "a disabled invitee can't get in by their link, or by being invited again" with scenarios {
+  play(() => {
+    (admin, since) = (signed_in("admin"), checkpoint())
+    admin.send(Server.people.invite("Bo", "bo@example.com", :engineer))
+    code = mailed_code("bo", since)
+    admin.send(Server.people.set_disabled(id_of(admin, "bo"), true))
+    expect admin.send(Server.people.invite("Bo", "bo@example.com", :engineer)) fails e
+      and e.code == "taken"
+    expect anonymous().send(Server.reset.set_password(code, "a-password")) fails e
+      and e.code == "bad-link"
+    expect admin.send(Server.team.active()).map(person => person.name) == ["Admin"]
   })
 }

@@ -11,6 +11,14 @@ fn people_stay(before: State, after: State) -> Bool {
   })
 }
 
+// Verdicts and the history show only names, so two people mustn't share one.
+fn new_names_are_free(before: State, after: State) -> Bool {
+  after.people.all_changes(before.people, (id, old_person, new_person) => {
+    now = new_person else return true
+    old_person?.name == now.name or after.people_called(now.name).all(other => other == id)
+  })
+}
+
 fn same_people_are_disabled(before: State, after: State) -> Bool {
   after.people.all_changes(before.people, (_, was, now) => {
     (was?.is_disabled else false) == (now?.is_disabled else false)

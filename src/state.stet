@@ -8,6 +8,7 @@ part rules
 part verification
 
 import calls
+import unicode
 import server/backend { User }
 import server/members
 import server/saved_state { Tx }
@@ -72,6 +73,10 @@ pub State is saved_state.Stored {
       people_stay(before, after),
     )
     proved require kept_people
+
+    kept_names =
+      tx.keeps_rule("nobody is given a name that someone has", new_names_are_free(before, after))
+    proved require kept_names
 
     kept_accounts = tx.keeps_rule(
       "only a lead disables or enables someone",

@@ -79,6 +79,14 @@ test "someone who has joined stays on record, under the same name" {
   expect broken_by_person_edit(caller, :admin, id, person => { person.name = "Other" }) == rule
 }
 
+test "nobody is given a name that someone has" {
+  rule = "nobody is given a name that someone has"
+  expect broken_by("lea", :lead, db => db.add_person("new", Person { name: "Other" })) == ""
+  expect broken_by("lea", :lead, db => db.add_person("new", Person { name: "SOMEONE" })) == rule
+  expect broken_by_person_edit("lea", :lead, "invited", person => { person.name = "someone" })
+    == rule
+}
+
 test "only a lead disables or enables someone" {
   rule = "only a lead disables or enables someone"
   expect broken_by("lea", :lead, db => db.set_disabled("bo", true)) == ""
