@@ -9,6 +9,13 @@ limits src/main.stet
   may edit ($DATA or data) including $MORE_DATA
   // No change is left out of the proofs of the rules.
   nobody may use saved_state.Tx.skip_proof
+  // Accounts have the email addresses, so the register's own modules can't read them.
+  only src/account, src/people, src/reset, src/routes may use members.Members.get
+  only src/people may use members.Members.list
+  // people.stet keeps the register's record of each person in step with their account.
+  only src/people may use members.disable, members.enable, members.withdraw_invitation
+  only src/people may use src/state.State.set_disabled
+  nobody may use members.remove_account, members.delete_account
 
 // The sites that the page may load from or send to. It checks each address against this as it runs (stet doc NEEDS, Pages).
 limits site

@@ -1,8 +1,8 @@
 import server/access_test { Customer }
-import server/scenarios { anonymous }
+import server/scenarios { Reply, anonymous }
 import server/two_worlds
 import ./account { joined, signed_in }
-import ./crew { hire }
+import ./crew { Actor, hire }
 import ./main { play }
 import ./people { id_of, invited }
 
@@ -39,6 +39,44 @@ test "only staff can tell what a member's email address is" with scenarios {
       () => admin.post_call(Server.people.invite("Ann", "ann@example.com", :engineer)),
       () => admin.post_call(Server.people.invite("Ann", "amy@example.com", :engineer)),
     )
+  })
+}
+
+// Ann joins with this address, and gets into every list that names people.
+fn take_part(login: Str, lead: Actor, colleague: Actor) -> Reply {
+  ann = hire(login, "Ann")
+  lead.list("HLR-1", [colleague, lead])
+  lead.list("TC-1", [ann], source: "HLR-1")
+  lead.list("TC-2", [ann, colleague])
+  ann.sign_on("TC-2")
+  ann.revise("TC-2")
+  ann.client.post_call(ann.reviewing("TC-1", :approved))
+}
+
+test "nor does an address show once its owner has signed on, revised and reviewed" with scenarios {
+  set_time_limit(5m)
+
+  // The outsiders copy the scene's requests, so they would sign in with Ann's own password.
+  two_worlds.run(play, except: ["POST /_calls/account/sign_in"], worlds => {
+    (lea, bo) = (hire("lea", "Léa", :lead), hire("bo", "Bo"))
+    _ = worlds.secretly_either(
+      owner: lea.client,
+      outsiders: [bo.client, anonymous()],
+      () => take_part("ann", lea, bo),
+      () => take_part("amy", lea, bo),
+    )
+  })
+}
+
+test "a visitor or a leaver can't tell whether the register has anything in it" with scenarios {
+  set_time_limit(5m)
+  two_worlds.run(play, worlds => {
+    (lea, bo, leaver) = (hire("lea", "Léa", :lead), hire("bo", "Bo"), hire("cy", "Cy", :lead))
+    signed_in("admin").send(Server.people.set_disabled(leaver.id, true))
+    _ = worlds.secretly(owner: lea.client, outsiders: [leaver.client, anonymous()], () => {
+      lea.list("HLR-1", [bo])
+      bo.client.post_call(bo.reviewing("HLR-1", :approved))
+    })
   })
 }
 
