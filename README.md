@@ -12,22 +12,43 @@ With Node 22.15 or later:
 Sign in at http://127.0.0.1:8081, and invite a quality lead and some engineers under People. Nobody can join uninvited. Until mail is set up (below), each invitation's link is printed in the terminal. Any admin can demote or disable another.
 
 ## What's proved
-For every mutation, including any that's added later (src/state.stet and src/rules.stet):
-- Signing on never leaves that item, or one in use that's derived directly from it, without an independent reviewer. Nor is an item listed, or its qualified reviewers changed, so that it has none. Disabling an account can do that, and the register then warns.
+For every mutation, including any that's added later (src/state.stet, with rules.stet and harms.stet):
+- Signing on never leaves that item, or one in use that's derived directly from it, without an independent reviewer. Nor is an item listed, or its qualified reviewers changed, so that it has none.
+- The only way that an item in use loses its last reviewer is that they're disabled, and only a lead or an admin can disable or enable someone.
 - Signing on is permanent, and nobody does it in someone else's name.
-- A verdict is recorded in its caller's own name, while they're independent, and is never edited or removed.
-- A listed item's kind and source never change, and a retired item is never changed or removed.
-- Only a lead or an admin changes what's listed, and only a contributor issues a revision.
-- Every change to an item, and every verdict, adds to that item's history, and no entry is edited or removed. What an entry says is only tested.
+- A verdict is recorded in its caller's own name, while they're independent, and on the current revisions of the item and its source. It's never edited, removed or backdated, and a request for changes has a comment.
+- A verdict that's void stays void, and one that's out of date stays out of date.
+- A new item's source was listed before it and is in use. A listed item's kind and source never change.
+- An item with a contributor, a verdict or a derived item is never removed. One is retired only after those derived from it, and is then never changed or removed.
+- Only a lead or an admin changes what's listed, and they can only qualify someone who has joined and isn't disabled. Only a contributor issues a revision.
+- Someone who has joined is never removed or renamed, and nobody is given a name that someone has.
+- Every change to an item, and every verdict, adds to that item's history, with the caller and the time. No entry is edited or removed. What an entry says was done is only tested.
+- Every source is listed, nobody is qualified twice for an item, and no verdict is about a revision that hasn't been issued (src/invariants.stet).
 
 For the functions that decide (src/independence.stet and src/verification.stet):
-- Someone is independent exactly when they're qualified, are recorded as having joined and not being disabled, and have signed on to neither the item nor its source. Keeping that record in step with their account is only tested.
+- Someone is independent exactly when they're qualified, are recorded as having joined and not being disabled, and have signed on to neither the item nor its source.
 - The test for a last reviewer refuses a sign-on only when nobody else would be left.
-- A verdict is void exactly when its reviewer has signed on to the item or its source.
-- An item is verified only if someone who wrote neither has approved the current revisions, and no request for changes counts. Fetching its verdicts is only tested, and so is that such an approval is enough.
+- A verdict is void exactly when its reviewer has signed on to the item or its source. Otherwise it counts exactly when it's their latest, and is about the current revisions.
+- An item in use is verified exactly when an approval counts and no request for changes does.
+
+For what the server sends (src/register.stet and src/people.stet):
+- The register has every item, with the names of those who are independent for it, and the status that its saved verdicts give it. For an item in use, it warns "One left" exactly when one person is independent, and "Nobody left" exactly when nobody is.
+- The search behind a lead's warning, before they disable someone, finds every item in use that only that person can review. Putting those beside the right account is only tested.
+
+## Where the proofs stop
+- They take Stet's word for its store and its accounts, including who the caller is and what role they have.
+- "Joined" and "disabled" are the register's own record of each account. Keeping that in step with the account is only tested.
+- The rules are proved of this release's changes. Of rows that another release saved, only the facts in src/invariants.stet are checked, at run time: the server won't start if one is false. The proofs of the warnings, and that a verdict stays out of date, rest on those facts.
+- They don't say that a mutation accepts a valid request, or saves what was asked for. Both are tested.
 
 ## What's only tested
-Everything else, including the whole page, the spreadsheet, who may see what, two people acting at once, and that an item with verdicts or derived items can't be removed. src/model.tests compares the server with a plain model over random runs. test/large.sh runs the built server with 3,000 items. The page loads the whole register, so one that's many times larger would need paging on the server.
+Everything else, including the whole page, the spreadsheet, who may see what, and two people acting at once.
+- src/model.tests compares the server with a plain model, over six random runs that list, edit, retire and remove items, sign on, review, revise, disable people and restart the server. It checks what's accepted and refused, and after each step the register with its warnings, the spreadsheet, the matrix, the accounts, the history, and one person's desk and preview of signing on.
+- src/access.tests checks that no reply to a visitor or a leaver depends on what's in the register, and that none to an engineer depends on a colleague's email address.
+- src/state.tests breaks each rule on purpose.
+- test/large.sh runs the built server with 3,000 items. The page loads the whole register, so one that's many times larger would need paging on the server.
+
+To run the proofs and the tests:
 
     stet prove --thorough
     stet test --thorough --scripts
