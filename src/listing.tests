@@ -1,9 +1,10 @@
 import tasks
-import test_tabs { css }
+import test_tabs { css, wait }
 import server/scenarios
 import ./crew { crew }
 import ./main { play }
 import ./people
+import ./register
 
 with scenarios
 
@@ -126,5 +127,25 @@ test "if a lead drops one reviewer just as the other signs on, one of the two is
       expect replies.count(reply => reply.status() == 200) == 1
       expect lea.summary("HLR-1").cover is :one
     })
+  })
+}
+
+test "an item isn't listed without its source, if that's retired while the form is open"
+    with test_tabs {
+  play(() => {
+    (lea, anne, bruno, _) = crew()
+    lea.list("HLR-1", [bruno])
+    anne.sign_on("HLR-1")
+    tab = lea.open("/items/HLR-1")
+    for button in ["Manage", "List a derived item"] { tab.click(button) }
+    tab.type("Identifier", "TC-1")
+    tab.type("Title", "Stall at low speed")
+    tab.type("Qualified reviewers", "anne")
+    tab.click(css("[role=option]", text: "Anne"))
+    lea.retire("HLR-1")
+    wait(5s)
+    tab.click("Add to the register")
+    expect lea.client.send(Server.register.list()).map(item => item.code) == ["HLR-1"]
+    expect tab.is_visible("HLR-1 has been retired.")
   })
 }
