@@ -5,7 +5,7 @@ import server/scenarios { TestClient }
 import ./items
 import ./listing { NewItem }
 import ./people { invited }
-import ./records { Code, Comment, Title, Verdict }
+import ./records { Code, Comment, Location, Title, Verdict }
 import ./register { Summary }
 import ./retiring
 import ./reviews
@@ -85,6 +85,12 @@ pub fn Actor.qualifying(self, code: Str, qualified: [Actor]) -> ExportCall<listi
 
 pub fn Actor.qualify(self, code: Str, qualified: [Actor]) {
   _ = @client.send(@qualifying(code, qualified))
+}
+
+pub fn Actor.describe(self, code: Str, title: Title = "Stall warning", location: Location = "") {
+  seen = @file(code).details
+  change = Edit.of(seen, listing.Details { ..seen, title, location })
+  _ = @client.send(Server.listing.update(code, change))
 }
 
 pub fn Actor.remove(self, code: Str) {

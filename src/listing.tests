@@ -1,10 +1,10 @@
 import tasks
-import test_tabs { css, wait }
+import test_tabs { BrowserTab, css, wait }
 import server/scenarios
-import ./crew { crew }
+import ./crew { Actor, crew }
 import ./main { play }
 import ./people
-import ./register
+import ./register { Summary }
 
 with scenarios
 
@@ -147,5 +147,83 @@ test "an item isn't listed without its source, if that's retired while the form 
     tab.click("Add to the register")
     expect lea.client.send(Server.register.list()).map(item => item.code) == ["HLR-1"]
     expect tab.is_visible("HLR-1 has been retired.")
+  })
+}
+
+// ## The register changes under an open form
+
+fn fill_in(tab: BrowserTab, reviewers: [Str]) {
+  tab.type("Identifier", "TC-1")
+  tab.type("Title", "Stall at low speed")
+  for name in reviewers { pick(tab, "#qualified", name) }
+}
+
+fn pick(tab: BrowserTab, field: Literal, label: Str) {
+  tab.type(css(field), label)
+  tab.click(css("[role=option]", text: label))
+}
+
+fn listed(lead: Actor, code: Str) -> Summary? {
+  lead.client.send(Server.register.list()).first_where(item => item.code == code)
+}
+
+type SourceChange = retitled | relisted | retired | removed
+
+fn change_source(lead: Actor, change: SourceChange) {
+  match change {
+    :retitled => lead.describe("HLR-1", title: "Stick shaker")
+    :relisted => {
+      lead.remove("HLR-1")
+      lead.list("HLR-1", [lead])
+    }
+    :retired => lead.retire("HLR-1")
+    :removed => lead.remove("HLR-1")
+  }
+
+  wait(5s)
+}
+
+type Route = by_picker | by_link | by_old_link
+
+test "an item is listed under the source that the lead chose, or not at all" with test_tabs {
+  (change, route) = (each(SourceChange.all), each(Route.all))
+  play(() => {
+    lea = crew().0
+    lea.list("HLR-1", [lea])
+    if route is :by_old_link { change_source(lea, change) }
+    tab = lea.open(if route is :by_picker { "/new-item" } else { "/new-item?source=HLR-1" })
+    if route is :by_picker { pick(tab, "#source", "HLR-1 · Stall warning") }
+    fill_in(tab, ["Anne"])
+    if route is not :by_old_link { change_source(lea, change) }
+    tab.click("Add to the register")
+    if change is :retired | :removed {
+      expect listed(lea, "TC-1") is none
+    } else {
+      expect listed(lea, "TC-1")?.source == "HLR-1"
+    }
+  })
+}
+
+test "a chosen reviewer who is then disabled stays in the form, until the lead takes them out"
+    with test_tabs {
+  is_new = each(true, false)
+  play(() => {
+    (lea, anne, bruno, _) = crew()
+    if not is_new { lea.list("TC-1", [anne]) }
+    tab = lea.open(if is_new { "/new-item" } else { "/items/TC-1" })
+    if is_new {
+      fill_in(tab, ["Anne"])
+    } else {
+      for button in ["Manage", "Edit details and reviewers"] { tab.click(button) }
+    }
+
+    for name in ["Bruno", "Chloé"] { pick(tab, "#qualified", name) }
+    lea.client.send(Server.people.set_disabled(bruno.id, true))
+    wait(5s)
+    save = if is_new { "Add to the register" } else { "Save" }
+    tab.click(save)
+    expect tab.is_visible("You can only qualify people who have joined and can still sign in.")
+    for button in ["Remove: Bruno", save] { tab.click(button) }
+    expect lea.summary("TC-1").independent == ["Anne", "Chloé"]
   })
 }
