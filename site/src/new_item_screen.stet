@@ -60,13 +60,18 @@ view SourcePicker(sources: List<Source>, initial: Str) {
   var search = ""
   live options = sources.map(it => Option { value: it.code, label: "{it.code} · {it.title}" })
 
+  // A source that has gone stays in the field, for the server to refuse. If the field emptied, the
+  // item would be listed with no source, and the source's authors could review it.
+  live suggested = @options.first_where(option => option.value == initial)
+    else Option { value: initial, label: initial }
+
   <div class="picker">
     <label for="source">"Derives from"</label>
     <SearchableSelect
       id="source"
       name="source"
       placeholder="Nothing, or search for an item"
-      initial={@options.first_where(option => option.value == initial)}
+      initial={if initial.is_empty() { none } else { @suggested }}
       options={@options.filter(option => text_search.contains(option.label, @search))}
       on.search={@search = value}
     />

@@ -3,7 +3,8 @@ import text_search
 import widgets/combobox { MultiSelect, Option }
 import ../../src/team { Colleague }
 
-// `chosen` and `barred` have the ids of some of `people`.
+// `chosen` and `barred` have ids. Someone who is picked keeps their chip if they then leave
+// `people`, so that it's the lead who takes them out.
 pub view ReviewerPicker(
   people: List<Colleague>,
   chosen: List<Text>,
@@ -12,10 +13,13 @@ pub view ReviewerPicker(
   on.change: List<Text>,
 ) {
   var search = ""
+  var picked = List<Option>()
   live options = people.map(person => Option {
     value: person.id,
     label: if barred.has(person.id) { "{person.name} (barred)" } else { person.name },
   })
+
+  live known = @options + @picked
 
   <div class="picker">
     <label for="qualified">"Qualified reviewers"</label>
@@ -23,10 +27,13 @@ pub view ReviewerPicker(
       id="qualified"
       name={name}
       placeholder="Type a name"
-      chosen={chosen.filter_map(id => @options.first_where(option => option.value == id))}
+      chosen={chosen.filter_map(id => @known.first_where(option => option.value == id))}
       options={@options.filter(option => text_search.contains(option.label, @search))}
       on.search={@search = value}
-      on.change={on.change(value.map(option => option.value))}
+      on.change={
+        @picked = value
+        on.change(value.map(option => option.value))
+      }
     />
     <small class="muted">
       "Choose two or more if you can. Any of them who helps write the item or its source stops counting."
