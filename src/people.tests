@@ -1,6 +1,7 @@
-import test_tabs { css, open_tab }
+import test_tabs { css, open_tab, wait }
 import server/scenarios { TestClient, anonymous, checkpoint, kill, start }
 import ./account { mailed_code, signed_in }
+import ./crew { crew }
 import ./main { play }
 import ./people
 import ./programme { programme }
@@ -127,5 +128,19 @@ test "a disabled invitee can't get in by their link, or by being invited again" 
     expect anonymous().send(Server.reset.set_password(code, "a-password")) fails e
       and e.code == "bad-link"
     expect admin.send(Server.team.active()).map(person => person.name) == ["Admin"]
+  })
+}
+
+test "a lead is asked again if someone becomes a last reviewer while the dialog is open"
+    with scenarios, test_tabs {
+  play(() => {
+    (lea, anne, bruno, _) = crew()
+    lea.list("HLR-1", [anne, bruno])
+    tab = lea.open("/people")
+    for button in ["Manage bruno@example.com", "Disable"] { tab.click(button) }
+    anne.sign_on("HLR-1")
+    wait(5s)
+    tab.click("Disable their account")
+    expect lea.summary("HLR-1").independent == ["Bruno"]
   })
 }
