@@ -100,3 +100,5 @@ pub fn Actor.remove(self, code: Str) {
 pub fn Actor.retire(self, code: Str) {
   @client.send(Server.retiring.retire(Seen.of(@file(code).subject)))
 }
+
+pub fn Actor.disable(self, other: Actor) { @client.send(Server.people.set_disabled(other.id, true)) }

@@ -1,4 +1,4 @@
-import test_tabs { css, open_tab, wait }
+import test_tabs { BrowserTab, css, open_tab, wait }
 import server/scenarios { TestClient, anonymous, checkpoint, kill, start }
 import ./account { mailed_code, signed_in }
 import ./crew { crew }
@@ -143,4 +143,50 @@ test "a lead is asked again if someone becomes a last reviewer while the dialog 
     tab.click("Disable their account")
     expect lea.summary("HLR-1").independent == ["Bruno"]
   })
+}
+
+// The ways in which an item can come to depend on one person.
+type Narrowing = sign_on | sign_on_to_source | unqualify | disable_other | list
+
+test "no item loses its last reviewer unless the dialog that the lead confirmed named it"
+    with scenarios, test_tabs {
+  set_time_limit(2m)
+  (narrowing, moment) = (each(Narrowing.all), each("before", "while asked", "in flight"))
+  play(() => {
+    (lea, anne, bruno, chloe) = crew()
+    lea.list("HLR-1", [bruno])
+    lea.list("HLR-2", [chloe])
+    if narrowing is not :list { lea.list("TC-1", [anne, bruno], source: "HLR-2") }
+    tab = lea.open("/people")
+    if moment != "before" { ask_to_disable(tab, "bruno") }
+    if moment == "in flight" {
+      tab.set_network(:late_request(5s))
+      tab.click("Disable their account")
+    }
+
+    match narrowing {
+      :sign_on => anne.sign_on("TC-1")
+      :sign_on_to_source => anne.sign_on("HLR-2")
+      :unqualify => lea.qualify("TC-1", [bruno])
+      :disable_other => lea.disable(anne)
+      :list => lea.list("TC-1", [bruno])
+    }
+
+    tab.set_network(:ok)
+    wait(10s)
+    if moment == "while asked" { tab.click("Disable their account") }
+    if moment != "before" {
+      expect lea.summary("TC-1").independent == ["Bruno"]
+      expect tab.screen().contains("Bruno wasn't disabled")
+    }
+
+    ask_to_disable(tab, "bruno")
+    expect tab.has_text(css("dialog"), "Nobody will be left to review HLR-1 and TC-1")
+    tab.click("Disable their account")
+    expect bruno.client.send(Server.account.my_name()) fails e and e.kind is :signed_out
+  })
+}
+
+fn ask_to_disable(tab: BrowserTab, login: Str) {
+  for button in [Text("Manage {login}@example.com"), "Disable"] { tab.click(button) }
 }
