@@ -72,7 +72,7 @@ test "a visitor or a leaver can't tell whether the register has anything in it" 
   set_time_limit(5m)
   two_worlds.run(play, worlds => {
     (lea, bo, leaver) = (hire("lea", "Léa", :lead), hire("bo", "Bo"), hire("cy", "Cy", :lead))
-    signed_in("admin").send(Server.people.set_disabled(leaver.id, true))
+    signed_in("admin").send(Server.people.disable(leaver.id, []))
     _ = worlds.secretly(owner: lea.client, outsiders: [leaver.client, anonymous()], () => {
       lea.list("HLR-1", [bo])
       bo.client.post_call(bo.reviewing("HLR-1", :approved))
@@ -83,7 +83,7 @@ test "a visitor or a leaver can't tell whether the register has anything in it" 
 // List what a lower role may use after `except`, so that a route that's added later is refused too.
 const only_for_admins = """
   /_calls/people/* except /_calls/people/list /_calls/people/invite /_calls/people/withdraw
-  /_calls/people/set_disabled
+  /_calls/people/disable /_calls/people/enable
   """
 
 const only_for_the_team = """
@@ -111,6 +111,6 @@ fn set_up_users(name: Str) -> Customer {
     staff: [copy admin, copy clerk.client],  // They may see every user's data.
     staff_only: ["/_calls/people/*", "/_calls/listing/*", "/_calls/retiring/*"],
     refused: [(signed_out, only_for_the_team), (clerk.client, only_for_admins)],
-    leavers: [(leaver.client, admin.new_call(Server.people.set_disabled(leaver.id, true)))],
+    leavers: [(leaver.client, admin.new_call(Server.people.disable(leaver.id, [])))],
   }
 }

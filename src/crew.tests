@@ -101,4 +101,8 @@ pub fn Actor.retire(self, code: Str) {
   @client.send(Server.retiring.retire(Seen.of(@file(code).subject)))
 }
 
-pub fn Actor.disable(self, other: Actor) { @client.send(Server.people.set_disabled(other.id, true)) }
+pub fn Actor.disable(self, other: Actor) {
+  shown = @client.send(Server.people.list()).first_where(person => person.id == other.id)
+    else panic("they aren't listed")
+  @client.send(Server.people.disable(other.id, shown.last_reviewer_of))
+}

@@ -3,7 +3,6 @@ import test_tabs { BrowserTab, css, wait }
 import server/scenarios
 import ./crew { Actor, crew }
 import ./main { play }
-import ./people
 import ./register { Summary }
 
 with scenarios
@@ -21,7 +20,7 @@ test "a lead lists an item once, under a source that exists" {
 test "an item needs a reviewer who can sign in, and one who is named twice counts once" {
   play(() => {
     (lea, anne, bruno, _) = crew()
-    lea.client.send(Server.people.set_disabled(bruno.id, true))
+    lea.disable(bruno)
     expect lea.list("HLR-1", []) fails e and e.message.starts_with("Qualify at least one")
     expect lea.list("HLR-1", [anne, bruno]) fails e
       and e.message.starts_with("You can only qualify")
@@ -218,7 +217,7 @@ test "a chosen reviewer who is then disabled stays in the form, until the lead t
     }
 
     for name in ["Bruno", "Chloé"] { pick(tab, "#qualified", name) }
-    lea.client.send(Server.people.set_disabled(bruno.id, true))
+    lea.disable(bruno)
     wait(5s)
     save = if is_new { "Add to the register" } else { "Save" }
     tab.click(save)

@@ -268,9 +268,10 @@ fn send(step: Step, model: Model, lead: Actor, engineers: [Actor]) {
       chosen = toggled(model.items.get(step.item)?.qualified else [], step.person)
       lead.qualify(code, chosen.map(it => engineers[it]))
     }
-    :toggle_disabled => {
-      lead.client.send(Server.people.set_disabled(actor.id, not model.disabled.has(step.person)))
+    :toggle_disabled if model.disabled.has(step.person) => {
+      lead.client.send(Server.people.enable(actor.id))
     }
+    :toggle_disabled => lead.disable(actor)
     :sign_on => actor.sign_on(code)
     :approve => actor.approve(code)
     :object => actor.object(code)

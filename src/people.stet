@@ -131,18 +131,34 @@ export mutation set_role(staff: Staff, edit _db: State, edit tx: Tx, id: Text, r
   members.set_role(edit tx, id, role.rank(), members.as_staff(staff), database)
 }
 
-// For someone who has left. They're signed out and can't sign in, and their rows stay.
-export mutation set_disabled(
+// For someone who has left. They're signed out and can't sign in, and their rows stay. `warned_of`
+// has the items that the lead was told would be left with nobody.
+export mutation disable(
   staff: Staff,
   edit db: State,
   edit tx: Tx,
   id: Text,
-  is_disabled: Bool,
+  warned_of: List<Text>,
 ) {
-  db.set_disabled(id, is_disabled)
-  if is_disabled {
-    members.disable(edit tx, id, members.as_staff(staff), database)
-  } else {
-    members.enable(edit tx, id, members.as_staff(staff), database)
+  claim if succeeds and (old db).is_valid() {
+    every code: Text {
+      if (old db).is_last_reviewer(id, code) { warned_of.has(code) }
+    }
   }
+
+  members.disable(edit tx, id, members.as_staff(staff), database)
+  user = User.of_staff(staff)
+  (held, warned) = (items_by_last_reviewer(db, user).get(id) else [], Set.of(warned_of))
+  if held.first_where(code => not warned.has(code)) is some(code) {
+    fail calls.invalid(
+      "{db.name_of(user, id)} wasn't disabled, since they've just become the last reviewer of {code}. To go ahead, disable them again."
+    )
+  }
+
+  db.set_disabled(id, true)
+}
+
+export mutation enable(staff: Staff, edit db: State, edit tx: Tx, id: Text) {
+  members.enable(edit tx, id, members.as_staff(staff), database)
+  db.set_disabled(id, false)
 }

@@ -51,7 +51,7 @@ test "leads can't give a role, or change their equals or an admin" with scenario
     inviting = Server.people.invite("cy", "cy@example.com", :lead)
     expect ann.send(inviting) fails e and e.kind is :forbidden
     for person in ann.send(Server.people.list()) {
-      expect ann.send(Server.people.set_disabled(person.id, true)) fails e and e.kind is :forbidden
+      expect ann.send(Server.people.disable(person.id, [])) fails e and e.kind is :forbidden
     }
   })
 }
@@ -59,9 +59,9 @@ test "leads can't give a role, or change their equals or an admin" with scenario
 test "an admin can disable another, even the first, but not themselves" with scenarios {
   play(() => {
     ((ann, ann_id), first) = (invited("ann", :admin), signed_in("admin"))
-    ann.send(Server.people.set_disabled(id_of(ann, "admin"), true))
+    ann.send(Server.people.disable(id_of(ann, "admin"), []))
     expect first.send(Server.people.list()) fails e and e.kind is :signed_out
-    expect ann.send(Server.people.set_disabled(ann_id, true)) fails e and e.kind is :forbidden
+    expect ann.send(Server.people.disable(ann_id, [])) fails e and e.kind is :forbidden
   })
 }
 
@@ -122,7 +122,7 @@ test "a disabled invitee can't get in by their link, or by being invited again" 
     (admin, since) = (signed_in("admin"), checkpoint())
     admin.send(Server.people.invite("Bo", "bo@example.com", :engineer))
     code = mailed_code("bo", since)
-    admin.send(Server.people.set_disabled(id_of(admin, "bo"), true))
+    admin.send(Server.people.disable(id_of(admin, "bo"), []))
     expect admin.send(Server.people.invite("Bo", "bo@example.com", :engineer)) fails e
       and e.code == "taken"
     expect anonymous().send(Server.reset.set_password(code, "a-password")) fails e

@@ -2,7 +2,6 @@ import test_tabs { BrowserTab, css }
 import server/scenarios { becomes_true }
 import ./crew { crew }
 import ./main { play }
-import ./people
 import ./programme { programme }
 
 with scenarios
@@ -42,7 +41,7 @@ test "an open register warns when a last reviewer leaves" with test_tabs {
     (lea, anne, _, chloe, _) = programme()
     tab = anne.open("/")
     expect tab.count(css(".alert")) == 0
-    lea.client.send(Server.people.set_disabled(chloe.id, true))
+    lea.disable(chloe)
     expect becomes_true(15s, () => tab.is_visible("2 items"))
     tab.click("2 items")
     expect listed(tab) == ["HLR-9", "TC-101"]

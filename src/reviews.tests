@@ -4,7 +4,6 @@ import server/scenarios
 import ./crew { Actor, crew }
 import ./items
 import ./main { play }
-import ./people
 import ./signing_on
 
 with scenarios
@@ -69,7 +68,7 @@ test "a verdict still counts after its reviewer leaves" {
     (lea, anne, _, _) = crew()
     lea.list("HLR-1", [anne])
     anne.approve("HLR-1")
-    lea.client.send(Server.people.set_disabled(anne.id, true))
+    lea.disable(anne)
     expect lea.summary("HLR-1").status is :verified
   })
 }

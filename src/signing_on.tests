@@ -1,9 +1,7 @@
-import calls { Seen }
 import tasks
 import server/scenarios { kill, start }
 import ./crew { crew }
 import ./main { play }
-import ./people
 
 with scenarios
 
@@ -86,9 +84,9 @@ test "a reviewer who has been disabled doesn't count as the one who's left" {
   play(() => {
     (lea, anne, bruno, chloe) = crew()
     lea.list("HLR-1", [anne, bruno])
-    lea.client.send(Server.people.set_disabled(bruno.id, true))
+    lea.disable(bruno)
     expect anne.sign_on("HLR-1") fails e and e.message.contains("nobody would be left")
-    lea.client.send(Server.people.set_disabled(anne.id, true))
+    lea.disable(anne)
     expect lea.summary("HLR-1").cover is :nobody
     expect chloe.sign_on("HLR-1") fails e and e.message.contains("nobody would be left")
   })

@@ -12,9 +12,9 @@ test "someone is on the team once they've accepted, and not while they're disabl
     lead.send(Server.people.invite("Bruno", "bruno@example.com", :engineer))
     (_, id) = invited("emile", :engineer, "Émile")
     expect active_names(lead) == ["Admin", "Émile", "Léa"]
-    lead.send(Server.people.set_disabled(id, true))
+    lead.send(Server.people.disable(id, []))
     expect active_names(lead) == ["Admin", "Léa"]
-    lead.send(Server.people.set_disabled(id, false))
+    lead.send(Server.people.enable(id))
     expect active_names(lead) == ["Admin", "Émile", "Léa"]
   })
 }

@@ -60,10 +60,12 @@ view AccountMenu(person: Person, is_admin: Bool) {
   action disable() {
     skip if running
 
-    detail = if person.last_reviewer_of.is_empty() {
+    // The row can change while the dialog is open, and its words don't.
+    warned_of = person.last_reviewer_of
+    detail = if warned_of.is_empty() {
       "They'll be signed out, and will stop counting as a reviewer. Their verdicts stay."
     } else {
-      "Nobody will be left to review {locale.list(person.last_reviewer_of)} until you qualify someone else."
+      "Nobody will be left to review {locale.list(warned_of)} until you qualify someone else."
     }
 
     if await dialog.confirm(
@@ -72,7 +74,7 @@ view AccountMenu(person: Person, is_admin: Bool) {
       accept: "Disable their account",
       is_destructive: true,
     ) {
-      await Server.people.set_disabled(person.id, true)
+      await Server.people.disable(person.id, warned_of)
     }
   }
 
@@ -84,7 +86,7 @@ view AccountMenu(person: Person, is_admin: Bool) {
       </MenuItem>
     }
     if person.is_disabled {
-      <MenuItem on.click={await Server.people.set_disabled(person.id, false)}>"Enable"</MenuItem>
+      <MenuItem on.click={await Server.people.enable(person.id)}>"Enable"</MenuItem>
     } else {
       <MenuItem on.click={disable()}>"Disable"</MenuItem>
     }
