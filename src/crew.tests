@@ -36,13 +36,14 @@ pub fn Actor.list(
   qualified: [Actor],
   source: Text? = none,
   title: Title = "Stall warning",
+  location: Location = "",
 ) {
   kind: records.Kind = if code.starts_with("TC") { :test } else { :requirement }
   _ = @client.send(Server.listing.add(NewItem {
     code,
     kind,
     title,
-    location: "",
+    location,
     source,
     qualified: ids(qualified),
   }))

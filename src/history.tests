@@ -43,3 +43,23 @@ test "the second page of the history starts where the first ends" with test_tabs
     expect tab.texts(css(".timeline .code")) == ["HLR-2", "HLR-1"]
   })
 }
+
+test "the history shows that an item was listed again with no source, and where it first was" {
+  play(() => {
+    (lea, anne, bruno, _) = crew()
+    lea.list("HLR-1", [bruno])
+    anne.sign_on("HLR-1")
+    lea.list("TC-1", [anne, bruno], source: "HLR-1", location: "SVCP 4.1")
+    lea.remove("TC-1")
+    lea.list("TC-1", [anne, bruno], location: "SVCP 4.2")
+    anne.approve("TC-1")
+    lea.describe("TC-1", location: "SVCP 9")
+    expect lea.file("TC-1").history.map(entry => entry.detail) == [
+      "It's now “SVCP 9”.",
+      "",
+      "“Stall warning”, a test with no source, at “SVCP 4.2”, with Anne, Bruno qualified.",
+      "",
+      "“Stall warning”, a test derived from HLR-1, at “SVCP 4.1”, with Anne, Bruno qualified.",
+    ]
+  })
+}
