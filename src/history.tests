@@ -1,7 +1,9 @@
 import test_tabs { css }
 import server/scenarios
-import ./crew { crew }
+import ./crew { crew, ids }
+import ./listing { NewItem }
 import ./main { play }
+import ./records { Kind }
 
 with scenarios
 
@@ -61,5 +63,40 @@ test "the history shows that an item was listed again with no source, and where 
       "",
       "“Stall warning”, a test derived from HLR-1, at “SVCP 4.1”, with Anne, Bruno qualified.",
     ]
+  })
+}
+
+test "items that were listed differently in any way have different entries" {
+  play(() => {
+    (lea, anne, bruno, _) = crew()
+    for code in ["HLR-1", "HLR-2"] { lea.list(code, [anne]) }
+    (kind, qualified) = (Kind.test, ids([anne]))
+    usual = NewItem {
+      code: "X",
+      kind,
+      title: "Stall",
+      location: "SRD 1",
+      source: "HLR-1",
+      qualified,
+    }
+
+    // A new field won't compile until it's named here, as a reminder to vary it below.
+    NewItem { code: _, kind: _, title: _, location: _, source: _, qualified: _ } = usual
+    listings = [
+      usual,
+      NewItem { ..usual, kind: :requirement },
+      NewItem { ..usual, title: "Spin" },
+      NewItem { ..usual, location: "SRD 2" },
+      NewItem { ..usual, location: "" },
+      NewItem { ..usual, source: "HLR-2" },
+      NewItem { ..usual, source: none },
+      NewItem { ..usual, qualified: ids([anne, bruno]) },
+    ]
+
+    for new in listings { lea.remove(lea.client.send(Server.listing.add(new))) }
+
+    entries = lea.client.send(Server.history.recent(none)).entries
+    details = entries.filter(it => it.code == "X" and it.verb == "listed").map(it => it.detail)
+    expect Set.of(details).size == listings.size
   })
 }
