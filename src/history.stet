@@ -1,6 +1,6 @@
 // Who did what, and when.
 import server/backend { User }
-import ./records { Action, Event }
+import ./records { Action, Event, Item }
 import ./state { State }
 import ./team
 
@@ -33,21 +33,22 @@ fn describe(db: State, user: User, event: Event) -> Entry {
 }
 
 table verb_for(action: Action) -> Str {
-  :listed(_, _)                 => "listed"
-  :retitled(_)                  => "changed the title of"
-  :relocated(_)                 => "changed the location of"
-  :requalified(_)               => "changed who is qualified for"
-  :retired                      => "retired"
-  :removed                      => "removed"
-  :signed_on                    => "signed on to"
-  :revised(_, _)                => "revised"
-  :reviewed(:approved)          => "approved"
-  :reviewed(:changes_requested) => "requested changes to"
-  :voided(_)                    => "voided their verdict on"
+  :listed_as(_) or :listed(_, _) => "listed"
+  :retitled(_)                   => "changed the title of"
+  :relocated(_)                  => "changed the location of"
+  :requalified(_)                => "changed who is qualified for"
+  :retired                       => "retired"
+  :removed                       => "removed"
+  :signed_on                     => "signed on to"
+  :revised(_, _)                 => "revised"
+  :reviewed(:approved)           => "approved"
+  :reviewed(:changes_requested)  => "requested changes to"
+  :voided(_)                     => "voided their verdict on"
 }
 
 fn detail_of(db: State, user: User, action: Action) -> Text {
   match action {
+    :listed_as(item) => "{outline(item)}, with {names(db, user, item.qualified)} qualified."
     :listed(title, qualified) => "“{title}”, with {names(db, user, qualified)} qualified."
     :revised(revision, note) => "Revision {revision}: {note}"
     :retitled(text) | :relocated(text) => "It's now “{text}”."
@@ -55,6 +56,12 @@ fn detail_of(db: State, user: User, action: Action) -> Text {
     :voided(cause) => "They signed on to {cause}."
     else => ""
   }
+}
+
+fn outline(item: Item) -> Text {
+  origin = if item.source is some(source) { "derived from {source}" } else { "with no source" }
+  place = if item.location.is_blank() { "" } else { ", at “{item.location}”" }
+  "“{item.title}”, a {item.kind.label.lower_ascii()} {origin}{place}"
 }
 
 fn names(db: State, user: User, ids: [Text]) -> Text { team.names(db, user, ids).join(", ") }

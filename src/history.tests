@@ -30,8 +30,10 @@ test "the history has each change, newest first, and none that was refused" with
 
     tab.visit("/items/TC-1")
     expect tab.count(css(".timeline li")) == 3
-    expect tab.texts(css(".timeline small"))
-      == ["They signed on to HLR-1.", "“Stall warning”, with Anne, Bruno qualified."]
+    expect tab.texts(css(".timeline small")) == [
+      "They signed on to HLR-1.",
+      "“Stall warning”, a test derived from HLR-1, with Anne, Bruno qualified.",
+    ]
   })
 }
 

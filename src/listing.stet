@@ -39,7 +39,7 @@ export mutation add(lead: Staff, edit db: State, edit tx: Tx, new: NewItem) -> T
   }
 
   set_qualified(db, edit item, new.qualified)
-  db.log(tx, code, :listed(item.title, item.qualified))
+  db.log(tx, code, :listed_as(item))
   db.put_item(code, item)
   code
 }

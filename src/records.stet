@@ -53,7 +53,8 @@ pub data Review {
 }
 
 pub type Action =
-  | listed(title: Text, qualified: List<Text>)
+  | listed_as(Item)
+  | listed(title: Text, qualified: List<Text>)  // Only the first release saved these.
   | retitled(Text)
   | relocated(Text)
   | requalified(List<Text>)
