@@ -190,3 +190,12 @@ test "no item loses its last reviewer unless the dialog that the lead confirmed 
 fn ask_to_disable(tab: BrowserTab, login: Str) {
   for button in [Text("Manage {login}@example.com"), "Disable"] { tab.click(button) }
 }
+
+test "nobody is given someone's name with an extra space in it" with scenarios {
+  play(() => {
+    _ = invited("anne", :engineer, "Anne Roux")
+    inviting = Server.people.invite("Anne  Roux", "other@example.com", :engineer)
+    expect signed_in("admin").send(inviting) fails e
+      and e.message.starts_with("Someone already has that name.")
+  })
+}
