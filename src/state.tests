@@ -1,5 +1,6 @@
 // These tests break each rule on purpose. The mutations never do, so nothing else would notice if
 // one were weakened.
+import ./records { UserName }
 
 // Anne wrote REQ, and TEST derives from it. That leaves Bo to review REQ, and Cy to review TEST.
 fn sample_state() -> State {
@@ -85,6 +86,44 @@ test "nobody is given a name that someone has" {
   expect broken_by("lea", :lead, db => db.add_person("new", Person { name: "SOMEONE" })) == rule
   expect broken_by_person_edit("lea", :lead, "invited", person => { person.name = "someone" })
     == rule
+}
+
+// The ways in which a keyboard or a paste changes a name without changing how it reads.
+table Slip           | plain: Str | typed: Str {
+  two_spaces         | " "        | "  "
+  tab                | " "        | "\t"
+  no_break_space     | " "        | "\u{a0}"
+  narrow_space       | " "        | "\u{202f}"
+  no_break_hyphen    | "-"        | "\u{2011}"
+  dash               | "-"        | "–"
+  curly_apostrophe   | "'"        | "’"
+  soft_hyphen        | "ff"       | "f\u{ad}f"
+  zero_width_space   | "an"       | "a\u{200b}n"
+  direction_mark     | "Jean"     | "\u{200e}Jean"
+  variation_selector | "d"        | "d\u{fe0f}"
+  ligature           | "ff"       | "\u{fb00}"
+  separate_accent    | "é"        | "e\u{301}"
+  capital            | "é"        | "É"
+}
+
+fn is_taken_beside(name: UserName, other: Str) -> Bool {
+  var db = State {}
+  db.add_person("first", Person { name })
+  db.is_name_taken(other)
+}
+
+test "a name is taken however it's typed" (slips: List<Slip>) {
+  name: UserName = "Jean-Noé d'Auffray"
+  var typed: Text = name
+  for slip in slips.first_items(5) { typed = typed.replace(slip.plain, slip.typed) }
+  expect is_taken_beside(name, typed)
+  expect is_taken_beside(UserName.of(typed) else never, name)
+}
+
+test "a name that reads differently is free" {
+  other =
+    each("Anne Leroy", "Anne Le Roi", "Anne M. Le Roy", "Anne Le Roy 2", "Anné Le Roy", "Anne")
+  expect not is_taken_beside("Anne Le Roy", other)
 }
 
 test "only a lead disables or enables someone" {
