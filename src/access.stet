@@ -16,15 +16,25 @@ pub fn State.is_name_taken(self, name: Str) -> Bool { not @people_called(name).i
 
 fn State.people_called(self, name: Str) -> List<Text> {
   claim every id: Text {
-    result.has(id)
-      == (@people.row(id) is some(person)
-        and unicode.name_key(person.name) == unicode.name_key(name))
+    result.has(id) == (@people.row(id) is some(person) and words_of(person.name) == words_of(name))
   }
 
-  wanted = unicode.name_key(name)
+  wanted = words_of(name)
   @people.all()
     .keys()
-    .filter(id => @people.get(id) is some(person) and unicode.name_key(person.name) == wanted)
+    .filter(id => @people.get(id) is some(person) and words_of(person.name) == wanted)
+}
+
+// What a reader takes in of a name, whatever its case, spacing, punctuation and hidden characters.
+fn words_of(name: Str) -> Text {
+  var visible = ""
+  for c in name.chars {
+    if not unicode.is_default_ignorable(c) { visible.push_char(c) }
+  }
+
+  folded = unicode.name_key(unicode.nfkc(visible))
+  parts = unicode.split_where(folded, c => not unicode.is_word_char(c))
+  parts.filter(part => not part.is_empty()).join(" ")
 }
 
 pub fn State.add_person(edit self, id: Str, take person: Person) { @people.insert(id, person) }
