@@ -1,6 +1,8 @@
 import server/scenarios { anonymous }
+import ./crew { hire }
 import ./main { play }
 import ./programme { programme }
+import ./records { Code }
 
 test "the spreadsheet has every item, and leaves out a void approval" with scenarios {
   play(() => {
@@ -13,5 +15,20 @@ test "the spreadsheet has every item, and leaves out a void approval" with scena
     expect lines[2]
       == "HLR-10;Requirement;Vote among three angle-of-attack probes;1;SYS-1;Étienne Faure;Anne Roux;Bruno Keita, Chloé Vidal;Verified;Chloé Vidal"
     expect anonymous().get("/register.csv").status() == 401
+  })
+}
+
+test "an identifier or a title that looks like a number or a date is marked as text"
+    with scenarios {
+  code: Code = each("3.10", "007", "1E5", "1-2")
+  play(() => {
+    lea = hire("lea", "Léa", :lead)
+    lea.list(code, [lea], title: code)
+    lea.list("TC-1", [lea], source: code)
+    lines = lea.client.get("/register.csv").body.lines().map(line => line.replace("\"", ""))
+    expect lines[1..] == [
+      Text("'{code};Requirement;'{code};1;;;;Léa;Awaiting review;"),
+      "TC-1;Test;Stall warning;1;'{code};;;Léa;Awaiting review;",
+    ]
   })
 }
