@@ -32,7 +32,8 @@ const headings: List<Text> = [
 ]
 
 fn sheet(db: State, user: User) -> csv.Writer {
-  var writer = csv.Writer.for_people(';')  // A French spreadsheet expects semicolons.
+  // A French spreadsheet expects semicolons. `:words` keeps it from reading 007 as a number.
+  var writer = csv.Writer.for_people(';', headings.map(_ => csv.ColumnFormat.words))
   writer.write_row(headings)
   for summary in register.summaries(db, user, db.codes(user)) {
     writer.write_row(row(db, user, summary))
