@@ -73,3 +73,15 @@ test "of the last two reviewers, the one whose request arrives second is told wh
     expect lea.summary("HLR-1").contributors == ["Bruno"]
   })
 }
+
+test "an address in small letters opens the same item" with test_tabs {
+  play(() => {
+    (lea, anne, bruno, _) = crew()
+    lea.list("hlr-1", [bruno])
+    tab = anne.open("/items/hlr-1")
+    expect tab.texts(css("hgroup .code")) == ["HLR-1"]
+    for button in ["Sign on to contribute", "Sign on for good"] { tab.click(button) }
+    expect lea.summary("HLR-1").contributors == ["Anne"]
+    expect lea.open("/new-item?source=hlr-1").value("Derives from") == "HLR-1 · Stall warning"
+  })
+}
