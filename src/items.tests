@@ -2,6 +2,7 @@ import test_tabs { css }
 import server/scenarios { becomes_true, wait }
 import ./crew { crew }
 import ./main { play }
+import ./records { Code }
 
 with scenarios
 
@@ -83,5 +84,23 @@ test "an address in small letters opens the same item" with test_tabs {
     for button in ["Sign on to contribute", "Sign on for good"] { tab.click(button) }
     expect lea.summary("HLR-1").contributors == ["Anne"]
     expect lea.open("/new-item?source=hlr-1").value("Derives from") == "HLR-1 · Stall warning"
+  })
+}
+
+test "each call that takes an identifier means the same item, however it's spelled" {
+  (listed_as, code): (Code, Text) = (each("HLR-1A", "hlr-1a"), each("HLR-1A", "hlr-1a", "Hlr-1a"))
+  play(() => {
+    (lea, anne, bruno, _) = crew()
+    lea.list(listed_as, [anne])
+    lea.list("TC-1", [anne, bruno], source: code)
+    lea.qualify(code, [anne, bruno])
+    anne.sign_on(code)
+    anne.revise(code)
+    bruno.approve(code)
+
+    expect lea.file(code) == lea.file("HLR-1A")
+    expect lea.file(code).history.size == 5
+    expect lea.client.send(Server.register.list()).map(it => (it.code, it.source, it.independent))
+      == [("HLR-1A", none, ["Bruno"]), ("TC-1", "HLR-1A", ["Bruno"])]
   })
 }
