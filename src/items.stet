@@ -24,7 +24,8 @@ pub data ItemFile {
   history: List<Entry>,
 }
 
-export query get(user: User, db: State, code: Text) -> ItemFile {
+export query get(user: User, db: State, identifier: Text) -> ItemFile {
+  code = identifier.upper_ascii()
   item = db.item(user, code)
   reviewers = team.colleagues(db, user, item.qualified)
     .map(person => Reviewer { person, standing: db.standing(person.id, item) })

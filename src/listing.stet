@@ -29,12 +29,13 @@ export mutation add(lead: Staff, edit db: State, edit tx: Tx, new: NewItem) -> T
     fail calls.invalid("{code} is already in the register.", field: "code")
   }
 
-  if new.source is some(source) { _ = db.item_in_use(user, source) }
+  source = new.source.map(it => it.upper_ascii())
+  if source is some(other) { _ = db.item_in_use(user, other) }
   var item = Item {
     kind: new.kind,
     title: new.title,
     location: new.location,
-    source: new.source,
+    source,
     qualified: [],
   }
 
@@ -54,9 +55,10 @@ export mutation update(
   lead: Staff,
   edit db: State,
   edit tx: Tx,
-  code: Text,
+  identifier: Text,
   change: Edit<Details>,
 ) -> Details {
+  code = identifier.upper_ascii()
   was = db.item_in_use(User.of_staff(lead), code)
   Details { title, location, qualified } = change.over(details_of(was))
   var item = Item { ..was, title, location }

@@ -14,7 +14,8 @@ pub data Effect { key code: Text, remaining: List<Text> }
 
 pub data Preview { commitment: Commitment, effects: List<Effect>, refusal: Text? }
 
-export query preview(user: User, db: State, code: Text) -> Preview {
+export query preview(user: User, db: State, identifier: Text) -> Preview {
+  code = identifier.upper_ascii()
   effects = effects_of(db, user, code)
   Preview { commitment: commitment_to(db, user, code), refusal: refusal_for(effects), effects }
 }

@@ -73,7 +73,7 @@ try {
   assert.equal((await timed("register/list")).length, itemCount);
   assert.equal((await timed("matrix/get")).rows.length, itemCount);
   assert.equal((await timed("desk/mine")).last_reviewer_of.length, itemCount);
-  assert.equal((await timed("items/get", { code: "HLR-7" })).derived.length, 19);
+  assert.equal((await timed("items/get", { identifier: "HLR-7" })).derived.length, 19);
 
   // An identifier with a dot in it mustn't be taken for a file's name.
   assert.ok((await fetch(`${origin}/items/TC-7.1`, { headers: { accept: "text/html" } })).ok);

@@ -23,11 +23,11 @@ view ItemScreen(code: Text) at "/items/{code}" in Shell {
   live item = @file.summary
   var opened: Dialog? = none
 
-  <title>"{code} · {@item.title}"</title>
+  <title>"{@item.code} · {@item.title}"</title>
   <header>
     <hgroup>
       <p class="eyebrow">
-        <span class="code">{code}</span> <span>{@item.kind.label}</span>
+        <span class="code">{@item.code}</span> <span>{@item.kind.label}</span>
         <span>"Revision {@file.subject.baseline.revision}"</span> <StatusLabel
           status={@item.status}
         />
@@ -61,7 +61,7 @@ view ItemScreen(code: Text) at "/items/{code}" in Shell {
     </aside>
   </div>
   match @opened {
-    some(:sign_on) => <SignOnDialog code={code} on.close={@opened = none}/>
+    some(:sign_on) => <SignOnDialog code={@item.code} on.close={@opened = none}/>
     some(:revision) => <RevisionDialog subject={@file.subject} on.close={@opened = none}/>
     some(:details) => <EditDialog file={@file} active={@active} on.close={@opened = none}/>
     none => {}

@@ -42,7 +42,7 @@ view NewItemScreen(source: Text = "") at "/new-item" in Shell {
       name="location"
       placeholder="A document and section, or a path (optional)"
     />
-    <SourcePicker sources={@sources} initial={source}/>
+    <SourcePicker sources={@sources} initial={source.upper_ascii()}/>
     <ReviewerPicker
       people={@people}
       name="qualified"
