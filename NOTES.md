@@ -1,10 +1,17 @@
 # Notes
 
 ## Open questions
+The first four can each leave an item verified when it shouldn't be, so please decide them before a release.
+
+- **Should a void request for changes still hold an item back?** The brief voids "such reviews", so we void both kinds of verdict. If Bruno has approved an item, and Anne objects and then signs on to mend it, it's verified from that moment until a contributor issues a revision. It could await review instead.
+- **May a lead lift a bar by removing an unused item, and listing it again with another source or none?** Today they may, since that's how a wrong source is corrected. The old source's authors can then review it, and the history shows both listings. We could refuse removal once anyone has signed on to the source.
+- **Should a new title or location send an item back for review?** Today it doesn't, so a lead can point a verified item at another document. The history shows the change.
+- **Should the built-in Admin be able to sign on and review?** Today it can, and the record says only "Admin". If its owner has an account in their own name too, they can review their own work. So can a lead who invites a second address of theirs, which the register can't notice.
+- **Who can lift a leaver's request for changes?** Today only a revision of the item or its source does, however many others approve.
 - **What if the last independent reviewer leaves the company?** Locking a leaver out can't wait, so their account can always be disabled. That's the only way an item can be left with nobody. It's then flagged, and nobody can sign on to it or to its source until a lead qualifies someone.
 - **Is listing an item a contribution?** We say no. The register holds an item's title and where to find it, and never its wording. A lead who helps write one signs on like anyone else.
-- **Should a void request for changes still hold an item back?** The brief voids "such reviews", so we void both kinds of verdict. If someone else has approved the item, it's then verified until a contributor issues a revision.
 - **Can an item derive from several others?** The brief says "the item it directly derives from", so each has at most one, which we call its *source*.
+- **Will any identifier look like a month and a number, as DEC-01 does?** A spreadsheet may show that as a date. We mark only those that look like numbers, such as '007, since marking them all would show a ' before every HLR-9.
 - **Does the team want the page in French?** It's in English, like the brief.
 
 ## Rules that always hold
@@ -16,7 +23,7 @@ Someone is *independent* for an item if they're qualified for it, can sign in, a
 4. Signing on is refused if the item, or one derived directly from it, would have nobody independent, even when two people try at once.
 5. No item is listed, or has its qualified reviewers changed, so that nobody is independent for it.
 6. Nobody signs on or records a verdict in someone else's name.
-7. An item's identifier, kind and source never change, so a bar can't be lifted by moving it.
+7. While an item is listed, its identifier, kind and source never change.
 8. An item that anyone has signed on to, reviewed or derived another from is never removed.
 9. Only a contributor issues a revision of an item.
 10. Verdicts and the history are never edited or removed, and every change to an item is in the history.
@@ -27,12 +34,14 @@ Someone is *independent* for an item if they're qualified for it, can sign in, a
 - Engineers, quality leads and admins can all sign on, and review what they're qualified for. Leads also invite and disable engineers. Admins also give roles.
 - A bar reaches one step down. It doesn't cover an item's source, its siblings or what derives from it indirectly. It does cover derived items that are listed later.
 - Someone can be qualified once they've accepted their invitation, and not while they're disabled.
+- Before disabling someone, a lead is shown each item that would be left with nobody. If another has come to depend on that person meanwhile, the lead has to confirm again.
 - An item is *verified* if a verdict that counts approves it and none that counts asks for changes. A request for changes has to say what to change.
 - A reviewer's latest verdict on an item replaces their earlier ones.
 - A new revision of an item, or of its source, makes the verdicts on it out of date. Someone else's signing on doesn't.
 - A verdict still counts after its reviewer is disabled or taken off the qualified list, since they were independent when they gave it.
 - An item can be reviewed before anyone has signed on to it, as when a supplier wrote it.
 - Retiring an item is final, and waits until those derived from it are retired. It keeps its record, needs no reviewer, takes no more changes, and is left out of the totals.
+- The history gives each item as it was listed, with its kind, source and location. Entries from the first release have only its title and who was qualified.
 - Identifiers are saved in capitals, so `hlr-1` and `HLR-1` are the same item.
-- Nobody is given a name that someone already has, since verdicts and the history show only names. An admin who is added by ADMIN_EMAIL is called Admin, or if that's taken, Admin 2 and so on.
+- Nobody is given a name that someone already has, since verdicts and the history show only names. Case, spacing, punctuation and invisible characters make no difference, but accents do. An admin who is added by ADMIN_EMAIL is called Admin, or if that's taken, Admin 2 and so on.
 - Someone's name can be corrected, by inviting them again, until they've joined. After that it never changes, and they're never removed.

@@ -18,10 +18,10 @@ For every mutation, including any that's added later (src/state.stet, with rules
 - Signing on is permanent, and nobody does it in someone else's name.
 - A verdict is recorded in its caller's own name, while they're independent, and on the current revisions of the item and its source. It's never edited, removed or backdated, and a request for changes has a comment.
 - A verdict that's void stays void, and one that's out of date stays out of date.
-- A new item's source was listed before it and is in use. A listed item's kind and source never change.
+- A new item's source was listed before it and is in use. A listed item's kind and source never change, though an unused one can be removed and listed again with others.
 - An item with a contributor, a verdict or a derived item is never removed. One is retired only after those derived from it, and is then never changed or removed.
 - Only a lead or an admin changes what's listed, and they can only qualify someone who has joined and isn't disabled. Only a contributor issues a revision.
-- Someone who has joined is never removed or renamed, and nobody is given a name that someone has.
+- Someone who has joined is never removed or renamed, and nobody is given a name that someone has. Which spellings count as the same name is only tested, and a lookalike letter from another alphabet isn't noticed.
 - Every change to an item, and every verdict, adds to that item's history, with the caller and the time. No entry is edited or removed. What an entry says was done is only tested.
 - Every source is listed, nobody is qualified twice for an item, and no verdict is about a revision that hasn't been issued (src/invariants.stet).
 
@@ -33,18 +33,19 @@ For the functions that decide (src/independence.stet and src/verification.stet):
 
 For what the server sends (src/register.stet and src/people.stet):
 - The register has every item, with the names of those who are independent for it, and the status that its saved verdicts give it. For an item in use, it warns "One left" exactly when one person is independent, and "Nobody left" exactly when nobody is.
-- The search behind a lead's warning, before they disable someone, finds every item in use that only that person can review. Putting those beside the right account is only tested.
+- Nobody is disabled unless the lead's request names every item in use that only that person can review. That the lead's dialog showed those items is only tested.
 
 ## Where the proofs stop
 - They take Stet's word for its store and its accounts, including who the caller is and what role they have.
 - "Joined" and "disabled" are the register's own record of each account. Keeping that in step with the account is only tested.
-- The rules are proved of this release's changes. Of rows that another release saved, only the facts in src/invariants.stet are checked, at run time: the server won't start if one is false. The proofs of the warnings, and that a verdict stays out of date, rest on those facts.
+- The rules are proved of this release's changes. Of rows that another release saved, only the facts in src/invariants.stet are checked, at run time: the server won't start if one is false. The proofs of the warnings, including the one before disabling, and that a verdict stays out of date, rest on those facts.
 - They don't say that a mutation accepts a valid request, or saves what was asked for. Both are tested.
 
 ## What's only tested
 Everything else, including the whole page, the spreadsheet, who may see what, and two people acting at once.
 - src/model.tests compares the server with a plain model, over six random runs that list, edit, retire and remove items, sign on, review, revise, disable people and restart the server. It checks what's accepted and refused, and after each step the register with its warnings, the spreadsheet, the matrix, the accounts, the history, and one person's desk and preview of signing on.
 - src/access.tests checks that no reply to a visitor or a leaver depends on what's in the register, and that none to an engineer depends on a colleague's email address.
+- src/listing.tests and src/people.tests change the register under an open form or dialog, and check that what's saved is what the lead chose.
 - src/state.tests breaks each rule on purpose.
 - test/large.sh runs the built server with 3,000 items. The page loads the whole register, so one that's many times larger would need paging on the server.
 
