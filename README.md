@@ -33,7 +33,7 @@ For the functions that decide (src/independence.stet and src/verification.stet):
 
 For what the server sends (src/register.stet and src/people.stet):
 - The register has every item, with the names of those who are independent for it, and the status that its saved verdicts give it. For an item in use, it warns "One left" exactly when one person is independent, and "Nobody left" exactly when nobody is.
-- Nobody is disabled unless the lead's request names every item in use that only that person can review. That the lead's dialog showed those items is only tested.
+- A request to disable someone is refused unless it names every item in use that only that person can review. That the lead's dialog showed those items is only tested.
 
 ## Where the proofs stop
 - They take Stet's word for its store and its accounts, including who the caller is and what role they have.
