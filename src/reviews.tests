@@ -1,7 +1,8 @@
 import tasks
 import test_tabs { css }
-import server/scenarios
-import ./crew { Actor, crew }
+import server/scenarios { kill, start }
+import ./crew { Actor, crew, hire }
+import ./desk
 import ./items
 import ./main { play }
 import ./signing_on
@@ -97,6 +98,68 @@ test "someone who approves and signs on at once never verifies their own work" {
       item = lea.summary("HLR-1")
       expect (item.status is :verified) == item.contributors.is_empty()
     })
+  })
+}
+
+// ## Approvals that go out of date
+
+// The spreadsheet's last two columns.
+fn status_and_approvers(actor: Actor, code: Str) -> Text {
+  sheet = actor.client.get("/register.csv").body.replace("\"", "")
+  row = sheet.lines().first_where(it => it.starts_with("{code};")) else panic("it isn't listed")
+  cells = row.split(';').list()
+  cells[cells.size - 2..].join(";")
+}
+
+test "signing on to mend a defect doesn't verify the item" {
+  play(() => {
+    (lea, anne, bruno, chloe) = crew()
+    lea.list("HLR-1", [anne, bruno, chloe])
+    anne.approve("HLR-1")
+    bruno.object("HLR-1")
+    bruno.sign_on("HLR-1")
+    if each(false, true) {
+      kill()
+      start([])
+    }
+
+    expect status_and_approvers(lea, "HLR-1") == "Awaiting review;"
+    expect forces(lea, "HLR-1") == [:void, :out_of_date]
+    expect anne.client.send(Server.desk.mine()).to_review.map(item => item.code) == ["HLR-1"]
+    anne.approve("HLR-1")
+    expect status_and_approvers(lea, "HLR-1") == "Verified;Anne"
+  })
+}
+
+test "nor does signing on to its source, and other people's objections still count" {
+  play(() => {
+    ((lea, anne, bruno, chloe), denis) = (crew(), hire("denis", "Denis"))
+    lea.list("HLR-1", [anne, bruno, chloe, denis])
+    lea.list("TC-1", [anne, bruno, chloe, denis], source: "HLR-1")
+    anne.approve("HLR-1")
+    bruno.object("TC-1")
+    chloe.object("TC-1")
+    anne.approve("TC-1")
+    bruno.sign_on("HLR-1")
+    expect status_and_approvers(lea, "HLR-1") == "Verified;Anne"
+    expect status_and_approvers(lea, "TC-1") == "Changes requested;"
+    expect forces(lea, "TC-1") == [:out_of_date, :counts, :void]
+    chloe.sign_on("TC-1")
+    expect status_and_approvers(lea, "TC-1") == "Awaiting review;"
+    denis.approve("TC-1")
+    expect status_and_approvers(lea, "TC-1") == "Verified;Denis"
+  })
+}
+
+test "signing on after withdrawing an objection leaves other people's approvals alone" {
+  play(() => {
+    (lea, anne, bruno, chloe) = crew()
+    lea.list("HLR-1", [anne, bruno, chloe])
+    bruno.object("HLR-1")
+    bruno.approve("HLR-1")
+    anne.approve("HLR-1")
+    bruno.sign_on("HLR-1")
+    expect status_and_approvers(lea, "HLR-1") == "Verified;Anne"
   })
 }
 
