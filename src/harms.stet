@@ -37,3 +37,14 @@ spec fn no_verdict_is_revived(before: State, after: State) -> Bool {
     }
   }
 }
+
+// Nothing but a newly recorded approval turns an item Verified.
+spec fn only_an_approval_verifies(before: State, after: State) -> Bool {
+  every code: Text {
+    if after.is_verified(code) and not before.is_verified(code) {
+      any number: Int {
+        before.reviews.row((code, number)) is none and after.counts_as(code, number, :approved)
+      }
+    }
+  }
+}

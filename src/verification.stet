@@ -41,6 +41,32 @@ pub spec fn State.has_status(self, item: Item, reviews: [Review], status: Status
   }
 }
 
+// ## The same, row by row
+// A proof follows rows through a change, and not lists.
+
+spec fn State.counts_as(self, code: Text, number: Int, verdict: Verdict) -> Bool {
+  @items.row(code) is some(item)
+    and @reviews.row((code, number)) is some(review)
+    and review.verdict == verdict
+    and @wrote_neither(review.reviewer_id, item)
+    and @is_at(item, review.baseline)
+    and every later: Int {
+      if later > number and @reviews.row((code, later)) is some(other) {
+        other.reviewer_id != review.reviewer_id
+      }
+    }
+}
+
+spec fn State.has_counting(self, code: Text, verdict: Verdict) -> Bool {
+  any number: Int { @counts_as(code, number, verdict) }
+}
+
+spec fn State.is_verified(self, code: Text) -> Bool {
+  @items.row(code)?.is_retired == false
+    and @has_counting(code, :approved)
+    and not @has_counting(code, :changes_requested)
+}
+
 // ## Working them out
 
 pub table Force | label: Str {
