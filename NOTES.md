@@ -1,9 +1,8 @@
 # Notes
 
 ## Open questions
-The first four can each leave an item verified when it shouldn't be, so please decide them before a release.
+The first three can each leave an item verified when it shouldn't be, so please decide them before a release.
 
-- **Should a void request for changes still hold an item back?** The brief voids "such reviews", so we void both kinds of verdict. If Bruno has approved an item, and Anne objects and then signs on to mend it, it's verified from that moment until a contributor issues a revision. It could await review instead.
 - **May a lead lift a bar by removing an unused item, and listing it again with another source or none?** Today they may, since that's how a wrong source is corrected. The old source's authors can then review it, and the history shows both listings. We could refuse removal once anyone has signed on to the source.
 - **Should a new title or location send an item back for review?** Today it doesn't, so a lead can point a verified item at another document. The history shows the change.
 - **Should the built-in Admin be able to sign on and review?** Today it can, and the record says only "Admin". If its owner has an account in their own name too, they can review their own work. So can a lead who invites a second address of theirs, which the register can't notice.
@@ -29,6 +28,7 @@ Someone is *independent* for an item if they're qualified for it, can sign in, a
 10. Verdicts and the history are never edited or removed, and every change to an item is in the history.
 11. Only a quality lead or an admin lists, edits, retires or removes an item, or says who's qualified for it.
 12. Only people who were invited see the register. Each of them sees all of it, but only leads and admins see email addresses.
+13. Nothing but a newly recorded approval ever turns an item Verified.
 
 ## Other rules
 - Engineers, quality leads and admins can all sign on, and review what they're qualified for. Leads also invite and disable engineers. Admins also give roles.
@@ -37,7 +37,9 @@ Someone is *independent* for an item if they're qualified for it, can sign in, a
 - Before disabling someone, a lead is shown each item that would be left with nobody. If another has come to depend on that person meanwhile, the lead has to confirm again.
 - An item is *verified* if a verdict that counts approves it and none that counts asks for changes. A request for changes has to say what to change.
 - A reviewer's latest verdict on an item replaces their earlier ones.
-- A new revision of an item, or of its source, makes the verdicts on it out of date. Someone else's signing on doesn't.
+- A new revision of an item, or of its source, makes the verdicts on it out of date.
+- If a sign-on voids a request for changes that counted on an item in use, the approvals already on that item go out of date. Other people's requests still count, and a new approval from anyone independent can verify it again. Any other sign-on leaves other people's verdicts alone.
+- When an item loses an approval in that way, its history says why.
 - A verdict still counts after its reviewer is disabled or taken off the qualified list, since they were independent when they gave it.
 - An item can be reviewed before anyone has signed on to it, as when a supplier wrote it.
 - Retiring an item is final, and waits until those derived from it are retired. It keeps its record, needs no reviewer, takes no more changes, and is left out of the totals.

@@ -17,6 +17,7 @@ For every mutation, including any that's added later (src/state.stet, with rules
 - The only way that an item in use loses its last reviewer is that they're disabled, and only a lead or an admin can disable or enable someone.
 - Signing on is permanent, and nobody does it in someone else's name.
 - A verdict is recorded in its caller's own name, while they're independent, and on the current revisions of the item and its source. It's never edited, removed or backdated, and a request for changes has a comment.
+- Nothing but a newly recorded approval turns an item Verified.
 - A verdict that's void stays void, and one that's out of date stays out of date.
 - A new item's source was listed before it and is in use. A listed item's kind and source never change, though an unused one can be removed and listed again with others.
 - An item with a contributor, a verdict or a derived item is never removed. One is retired only after those derived from it, and is then never changed or removed.
@@ -28,7 +29,7 @@ For every mutation, including any that's added later (src/state.stet, with rules
 For the functions that decide (src/independence.stet and src/verification.stet):
 - Someone is independent exactly when they're qualified, are recorded as having joined and not being disabled, and have signed on to neither the item nor its source.
 - The test for a last reviewer refuses a sign-on only when nobody else would be left.
-- A verdict is void exactly when its reviewer has signed on to the item or its source. Otherwise it counts exactly when it's their latest, and is about the current revisions.
+- A verdict is void exactly when its reviewer has signed on to the item or its source. Otherwise it counts exactly when it's their latest, and is about the current revisions, and isn't an approval that has since been put out of date.
 - An item in use is verified exactly when an approval counts and no request for changes does.
 
 For what the server sends (src/register.stet and src/people.stet):

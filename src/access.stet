@@ -121,7 +121,29 @@ pub fn State.reviews_of(self, _user: User, code: Str) -> List<Review> {
 }
 
 pub fn State.add_review(edit self, code: Str, take review: Review) {
+  claim if @items.row(code) is some(item)
+      and @wrote_neither(review.reviewer_id, item)
+      and @is_up_to_date(item, review) {
+    only_an_approval_verifies(old self, self)
+  }
+
+  spec added = review
+  spec number = @reviews.count_in(:under(code))
   @reviews.insert((code, @reviews.count_under(code)), review)
+  prove every other: Text, earlier: Int, verdict: Verdict {
+    if @counts_as(other, earlier, verdict) {
+      (other == code and earlier == number) or (old self).counts_as(other, earlier, verdict)
+    }
+  }
+
+  prove every other: Text, earlier: Int, verdict: Verdict {
+    if (old self).counts_as(other, earlier, verdict)
+        and not @counts_as(other, earlier, verdict)
+        and @items.row(code) is some(item)
+        and @is_up_to_date(item, added) {
+      other == code and @counts_as(code, number, added.verdict)
+    }
+  }
 }
 
 // ## History, newest first
@@ -135,21 +157,42 @@ pub fn State.history_page(self, _user: User, cursor: Str, size: Int) -> store.Pa
 }
 
 pub fn State.log(edit self, tx: Tx, code: Str, take action: Action) {
+  claim every other: Text {
+    @history.count_in(:under(other))
+      == (old self).history.count_in(:under(other)) + if other == code { 1 } else { 0 }
+  }
+
   number = @history.size()
   @history.insert((code, number), Event { number, at: tx.now, actor_id: tx.user_id, code, action })
 }
 
-pub fn State.log_signing_on(edit self, tx: Tx, code: Str, voided: [Text]) {
-  @log(tx, code, :signed_on)
-  for other in voided {
-    invariant @history.count_in(:under(code)) > (old self).history.count_in(:under(code))
-    invariant @history.size() > (old self).history.size()
-    invariant every key: (Text, Int) {
-      if @history.row(key) is not none and (old self).history.row(key) is none {
-        (old self).history.size() <= key.1 < @history.size()
-      }
+// The history has only gained entries, at its end, by this caller and at this time.
+spec fn only_logs(tx: Tx, before: State, after: State) -> Bool {
+  after.history.size() >= before.history.size() and every key: (Text, Int) {
+    after.history.row(key) == before.history.row(key)
+      or (before.history.row(key) is none
+        and after.history.row(key) is some(event)
+        and (event.code, event.number, event.actor_id, event.at)
+          == (key.0, key.1, tx.user_id, tx.now)
+        and before.history.size() <= key.1 < after.history.size())
+  }
+}
+
+fn State.log_each(edit self, tx: Tx, codes: [Text], action: Action) {
+  claim only_logs(tx, old self, self)
+  claim every code: Text {
+    @history.count_in(:under(code))
+      >= (old self).history.count_in(:under(code)) + if codes.has(code) { 1 } else { 0 }
+  }
+
+  for at, code in codes {
+    invariant every other: Text {
+      @history.count_in(:under(other))
+        >= (old self).history.count_in(:under(other)) + if codes[..at].has(other) { 1 } else { 0 }
     }
 
-    @log(tx, other, :voided(code))
+    invariant only_logs(tx, old self, self)
+
+    @log(tx, code, action)
   }
 }

@@ -27,13 +27,13 @@ spec fn no_bar_is_lifted(before: State, after: State) -> Bool {
   }
 }
 
-// A verdict that's out of date stays so, whatever revisions are issued.
+// A verdict that's out of date stays so, whatever revisions are issued or rounds begun.
 spec fn no_verdict_is_revived(before: State, after: State) -> Bool {
   every code: Text, number: Int {
-    if before.reviews.row((code, number)) is some(review)
-        and before.items.row(code) is some(was)
-        and not before.is_at(was, review.baseline) {
-      after.items.row(code) is some(now) and not after.is_at(now, review.baseline)
+    if before.reviews.row((code, number)) is some(review) and before.items.row(code) is some(was) {
+      after.items.row(code) is some(now)
+        and (before.is_at(was, review.baseline) or not after.is_at(now, review.baseline))
+        and (review.round == was.round or review.round != now.round)
     }
   }
 }

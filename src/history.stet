@@ -44,6 +44,7 @@ table verb_for(action: Action) -> Str {
   :reviewed(:approved)           => "approved"
   :reviewed(:changes_requested)  => "requested changes to"
   :voided(_)                     => "voided their verdict on"
+  :outdated(_)                   => "outdated the approvals on"
 }
 
 fn detail_of(db: State, user: User, action: Action) -> Text {
@@ -54,6 +55,8 @@ fn detail_of(db: State, user: User, action: Action) -> Text {
     :retitled(text) | :relocated(text) => "It's now “{text}”."
     :requalified(qualified) => "Now qualified: {names(db, user, qualified)}."
     :voided(cause) => "They signed on to {cause}."
+    :outdated(:objection_voided(code)) =>
+      "They signed on to {code}, which voided their request for changes."
     else => ""
   }
 }

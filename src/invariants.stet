@@ -15,11 +15,11 @@ fn State.is_valid_item(self, code: Str) -> Bool {
     and if item.source is some(source) { source != code and @items.has(source) } else { true }
 }
 
-// A verdict is about revisions that have been issued, of an item that's listed.
+// A verdict is about revisions and a round that have begun, of an item that's listed.
 fn State.is_valid_verdict(self, key: (Text, Int)) -> Bool {
   review = @reviews.get(key) else return true
   item = @items.get(key.0) else return false
-  if review.baseline.revision > item.revision { return false }
+  if review.baseline.revision > item.revision or review.round > item.round { return false }
   seen = review.baseline.source_revision else return true
   @source_of(item) is some(source) and seen <= source.revision
 }

@@ -119,6 +119,10 @@ fn Model.after(self, step: Step) -> Model? {
         if next.is_stranded(other) { return none }
         next.items[other].verdicts.retain(verdict => verdict.0 != person)
       }
+
+      for other in @outdated_by(step) {
+        next.items[other].verdicts.retain(verdict => not verdict.1)
+      }
     }
     :approve | :object => {
       if not @independent(item).has(person) { return none }
@@ -157,10 +161,22 @@ fn Model.voided_by(self, person: Int, item: Int) -> List<Int> {
   @with_derived(item).filter(other => @items[other].verdicts.any(verdict => verdict.0 == person))
 }
 
+// The items that lose their approvals by a step that's accepted, other than by a revision.
+fn Model.outdated_by(self, step: Step) -> List<Int> {
+  affected: List<Int> = match step.move {
+    :sign_on => @with_derived(step.item).filter(it => @items[it].verdicts.has((step.person, false)))
+    else => []
+  }
+
+  affected.filter(it => @is_in_use(it) and @items[it].verdicts.any(verdict => verdict.1))
+}
+
 // What a step that's accepted adds to the history, oldest first.
 fn Model.entries_for(self, step: Step) -> List<Text> {
   (name, code) = (names[step.person], codes[step.item])
-  match step.move {
+  actor = if step.move.is_by_lead { "Léa" } else { name }
+  outdated = coded(@outdated_by(step)).map(it => Text("{actor} outdated the approvals on {it}"))
+  done: List<Text> = match step.move {
     :list => ["Léa listed {code}"]
     :retire => ["Léa retired {code}"]
     :remove => ["Léa removed {code}"]
@@ -176,6 +192,8 @@ fn Model.entries_for(self, step: Step) -> List<Text> {
     :object => ["{name} requested changes to {code}"]
     :revise => ["{name} revised {code}"]
   }
+
+  done + outdated
 }
 
 // ## The runs
@@ -235,7 +253,16 @@ test "the runs have every move accepted and refused, and reach every status and 
     model = Model {}
     for step in steps_from(seed) {
       next = model.after(step)
-      if next is some(accepted) { model = copy accepted }
+      if next is some(accepted) {
+        for item in model.outdated_by(step) {
+          reached.add(
+            "{step.move.name} outdates {if item == step.item { "it" } else { "derived" }}"
+          )
+        }
+
+        model = copy accepted
+      }
+
       reached.add("{step.move.name} {if next is none { "refused" } else { "accepted" }}")
       for item in model.listed() { reached.add("{model.status(item)}, {model.warning(item)}") }
     }
@@ -246,6 +273,7 @@ test "the runs have every move accepted and refused, and reach every status and 
     expect reached.has("{move.name} refused") == (move is not :toggle_disabled)
   }
 
+  for cause in ["sign_on outdates it", "sign_on outdates derived"] { expect reached.has(cause) }
   expect reached.has("Retired, Not needed")
   for status in ["Awaiting review", "Changes requested", "Verified"] {
     for warning in ["Nobody left", "One left", "Several"] {

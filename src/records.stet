@@ -32,6 +32,7 @@ pub data Item {
   contributors: List<Text> = [],  // The ids of those who have signed on.
   revision: Int = 1,
   is_retired: Bool = false,
+  round: Int = 0,  // Goes up when its approvals go out of date with no revision.
 }
 
 pub type Comment = Text where it.char_count() <= 4_000, "Keep this to 4,000 characters."
@@ -50,7 +51,11 @@ pub data Review {
   verdict: Verdict,
   comment: Comment,
   at: Moment,
+  round: Int = 0,  // The item's, at the time.
 }
+
+// Why an item's approvals went out of date.
+pub type Lapse = objection_voided(signed_on_to: Text)
 
 pub type Action =
   | listed_as(Item)
@@ -64,6 +69,7 @@ pub type Action =
   | revised(revision: Int, note: Text)
   | reviewed(Verdict)
   | voided(cause: Text)  // The code of the item that they signed on to.
+  | outdated(Lapse)
 
 // An entry in the history. They're numbered in order across the whole register.
 pub data Event { number: Int, at: Moment, actor_id: Text, code: Text, action: Action }

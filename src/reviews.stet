@@ -15,6 +15,7 @@ pub data ShownReview {
   comment: Text,
   at: Moment,
   force: Force,
+  is_before_revision: Bool,  // Of the item or of its source.
 }
 
 pub fn subject(db: State, user: User, code: Str) -> Subject {
@@ -40,6 +41,7 @@ pub fn newest_first(db: State, user: User, code: Str) -> List<ShownReview> {
       comment: review.comment,
       at: review.at,
       force: db.force(item, reviews, number),
+      is_before_revision: not db.is_current(item, review.baseline),
     })
   }
 
@@ -75,6 +77,7 @@ export mutation record(
     verdict,
     comment,
     at: tx.now,
+    round: item.round,
   })
 
   db.log(tx, code, :reviewed(verdict))

@@ -6,6 +6,7 @@ import ./desk
 import ./items
 import ./main { play }
 import ./signing_on
+import ./state { Status }
 
 with scenarios
 
@@ -163,7 +164,56 @@ test "signing on after withdrawing an objection leaves other people's approvals 
   })
 }
 
+test "a retired item keeps its approvals when an objector signs on to its source" {
+  play(() => {
+    (lea, anne, bruno, _) = crew()
+    lea.list("HLR-1", [anne])
+    lea.list("TC-1", [anne, bruno], source: "HLR-1")
+    anne.approve("TC-1")
+    bruno.object("TC-1")
+    lea.retire("TC-1")
+    bruno.sign_on("HLR-1")
+    expect status_and_approvers(lea, "TC-1") == "Retired;Anne"
+  })
+}
+
+test "an approval that arrives as an objector signs on counts only if it comes second" {
+  set_time_limit(2m)
+  play(() => {
+    (lea, anne, bruno, _) = crew()
+    lea.list("HLR-1", [anne, bruno])
+    bruno.object("HLR-1")
+    (actors, requests) =
+      ([anne, bruno], [anne.reviewing("HLR-1", :approved), bruno.signing_on("HLR-1")])
+    simulate(only: [], () => {
+      replies = tasks.map_index(2, i => actors[i].client.post_call(requests[i]))
+      expect replies.all(reply => reply.status() == 200)
+      file = lea.file("HLR-1")
+      expect file.summary.status
+        == if file.history[0].verb == "approved" { Status.verified } else { Status.awaiting_review }
+    })
+  })
+}
+
 // ## Through the page
+
+test "an item says why it lost its approval, and the totals follow" with test_tabs {
+  play(() => {
+    (lea, anne, bruno, _) = crew()
+    lea.list("HLR-1", [anne])
+    lea.list("TC-1", [anne, bruno], source: "HLR-1")
+    for code in ["HLR-1", "TC-1"] { anne.approve(code) }
+    bruno.object("TC-1")
+    bruno.sign_on("HLR-1")
+    tab = anne.open("/items/TC-1")
+    expect tab.texts(css(".review .why"))[1] == "Out of date. The history below says why."
+    expect tab.texts(css(".timeline p"))[0] == "Bruno outdated the approvals on TC-1"
+    expect tab.texts(css(".timeline small"))[0]
+      == "They signed on to HLR-1, which voided their request for changes."
+    tab.visit("/")
+    expect tab.texts(css(".stats a"))[..3] == ["1 of 2", "1", "0"]
+  })
+}
 
 test "a reviewer objects, approves, and is warned before signing on voids both" with test_tabs {
   play(() => {

@@ -23,7 +23,10 @@ test "a revision sends an item back for review, with those derived directly from
     tab.type("What has changed", "The threshold is now 14°.")
     tab.click("Issue it")
     expect tab.is_visible("Revision 2") and tab.is_visible("Revision 2: The threshold is now 14°.")
-    expect tab.has_text(css(".review .why"), "Out of date")
+    expect tab.has_text(
+      css(".review .why"),
+      "Out of date, since this item or its source has been revised.",
+    )
     expect codes.map(code => lea.summary(code).status)
       == [:verified, :awaiting_review, :awaiting_review, :verified]
 

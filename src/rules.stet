@@ -30,7 +30,7 @@ fn same_people_are_disabled(before: State, after: State) -> Bool {
 fn is_same_listing(before: State, after: State) -> Bool {
   after.items.all_changes(before.items, (_, old_item, new_item) => {
     (some(was), some(now)) = (old_item, new_item) else return false
-    now == Item { ..was, contributors: now.contributors, revision: now.revision }
+    now == Item { ..was, contributors: now.contributors, revision: now.revision, round: now.round }
   })
 }
 
@@ -136,7 +136,18 @@ fn only_adds_own_verdicts(user_id: Str, before: State, after: State) -> Bool {
 fn new_verdicts_are_current(before: State, after: State) -> Bool {
   after.reviews.all_changes(before.reviews, ((code, _), _, new_review) => {
     review = new_review else return true
-    after.items.get(code) is some(item) and after.is_current(item, review.baseline)
+    after.items.get(code) is some(item)
+      and after.is_current(item, review.baseline)
+      and review.round == item.round
+  })
+}
+
+fn only_outdates_with_cause(user_id: Str, before: State, after: State) -> Bool {
+  after.items.all_changes(before.items, (_, old_item, new_item) => {
+    (some(was), some(now)) = (old_item, new_item) else return true
+    has_signed_on = before.standing(user_id, was) is not :wrote_item | :wrote_source
+      and after.standing(user_id, now) is :wrote_item | :wrote_source
+    now.round == was.round or (now.round > was.round and has_signed_on)
   })
 }
 

@@ -27,12 +27,10 @@ export mutation sign_on(user: User, edit db: State, edit tx: Tx, seen: Seen<Comm
   if db.item_in_use(user, code).contributors.has(tx.user_id) { return }
   commitment = commitment_to(db, user, code)
   seen.check_unchanged(commitment)
-  if not db.sign_on(tx.user_id, code) {
+  if not db.record_signing_on(tx, code, commitment.voids) {
     reason = refusal_for(effects_of(db, user, code)) else panic("a refusal has a reason")
     fail calls.invalid(reason)
   }
-
-  db.log_signing_on(tx, code, commitment.voids)
 }
 
 fn commitment_to(db: State, user: User, code: Str) -> Commitment {

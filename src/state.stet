@@ -4,6 +4,7 @@ part access
 part harms
 part independence
 part invariants
+part outdating
 part rules
 part verification
 
@@ -13,7 +14,7 @@ import server/backend { User }
 import server/members
 import server/saved_state { Tx }
 import server/store
-import ./records { Action, Baseline, Event, Item, Person, Review, Verdict }
+import ./records { Action, Baseline, Event, Item, Lapse, Person, Review, Verdict }
 import ./roles { Role }
 
 pub type State {
@@ -170,6 +171,12 @@ pub State is saved_state.Stored {
       only_revises_own(tx.user_id, before, after),
     )
     proved require kept_revisions
+
+    kept_approvals = tx.keeps_rule(
+      "approvals go out of date only by signing on",
+      only_outdates_with_cause(tx.user_id, before, after),
+    )
+    proved require kept_approvals
 
     kept_items = tx.keeps_rule(
       "a used item isn't removed, and a retired one isn't changed",

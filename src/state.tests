@@ -252,6 +252,24 @@ test "a verdict is about the current revisions" {
   expect broken_by_verdict(approval_by("cy", source_revision: source_revision)) == rule
 }
 
+test "a verdict is in the current round" {
+  expect broken_by_verdict(Review { ..approval_by("cy"), round: each(-1, 1) })
+    == "a verdict is about the current revisions"
+}
+
+test "approvals go out of date only by signing on" {
+  rule = "approvals go out of date only by signing on"
+  code = each("REQ", "TEST")
+  for round in [-1, 1] {
+    expect broken_by("di", :engineer, db => {
+      _ = db.sign_on("di", "REQ")
+      _ = db.items.update(code, item => { item.round = round })
+    }) == if round > 0 { "" } else { rule }
+  }
+
+  expect broken_by_item_edit(each("ann", "di"), :engineer, code, item => { item.round = 1 }) == rule
+}
+
 test "a request for changes says what to change" {
   objection = Review { ..approval_by("cy"), verdict: :changes_requested }
   expect broken_by_verdict(Review { ..objection, comment: "Give the tolerance." }) == ""
@@ -337,6 +355,7 @@ test "a verdict isn't valid unless its item and its revisions exist" {
   expect not is_valid_with(db => db.add_review("NONE", approval_by("cy")))
   expect not is_valid_with(db => db.add_review("TEST", approval_by("cy", revision: 2)))
   expect not is_valid_with(db => db.add_review("TEST", approval_by("cy", source_revision: 2)))
+  expect not is_valid_with(db => db.add_review("TEST", Review { ..approval_by("cy"), round: 1 }))
 }
 
 test "a start, which is a change from an empty register, refuses rows that aren't valid" {

@@ -14,13 +14,19 @@ spec fn State.is_at(self, item: Item, baseline: Baseline) -> Bool {
     }
 }
 
+// A request for changes lasts from one round to the next, and an approval doesn't.
+spec fn State.is_up_to_date(self, item: Item, review: Review) -> Bool {
+  @is_at(item, review.baseline)
+    and (review.verdict is :changes_requested or review.round == item.round)
+}
+
 // These are in the order of their numbers, and so oldest first.
 pub spec fn State.verdicts_on(self, code: Str) -> [Review] { @reviews.all().under(code).values() }
 
 spec fn State.counts(self, item: Item, reviews: [Review], at: Int) -> Bool {
   review = reviews.get(at) else return false
   @wrote_neither(review.reviewer_id, item)
-    and @is_at(item, review.baseline)
+    and @is_up_to_date(item, review)
     and every later in reviews[at + 1..] { later.reviewer_id != review.reviewer_id }
 }
 
@@ -49,7 +55,7 @@ spec fn State.counts_as(self, code: Text, number: Int, verdict: Verdict) -> Bool
     and @reviews.row((code, number)) is some(review)
     and review.verdict == verdict
     and @wrote_neither(review.reviewer_id, item)
-    and @is_at(item, review.baseline)
+    and @is_up_to_date(item, review)
     and every later: Int {
       if later > number and @reviews.row((code, later)) is some(other) {
         other.reviewer_id != review.reviewer_id
@@ -89,12 +95,13 @@ pub fn State.force(self, item: Item, reviews: [Review], at: Size) -> Force {
   spec review = reviews[at]
   claim (result is :void) == not @wrote_neither(review.reviewer_id, item)
   claim (result is :out_of_date)
-    == (@wrote_neither(review.reviewer_id, item) and not @is_at(item, review.baseline))
+    == (@wrote_neither(review.reviewer_id, item) and not @is_up_to_date(item, review))
   claim (result is :counts) == @counts(item, reviews, at)
 
   id = reviews[at].reviewer_id
   if @standing(id, item) is :wrote_item | :wrote_source { return :void }
   if not @is_current(item, reviews[at].baseline) { return :out_of_date }
+  if reviews[at].verdict is :approved and reviews[at].round != item.round { return :out_of_date }
   if reviews[at + 1..].any(later => later.reviewer_id == id) { :replaced } else { :counts }
 }
 
@@ -102,7 +109,7 @@ pub fn State.baseline(self, item: Item) -> Baseline {
   Baseline { revision: item.revision, source_revision: @source_of(item)?.revision }
 }
 
-fn State.is_current(self, item: Item, baseline: Baseline) -> Bool {
+pub fn State.is_current(self, item: Item, baseline: Baseline) -> Bool {
   claim result == @is_at(item, baseline)
 
   baseline == @baseline(item)
@@ -117,7 +124,7 @@ pub fn State.status(self, item: Item, reviews: [Review]) -> Status {
     any review in reviews {
       review.verdict is :approved
         and @wrote_neither(review.reviewer_id, item)
-        and @is_at(item, review.baseline)
+        and @is_up_to_date(item, review)
     }
   }
 
@@ -141,4 +148,53 @@ fn State.has_verdict(self, item: Item, reviews: [Review], verdict: Verdict) -> B
   }
 
   false
+}
+
+// The ids of those whose verdict on the item is this one, and counts.
+fn State.counted(self, code: Text, verdict: Verdict) -> List<Text> {
+  claim every id: Text {
+    result.has(id) == any number: Int {
+      @counts_as(code, number, verdict) and @reviews.row((code, number))?.reviewer_id == id
+    }
+  }
+
+  // So what's proved of the rows is true of the status that the register shows.
+  claim if @items.row(code) is some(item) and @reviews.all().under(code).values() returns listed {
+    @has_counting(code, verdict) == @stands(item, listed, verdict)
+  }
+
+  item = @items.get(code) else return []
+  rows = @reviews.all().under(code).to_list()
+  reviews = rows.map(row => row.1)
+  prove if @reviews.all().under(code).values() returns listed { identical(listed, reviews) }
+  prove every at in 0..rows.size { @reviews.row((code, rows[at].0.1)) == reviews[at] }
+  prove every at in 0..rows.size {
+    every earlier in 0..at { rows[earlier].0.1 < rows[at].0.1 }
+  }
+
+  prove every number: Int {
+    if @reviews.row((code, number)) is not none {
+      any at in 0..rows.size { rows[at].0.1 == number }
+    }
+  }
+
+  prove every at in 0..rows.size {
+    @counts_as(code, rows[at].0.1, verdict)
+      == (reviews[at].verdict == verdict and @counts(item, reviews, at))
+  }
+
+  var ids = List<Text>()
+  for at, review in reviews {
+    invariant every id: Text {
+      ids.has(id) == any done in 0..at {
+        reviews[done].reviewer_id == id and @counts_as(code, rows[done].0.1, verdict)
+      }
+    }
+
+    if review.verdict == verdict and @force(item, reviews, at) is :counts {
+      ids.push(review.reviewer_id)
+    }
+  }
+
+  ids
 }

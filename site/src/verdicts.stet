@@ -41,9 +41,10 @@ view ReviewEntry(review: ShownReview) {
         :void => <small class="why danger">
           "Void, since {review.reviewer} then signed on to this item or its source."
         </small>
-        :out_of_date => <small class="why">
+        :out_of_date if review.is_before_revision => <small class="why">
           "Out of date, since this item or its source has been revised."
         </small>
+        :out_of_date => <small class="why">"Out of date. The history below says why."</small>
         :replaced => <small class="why">"Replaced by their later verdict."</small>
       }
     </div>

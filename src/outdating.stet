@@ -1,0 +1,130 @@
+// Putting an item's approvals out of date without a revision. That begins a new round, in which
+// the earlier requests for changes still count.
+part of state
+
+spec fn State.can_lose_approval(self, code: Text) -> Bool {
+  @items.row(code)?.is_retired == false and @has_counting(code, :approved)
+}
+
+fn State.has_approval_to_lose(self, code: Text) -> Bool {
+  claim result == @can_lose_approval(code)
+
+  @items.get(code)?.is_retired == false and not @counted(code, :approved).is_empty()
+}
+
+// The items that would lose an approval if this person signed on. Voiding their request for changes
+// doesn't mend the defect, so the approvals that it was holding back mustn't take over.
+fn State.outdated_by_signing_on(self, id: Str, code: Str) -> List<Text> {
+  claim every other: Text {
+    result.has(other)
+      == ((other == code or @items.row(other)?.source == code)
+        and @can_lose_approval(other)
+        and any number: Int {
+          @counts_as(other, number, :changes_requested)
+            and @reviews.row((other, number))?.reviewer_id == id
+        })
+  }
+
+  @reach_of(code)
+    .filter(other => @counted(other, :changes_requested).has(id) and @has_approval_to_lose(other))
+}
+
+// Returns false, and changes nothing, if it would leave an item with nobody to review it.
+pub fn State.record_signing_on(edit self, tx: Tx, code: Str, voided: [Text]) -> Bool {
+  claim only_logs(tx, old self, self)
+  claim only_disabling_strands_an_item(old self, self)
+  claim if (old self).is_valid() { @is_valid() }
+  claim every other: Text {
+    @items.row(other) == (old self).items.row(other)
+      or @history.count_in(:under(other)) > (old self).history.count_in(:under(other))
+  }
+
+  claim if result {
+    every other: Text {
+      if @items.row(other) is some(item)
+          and not item.is_retired
+          and (other == code or item.source == code) {
+        any id in item.qualified { @can_review(id, item) }
+      }
+    }
+  }
+
+  claim if (old self).is_valid() {
+    every other: Text {
+      if @is_verified(other) { (old self).is_verified(other) }
+    }
+  }
+
+  outdated = @outdated_by_signing_on(tx.user_id, code)
+  if not @sign_on(tx.user_id, code) { return false }
+  prove if (old self).is_valid() { @is_valid() }
+  prove every other: Text, number: Int, verdict: Verdict {
+    if @counts_as(other, number, verdict) { (old self).counts_as(other, number, verdict) }
+  }
+
+  prove every other: Text, number: Int {
+    if (old self).counts_as(other, number, :changes_requested)
+        and (old self).can_lose_approval(other) {
+      @counts_as(other, number, :changes_requested) or outdated.has(other)
+    }
+  }
+
+  prove every other: Text {
+    if @items.row(other) is some(item)
+        and not item.is_retired
+        and (other == code or item.source == code) {
+      any id in item.qualified { @can_review(id, item) }
+    }
+  }
+
+  prove every other: Text {
+    other == code or @items.row(other) == (old self).items.row(other)
+  }
+
+  @begin_rounds(outdated)
+  prove every other: Text {
+    other == code or outdated.has(other) or @items.row(other) == (old self).items.row(other)
+  }
+
+  @log(tx, code, :signed_on)
+  @log_each(tx, voided, :voided(code))
+  @log_each(tx, outdated, :outdated(:objection_voided(code)))
+  true
+}
+
+spec fn has_new_rounds(before: State, after: State, codes: [Text]) -> Bool {
+  every code: Text {
+    match (before.items.row(code), after.items.row(code)) {
+      (some(was), some(now)) => now == Item { ..was, round: now.round }
+        and if codes.has(code) { now.round > was.round } else { now.round == was.round }
+      (was, now) => was is none and now is none
+    }
+  }
+}
+
+fn State.begin_rounds(edit self, codes: [Text]) {
+  claim has_new_rounds(old self, self, codes)
+  claim every code: Text, id: Text {
+    if (old self).items.row(code) is some(was) and @items.row(code) is some(now) {
+      @can_review(id, now) == (old self).can_review(id, was)
+    }
+  }
+
+  claim every code: Text, number: Int {
+    @counts_as(code, number, :changes_requested)
+      == (old self).counts_as(code, number, :changes_requested)
+  }
+
+  claim if (old self).is_valid() {
+    every code: Text, number: Int {
+      @counts_as(code, number, :approved)
+        == ((old self).counts_as(code, number, :approved) and not codes.has(code))
+    }
+  }
+
+  for at, code in codes {
+    invariant has_new_rounds(old self, self, codes[..at])
+
+    _ = @items.update(code, item => { item.round += 1 })
+  }
+}
