@@ -5,6 +5,8 @@ import ./main { play }
 
 with scenarios
 
+const why_it_stays = "TC-2 can't be removed, since someone has signed on to its source, HLR-2, and that bars them from it for good. You can retire it instead."
+
 test "an item that was listed by mistake is removed, and can be listed again" with test_tabs {
   play(() => {
     (lea, anne, _, _) = crew()
@@ -29,6 +31,20 @@ test "an item isn't removed once it has a contributor, a verdict or a derived it
     }
 
     expect lea.remove("HLR-1") fails e and e.message.contains("a record that must be kept")
+  })
+}
+
+test "an item isn't removed once anyone has signed on to its source, but can be retired" {
+  play(() => {
+    (lea, anne, bruno, _) = crew()
+    lea.list("HLR-2", [anne, bruno])
+    lea.list("TC-2", [anne, bruno], source: "HLR-2")
+    lea.remove("TC-2")
+    lea.list("TC-2", [anne, bruno], source: "HLR-2")
+    anne.sign_on("HLR-2")
+    expect lea.remove("TC-2") fails e and e.message == why_it_stays
+    lea.retire("TC-2")
+    expect lea.summary("TC-2").status is :retired
   })
 }
 
