@@ -16,12 +16,11 @@ spec fn only_disabling_strands_an_item(before: State, after: State) -> Bool {
   }
 }
 
-// Whoever is barred from an item that has a verdict still is, so a void verdict stays void.
+// Whoever is barred from an item still is, so a void verdict stays void. The item stays listed, or
+// its identifier could be given to one that they may review.
 spec fn no_bar_is_lifted(before: State, after: State) -> Bool {
-  every code: Text, number: Int, id: Text {
-    if before.reviews.row((code, number)) is not none
-        and before.items.row(code) is some(was)
-        and not before.wrote_neither(id, was) {
+  every code: Text, id: Text {
+    if before.items.row(code) is some(was) and not before.wrote_neither(id, was) {
       after.items.row(code) is some(now) and not after.wrote_neither(id, now)
     }
   }
