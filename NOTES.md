@@ -1,9 +1,8 @@
 # Notes
 
 ## Open questions
-The first three can each leave an item verified when it shouldn't be, so please decide them before a release.
+The first two can each leave an item verified when it shouldn't be, so please decide them before a release.
 
-- **May a lead lift a bar by removing an unused item, and listing it again with another source or none?** Today they may, since that's how a wrong source is corrected. The old source's authors can then review it, and the history shows both listings. We could refuse removal once anyone has signed on to the source.
 - **Should a new title or location send an item back for review?** Today it doesn't, so a lead can point a verified item at another document. The history shows the change.
 - **Should the built-in Admin be able to sign on and review?** Today it can, and the record says only "Admin". If its owner has an account in their own name too, they can review their own work. So can a lead who invites a second address of theirs, which the register can't notice.
 - **Who can lift a leaver's request for changes?** Today only a revision of the item or its source does, however many others approve.
@@ -22,7 +21,7 @@ Someone is *independent* for an item if they're qualified for it, can sign in, a
 4. Signing on is refused if the item, or one derived directly from it, would have nobody independent, even when two people try at once.
 5. No item is listed, or has its qualified reviewers changed, so that nobody is independent for it.
 6. Nobody signs on or records a verdict in someone else's name.
-7. While an item is listed, its identifier, kind and source never change.
+7. A bar can't be lifted: once someone is barred from an item, nothing that anyone does lets them review it. So while an item is listed, its identifier, kind and source never change, and it's never removed once anyone has signed on to its source. The lead is told why, and can retire it instead.
 8. An item that anyone has signed on to, reviewed or derived another from is never removed.
 9. Only a contributor issues a revision of an item.
 10. Verdicts and the history are never edited or removed, and every change to an item is in the history.

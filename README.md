@@ -16,10 +16,11 @@ For every mutation, including any that's added later (src/state.stet, with rules
 - Signing on never leaves that item, or one in use that's derived directly from it, without an independent reviewer. Nor is an item listed, or its qualified reviewers changed, so that it has none.
 - The only way that an item in use loses its last reviewer is that they're disabled, and only a lead or an admin can disable or enable someone.
 - Signing on is permanent, and nobody does it in someone else's name.
+- Once someone is barred from an item, it stays listed and they stay barred.
 - A verdict is recorded in its caller's own name, while they're independent, and on the current revisions of the item and its source. It's never edited, removed or backdated, and a request for changes has a comment.
 - Nothing but a newly recorded approval turns an item Verified.
 - A verdict that's void stays void, and one that's out of date stays out of date.
-- A new item's source was listed before it and is in use. A listed item's kind and source never change, though an unused one can be removed and listed again with others.
+- A new item's source was listed before it and is in use. A listed item's kind and source never change, though an unused one can be removed and listed again with others until anyone signs on to its source.
 - An item with a contributor, a verdict or a derived item is never removed. One is retired only after those derived from it, and is then never changed or removed.
 - Only a lead or an admin changes what's listed, and they can only qualify someone who has joined and isn't disabled. Only a contributor issues a revision.
 - Someone who has joined is never removed or renamed, and nobody is given a name that someone has. Which spellings count as the same name is only tested, and a lookalike letter from another alphabet isn't noticed.

@@ -98,6 +98,12 @@ pub fn State.is_unused(self, code: Str) -> Bool {
     and @items.count_by(it => it.source, code) == 0
 }
 
+pub fn State.source_has_contributor(self, code: Str) -> Bool {
+  @items.get(code) is some(item)
+    and @source_of(item) is some(source)
+    and not source.contributors.is_empty()
+}
+
 // An item's code, and then those of the items derived directly from it.
 pub fn State.with_derived(self, _user: User, code: Str) -> List<Text> { @reach_of(code) }
 

@@ -52,7 +52,6 @@ test "the history shows that an item was listed again with no source, and where 
   play(() => {
     (lea, anne, bruno, _) = crew()
     lea.list("HLR-1", [bruno])
-    anne.sign_on("HLR-1")
     lea.list("TC-1", [anne, bruno], source: "HLR-1", location: "SVCP 4.1")
     lea.remove("TC-1")
     lea.list("TC-1", [anne, bruno], location: "SVCP 4.2")

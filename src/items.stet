@@ -3,6 +3,7 @@ import server/backend { User }
 import ./history { Entry }
 import ./listing { Details }
 import ./register { Summary, summarize }
+import ./retiring
 import ./reviews { ShownReview, Subject }
 import ./state { Standing, State }
 import ./team { Colleague }
@@ -13,6 +14,7 @@ pub data ItemFile {
   summary: Summary,
   details: Details,
   is_unused: Bool,
+  removal_refusal: Text?,
   source: Summary?,
   derived: List<Summary>,
   reviewers: List<Reviewer>,  // All who are qualified, with the independent ones first.
@@ -34,6 +36,7 @@ export query get(user: User, db: State, identifier: Text) -> ItemFile {
     summary: summarize(db, user, code),
     details: listing.details_of(item),
     is_unused: db.is_unused(code),
+    removal_refusal: retiring.removal_refusal(db, code),
     source: item.source.map(source => summarize(db, user, source)),
     derived: register.summaries(db, user, derived),
     reviewers: reviewers.sorted_by(reviewer => Int(reviewer.standing)),

@@ -103,7 +103,7 @@ fn Model.after(self, step: Step) -> Model? {
     }
     :remove => {
       if @items[item].was_reviewed or not @items[item].authors.is_empty() { return none }
-      if not @derived(item).is_empty() { return none }
+      if not @derived(item).is_empty() or not @source_authors(item).is_empty() { return none }
       next.items.retain((other, _) => other != item)
     }
     :toggle_qualified => {
@@ -218,7 +218,10 @@ fn steps_from(seed: u64) -> List<Step> {
     move = moves[rng.below(moves.size)]
     tries =
       List.filled_by(if steps.size % 2 == 0 { 10 } else { 1 }, _ => draw(edit rng, move, model))
-    step = tries.first_where(it => model.after(it) is not none) else tries[0]
+    valid = tries.filter(it => model.after(it) is not none)
+
+    // A step that costs an item its approvals is rare, so it's preferred.
+    step = valid.max_by(it => model.outdated_by(it).size) else tries[0]
     if model.after(step) is some(next) { model = copy next }
     steps.push(step)
   }

@@ -1,5 +1,5 @@
 // Taking an item out of use. One that was listed by mistake is removed, which frees its identifier.
-// One that has been used is retired, and keeps its record.
+// One that has been used, or that someone is barred from, is retired, and keeps its record.
 import calls { Seen }
 import server/backend { Staff, Tx, User }
 import ./reviews { Subject }
@@ -8,12 +8,18 @@ import ./state { State }
 export mutation remove(lead: Staff, edit db: State, edit tx: Tx, seen: Seen<Subject>) {
   code = seen.value.code
   seen.check_unchanged(reviews.subject(db, User.of_staff(lead), code))
-  if not db.is_unused(code) {
-    fail calls.invalid("{code} now has a record that must be kept, so it can't be removed.")
-  }
-
+  if removal_refusal(db, code) is some(reason) { fail calls.invalid(reason) }
   db.remove_item(code)
   db.log(tx, code, :removed)
+}
+
+pub fn removal_refusal(db: State, code: Str) -> Text? {
+  if not db.is_unused(code) {
+    return "{code} now has a record that must be kept, so it can't be removed."
+  }
+
+  if not db.source_has_contributor(code) { return none }
+  "{code} can't be removed, since someone has signed on to its source, which bars them from it for good. You can retire it instead."
 }
 
 export mutation retire(lead: Staff, edit db: State, edit tx: Tx, seen: Seen<Subject>) {

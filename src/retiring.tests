@@ -1,11 +1,11 @@
-import test_tabs { css }
+import test_tabs { css, wait }
 import server/scenarios
 import ./crew { crew }
 import ./main { play }
 
 with scenarios
 
-const why_it_stays = "TC-2 can't be removed, since someone has signed on to its source, HLR-2, and that bars them from it for good. You can retire it instead."
+const why_it_stays = "TC-2 can't be removed, since someone has signed on to its source, which bars them from it for good. You can retire it instead."
 
 test "an item that was listed by mistake is removed, and can be listed again" with test_tabs {
   play(() => {
@@ -44,6 +44,32 @@ test "an item isn't removed once anyone has signed on to its source, but can be 
     anne.sign_on("HLR-2")
     expect lea.remove("TC-2") fails e and e.message == why_it_stays
     lea.retire("TC-2")
+    expect lea.summary("TC-2").status is :retired
+  })
+}
+
+test "the lead is told why, even in a dialog that was opened before the sign-on" with test_tabs {
+  play(() => {
+    (lea, anne, bruno, _) = crew()
+    lea.list("HLR-2", [anne, bruno])
+    lea.list("TC-2", [anne, bruno], source: "HLR-2")
+    tab = lea.open("/items/TC-2")
+    for button in ["Manage", "Remove"] { tab.click(button) }
+    anne.sign_on("HLR-2")
+    wait(5s)
+    tab.click("Remove it")
+    expect tab.screen().contains(why_it_stays)
+
+    tab.click("Manage")
+    if each(true, false) {
+      tab.click("Retire")
+    } else {
+      tab.click("Remove")
+      expect tab.has_text(css("dialog"), why_it_stays)
+      tab.click("Retire it instead")
+    }
+
+    tab.click("Retire it")
     expect lea.summary("TC-2").status is :retired
   })
 }

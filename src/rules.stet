@@ -76,6 +76,14 @@ fn records_are_kept(before: State, after: State) -> Bool {
 
 // ## Signing on
 
+// It could be listed again with another source, or none.
+fn barred_items_stay(before: State, after: State) -> Bool {
+  after.items.all_changes(
+    before.items,
+    (code, _, new_item) => new_item is not none or not before.source_has_contributor(code),
+  )
+}
+
 fn contributors_stay(before: State, after: State) -> Bool {
   after.items.all_changes(before.items, (_, old_item, new_item) => {
     was = old_item else return true

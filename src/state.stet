@@ -184,6 +184,12 @@ pub State is saved_state.Stored {
     )
     proved require kept_items
 
+    kept_bars = tx.keeps_rule(
+      "an item isn't removed once anyone has signed on to its source",
+      barred_items_stay(before, after),
+    )
+    proved require kept_bars
+
     // These are the harms that the rules are there to prevent. They're about every row, and never
     // run.
     if not tx.skips_proof {

@@ -335,6 +335,11 @@ test "a used item isn't removed, and a retired one isn't changed" {
   expect records_are_kept(before, after) == (use == "none")
 }
 
+test "an item isn't removed once anyone has signed on to its source" {
+  expect broken_by("lea", :admin, db => db.remove_item("TEST"))
+    == "an item isn't removed once anyone has signed on to its source"
+}
+
 // ## Rows that another release saved
 
 fn is_valid_with(make_edit: fn(edit State)) -> Bool {

@@ -14,6 +14,11 @@ pub view ManageMenu(file: ItemFile, on.edit) {
   action remove() {
     skip if running
 
+    if file.removal_refusal is some(reason) {
+      if await dialog.confirm("Remove {@code}?", reason, accept: "Retire it instead") { retire() }
+      return
+    }
+
     detail = "Nobody has used it, and its identifier will be free again."
     if await dialog.confirm("Remove {@code}?", detail, accept: "Remove it", is_destructive: true) {
       await Server.retiring.remove(@decision.seen)
@@ -37,7 +42,8 @@ pub view ManageMenu(file: ItemFile, on.edit) {
     <MenuLink href="/new-item?source={@code}">"List a derived item"</MenuLink>
     if file.is_unused {
       <MenuItem on.click={remove()}>"Remove"</MenuItem>
-    } else {
+    }
+    if file.removal_refusal is not none {
       <MenuItem on.click={retire()}>"Retire"</MenuItem>
     }
   </Menu>
