@@ -5,6 +5,7 @@ import ./crew { Actor, crew, hire }
 import ./desk
 import ./items
 import ./main { play }
+import ./records { Location }
 import ./signing_on
 import ./state { Status }
 
@@ -192,6 +193,59 @@ test "an approval that arrives as an objector signs on counts only if it comes s
       expect file.summary.status
         == if file.history[0].verb == "approved" { Status.verified } else { Status.awaiting_review }
     })
+  })
+}
+
+test "a new title sends an item back for review, and a new location its derived items too" {
+  play(() => {
+    (lea, anne, _, _) = crew()
+    codes: List<Text> = ["HLR-3", "LLR-3", "TC-3"]
+    for i, code in codes {
+      lea.list(code, [anne], source: codes.get(i - 1), location: "SRD 3")
+      anne.approve(code)
+    }
+
+    lea.describe("HLR-3", title: "Stick shaker", location: "SRD 3")
+    expect codes.map(code => lea.summary(code).status) == [:awaiting_review, :verified, :verified]
+    anne.approve("HLR-3")
+    for location in [Location("SRD 4"), "SRD 3"] {
+      lea.describe("HLR-3", title: "Stick shaker", location: location)
+      expect codes.map(code => status_and_approvers(lea, code))
+        == ["Awaiting review;", "Awaiting review;", "Verified;Anne"]
+    }
+
+    expect codes.map(code => lea.file(code).subject.baseline.revision) == [1, 1, 1]
+    expect anne.client.send(Server.desk.mine()).to_review.map(item => item.code) == codes[..2]
+  })
+}
+
+test "an edit never clears an objection, and changing who is qualified affects no verdict" {
+  play(() => {
+    ((lea, anne, bruno, chloe), denis) = (crew(), hire("denis", "Denis"))
+    lea.list("HLR-4", [anne, bruno, chloe, denis])
+    anne.approve("HLR-4")
+    bruno.object("HLR-4")
+    lea.describe("HLR-4", title: "Stick shaker")
+    expect lea.summary("HLR-4").status is :changes_requested
+    expect forces(lea, "HLR-4") == [:counts, :out_of_date]
+    bruno.approve("HLR-4")
+    expect status_and_approvers(lea, "HLR-4") == "Verified;Bruno"
+    lea.qualify("HLR-4", [anne, bruno, chloe])
+    expect status_and_approvers(lea, "HLR-4") == "Verified;Bruno"
+  })
+}
+
+test "a verdict that was begun before its source was moved is refused" {
+  play(() => {
+    (lea, anne, _, _) = crew()
+    lea.list("HLR-5", [anne])
+    lea.list("TC-5", [anne], source: "HLR-5")
+    stale = anne.reviewing("TC-5", :approved)
+    lea.describe("HLR-5", location: "SRD 5")
+    expect anne.client.send(stale) fails e and e.code == "changed_elsewhere"
+    expect forces(lea, "TC-5").is_empty()
+    anne.approve("TC-5")
+    expect lea.summary("TC-5").status is :verified
   })
 }
 
