@@ -47,3 +47,19 @@ spec fn only_an_approval_verifies(before: State, after: State) -> Bool {
     }
   }
 }
+
+// No approval counts for a title or a location that came after it, or for an item in use, for a
+// later location of its source. One that has stopped counting never starts again.
+spec fn no_approval_outlives_an_edit(before: State, after: State) -> Bool {
+  every code: Text {
+    if after.has_counting(code, :approved)
+        and before.items.row(code) is some(was)
+        and after.items.row(code) is some(now) {
+      now.title == was.title
+        and now.location == was.location
+        and if not now.is_retired and now.source is some(source) {
+          after.items.row(source)?.location == before.items.row(source)?.location
+        }
+    }
+  }
+}

@@ -249,6 +249,51 @@ test "a verdict that was begun before its source was moved is refused" {
   })
 }
 
+// What can happen between opening TC-1 and deciding on it.
+table Meanwhile      | stops_verdict: Bool {
+  retitled           | true
+  relocated          | true
+  source_relocated   | true
+  source_retitled    | false
+  requalified        | false
+  objector_signed_on | false
+}
+
+test "a verdict is refused just when its text was edited meanwhile, even if that was undone" {
+  set_time_limit(2m)
+  (meanwhile, is_undone) = (each(Meanwhile.all), each(false, true))
+  play(() => {
+    (lea, anne, bruno, chloe) = crew()
+    lea.list("HLR-1", [anne])
+    lea.list("TC-1", [anne, bruno, chloe], source: "HLR-1")
+    if meanwhile is :objector_signed_on {
+      chloe.approve("TC-1")
+      bruno.object("TC-1")
+    }
+
+    begun = Verdict.all.map(verdict => anne.reviewing("TC-1", verdict, "Checked."))
+    match meanwhile {
+      :retitled => lea.describe("TC-1", title: "Spin")
+      :relocated => lea.describe("TC-1", location: "SVCP 1")
+      :source_relocated => lea.describe("HLR-1", location: "SRD 1")
+      :source_retitled => lea.describe("HLR-1", title: "Spin")
+      :requalified => lea.qualify("TC-1", [anne])
+      :objector_signed_on => bruno.sign_on("TC-1")
+    }
+
+    if is_undone {
+      for code in ["HLR-1", "TC-1"] { lea.describe(code) }
+    }
+
+    for request in begun {
+      expect (anne.client.send(request) fails e and e.code == "changed_elsewhere")
+        == meanwhile.stops_verdict
+    }
+
+    expect forces(lea, "TC-1").is_empty() == meanwhile.stops_verdict
+  })
+}
+
 // ## Through the page
 
 test "an item says why it lost its approval, and the totals follow" with test_tabs {

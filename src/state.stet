@@ -197,6 +197,7 @@ pub State is saved_state.Stored {
       proved require no_bar_is_lifted(before, after)
       proved require if before.is_valid() { no_verdict_is_revived(before, after) }
       proved require if before.is_valid() { only_an_approval_verifies(before, after) }
+      proved require if before.is_valid() { no_approval_outlives_an_edit(before, after) }
     }
   }
 
