@@ -1,9 +1,8 @@
 # Notes
 
 ## Open questions
-The first two can each leave an item verified when it shouldn't be, so please decide them before a release.
+The first can leave an item verified when it shouldn't be, so please decide it before a release.
 
-- **Should a new title or location send an item back for review?** Today it doesn't, so a lead can point a verified item at another document. The history shows the change.
 - **Should the built-in Admin be able to sign on and review?** Today it can, and the record says only "Admin". If its owner has an account in their own name too, they can review their own work. So can a lead who invites a second address of theirs, which the register can't notice.
 - **Who can lift a leaver's request for changes?** Today only a revision of the item or its source does, however many others approve.
 - **What if the last independent reviewer leaves the company?** Locking a leaver out can't wait, so their account can always be disabled. That's the only way an item can be left with nobody. It's then flagged, and nobody can sign on to it or to its source until a lead qualifies someone.
@@ -28,6 +27,7 @@ Someone is *independent* for an item if they're qualified for it, can sign in, a
 11. Only a quality lead or an admin lists, edits, retires or removes an item, or says who's qualified for it.
 12. Only people who were invited see the register. Each of them sees all of it, but only leads and admins see email addresses.
 13. Nothing but a newly recorded approval ever turns an item Verified.
+14. No approval counts for a title or a location that the item was given after it.
 
 ## Other rules
 - Engineers, quality leads and admins can all sign on, and review what they're qualified for. Leads also invite and disable engineers. Admins also give roles.
@@ -38,8 +38,9 @@ Someone is *independent* for an item if they're qualified for it, can sign in, a
 - A reviewer's latest verdict on an item replaces their earlier ones.
 - A new revision of an item, or of its source, makes the verdicts on it out of date.
 - If a sign-on voids a request for changes that counted on an item in use, the approvals already on that item go out of date. Other people's requests still count, and a new approval from anyone independent can verify it again. Any other sign-on leaves other people's verdicts alone.
-- When an item loses an approval in that way, its history says why.
-- A verdict still counts after its reviewer is disabled or taken off the qualified list, since they were independent when they gave it.
+- Any change to an item's title or location makes the approvals on it out of date, and a change of location does the same to the items in use that derive directly from it. Requests for changes still count, changing the text back restores nothing, and revision numbers stay as they are. A verdict that was begun before such an edit is refused, even if the edit has been undone.
+- When an item loses an approval by a sign-on or an edit, its history says why.
+- Changing who is qualified affects no verdict. One still counts after its reviewer is disabled or taken off the qualified list, since they were independent when they gave it.
 - An item can be reviewed before anyone has signed on to it, as when a supplier wrote it.
 - Retiring an item is final, and waits until those derived from it are retired. It keeps its record, needs no reviewer, takes no more changes, and is left out of the totals.
 - The history gives each item as it was listed, with its kind, source and location. Entries from the first release have only its title and who was qualified.

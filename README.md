@@ -19,6 +19,7 @@ For every mutation, including any that's added later (src/state.stet, with rules
 - Once someone is barred from an item, it stays listed and they stay barred.
 - A verdict is recorded in its caller's own name, while they're independent, and on the current revisions of the item and its source. It's never edited, removed or backdated, and a request for changes has a comment.
 - Nothing but a newly recorded approval turns an item Verified.
+- No approval counts once the item's title or location has changed, or while the item is in use, its source's location.
 - A verdict that's void stays void, and one that's out of date stays out of date.
 - A new item's source was listed before it and is in use. A listed item's kind and source never change, though an unused one can be removed and listed again with others until anyone signs on to its source.
 - An item with a contributor, a verdict or a derived item is never removed. One is retired only after those derived from it, and is then never changed or removed.
@@ -45,7 +46,7 @@ For what the server sends (src/register.stet and src/people.stet):
 
 ## What's only tested
 Everything else, including the whole page, the spreadsheet, who may see what, and two people acting at once.
-- src/model.tests compares the server with a plain model, over six random runs that list, edit, retire and remove items, sign on, review, revise, disable people and restart the server. It checks what's accepted and refused, and after each step the register with its warnings, the spreadsheet, the matrix, the accounts, the history, and one person's desk and preview of signing on.
+- src/model.tests compares the server with a plain model, over six random runs that list, retitle, move, retire and remove items, change who is qualified, sign on, review, revise, disable people and restart the server. It checks what's accepted and refused, and after each step the register with its warnings, the spreadsheet, the matrix, the accounts, the history, and one person's desk and preview of signing on.
 - src/access.tests checks that no reply to a visitor or a leaver depends on what's in the register, and that none to an engineer depends on a colleague's email address.
 - src/listing.tests and src/people.tests change the register under an open form or dialog, and check that what's saved is what the lead chose.
 - src/state.tests breaks each rule on purpose.

@@ -64,7 +64,7 @@ pub fn Actor.sign_on(self, code: Str) { @client.send(@signing_on(code)) }
 pub fn Actor.file(self, code: Str) -> items.ItemFile { @client.send(Server.items.get(code)) }
 
 pub fn Actor.reviewing(self, code: Str, verdict: Verdict, comment: Comment = "") -> ExportCall<()> {
-  Server.reviews.record(Seen.of(@file(code).subject), verdict, comment)
+  Server.reviews.record(Seen.of(@file(code).reading), verdict, comment)
 }
 
 pub fn Actor.approve(self, code: Str, comment: Comment = "") {

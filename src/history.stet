@@ -57,6 +57,8 @@ fn detail_of(db: State, user: User, action: Action) -> Text {
     :voided(cause) => "They signed on to {cause}."
     :outdated(:objection_voided(code)) =>
       "They signed on to {code}, which voided their request for changes."
+    :outdated(:retitled) => "Its title changed."
+    :outdated(:relocated(code)) => "The location of {code} changed."
     else => ""
   }
 }

@@ -58,6 +58,7 @@ test "the history shows that an item was listed again with no source, and where 
     anne.approve("TC-1")
     lea.describe("TC-1", location: "SVCP 9")
     expect lea.file("TC-1").history.map(entry => entry.detail) == [
+      "The location of TC-1 changed.",
       "It's now “SVCP 9”.",
       "",
       "“Stall warning”, a test with no source, at “SVCP 4.2”, with Anne, Bruno qualified.",

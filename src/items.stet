@@ -4,7 +4,7 @@ import ./history { Entry }
 import ./listing { Details }
 import ./register { Summary, summarize }
 import ./retiring
-import ./reviews { ShownReview, Subject }
+import ./reviews { Reading, ShownReview, Subject }
 import ./state { Standing, State }
 import ./team { Colleague }
 
@@ -21,6 +21,7 @@ pub data ItemFile {
   barred: List<Text>,         // The ids of those who helped write it or its source.
   my_standing: Standing,
   subject: Subject,
+  reading: Reading,
   reviews: List<ShownReview>,
   review_refusal: Text?,
   history: List<Entry>,
@@ -44,6 +45,7 @@ export query get(user: User, db: State, identifier: Text) -> ItemFile {
     my_standing: db.standing(user.id, item),
     history: history.of_item(db, user, code),
     subject: reviews.subject(db, user, code),
+    reading: reviews.reading(db, user, code),
     reviews: reviews.newest_first(db, user, code),
     review_refusal: if item.is_retired {
       "This item has been retired."

@@ -61,6 +61,7 @@ export mutation update(
   code = identifier.upper_ascii()
   was = db.item_in_use(User.of_staff(lead), code)
   Details { title, location, qualified } = change.over(details_of(was))
+  outdated = db.outdated_by_edit(code, title, location)
   var item = Item { ..was, title, location }
   if title != was.title { db.log(tx, code, :retitled(title)) }
   if location != was.location { db.log(tx, code, :relocated(location)) }
@@ -70,6 +71,12 @@ export mutation update(
   }
 
   if item != was { db.put_item(code, item) }
+  prove if (old db).is_valid() { db.is_valid() }
+  db.outdate_approvals(
+    tx,
+    outdated,
+    if location == was.location { :retitled } else { :relocated(code) },
+  )
   details_of(item)
 }
 

@@ -10,6 +10,7 @@ import ./history
 import ./main { play }
 import ./matrix
 import ./people
+import ./records { Location, Title }
 import ./register { Summary }
 import ./signing_on
 
@@ -23,6 +24,8 @@ table Move         | share: Size | is_by_lead: Bool {
   list             | 3           | true
   retire           | 1           | true
   remove           | 2           | true
+  retitle          | 2           | true
+  relocate         | 2           | true
   toggle_qualified | 4           | true
   toggle_disabled  | 3           | true
   sign_on          | 4           | false
@@ -41,6 +44,8 @@ data ModelItem {
   authors: List<Int> = [],
   verdicts: List<(Int, Bool)> = [],
   revision: Int = 1,
+  title: Title = "Stall warning",
+  location: Location = "",
   was_reviewed: Bool = false,
   is_retired: Bool = false,
 }
@@ -56,6 +61,15 @@ fn people_where(test: fn(Int) -> Bool) -> List<Int> { [0, 1, 2].filter(test) }
 
 fn toggled(people: [Int], person: Int) -> List<Int> {
   people_where(it => people.has(it) != (it == person))
+}
+
+// Every second edit changes the text back.
+fn ModelItem.other_title(self) -> Title {
+  if @title == "Spin" { "Stall warning" } else { "Spin" }
+}
+
+fn ModelItem.other_location(self) -> Location {
+  if @location == "" { "SRD 1" } else { "" }
 }
 
 fn Model.listed(self) -> List<Int> { @items.keys().sorted() }
@@ -106,6 +120,8 @@ fn Model.after(self, step: Step) -> Model? {
       if not @derived(item).is_empty() or not @source_authors(item).is_empty() { return none }
       next.items.retain((other, _) => other != item)
     }
+    :retitle => next.items[item].title = @items[item].other_title()
+    :relocate => next.items[item].location = @items[item].other_location()
     :toggle_qualified => {
       if @disabled.has(person) and not @items[item].qualified.has(person) { return none }
       next.items[item].qualified = toggled(@items[item].qualified, person)
@@ -118,10 +134,6 @@ fn Model.after(self, step: Step) -> Model? {
       for other in @with_derived(item) {
         if next.is_stranded(other) { return none }
         next.items[other].verdicts.retain(verdict => verdict.0 != person)
-      }
-
-      for other in @outdated_by(step) {
-        next.items[other].verdicts.retain(verdict => not verdict.1)
       }
     }
     :approve | :object => {
@@ -137,6 +149,7 @@ fn Model.after(self, step: Step) -> Model? {
     }
   }
 
+  for other in @outdated_by(step) { next.items[other].verdicts.retain(verdict => not verdict.1) }
   next
 }
 
@@ -165,6 +178,8 @@ fn Model.voided_by(self, person: Int, item: Int) -> List<Int> {
 fn Model.outdated_by(self, step: Step) -> List<Int> {
   affected: List<Int> = match step.move {
     :sign_on => @with_derived(step.item).filter(it => @items[it].verdicts.has((step.person, false)))
+    :retitle => [step.item]
+    :relocate => @with_derived(step.item)
     else => []
   }
 
@@ -180,6 +195,8 @@ fn Model.entries_for(self, step: Step) -> List<Text> {
     :list => ["Léa listed {code}"]
     :retire => ["Léa retired {code}"]
     :remove => ["Léa removed {code}"]
+    :retitle => ["Léa changed the title of {code}"]
+    :relocate => ["Léa changed the location of {code}"]
     :toggle_qualified => ["Léa changed who is qualified for {code}"]
     :toggle_disabled => []
     :sign_on if @items[step.item].authors.has(step.person) => []
@@ -200,20 +217,28 @@ fn Model.entries_for(self, step: Step) -> List<Text> {
 
 const seeds: List<u64> = [1, 2, 3, 4, 5, 6]
 
-// A run starts with a chain of three items and a sibling, so that there's something to act on.
+// A run starts with a chain of three items and a sibling, so that there's something to act on. The
+// second and third are disputed, which random steps seldom bring about.
 fn steps_from(seed: u64) -> List<Step> {
   sources: List<Int?> = [none, 0, 1, 1]
   var steps = List.filled_by(sources.size, item => {
     Step { move: :list, person: 0, item, source: sources[item], qualified: [0, 1, 2] }
   })
 
+  for item in [1, 2] {
+    steps.extend([
+      Step { move: :approve, person: 0, item },
+      Step { move: :object, person: 1, item },
+    ])
+  }
+
   var rng = random.new(seed), model = Model {}
   for step in steps {
-    model = model.after(step) else panic("the first items are valid")
+    model = model.after(step) else panic("the first steps are valid")
   }
 
   moves = Move.all.flat_map(move => List.filled(move.share, move))
-  for _ in 0..150 {
+  for _ in 0..180 {
     // Most steps that are drawn blindly are refused, so every other one gets more tries.
     move = moves[rng.below(moves.size)]
     tries =
@@ -276,7 +301,16 @@ test "the runs have every move accepted and refused, and reach every status and 
     expect reached.has("{move.name} refused") == (move is not :toggle_disabled)
   }
 
-  for cause in ["sign_on outdates it", "sign_on outdates derived"] { expect reached.has(cause) }
+  for cause in [
+    "sign_on outdates it",
+    "sign_on outdates derived",
+    "retitle outdates it",
+    "relocate outdates it",
+    "relocate outdates derived",
+  ] {
+    expect reached.has(cause)
+  }
+
   expect reached.has("Retired, Not needed")
   for status in ["Awaiting review", "Changes requested", "Verified"] {
     for warning in ["Nobody left", "One left", "Several"] {
@@ -295,6 +329,14 @@ fn send(step: Step, model: Model, lead: Actor, engineers: [Actor]) {
     }
     :retire => lead.retire(code)
     :remove => lead.remove(code)
+    :retitle | :relocate => {
+      was = model.items.get(step.item) else ModelItem { source: none, qualified: [] }
+      if step.move is :retitle {
+        lead.describe(code, title: was.other_title(), location: was.location)
+      } else {
+        lead.describe(code, title: was.title, location: was.other_location())
+      }
+    }
     :toggle_qualified => {
       chosen = toggled(model.items.get(step.item)?.qualified else [], step.person)
       lead.qualify(code, chosen.map(it => engineers[it]))
@@ -327,9 +369,9 @@ fn compare_spreadsheet(model: Model, lead: Actor) {
   // A row is put in quotes if it has a comma.
   lines = lead.client.get("/register.csv").body.lines().map(line => line.replace("\"", ""))
   expect lines[1..] == model.listed().map(item => {
-    ModelItem { source, authors, verdicts, revision, .. } = model.items[item]
+    ModelItem { source, authors, verdicts, revision, title, .. } = model.items[item]
     cells: List<Text> = [
-      "{codes[item]};Requirement;Stall warning;{revision}",
+      "{codes[item]};Requirement;{title};{revision}",
       source.map(it => codes[it]) else "",
       named(authors).join(", "),
       named(model.source_authors(item)).join(", "),

@@ -29,6 +29,27 @@ fn State.outdated_by_signing_on(self, id: Str, code: Str) -> List<Text> {
     .filter(other => @counted(other, :changes_requested).has(id) and @has_approval_to_lose(other))
 }
 
+// The items that would lose an approval if this one had that title and location.
+pub fn State.outdated_by_edit(self, code: Str, title: Str, location: Str) -> List<Text> {
+  claim if @items.row(code) is some(was) {
+    every other: Text {
+      is_affected = (other == code and (title != was.title or location != was.location))
+        or (@items.row(other)?.source == code and location != was.location)
+      result.has(other) == (is_affected and @can_lose_approval(other))
+    }
+  }
+
+  was = @items.get(code) else return []
+  if title == was.title and location == was.location { return [] }
+  affected: List<Text> = if location == was.location { [code] } else { @reach_of(code) }
+  affected.filter(other => @has_approval_to_lose(other))
+}
+
+pub fn State.outdate_approvals(edit self, tx: Tx, codes: [Text], why: Lapse) {
+  @begin_rounds(codes)
+  @log_each(tx, codes, :outdated(why))
+}
+
 // Returns false, and changes nothing, if it would leave an item with nobody to review it.
 pub fn State.record_signing_on(edit self, tx: Tx, code: Str, voided: [Text]) -> Bool {
   claim only_logs(tx, old self, self)
@@ -104,6 +125,7 @@ spec fn has_new_rounds(before: State, after: State, codes: [Text]) -> Bool {
 
 fn State.begin_rounds(edit self, codes: [Text]) {
   claim has_new_rounds(old self, self, codes)
+  claim if (old self).is_valid() { @is_valid() }
   claim every code: Text, id: Text {
     if (old self).items.row(code) is some(was) and @items.row(code) is some(now) {
       @can_review(id, now) == (old self).can_review(id, was)

@@ -55,7 +55,7 @@ pub data Review {
 }
 
 // Why an item's approvals went out of date.
-pub type Lapse = objection_voided(signed_on_to: Text)
+pub type Lapse = objection_voided(signed_on_to: Text) | retitled | relocated(code: Text)
 
 pub type Action =
   | listed_as(Item)

@@ -4,8 +4,12 @@ import server/backend { Tx, User }
 import ./records { Baseline, Comment, Review, Verdict }
 import ./state { Force, Standing, State }
 
-// What a reviewer was looking at when they decided.
+// What someone was looking at when they decided.
 pub data Subject { code: Text, title: Text, location: Text, source: Text?, baseline: Baseline }
+
+// What a reviewer was looking at. `edits` counts the changes to its title and location, and to its
+// source's location, so that one is noticed even if it has been undone.
+pub data Reading { subject: Subject, edits: Int }
 
 pub data ShownReview {
   key number: Int,
@@ -27,6 +31,16 @@ pub fn subject(db: State, user: User, code: Str) -> Subject {
     source: item.source,
     baseline: db.baseline(item),
   }
+}
+
+pub fn reading(db: State, user: User, code: Str) -> Reading {
+  shown = subject(db, user, code)
+  var edits = db.history_of(user, code).count(event => event.action is :retitled(_) | :relocated(_))
+  if shown.source is some(source) {
+    edits += db.history_of(user, source).count(event => event.action is :relocated(_))
+  }
+
+  Reading { subject: shown, edits }
 }
 
 pub fn newest_first(db: State, user: User, code: Str) -> List<ShownReview> {
@@ -59,14 +73,14 @@ export mutation record(
   user: User,
   edit db: State,
   edit tx: Tx,
-  seen: Seen<Subject>,
+  seen: Seen<Reading>,
   verdict: Verdict,
   comment: Comment,
 ) {
-  code = seen.value.code
+  code = seen.value.subject.code
   item = db.item_in_use(user, code)
   if refusal_for(db.standing(tx.user_id, item)) is some(reason) { fail calls.forbidden(reason) }
-  seen.check_unchanged(subject(db, user, code))
+  seen.check_unchanged(reading(db, user, code))
   if verdict is :changes_requested and comment.is_blank() {
     fail calls.invalid("Say what has to change.", field: "comment")
   }

@@ -1,5 +1,5 @@
 import tasks
-import test_tabs { css }
+import test_tabs { css, wait }
 import server/scenarios { kill, start }
 import ./crew { Actor, crew, hire }
 import ./desk
@@ -165,7 +165,7 @@ test "signing on after withdrawing an objection leaves other people's approvals 
   })
 }
 
-test "a retired item keeps its approvals when an objector signs on to its source" {
+test "a retired item keeps its approvals when its source is moved, or an objector signs on to that" {
   play(() => {
     (lea, anne, bruno, _) = crew()
     lea.list("HLR-1", [anne])
@@ -173,6 +173,7 @@ test "a retired item keeps its approvals when an objector signs on to its source
     anne.approve("TC-1")
     bruno.object("TC-1")
     lea.retire("TC-1")
+    lea.describe("HLR-1", location: "SRD 1")
     bruno.sign_on("HLR-1")
     expect status_and_approvers(lea, "TC-1") == "Retired;Anne"
   })
@@ -214,6 +215,16 @@ test "a new title sends an item back for review, and a new location its derived 
         == ["Awaiting review;", "Awaiting review;", "Verified;Anne"]
     }
 
+    expect codes.map(
+      code => lea.file(code).history
+        .filter(it => it.verb.starts_with("outdated"))
+        .map(it => it.detail)
+    )
+      == [
+        ["The location of HLR-3 changed.", "Its title changed."],
+        ["The location of HLR-3 changed."],
+        [],
+      ]
     expect codes.map(code => lea.file(code).subject.baseline.revision) == [1, 1, 1]
     expect anne.client.send(Server.desk.mine()).to_review.map(item => item.code) == codes[..2]
   })
@@ -339,5 +350,21 @@ test "a reviewer objects, approves, and is warned before signing on voids both" 
     expect tab.texts(css("hgroup .status")) == ["Awaiting review"]
     expect tab.count(css(".why.danger")) == 2 and not tab.is_visible("Record verdict")
     expect tab.is_visible("You helped write this item, so you can't review it.")
+  })
+}
+
+test "a reviewer whose form was open when the source was moved has to press again" with test_tabs {
+  play(() => {
+    (lea, anne, _, _) = crew()
+    lea.list("HLR-5", [anne])
+    lea.list("TC-5", [anne], source: "HLR-5")
+    tab = anne.open("/items/TC-5")
+    tab.click("Approve")
+    lea.describe("HLR-5", location: "SRD 5")
+    wait(5s)
+    tab.click("Record verdict")
+    expect forces(lea, "TC-5").is_empty()
+    tab.click("Record verdict")
+    expect tab.texts(css("hgroup .status")) == ["Verified"]
   })
 }

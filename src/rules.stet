@@ -155,7 +155,10 @@ fn only_outdates_with_cause(user_id: Str, before: State, after: State) -> Bool {
     (some(was), some(now)) = (old_item, new_item) else return true
     has_signed_on = before.standing(user_id, was) is not :wrote_item | :wrote_source
       and after.standing(user_id, now) is :wrote_item | :wrote_source
-    now.round == was.round or (now.round > was.round and has_signed_on)
+    is_edited = now.title != was.title
+      or now.location != was.location
+      or after.source_of(now)?.location != before.source_of(was)?.location
+    now.round == was.round or (now.round > was.round and (has_signed_on or is_edited))
   })
 }
 

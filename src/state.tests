@@ -257,8 +257,8 @@ test "a verdict is in the current round" {
     == "a verdict is about the current revisions"
 }
 
-test "approvals go out of date only by signing on" {
-  rule = "approvals go out of date only by signing on"
+test "approvals go out of date only by signing on or an edit" {
+  rule = "approvals go out of date only by signing on or an edit"
   code = each("REQ", "TEST")
   for round in [-1, 1] {
     expect broken_by("di", :engineer, db => {
@@ -268,6 +268,17 @@ test "approvals go out of date only by signing on" {
   }
 
   expect broken_by_item_edit(each("ann", "di"), :engineer, code, item => { item.round = 1 }) == rule
+  expect broken_by_item_edit("lea", :lead, code, item => { item.round = 1 }) == rule
+  is_moved = each(true, false)
+  expect broken_by("lea", :lead, db => {
+    _ = db.items.update("REQ", item => if is_moved {
+      item.location = "New"
+    } else {
+      item.title = "New"
+    })
+
+    _ = db.items.update(code, item => { item.round = 1 })
+  }) == if is_moved or code == "REQ" { "" } else { rule }
 }
 
 test "a request for changes says what to change" {

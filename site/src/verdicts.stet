@@ -3,7 +3,7 @@ import avatar { Avatar }
 import calls
 import locale
 import ../../src/items { ItemFile }
-import ../../src/reviews { ShownReview, Subject }
+import ../../src/reviews { Reading, ShownReview }
 
 pub view Verdicts(file: ItemFile) {
   <section class="card stack" id="verdicts">
@@ -13,7 +13,7 @@ pub view Verdicts(file: ItemFile) {
     if file.review_refusal is some(reason) {
       <p class="muted your-turn">{reason}</p>
     } else {
-      <VerdictForm subject={file.subject}/>
+      <VerdictForm reading={file.reading}/>
     }
   </section>
 }
@@ -51,8 +51,8 @@ view ReviewEntry(review: ShownReview) {
   </article>
 }
 
-view VerdictForm(subject: Subject) {
-  live decision = calls.deciding_on(subject)
+view VerdictForm(reading: Reading) {
+  live decision = calls.deciding_on(reading)
 
   <form
     class="your-turn"
