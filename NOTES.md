@@ -39,6 +39,7 @@ Someone is *independent* for an item if they're qualified for it, can sign in, a
 - A new revision of an item, or of its source, makes the verdicts on it out of date.
 - If a sign-on voids a request for changes that counted on an item in use, the approvals already on that item go out of date. Other people's requests still count, and a new approval from anyone independent can verify it again. Any other sign-on leaves other people's verdicts alone.
 - Any change to an item's title or location makes the approvals on it out of date, and a change of location does the same to the items in use that derive directly from it. Requests for changes still count, changing the text back restores nothing, and revision numbers stay as they are. A verdict that was begun before such an edit is refused, even if the edit has been undone.
+- Before such an edit is saved, the lead is shown each item that would lose an approval that counts. If another has been approved meanwhile, the lead has to confirm again.
 - When an item loses an approval by a sign-on or an edit, its history says why.
 - Changing who is qualified affects no verdict. One still counts after its reviewer is disabled or taken off the qualified list, since they were independent when they gave it.
 - An item can be reviewed before anyone has signed on to it, as when a supplier wrote it.

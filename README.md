@@ -34,9 +34,10 @@ For the functions that decide (src/independence.stet and src/verification.stet):
 - A verdict is void exactly when its reviewer has signed on to the item or its source. Otherwise it counts exactly when it's their latest, and is about the current revisions, and isn't an approval that has since been put out of date.
 - An item in use is verified exactly when an approval counts and no request for changes does.
 
-For what the server sends (src/register.stet and src/people.stet):
+For what the server sends (src/register.stet, src/people.stet and src/listing.stet):
 - The register has every item, with the names of those who are independent for it, and the status that its saved verdicts give it. For an item in use, it warns "One left" exactly when one person is independent, and "Nobody left" exactly when nobody is.
 - A request to disable someone is refused unless it names every item in use that only that person can review. That the lead's dialog showed those items is only tested.
+- An edit is refused unless it names every item in use that it would strip of its approvals. That the lead was shown those items is only tested.
 
 ## Where the proofs stop
 - They take Stet's word for its store and its accounts, including who the caller is and what role they have.

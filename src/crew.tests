@@ -81,7 +81,11 @@ pub fn Actor.revise(self, code: Str, note: Comment = "Gave the tolerance.") {
 
 pub fn Actor.qualifying(self, code: Str, qualified: [Actor]) -> ExportCall<listing.Details> {
   seen = @file(code).details
-  Server.listing.update(code, Edit.of(seen, listing.Details { ..seen, qualified: ids(qualified) }))
+  Server.listing.update(
+    code,
+    Edit.of(seen, listing.Details { ..seen, qualified: ids(qualified) }),
+    [],
+  )
 }
 
 pub fn Actor.qualify(self, code: Str, qualified: [Actor]) {
@@ -90,8 +94,9 @@ pub fn Actor.qualify(self, code: Str, qualified: [Actor]) {
 
 pub fn Actor.describe(self, code: Str, title: Title = "Stall warning", location: Location = "") {
   seen = @file(code).details
-  change = Edit.of(seen, listing.Details { ..seen, title, location })
-  _ = @client.send(Server.listing.update(code, change))
+  details = listing.Details { ..seen, title, location }
+  at_stake = @client.send(Server.listing.approvals_at_stake(code, details))
+  _ = @client.send(Server.listing.update(code, Edit.of(seen, details), at_stake))
 }
 
 pub fn Actor.remove(self, code: Str) {

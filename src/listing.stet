@@ -51,17 +51,42 @@ pub fn details_of(item: Item) -> Details {
   Details { title: item.title, location: item.location, qualified: item.qualified }
 }
 
+// The items that would lose an approval that counts, if these details were saved.
+export query approvals_at_stake(
+  _: Staff,
+  db: State,
+  identifier: Text,
+  details: Details,
+) -> List<Text> {
+  db.outdated_by_edit(identifier.upper_ascii(), details.title, details.location)
+}
+
+// `warned_of` has the items that the lead was told would lose an approval.
 export mutation update(
   lead: Staff,
   edit db: State,
   edit tx: Tx,
   identifier: Text,
   change: Edit<Details>,
+  warned_of: List<Text>,
 ) -> Details {
+  claim if succeeds and (old db).is_valid() {
+    every other: Text {
+      if (old db).can_lose_approval(other) { db.can_lose_approval(other) or warned_of.has(other) }
+    }
+  }
+
   code = identifier.upper_ascii()
   was = db.item_in_use(User.of_staff(lead), code)
   Details { title, location, qualified } = change.over(details_of(was))
   outdated = db.outdated_by_edit(code, title, location)
+  warned = Set.of(warned_of)
+  if outdated.first_where(other => not warned.has(other)) is some(other) {
+    fail calls.invalid(
+      "Nothing was saved, since {other} has just been approved, and would lose that approval. To go ahead, save again."
+    )
+  }
+
   var item = Item { ..was, title, location }
   if title != was.title { db.log(tx, code, :retitled(title)) }
   if location != was.location { db.log(tx, code, :relocated(location)) }
@@ -70,8 +95,14 @@ export mutation update(
     db.log(tx, code, :requalified(item.qualified))
   }
 
+  prove if db.is_valid() { item.qualified.all_distinct(id => id) }
   if item != was { db.put_item(code, item) }
   prove if (old db).is_valid() { db.is_valid() }
+  prove every other: Text {
+    if (old db).can_lose_approval(other) { db.can_lose_approval(other) }
+  }
+
+  prove every other in outdated { warned_of.has(other) }
   db.outdate_approvals(
     tx,
     outdated,
@@ -82,6 +113,10 @@ export mutation update(
 
 // Someone who is named twice still counts as one reviewer.
 fn set_qualified(db: State, edit item: Item, ids: [Text]) {
+  claim if succeeds {
+    item == Item { ..old item, qualified: item.qualified } and item.qualified.all_distinct(id => id)
+  }
+
   if ids.any(id => not db.is_active(id) and not item.qualified.has(id)) {
     fail calls.invalid("You can only qualify people who have joined and can still sign in.")
   }

@@ -149,6 +149,96 @@ test "an item isn't listed without its source, if that's retired while the form 
   })
 }
 
+// ## An edit that costs an approval
+
+fn start_edit(lead: Actor, field: Str) -> BrowserTab {
+  tab = lead.open("/items/HLR-3")
+  for button in ["Manage", "Edit details and reviewers"] { tab.click(button) }
+  tab.type(field, "Something else")
+  tab.click("Save")
+  tab
+}
+
+test "before saving, a lead is shown which items would lose an approval" with test_tabs {
+  (field, at_stake) = each(("Title", "HLR-3"), ("Where to find it", "HLR-3 and LLR-3"))
+  play(() => {
+    (lea, anne, _, _) = crew()
+    codes: List<Text> = ["HLR-3", "LLR-3", "TC-3"]
+    for i, code in codes {
+      lea.list(code, [anne], source: codes.get(i - 1))
+      anne.approve(code)
+    }
+
+    lea.list("LLR-4", [anne], source: "HLR-3")
+    tab = start_edit(lea, field)
+    expect tab.screen().contains("The approvals on {at_stake} will go out of date.")
+    tab.click("Keep editing")
+    expect lea.summary("HLR-3").status is :verified and tab.value(field) == "Something else"
+    for button in ["Save", "Save anyway"] { tab.click(button) }
+    expect tab.texts(css("hgroup .status")) == ["Awaiting review"] and not tab.is_visible("Save")
+    expect tab.texts(css(".timeline p"))[0] == "Léa outdated the approvals on HLR-3"
+  })
+}
+
+test "a lead is asked again if another item is approved while they're being asked" with test_tabs {
+  play(() => {
+    (lea, anne, _, _) = crew()
+    lea.list("HLR-3", [anne])
+    lea.list("LLR-3", [anne], source: "HLR-3")
+    anne.approve("HLR-3")
+    tab = start_edit(lea, "Where to find it")
+    anne.approve("LLR-3")
+    wait(5s)
+    tab.click("Save anyway")
+    expect tab.screen().contains("Nothing was saved, since LLR-3 has just been approved")
+    expect lea.file("HLR-3").details.location == ""
+    tab.click("Save")
+    expect tab.screen().contains("The approvals on HLR-3 and LLR-3 will go out of date.")
+    tab.click("Save anyway")
+    expect lea.summary("LLR-3").status is :awaiting_review
+  })
+}
+
+test "nor does confirming undo an edit that was saved while the lead was being asked"
+    with test_tabs {
+  play(() => {
+    (lea, anne, bruno, _) = crew()
+    lea.list("HLR-3", [anne])
+    anne.approve("HLR-3")
+    tab = start_edit(lea, "Title")
+    lea.qualify("HLR-3", [anne, bruno])
+    wait(5s)
+    tab.click("Save anyway")
+    expect lea.summary("HLR-3").title == "Stall warning"
+    for button in ["Save", "Save anyway"] { tab.click(button) }
+    saved = lea.summary("HLR-3")
+    expect saved.title == "Something else" and saved.independent == ["Anne", "Bruno"]
+  })
+}
+
+test "if a lead moves an item just as it's approved, one of the two is refused" {
+  set_time_limit(2m)
+  play(() => {
+    (lea, anne, _, _) = crew()
+    lea.list("HLR-1", [anne])
+    seen = lea.file("HLR-1").details
+    moving =
+      Server.listing.update("HLR-1", Edit.of(seen, Details { ..seen, location: "SRD 1" }), [])
+    approving = anne.reviewing("HLR-1", :approved)
+    simulate(only: [], () => {
+      replies = tasks.map_index(2, i => if i == 0 {
+        lea.client.post_call(moving)
+      } else {
+        anne.client.post_call(approving)
+      })
+
+      expect replies.count(reply => reply.status() == 200) == 1
+      file = lea.file("HLR-1")
+      expect (file.summary.status is :verified) == (file.details.location == "")
+    })
+  })
+}
+
 // ## The register changes under an open form
 
 fn fill_in(tab: BrowserTab, reviewers: [Str]) {

@@ -7,6 +7,7 @@ import ./account
 import ./crew { Actor, crew }
 import ./desk
 import ./history
+import ./listing
 import ./main { play }
 import ./matrix
 import ./people
@@ -436,6 +437,23 @@ fn compare_preview(model: Model, person: Int, item: Int, actor: Actor) {
     == affected.map(other => named(model.independent(other).filter(it => it != person)))
 }
 
+// What a lead is told before an edit has to be what would then happen.
+fn compare_edit_warnings(model: Model, item: Int, lead: Actor) {
+  if not model.is_in_use(item) { return }
+  (was, code) = (model.items[item], codes[item])
+  details = lead.file(code).details
+  edits = [
+    (Move.retitle, listing.Details { ..details, title: was.other_title() }),
+    (Move.relocate, listing.Details { ..details, location: was.other_location() }),
+    (Move.toggle_qualified, listing.Details { ..details, qualified: [] }),
+  ]
+
+  for (move, edited) in edits {
+    expect lead.client.send(Server.listing.approvals_at_stake(code, edited))
+      == coded(model.outdated_by(Step { move, person: 0, item }))
+  }
+}
+
 fn compare_history(entries: [Text], lead: Actor) {
   newest = lead.client.send(Server.history.recent(none)).entries
   expect newest.map(entry => Text("{entry.actor} {entry.verb} {entry.code}"))
@@ -475,6 +493,7 @@ test "the server accepts, refuses and shows just what the model does" with scena
       compare_accounts(model, lea)
       compare_matrix(model, lea)
       compare_history(entries, lea)
+      compare_edit_warnings(model, step.item, lea)
       if model.disabled.has(step.person) { continue }
       compare_desk(model, step.person, engineers[step.person])
       compare_preview(model, step.person, step.item, engineers[step.person])

@@ -2,7 +2,7 @@
 // the earlier requests for changes still count.
 part of state
 
-spec fn State.can_lose_approval(self, code: Text) -> Bool {
+pub spec fn State.can_lose_approval(self, code: Text) -> Bool {
   @items.row(code)?.is_retired == false and @has_counting(code, :approved)
 }
 
