@@ -2,9 +2,10 @@
 import calls { Edit, ExportCall, Seen }
 import test_tabs { BrowserTab }
 import server/scenarios { TestClient }
+import ./account { signed_in }
 import ./items
 import ./listing { NewItem }
-import ./people { invited }
+import ./people { id_of, invited }
 import ./records { Code, Comment, Location, Title, Verdict }
 import ./register { Summary }
 import ./retiring
@@ -23,6 +24,12 @@ pub fn hire(login: Str, name: Str, role: Role = :engineer) -> Actor {
 // Léa is the quality lead, and the others are engineers.
 pub fn crew() -> (Actor, Actor, Actor, Actor) {
   (hire("lea", "Léa", :lead), hire("anne", "Anne"), hire("bruno", "Bruno"), hire("chloe", "Chloé"))
+}
+
+// The account that ADMIN_EMAIL added.
+pub fn built_in_admin(login: Str = "admin") -> Actor {
+  client = signed_in(login)
+  Actor { id: id_of(client, login), client }
 }
 
 pub fn ids(people: [Actor]) -> List<Text> { people.map(person => person.id) }

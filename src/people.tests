@@ -1,7 +1,7 @@
 import test_tabs { BrowserTab, css, open_tab, wait }
 import server/scenarios { TestClient, anonymous, checkpoint, kill, start }
 import ./account { mailed_code, signed_in }
-import ./crew { crew }
+import ./crew { built_in_admin, crew, hire }
 import ./main { play }
 import ./people
 import ./programme { programme }
@@ -197,5 +197,24 @@ test "nobody is given someone's name with an extra space in it" with scenarios {
     inviting = Server.people.invite("Anne  Roux", "other@example.com", :engineer)
     expect signed_in("admin").send(inviting) fails e
       and e.message.starts_with("Someone already has that name.")
+  })
+}
+
+// ## The account that ADMIN_EMAIL added
+
+test "Admin isn't qualified and doesn't sign on, but an admin who was invited by name does"
+    with scenarios {
+  play(() => {
+    ((lea, anne, bruno, _), admin) = (crew(), built_in_admin())
+    expect lea.list("HLR-6", [admin, anne]) fails e
+      and e.message.starts_with("Admin can't be qualified")
+    lea.list("HLR-6", [anne, bruno])
+    expect admin.sign_on("HLR-6") fails e and e.message.contains("an account in your own name")
+
+    etienne = hire("etienne", "Étienne", :admin)
+    lea.qualify("HLR-6", [anne, bruno, etienne])
+    etienne.approve("HLR-6")
+    expect lea.summary("HLR-6").status is :verified
+    etienne.sign_on("HLR-6")
   })
 }
