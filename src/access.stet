@@ -12,6 +12,8 @@ pub fn State.is_active(self, id: Str) -> Bool {
   @people.get(id) is some(person) and person.has_joined and not person.is_disabled
 }
 
+pub fn State.is_built_in(self, id: Str) -> Bool { @people.get(id)?.is_built_in == true }
+
 pub fn State.is_name_taken(self, name: Str) -> Bool { not @people_called(name).is_empty() }
 
 fn State.people_called(self, name: Str) -> List<Text> {

@@ -1,10 +1,31 @@
 // The rows that the server saves. A form shows the message that follows each `where`.
+import server/store
 
 pub type UserName = Text
   where not it.is_blank() and it.char_count() <= 100, "Enter a name of up to 100 characters."
 
 // This follows the person's account, so that the rules can tell who is still able to review.
-pub data Person { name: UserName, has_joined: Bool = true, is_disabled: Bool = false }
+pub data Person {
+  name: UserName,
+  has_joined: Bool = true,
+  is_disabled: Bool = false,
+  is_built_in: Bool = false,  // ADMIN_EMAIL added this account, so it names no person.
+}
+
+pub Person is store.Row {
+  version = 2
+
+  // Earlier releases marked a built-in account only by the name that they gave it.
+  fn upgrade(take old: PersonV1) -> Person {
+    PersonV1 { name, has_joined, is_disabled } = old
+    number = name.strip_prefix("Admin ")?.to_int() else 0
+    has_given_name = name == "Admin" or (number >= 2 and name == "Admin {number}")
+    Person { name, has_joined, is_disabled, is_built_in: has_joined and has_given_name }
+  }
+}
+
+data PersonV1 { name: UserName, has_joined: Bool = true, is_disabled: Bool = false }
+pub PersonV1 is store.Row
 
 // An item's identifier, such as HLR-012.
 pub type Code = Text

@@ -7,7 +7,11 @@ part of state
 fn people_stay(before: State, after: State) -> Bool {
   after.people.all_changes(before.people, (_, old_person, new_person) => {
     was = old_person else return true
-    not was.has_joined or (new_person is some(now) and now.has_joined and now.name == was.name)
+    not was.has_joined
+      or (new_person is some(now)
+        and now.has_joined
+        and now.name == was.name
+        and now.is_built_in == was.is_built_in)
   })
 }
 
@@ -63,6 +67,19 @@ fn only_qualifies_active(before: State, after: State) -> Bool {
     now.qualified.all(
       id => after.is_active(id) or (old_item is some(was) and was.qualified.has(id))
     )
+  })
+}
+
+// What an earlier release let it do stays.
+fn built_in_takes_no_part(before: State, after: State) -> Bool {
+  after.items.all_changes(before.items, (_, old_item, new_item) => {
+    now = new_item else return true
+    now.qualified.all(
+      id => not after.is_built_in(id) or (old_item is some(was) and was.qualified.has(id))
+    )
+      and now.contributors.all(
+        id => not after.is_built_in(id) or (old_item is some(was) and was.contributors.has(id))
+      )
   })
 }
 

@@ -124,6 +124,12 @@ pub State is saved_state.Stored {
     )
     proved require kept_qualified
 
+    kept_built_in = tx.keeps_rule(
+      "a built-in account isn't newly qualified, and doesn't sign on",
+      built_in_takes_no_part(before, after),
+    )
+    proved require kept_built_in
+
     kept_derived = tx.keeps_rule(
       "signing on leaves each derived item a reviewer",
       derived_items_keep_a_reviewer(before, after),

@@ -8,6 +8,7 @@ fn sample_state() -> State {
   for id in ["ann", "bo", "cy", "di"] { sample.people.insert(id, Person { name: "Someone" }) }
   sample.people.insert("gone", Person { name: "Someone", is_disabled: true })
   sample.people.insert("invited", Person { name: "Someone", has_joined: false })
+  sample.people.insert("admin", Person { name: "Admin", is_built_in: true })
   sample.items.insert("REQ", Item {
     kind: :requirement,
     title: "Stall warning",
@@ -78,6 +79,8 @@ test "someone who has joined stays on record, under the same name" {
   expect broken_by(caller, :admin, db => db.people.remove(id)) == rule
   expect broken_by_person_edit(caller, :admin, id, person => { person.has_joined = false }) == rule
   expect broken_by_person_edit(caller, :admin, id, person => { person.name = "Other" }) == rule
+  expect broken_by_person_edit(caller, :admin, "admin", person => { person.is_built_in = false })
+    == rule
 }
 
 test "nobody is given a name that someone has" {
@@ -189,6 +192,33 @@ test "only someone who can sign in is newly qualified" {
   id: Text = each("gone", "invited", "stranger")
   expect broken_by_item_edit("lea", :lead, "TEST", item => item.qualified.push(id))
     == "only someone who can sign in is newly qualified"
+}
+
+test "a built-in account isn't newly qualified, and doesn't sign on" {
+  rule = "a built-in account isn't newly qualified, and doesn't sign on"
+  expect broken_by_item_edit("lea", :lead, "TEST", item => item.qualified.push("admin")) == rule
+  expect broken_by_item_edit("admin", :admin, "TEST", item => item.contributors.push("admin"))
+    == rule
+  expect broken_by("lea", :lead, db => db.put_item("NEW", Item {
+    ..derived_from("REQ"),
+    qualified: ["admin"],
+  })) == rule
+}
+
+test "what an earlier release let a built-in account do stays" {
+  var before = sample_state()
+  before.put_item("NEW", Item { ..derived_from("REQ"), qualified: ["admin"] })
+  before.put_item("OLD", Item { ..derived_from("REQ"), contributors: ["admin"] })
+  before.add_review("NEW", approval_by("admin"))
+  expect before.counted("NEW", :approved) == ["admin"]
+  expect before.independent_for(before.items.get("NEW") else never) == ["admin"]
+
+  var after = copy before
+  for code in ["NEW", "OLD"] {
+    _ = after.items.update(code, item => item.qualified.push("cy"))
+  }
+
+  expect built_in_takes_no_part(before, after)
 }
 
 test "an item keeps an independent reviewer" {

@@ -1,0 +1,15 @@
+test "an account that an earlier release saved is built in if it has the name that ADMIN_EMAIL gives" {
+  (name, is_built_in): (UserName, Bool) = each(
+    ("Admin", true),
+    ("Admin 2", true),
+    ("Admin 10", true),
+    ("admin 2", false),
+    ("Admin 02", false),
+    ("Admin 1", false),
+    ("Admin Roux", false),
+    ("Anne", false),
+  )
+  is_disabled = each(true, false)
+  expect Person.upgrade(PersonV1 { name, is_disabled }) == Person { name, is_disabled, is_built_in }
+  expect Person.upgrade(PersonV1 { name, has_joined: false }) == Person { name, has_joined: false }
+}
