@@ -1,9 +1,7 @@
 # Notes
 
 ## Open questions
-The first can leave an item verified when it shouldn't be, so please decide it before a release.
-
-- **Should the built-in Admin be able to sign on and review?** Today it can, and the record says only "Admin". If its owner has an account in their own name too, they can review their own work. So can a lead who invites a second address of theirs, which the register can't notice.
+- **May Admin still give verdicts on the items that it was already qualified for?** The ticket says that those qualifications stay, so we say yes: it counts as independent there, and can verify them, until a lead takes it off. Barring it at once could leave an item with nobody. The matrix shows which items those are.
 - **Who can lift a leaver's request for changes?** Today only a revision of the item or its source does, however many others approve.
 - **What if the last independent reviewer leaves the company?** Locking a leaver out can't wait, so their account can always be disabled. That's the only way an item can be left with nobody. It's then flagged, and nobody can sign on to it or to its source until a lead qualifies someone.
 - **Is listing an item a contribution?** We say no. The register holds an item's title and where to find it, and never its wording. A lead who helps write one signs on like anyone else.
@@ -28,9 +26,12 @@ Someone is *independent* for an item if they're qualified for it, can sign in, a
 12. Only people who were invited see the register. Each of them sees all of it, but only leads and admins see email addresses.
 13. Nothing but a newly recorded approval ever turns an item Verified.
 14. No approval counts for a title or a location that the item was given after it.
+15. An account that ADMIN_EMAIL added is never newly qualified for an item, and never signs on to one.
 
 ## Other rules
 - Engineers, quality leads and admins can all sign on, and review what they're qualified for. Leads also invite and disable engineers. Admins also give roles.
+- An account that ADMIN_EMAIL added isn't offered as a reviewer, and its sign-on dialog says to use an account in one's own name. It keeps its other powers, and whatever it had recorded or been qualified for under an earlier release.
+- Earlier releases marked those accounts only by name. So in their data, anyone who had joined as exactly "Admin", "Admin 2" and so on is taken for one, even if they were invited.
 - A bar reaches one step down. It doesn't cover an item's source, its siblings or what derives from it indirectly. It does cover derived items that are listed later.
 - Someone can be qualified once they've accepted their invitation, and not while they're disabled.
 - Before disabling someone, a lead is shown each item that would be left with nobody. If another has come to depend on that person meanwhile, the lead has to confirm again.

@@ -9,7 +9,7 @@ With Node 22.15 or later:
 
     ADMIN_EMAIL=you@example.com ADMIN_PASSWORD=a-long-password stet run --watch
 
-Sign in at http://127.0.0.1:8081, and invite a quality lead and some engineers under People. Nobody can join uninvited. Until mail is set up (below), each invitation's link is printed in the terminal. Any admin can demote or disable another.
+Sign in at http://127.0.0.1:8081, and invite a quality lead and some engineers under People. Nobody can join uninvited. The Admin account can't be qualified or sign on, so invite yourself by name if you do either. Until mail is set up (below), each invitation's link is printed in the terminal. Any admin can demote or disable another.
 
 ## What's proved
 For every mutation, including any that's added later (src/state.stet, with rules.stet and harms.stet):
@@ -24,6 +24,7 @@ For every mutation, including any that's added later (src/state.stet, with rules
 - A new item's source was listed before it and is in use. A listed item's kind and source never change, though an unused one can be removed and listed again with others until anyone signs on to its source.
 - An item with a contributor, a verdict or a derived item is never removed. One is retired only after those derived from it, and is then never changed or removed.
 - Only a lead or an admin changes what's listed, and they can only qualify someone who has joined and isn't disabled. Only a contributor issues a revision.
+- An account that's marked as added by ADMIN_EMAIL keeps that mark, is never newly qualified, and never signs on. Marking it, including in an earlier release's data, is only tested.
 - Someone who has joined is never removed or renamed, and nobody is given a name that someone has. Which spellings count as the same name is only tested, and a lookalike letter from another alphabet isn't noticed.
 - Every change to an item, and every verdict, adds to that item's history, with the caller and the time. No entry is edited or removed. What an entry says was done is only tested.
 - Every source is listed, nobody is qualified twice for an item, and no verdict is about a revision that hasn't been issued (src/invariants.stet).
@@ -72,5 +73,5 @@ For a hosting service, run `stet release --verify --target x86_64-linux-gnu` and
 - HOST=0.0.0.0 serves other machines, and PORT is 8080 by default. HOSTS lists the names that people call it by, separated by commas, such as notes.example.com or a router's nas.lan or nas.fritz.box. The server refuses any other, apart from an address or a local name such as localhost.
 - STET_BEHIND_PROXY=https says that a proxy in front of it handles TLS. With no proxy, as on a local network, set it to `none`. Passwords and cookies then travel unencrypted.
 - DATA is the folder that it saves in, which has to be on a disk that lasts. After the first start, set DATA_THERE=1, so that it won't start empty if that disk is missing. Back it up with `out/backup --from FOLDER --to NEW_FOLDER`, and never with cp.
-- ADMIN_EMAIL and ADMIN_PASSWORD add an admin. Use an address that's yours, since its mail can reset the password. If no admin can sign in, a new address adds another.
+- ADMIN_EMAIL and ADMIN_PASSWORD add an admin, who can't be qualified or sign on. Use an address that's yours, since its mail can reset the password. If no admin can sign in, a new address adds another.
 - SMTP is the mail relay's HOST:PORT, and SMTP_LOGIN is user:password@HOST if it needs a login. MAIL_FROM is the sender's address, and SITE_URL is where a mail's links lead.

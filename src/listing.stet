@@ -121,6 +121,10 @@ fn set_qualified(db: State, edit item: Item, ids: [Text]) {
     fail calls.invalid("You can only qualify people who have joined and can still sign in.")
   }
 
+  if ids.any(id => db.is_built_in(id) and not item.qualified.has(id)) {
+    fail calls.invalid("Admin can't be qualified, since that account names no person.")
+  }
+
   item.qualified = Set.of(ids).into_list()
   if not db.has_reviewer(item) {
     fail calls.invalid("Qualify at least one person who is independent for this item.")

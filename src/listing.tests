@@ -4,6 +4,7 @@ import server/scenarios
 import ./crew { Actor, crew }
 import ./main { play }
 import ./register { Summary }
+import ./state { sample_state }
 
 with scenarios
 
@@ -147,6 +148,15 @@ test "an item isn't listed without its source, if that's retired while the form 
     expect lea.client.send(Server.register.list()).map(item => item.code) == ["HLR-1"]
     expect tab.is_visible("HLR-1 has been retired.")
   })
+}
+
+test "Admin stays qualified where an earlier release let it be, until it's taken off" {
+  db = sample_state()
+  var item = Item { kind: :test, title: "Stall", qualified: ["admin"] }
+  set_qualified(db, edit item, ["admin", "ann"])
+  expect item.qualified == ["admin", "ann"]
+  set_qualified(db, edit item, ["ann"])
+  expect set_qualified(db, edit item, ["admin", "ann"]) fails _
 }
 
 // ## An edit that costs an approval

@@ -24,7 +24,10 @@ pub fn add_first_admin() {
     database,
     Role.admin.rank(),
     (draft, admin) => {
-      draft.state.add_person(admin.id, records.Person { name: name_for_admin(draft.state), is_built_in: true })
+      draft.state.add_person(admin.id, records.Person {
+        name: name_for_admin(draft.state),
+        is_built_in: true,
+      })
     },
   )
 }

@@ -127,7 +127,7 @@ test "a disabled invitee can't get in by their link, or by being invited again" 
       and e.code == "taken"
     expect anonymous().send(Server.reset.set_password(code, "a-password")) fails e
       and e.code == "bad-link"
-    expect admin.send(Server.team.active()).map(person => person.name) == ["Admin"]
+    expect admin.send(Server.team.active()).is_empty()
   })
 }
 
@@ -216,5 +216,26 @@ test "Admin isn't qualified and doesn't sign on, but an admin who was invited by
     etienne.approve("HLR-6")
     expect lea.summary("HLR-6").status is :verified
     etienne.sign_on("HLR-6")
+  })
+}
+
+test "nor does a later one, which still has its other powers" with scenarios, test_tabs {
+  login = each("admin", "second")
+  play(() => {
+    (_, anne, _, _) = crew()
+    kill()
+    start(["ADMIN_EMAIL=second@example.com"])
+    admin = built_in_admin(login)
+    admin.list("HLR-1", [anne])
+    expect admin.qualify("HLR-1", [anne, admin]) fails e and e.message.contains("names no person")
+    expect admin.sign_on("HLR-1") fails e and e.kind is :forbidden
+
+    tab = admin.open("/items/HLR-1")
+    tab.click("Sign on to contribute")
+    expect tab.has_text(css("dialog"), "Use an account in your own name.")
+    expect tab.is_disabled("Sign on for good")
+    tab.visit("/new-item")
+    tab.type("Qualified reviewers", "a")
+    expect tab.texts(css("[role=option]")) == ["Anne", "Léa"]
   })
 }

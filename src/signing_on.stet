@@ -14,10 +14,14 @@ pub data Effect { key code: Text, remaining: List<Text> }
 
 pub data Preview { commitment: Commitment, effects: List<Effect>, refusal: Text? }
 
+const built_in_refusal =
+  "This account names no person, so it can't sign on. Use an account in your own name."
+
 export query preview(user: User, db: State, identifier: Text) -> Preview {
   code = identifier.upper_ascii()
   effects = effects_of(db, user, code)
-  Preview { commitment: commitment_to(db, user, code), refusal: refusal_for(effects), effects }
+  refusal: Text? = if db.is_built_in(user.id) { built_in_refusal } else { refusal_for(effects) }
+  Preview { commitment: commitment_to(db, user, code), refusal, effects }
 }
 
 // Changes are made one at a time, so of two people who try at once, the second is judged with the
@@ -25,6 +29,7 @@ export query preview(user: User, db: State, identifier: Text) -> Preview {
 export mutation sign_on(user: User, edit db: State, edit tx: Tx, seen: Seen<Commitment>) {
   code = seen.value.code
   if db.item_in_use(user, code).contributors.has(tx.user_id) { return }
+  if db.is_built_in(tx.user_id) { fail calls.forbidden(built_in_refusal) }
   commitment = commitment_to(db, user, code)
   seen.check_unchanged(commitment)
   if not db.record_signing_on(tx, code, commitment.voids) {

@@ -3,7 +3,7 @@
 import ./records { UserName }
 
 // Anne wrote REQ, and TEST derives from it. That leaves Bo to review REQ, and Cy to review TEST.
-fn sample_state() -> State {
+pub fn sample_state() -> State {
   var sample = State {}
   for id in ["ann", "bo", "cy", "di"] { sample.people.insert(id, Person { name: "Someone" }) }
   sample.people.insert("gone", Person { name: "Someone", is_disabled: true })

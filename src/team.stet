@@ -21,7 +21,7 @@ pub fn names(db: State, user: User, ids: [Text]) -> List<Text> {
   colleagues(db, user, ids).map(colleague => colleague.name)
 }
 
-// Those who can sign in, and so can be qualified to review.
+// Those who can be qualified to review, since they can sign in under their own name.
 export query active(user: User, db: State) -> List<Colleague> {
-  colleagues(db, user, db.everyone(user).filter(id => db.is_active(id)))
+  colleagues(db, user, db.everyone(user).filter(id => db.is_active(id) and not db.is_built_in(id)))
 }

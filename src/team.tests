@@ -11,10 +11,10 @@ test "someone is on the team once they've accepted, and not while they're disabl
     (lead, _) = invited("lea", :lead, "Léa")
     lead.send(Server.people.invite("Bruno", "bruno@example.com", :engineer))
     (_, id) = invited("emile", :engineer, "Émile")
-    expect active_names(lead) == ["Admin", "Émile", "Léa"]
+    expect active_names(lead) == ["Émile", "Léa"]
     lead.send(Server.people.disable(id, []))
-    expect active_names(lead) == ["Admin", "Léa"]
+    expect active_names(lead) == ["Léa"]
     lead.send(Server.people.enable(id))
-    expect active_names(lead) == ["Admin", "Émile", "Léa"]
+    expect active_names(lead) == ["Émile", "Léa"]
   })
 }
