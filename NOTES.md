@@ -2,15 +2,9 @@
 
 ## Open questions
 - **May Admin still give verdicts on the items that it was already qualified for?** The ticket says that those qualifications stay, so we say yes: it counts as independent there, and can verify them, until a lead takes it off. Barring it at once could leave an item with nobody. The matrix shows which items those are.
-- **Who can lift a leaver's request for changes?** Today only a revision of the item or its source does, however many others approve.
-- **What if the last independent reviewer leaves the company?** Locking a leaver out can't wait, so their account can always be disabled. That's the only way an item can be left with nobody. It's then flagged, and nobody can sign on to it or to its source until a lead qualifies someone.
-- **Is listing an item a contribution?** We say no. The register holds an item's title and where to find it, and never its wording. A lead who helps write one signs on like anyone else.
-- **Can an item derive from several others?** The brief says "the item it directly derives from", so each has at most one, which we call its *source*.
-- **Will any identifier look like a month and a number, as DEC-01 does?** A spreadsheet may show that as a date. We mark only those that look like numbers, such as '007, since marking them all would show a ' before every HLR-9.
-- **Does the team want the page in French?** It's in English, like the brief.
 
 ## Rules that always hold
-Someone is *independent* for an item if they're qualified for it, can sign in, and have signed on to neither it nor its source.
+An item's *source* is the one that it directly derives from, and it has one at most. Someone is *independent* for an item if they're qualified for it, can sign in, and have signed on to neither it nor its source.
 
 1. Nobody records a verdict on an item unless they're independent for it.
 2. Signing on is permanent. Nobody can take it back, not even an admin.
@@ -34,6 +28,7 @@ Someone is *independent* for an item if they're qualified for it, can sign in, a
 - Earlier releases marked those accounts only by name. So in their data, anyone who had joined as exactly "Admin", "Admin 2" and so on is taken for one, even if they were invited.
 - A bar reaches one step down. It doesn't cover an item's source, its siblings or what derives from it indirectly. It does cover derived items that are listed later.
 - Someone can be qualified once they've accepted their invitation, and not while they're disabled.
+- A leaver can always be disabled. That's the only way an item can be left with nobody. It's then flagged, and nobody can sign on to it or to its source until a lead qualifies someone.
 - Before disabling someone, a lead is shown each item that would be left with nobody. If another has come to depend on that person meanwhile, the lead has to confirm again.
 - An item is *verified* if a verdict that counts approves it and none that counts asks for changes. A request for changes has to say what to change.
 - A reviewer's latest verdict on an item replaces their earlier ones.
@@ -42,7 +37,8 @@ Someone is *independent* for an item if they're qualified for it, can sign in, a
 - Any change to an item's title or location makes the approvals on it out of date, and a change of location does the same to the items in use that derive directly from it. Requests for changes still count, changing the text back restores nothing, and revision numbers stay as they are. A verdict that was begun before such an edit is refused, even if the edit has been undone.
 - Before such an edit is saved, the lead is shown each item that would lose an approval that counts. If another has been approved meanwhile, the lead has to confirm again.
 - When an item loses an approval by a sign-on or an edit, its history says why.
-- Changing who is qualified affects no verdict. One still counts after its reviewer is disabled or taken off the qualified list, since they were independent when they gave it.
+- Changing who is qualified affects no verdict. One still counts after its reviewer is disabled or taken off the qualified list, since they were independent when they gave it. So a leaver's request for changes holds until a revision of the item or its source answers it, however many others approve.
+- Listing an item isn't contributing to it, since the register never holds its wording. A lead who helps write one signs on like anyone else.
 - An item can be reviewed before anyone has signed on to it, as when a supplier wrote it.
 - Retiring an item is final, and waits until those derived from it are retired. It keeps its record, needs no reviewer, takes no more changes, and is left out of the totals.
 - The history gives each item as it was listed, with its kind, source and location. Entries from the first release have only its title and who was qualified.

@@ -27,7 +27,7 @@ For every mutation, including any that's added later (src/state.stet, with rules
 - An account that's marked as added by ADMIN_EMAIL keeps that mark, is never newly qualified, and never signs on. Marking it, including in an earlier release's data, is only tested.
 - Someone who has joined is never removed or renamed, and nobody is given a name that someone has. Which spellings count as the same name is only tested, and a lookalike letter from another alphabet isn't noticed.
 - Every change to an item, and every verdict, adds to that item's history, with the caller and the time. No entry is edited or removed. What an entry says was done is only tested.
-- Every source is listed, nobody is qualified twice for an item, and no verdict is about a revision that hasn't been issued (src/invariants.stet).
+- Every source is listed, nobody is qualified twice for an item, and no verdict is about a revision that hasn't been issued, or from a round of review that hasn't begun (src/invariants.stet).
 
 For the functions that decide (src/independence.stet and src/verification.stet):
 - Someone is independent exactly when they're qualified, are recorded as having joined and not being disabled, and have signed on to neither the item nor its source.
@@ -43,14 +43,15 @@ For what the server sends (src/register.stet, src/people.stet and src/listing.st
 ## Where the proofs stop
 - They take Stet's word for its store and its accounts, including who the caller is and what role they have.
 - "Joined" and "disabled" are the register's own record of each account. Keeping that in step with the account is only tested.
-- The rules are proved of this release's changes. Of rows that another release saved, only the facts in src/invariants.stet are checked, at run time: the server won't start if one is false. The proofs of the warnings, including the one before disabling, and that a verdict stays out of date, rest on those facts.
+- The rules are proved of this release's changes. Of rows that another release saved, only the facts in src/invariants.stet are checked, at run time: the server won't start if one is false. The proofs of the warnings, including those before disabling and editing, and of when a verdict stops counting or an item turns Verified, rest on those facts.
 - They don't say that a mutation accepts a valid request, or saves what was asked for. Both are tested.
 
 ## What's only tested
 Everything else, including the whole page, the spreadsheet, who may see what, and two people acting at once.
-- src/model.tests compares the server with a plain model, over six random runs that list, retitle, move, retire and remove items, change who is qualified, sign on, review, revise, disable people and restart the server. It checks what's accepted and refused, and after each step the register with its warnings, the spreadsheet, the matrix, the accounts, the history, and one person's desk and preview of signing on.
+- src/model.tests compares the server with a plain model, over six random runs that list, retitle, move, retire and remove items, change who is qualified, sign on, review, revise, disable people and restart the server. It checks what's accepted and refused, and after each step the register with its warnings, the spreadsheet, the matrix, the accounts, the history, what a lead is told before an edit, and one person's desk and preview of signing on.
 - src/access.tests checks that no reply to a visitor or a leaver depends on what's in the register, and that none to an engineer depends on a colleague's email address.
 - src/listing.tests and src/people.tests change the register under an open form or dialog, and check that what's saved is what the lead chose.
+- src/reviews.tests checks that a verdict is refused if it was begun before an edit, even one that was undone.
 - src/state.tests breaks each rule on purpose.
 - test/large.sh runs the built server with 3,000 items. The page loads the whole register, so one that's many times larger would need paging on the server.
 
@@ -59,10 +60,13 @@ To run the proofs and the tests:
     stet prove --thorough
     stet test --thorough --scripts
 
-The register only knows what people tell it. It can't notice someone who writes without signing on, or who has two accounts.
+## Limits
+- The register only knows what people tell it. It can't notice someone who writes without signing on, or who has two accounts.
+- A spreadsheet program may show an identifier such as DEC-01 as a date. Only those that look like numbers are marked as text, as in '007.
+- The page is in English.
 
 ## The code
-src/records.stet has the saved rows, and src/state.stet their rules. The tables are private, and src/access.stet gives out their rows only to a signed-in user. The other files in src/ export what the screens in site/src/ call. After changing a saved type, run `stet accept`.
+src/records.stet has the saved rows, and src/state.stet their rules. The tables are private, and src/access.stet gives out their rows only to a signed-in user. src/outdating.stet puts an item's approvals out of date, by beginning a new *round* of review. The other files in src/ export what the screens in site/src/ call. After changing a saved type, run `stet accept`.
 
 The page uses Stet's look, data tables, dialogs, menus, comboboxes, toasts, tooltips, avatars and icons. It leaves out tree_view, since each item needs several columns and a bar reaches only one step, which an item's screen draws. It leaves out relative_time, since an audit needs exact times, and diff_view, since the register doesn't hold an item's wording.
 
