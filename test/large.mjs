@@ -88,7 +88,13 @@ async function moveApprovedGroup(identifier) {
 
 const folder = mkdtempSync(`${tmpdir()}/register-`);
 const server = spawn(process.argv[2], {
-  env: { PORT: port, DATA: folder, ADMIN_EMAIL: login.email, ADMIN_PASSWORD: login.password },
+  env: {
+    PORT: port,
+    DATA: folder,
+    ADMIN_EMAIL: login.email,
+    ADMIN_PASSWORD: login.password,
+    SMTP: "log",
+  },
   stdio: ["ignore", "ignore", "pipe"],
   timeout: 300_000,
 });
