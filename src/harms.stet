@@ -49,7 +49,7 @@ spec fn only_an_approval_verifies(before: State, after: State) -> Bool {
 }
 
 // No approval counts for a title or a location that came after it, or for an item in use, for a
-// later location of its source. One that has stopped counting never starts again.
+// later location of its source.
 spec fn no_approval_outlives_an_edit(before: State, after: State) -> Bool {
   every code: Text {
     if after.has_counting(code, :approved)
