@@ -193,14 +193,5 @@ fn State.log_each(edit self, tx: Tx, codes: [Text], action: Action) {
       >= (old self).history.count_in(:under(code)) + if codes.has(code) { 1 } else { 0 }
   }
 
-  for at, code in codes {
-    invariant every other: Text {
-      @history.count_in(:under(other))
-        >= (old self).history.count_in(:under(other)) + if codes[..at].has(other) { 1 } else { 0 }
-    }
-
-    invariant only_logs(tx, old self, self)
-
-    @log(tx, code, action)
-  }
+  for code in codes { @log(tx, code, action) }
 }

@@ -144,9 +144,7 @@ fn State.begin_rounds(edit self, codes: [Text]) {
     }
   }
 
-  for at, code in codes {
-    invariant has_new_rounds(old self, self, codes[..at])
-
+  for code in codes {
     _ = @items.update(code, item => { item.round += 1 })
   }
 }
