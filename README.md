@@ -19,7 +19,7 @@ For every mutation, including any that's added later (src/state.stet, with rules
 - Once someone is barred from an item, it stays listed and they stay barred.
 - A verdict is recorded in its caller's own name, while they're independent, and on the current revisions of the item and its source. It's never edited, removed or backdated, and a request for changes has a comment.
 - Nothing but a newly recorded approval turns an item Verified.
-- No approval counts once the item's title or location has changed, or while the item is in use, its source's location.
+- A change to an item's title or location leaves no approval on it that counts. A change of location does the same to the items in use that derive directly from it.
 - A verdict that's void stays void, and one that's out of date stays out of date.
 - A new item's source was listed before it and is in use. A listed item's kind and source never change, though an unused one can be removed and listed again with others until anyone signs on to its source.
 - An item with a contributor, a verdict or a derived item is never removed. One is retired only after those derived from it, and is then never changed or removed.

@@ -38,7 +38,7 @@ spec fn no_verdict_is_revived(before: State, after: State) -> Bool {
 }
 
 // Nothing but a newly recorded approval turns an item Verified.
-spec fn only_an_approval_verifies(before: State, after: State) -> Bool {
+pub spec fn only_an_approval_verifies(before: State, after: State) -> Bool {
   every code: Text {
     if after.is_verified(code) and not before.is_verified(code) {
       any number: Int {
@@ -50,7 +50,7 @@ spec fn only_an_approval_verifies(before: State, after: State) -> Bool {
 
 // No approval counts for a title or a location that came after it, or for an item in use, for a
 // later location of its source.
-spec fn no_approval_outlives_an_edit(before: State, after: State) -> Bool {
+pub spec fn no_approval_outlives_an_edit(before: State, after: State) -> Bool {
   every code: Text {
     if after.has_counting(code, :approved)
         and before.items.row(code) is some(was)

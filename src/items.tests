@@ -100,6 +100,8 @@ test "each call that takes an identifier means the same item, however it's spell
 
     expect lea.file(code) == lea.file("HLR-1A")
     expect lea.file(code).history.size == 5
+    retitled = listing.Details { ..lea.file(code).details, title: "Spin" }
+    expect lea.client.send(Server.listing.approvals_at_stake(code, retitled)) == ["HLR-1A"]
     expect lea.client.send(Server.register.list()).map(it => (it.code, it.source, it.independent))
       == [("HLR-1A", none, ["Bruno"]), ("TC-1", "HLR-1A", ["Bruno"])]
   })

@@ -53,12 +53,17 @@ pub fn details_of(item: Item) -> Details {
 
 // The items that would lose an approval that counts, if these details were saved.
 export query approvals_at_stake(
-  _: Staff,
+  lead: Staff,
   db: State,
   identifier: Text,
   details: Details,
 ) -> List<Text> {
-  db.outdated_by_edit(identifier.upper_ascii(), details.title, details.location)
+  db.outdated_by_edit(
+    User.of_staff(lead),
+    identifier.upper_ascii(),
+    details.title,
+    details.location,
+  )
 }
 
 // `warned_of` has the items that the lead was told would lose an approval.
@@ -76,10 +81,14 @@ export mutation update(
     }
   }
 
-  code = identifier.upper_ascii()
-  was = db.item_in_use(User.of_staff(lead), code)
+  claim if succeeds and (old db).is_valid() {
+    state.only_an_approval_verifies(old db, db) and state.no_approval_outlives_an_edit(old db, db)
+  }
+
+  (user, code) = (User.of_staff(lead), identifier.upper_ascii())
+  was = db.item_in_use(user, code)
   Details { title, location, qualified } = change.over(details_of(was))
-  outdated = db.outdated_by_edit(code, title, location)
+  outdated = db.outdated_by_edit(user, code, title, location)
   warned = Set.of(warned_of)
   if outdated.first_where(other => not warned.has(other)) is some(other) {
     fail calls.invalid(
@@ -98,6 +107,10 @@ export mutation update(
   prove if db.is_valid() { item.qualified.all_distinct(id => id) }
   if item != was { db.put_item(code, item) }
   prove if (old db).is_valid() { db.is_valid() }
+  prove every other: Text, number: Int, verdict: records.Verdict {
+    db.counts_as(other, number, verdict) == (old db).counts_as(other, number, verdict)
+  }
+
   prove every other: Text {
     if (old db).can_lose_approval(other) { db.can_lose_approval(other) }
   }
@@ -115,6 +128,12 @@ export mutation update(
 fn set_qualified(db: State, edit item: Item, ids: [Text]) {
   claim if succeeds {
     item == Item { ..old item, qualified: item.qualified } and item.qualified.all_distinct(id => id)
+  }
+
+  claim if succeeds {
+    db.has_reviewer(item) and every id in item.qualified {
+      (old item).qualified.has(id) or (db.is_active(id) and not db.is_built_in(id))
+    }
   }
 
   if ids.any(id => not db.is_active(id) and not item.qualified.has(id)) {

@@ -30,7 +30,13 @@ fn State.outdated_by_signing_on(self, id: Str, code: Str) -> List<Text> {
 }
 
 // The items that would lose an approval if this one had that title and location.
-pub fn State.outdated_by_edit(self, code: Str, title: Str, location: Str) -> List<Text> {
+pub fn State.outdated_by_edit(
+  self,
+  _user: User,
+  code: Str,
+  title: Str,
+  location: Str,
+) -> List<Text> {
   claim if @items.row(code) is some(was) {
     every other: Text {
       is_affected = (other == code and (title != was.title or location != was.location))

@@ -50,7 +50,7 @@ pub spec fn State.has_status(self, item: Item, reviews: [Review], status: Status
 // ## The same, row by row
 // A proof follows rows through a change, and not lists.
 
-spec fn State.counts_as(self, code: Text, number: Int, verdict: Verdict) -> Bool {
+pub spec fn State.counts_as(self, code: Text, number: Int, verdict: Verdict) -> Bool {
   @items.row(code) is some(item)
     and @reviews.row((code, number)) is some(review)
     and review.verdict == verdict
