@@ -1,7 +1,7 @@
 # Notes
 
 ## Open questions
-- **May Admin still give verdicts on the items that it was already qualified for?** The ticket says that those qualifications stay, so we say yes: it counts as independent there, and can verify them, until a lead takes it off. Barring it at once could leave an item with nobody. The matrix shows which items those are.
+None.
 
 ## Rules that always hold
 An item's *source* is the one that it directly derives from, and it has one at most. Someone is *independent* for an item if they're qualified for it, can sign in, and have signed on to neither it nor its source.
@@ -21,10 +21,13 @@ An item's *source* is the one that it directly derives from, and it has one at m
 13. Nothing but a newly recorded approval ever turns an item Verified.
 14. No approval counts for a title or a location that the item was given after it.
 15. An account that ADMIN_EMAIL added is never newly qualified for an item, and never signs on to one.
+16. An import saves exactly what its preview showed, or nothing.
+17. An import does nothing that the lead couldn't have done by hand, one item at a time. It never signs anyone on, records a verdict, or retires or removes an item.
+18. Importing a fresh, unedited download changes nothing.
 
 ## Other rules
 - Engineers, quality leads and admins can all sign on, and review what they're qualified for. Leads also invite and disable engineers. Admins also give roles.
-- An account that ADMIN_EMAIL added isn't offered as a reviewer, and its sign-on dialog says to use an account in one's own name. It keeps its other powers, and whatever it had recorded or been qualified for under an earlier release.
+- An account that ADMIN_EMAIL added isn't offered as a reviewer, and its sign-on dialog says to use an account in one's own name. It keeps its other powers, and whatever it had recorded or been qualified for under an earlier release. So it may review those items, and counts as independent for them, until a lead takes it off.
 - Earlier releases marked those accounts only by name. So in their data, anyone who had joined as exactly "Admin", "Admin 2" and so on is taken for one, even if they were invited.
 - A bar reaches one step down. It doesn't cover an item's source, its siblings or what derives from it indirectly. It does cover derived items that are listed later.
 - Someone can be qualified once they've accepted their invitation, and not while they're disabled.
@@ -45,3 +48,15 @@ An item's *source* is the one that it directly derives from, and it has one at m
 - Identifiers are saved in capitals, so `hlr-1` and `HLR-1` are the same item.
 - Nobody is given a name that someone already has, since verdicts and the history show only names. Case, spacing, punctuation and invisible characters make no difference, but accents do. An admin who is added by ADMIN_EMAIL is called Admin, or if that's taken, Admin 2 and so on.
 - Someone's name can be corrected, by inviting them again, until they've joined. After that it never changes, and they're never removed.
+
+## Importing
+README.md has the file's columns and limits.
+- A row is an error if the forms would refuse it, if it gives a listed item another kind or source, or if it changes a retired item. So is each row of an identifier that's in the file twice, and each new item in a circle of sources. While there's an error, nothing can be saved.
+- A row isn't an error just because its source's row has one. A column that's named twice is an error in the first row, unless it's one that's ignored.
+- A row that has something to the right of the last named column is an error, since that's usually a list of names that was split at its commas.
+- The preview saves nothing. It has the counts, each new item, each change with its old and new value, each item that would lose an approval that counts, each new or changed item that would have one independent reviewer, the ignored columns and every error. Rows are numbered as a spreadsheet shows them.
+- The preview stays as it is until the lead confirms. If it would then be different in any way, nothing is saved and they get the new one. Nothing else stops an import.
+- An import makes its edits in the file's order, and then lists its new items, each after its source. Each entry in the history is the one that the form would add, and says that it came from an import. An unchanged item gets none.
+- A title or a location that differs from the saved one only in the spaces around it is unchanged. So are the same reviewers in another order.
+- The download writes the names in Qualified without their own commas, so "Roux, Anne" is "Roux Anne", which is the same name. A file has to write it that way too.
+- If an earlier release let two people share a name, a file can't use that name to change who is qualified. The item's form still can.
