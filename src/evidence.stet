@@ -1,4 +1,4 @@
-// The register as a spreadsheet, to hand to an auditor.
+// The register as a spreadsheet, to hand to an auditor, or to edit and import.
 import csv
 import server/backend { User }
 import server/http { Request }
@@ -29,6 +29,8 @@ const headings: List<Text> = [
   "Independent",
   "Status",
   "Approved by",
+  "Location",
+  "Qualified",
 ]
 
 fn sheet(db: State, user: User) -> csv.Writer {
@@ -43,6 +45,7 @@ fn sheet(db: State, user: User) -> csv.Writer {
 }
 
 fn row(db: State, user: User, summary: Summary) -> List<Text> {
+  item = db.item(user, summary.code)
   source_contributors = summary.source.map(code => db.item(user, code).contributors) else []
   approvals = reviews.newest_first(db, user, summary.code)
     .filter(review => review.verdict is :approved and review.force is :counts)
@@ -50,12 +53,19 @@ fn row(db: State, user: User, summary: Summary) -> List<Text> {
     summary.code,
     summary.kind.label,
     summary.title,
-    "{db.item(user, summary.code).revision}",
+    "{item.revision}",
     summary.source else "",
     summary.contributors.join(", "),
     team.names(db, user, source_contributors).join(", "),
     summary.independent.join(", "),
     summary.status.label,
     approvals.map(review => review.reviewer).join(", "),
+    item.location,
+    qualified_cell(db, user, item.qualified),
   ]
+}
+
+// An import splits this at its commas, so a name's own are left out. It's still the same name.
+pub fn qualified_cell(db: State, user: User, ids: [Text]) -> Text {
+  team.names(db, user, ids).map(name => name.replace(", ", " ").replace(",", " ")).join(", ")
 }

@@ -1,5 +1,5 @@
 import server/scenarios { anonymous }
-import ./crew { hire }
+import ./crew { crew, hire }
 import ./main { play }
 import ./programme { programme }
 import ./records { Code }
@@ -11,9 +11,9 @@ test "the spreadsheet has every item, and leaves out a void approval" with scena
       programme().1.client.get("/register.csv").body.lines().map(line => line.replace("\"", ""))
     expect lines.size == 8
     expect lines[1]
-      == "HLR-9;Requirement;Trigger the stick shaker at the threshold;1;SYS-1;Bruno Keita;Anne Roux;Chloé Vidal;Changes requested;"
+      == "HLR-9;Requirement;Trigger the stick shaker at the threshold;1;SYS-1;Bruno Keita;Anne Roux;Chloé Vidal;Changes requested;;;Anne Roux, Bruno Keita, Chloé Vidal"
     expect lines[2]
-      == "HLR-10;Requirement;Vote among three angle-of-attack probes;1;SYS-1;Étienne Faure;Anne Roux;Bruno Keita, Chloé Vidal;Verified;Chloé Vidal"
+      == "HLR-10;Requirement;Vote among three angle-of-attack probes;1;SYS-1;Étienne Faure;Anne Roux;Bruno Keita, Chloé Vidal;Verified;Chloé Vidal;;Bruno Keita, Chloé Vidal, Étienne Faure"
     expect anonymous().get("/register.csv").status() == 401
   })
 }
@@ -27,8 +27,20 @@ test "an identifier or a title that looks like a number or a date is marked as t
     lea.list("TC-1", [lea], source: code)
     lines = lea.client.get("/register.csv").body.lines().map(line => line.replace("\"", ""))
     expect lines[1..] == [
-      Text("'{code};Requirement;'{code};1;;;;Léa;Awaiting review;"),
-      "TC-1;Test;Stall warning;1;'{code};;;Léa;Awaiting review;",
+      Text("'{code};Requirement;'{code};1;;;;Léa;Awaiting review;;;Léa"),
+      "TC-1;Test;Stall warning;1;'{code};;;Léa;Awaiting review;;;Léa",
     ]
+  })
+}
+
+test "the last two columns have the location, and all who are qualified" with scenarios {
+  play(() => {
+    (lea, anne, bruno, _) = crew()
+    lea.list("HLR-1", [hire("roux", "Roux, Anne"), bruno, anne], location: "SRD 4.2")
+    anne.sign_on("HLR-1")
+    lea.disable(bruno)
+    lines = lea.client.get("/register.csv").body.lines().map(line => line.replace("\"", ""))
+    expect lines[0].ends_with(";Status;Approved by;Location;Qualified")
+    expect lines[1].ends_with(";Roux, Anne;Awaiting review;;SRD 4.2;Anne, Bruno, Roux Anne")
   })
 }

@@ -370,7 +370,7 @@ fn compare_spreadsheet(model: Model, lead: Actor) {
   // A row is put in quotes if it has a comma.
   lines = lead.client.get("/register.csv").body.lines().map(line => line.replace("\"", ""))
   expect lines[1..] == model.listed().map(item => {
-    ModelItem { source, authors, verdicts, revision, title, .. } = model.items[item]
+    ModelItem { source, authors, verdicts, revision, title, location, .. } = model.items[item]
     cells: List<Text> = [
       "{codes[item]};Requirement;{title};{revision}",
       source.map(it => codes[it]) else "",
@@ -379,6 +379,8 @@ fn compare_spreadsheet(model: Model, lead: Actor) {
       named(model.independent(item)).join(", "),
       model.status(item),
       named(verdicts.filter(verdict => verdict.1).map(verdict => verdict.0)).join(", "),
+      location,
+      named(model.items[item].qualified).join(", "),
     ]
 
     cells.join(";")

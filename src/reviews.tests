@@ -110,7 +110,7 @@ fn status_and_approvers(actor: Actor, code: Str) -> Text {
   sheet = actor.client.get("/register.csv").body.replace("\"", "")
   row = sheet.lines().first_where(it => it.starts_with("{code};")) else panic("it isn't listed")
   cells = row.split(';').list()
-  cells[cells.size - 2..].join(";")
+  cells[8..10].join(";")
 }
 
 test "signing on to mend a defect doesn't verify the item" {
