@@ -53,7 +53,7 @@ An item's *source* is the one that it directly derives from, and it has one at m
 README.md has the file's columns and limits.
 - A row is an error if the forms would refuse it, if it gives a listed item another kind or source, or if it changes a retired item. So is each row of an identifier that's in the file twice, and each new item in a circle of sources. While there's an error, nothing can be saved.
 - A row isn't an error just because its source's row has one. A column that's named twice is an error in the first row, unless it's one that's ignored.
-- A row that has something to the right of the last named column is an error, since that's usually a list of names that was split at its commas.
+- A row that has something beyond the first row's last cell is an error, since that's usually a list of names that was split at its commas. A column with a blank name is ignored, and is listed by its number if it has anything in it.
 - The preview saves nothing. It has the counts, each new item, each change with its old and new value, each item that would lose an approval that counts, each new or changed item that would have one independent reviewer, the ignored columns and every error. Rows are numbered as a spreadsheet shows them.
 - The preview stays as it is until the lead confirms. If it would then be different in any way, nothing is saved and they get the new one. Nothing else stops an import.
 - An import makes its edits in the file's order, and then lists its new items, each after its source. Each entry in the history is the one that the form would add, and says that it came from an import. An unchanged item gets none.

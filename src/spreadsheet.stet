@@ -1,0 +1,136 @@
+// Reads a CSV file, as a French or an English spreadsheet saves it. It knows nothing of the
+// register.
+import calls
+import csv
+import fields
+import unicode
+import extra/mime
+import /share/import_limits { max_bytes, max_items, too_large }
+
+pub table Column | label: Str {
+  item           | "Item"
+  kind           | "Kind"
+  title          | "Title"
+  location       | "Location"
+  source         | "Derives from"
+  qualified      | "Qualified"
+}
+
+// `row` is the number that a spreadsheet shows beside the row.
+pub data Problem { row: Int, column: Text, reason: Text }
+
+pub Problem is fields.Fields
+
+pub type Row { pub number: Int, cells: Map<Column, Text> }
+
+// `ignored` has the names of the other columns.
+pub data Sheet { rows: List<Row> = [], ignored: List<Text> = [], problems: List<Problem> = [] }
+
+// This is "" for a blank cell or a missing column.
+pub fn Row.value(self, column: Column) -> Text {
+  unmarked((@cells.get(column) else "").trim_start())
+}
+
+// Whether the cell leaves a saved text as it is. The forms keep the spaces around a text, so a
+// download has them, and whether it marks a cell with a ' depends on them.
+pub fn Row.leaves(self, column: Column, saved: Str) -> Bool {
+  written = @cells.get(column) else return true
+  [@value(column), unmarked(written)].any(it => it.is_empty() or it == unicode.trim(saved))
+}
+
+fn unmarked(cell: Str) -> Text { unicode.trim(csv.unescape_formula(cell)) }
+
+// Fails if the file as a whole is refused.
+pub fn read_sheet(bytes: [u8]) -> Sheet {
+  if bytes.size > max_bytes { fail calls.invalid(too_large) }
+  text = decode(bytes) else fail calls.invalid(
+    "That file can't be read, since it isn't text in UTF-8 or Windows-1252. Save it as CSV."
+  )
+
+  separators: List<csv.Separator> = [';', ',']
+  for separator in separators {
+    found = read_with(text, separator) catch csv.ParseError(e) {
+      fail calls.invalid("That file can't be read, since on line {e.line}, {e.kind.message()}.")
+    }
+
+    if found is some(sheet) { return sheet }
+  }
+
+  fail calls.invalid(
+    "That file can't be read, since it has no Item column. Its first row has to name the columns, with semicolons or commas between them."
+  )
+}
+
+fn decode(bytes: [u8]) -> Text? {
+  if bytes.utf8() is some(text) { return text }
+  if bytes.has(0) { return none }  // It's a workbook, or some other file that isn't text.
+  mime.decode_web_page_strict(bytes, "text/csv; charset=windows-1252") catch _ { none }
+}
+
+// No spreadsheet has more, and a row of millions of cells would exhaust the request's memory.
+const max_columns = 16_384
+
+// Returns none if this separator doesn't give an Item column.
+fn read_with(text: Str, separator: csv.Separator) -> Sheet? {
+  leniency = csv.Leniency { quotes: :allow_bare, trim_around_quotes: true }
+  repaired = csv.repair(text, separator, leniency)
+  var reader = csv.reader(repaired, separator)
+  reader.max_cells = max_columns
+  if not (next_filled(edit reader) catch _ { false }) { return none }
+
+  var sheet = Sheet {}, places = Map<Column, Size>()
+  names = reader.row.map(name => Text(unicode.trim(name)))
+  for at, name in names {
+    match Column.all.first_where(column => column.label.equals_no_case_ascii(name)) {
+      some(column) if places.has(column) => sheet.problems.push(Problem {
+        row: reader.row_number,
+        column: column.label,
+        reason: "This column is named twice.",
+      })
+      some(column) => places[column] = at
+      none => if not name.is_empty() { sheet.ignored.push(name) }
+    }
+  }
+
+  if not places.has(:item) { return none }
+  var unnamed = Set<Size>()
+  while next_filled(edit reader) {
+    if sheet.rows.size == max_items {
+      fail calls.invalid(
+        "That file has more than {max_items.with_commas()} items, which is the limit. Split it into several."
+      )
+    }
+
+    for at, cell in reader.row {
+      if is_blank(cell) { continue }
+      if at >= names.size {
+        sheet.problems.push(Problem {
+          row: reader.row_number,
+          column: "Column {at + 1}",
+          reason: "This row has more cells than the first. Put quotes around a cell that has “{Char(separator)}” in it.",
+        })
+
+        break
+      }
+
+      if names[at].is_empty() and unnamed.add(at) { sheet.ignored.push("Column {at + 1}") }
+    }
+
+    var cells = Map<Column, Text>()
+    for column, at in places { cells[column] = reader.row.get(at) else "" }
+    sheet.rows.push(Row { number: reader.row_number, cells })
+  }
+
+  sheet
+}
+
+// Goes to the next row that isn't blank, and returns false if there's none.
+fn next_filled(edit reader: csv.Reader) -> Bool {
+  while reader.next() {
+    if not reader.row.all(is_blank) { return true }
+  }
+
+  false
+}
+
+fn is_blank(cell: Str) -> Bool { unicode.trim(cell).is_empty() }

@@ -1,0 +1,87 @@
+// Each row as its number, and then its values in the order of Column.
+fn values(bytes: [u8]) -> List<Text> {
+  read_sheet(bytes).rows.map(row => {
+    Text("{row.number} {Column.all.map(column => row.value(column)).join("|")}")
+  })
+}
+
+fn refusal(bytes: [u8]) -> Text {
+  _ = read_sheet(bytes) catch e { return e.message }
+  ""
+}
+
+test "columns come in any order and case, with either separator and any line ending" {
+  file =
+    "qualified ; ITEM;derives FROM;Title\n \"Anne, Bruno\" ;\u{a0}hlr-1 ;SYS-1;\"A \"\"b\"\"\"\n"
+      .replace(";", each(";", ","))
+      .replace("\n", each("\n", "\r\n", "\r"))
+  expect values(each("", "\u{feff}") + file) == ["2 hlr-1||A \"b\"||SYS-1|Anne, Bruno"]
+}
+
+test "the first row decides the separator" {
+  expect values("Item;Qualified\nA;Anne, Bruno, Chloé") == ["2 A|||||Anne, Bruno, Chloé"]
+  expect values("Item,Title\nA,One; two; three") == ["2 A||One; two; three|||"]
+  expect values("Notes, if any;Item\nx, y;A") == ["2 A|||||"]
+  expect values("\"Item\",\"Title\"\nA,B") == ["2 A||B|||"]
+  expect values("Item\nA") == ["2 A|||||"]
+}
+
+test "a file that isn't UTF-8 is read as Windows-1252" {
+  file = concat(["Item;Title\nA;", [0xc9, 0xe9, 0x9c, 0x92, 0x80]])
+  expect values(file) == ["2 A||Ééœ’€|||"]
+}
+
+test "rows are numbered as a spreadsheet shows them, and blank ones are skipped" {
+  expect values("\n;\nItem;Title\nA;\"Two\nlines\"\n\n ; \nB\nC;5\" pipe")
+    == ["4 A||Two\nlines|||", "7 B|||||", "8 C||5\" pipe|||"]
+}
+
+test "other columns are ignored, and those with a name or a value are listed" {
+  sheet = read_sheet("Status;Item;;Status;;\nVerified;A;x;;;\n;B;y")
+  expect sheet.ignored == ["Status", "Status", "Column 3"] and sheet.problems.is_empty()
+}
+
+test "a column that's named twice is an error, and so is a cell beyond the first row's" {
+  problems = read_sheet("Item,Qualified,ITEM\nA,Anne,,,\nB,Anne,Bruno,Chloé,Denis").problems
+  expect problems.map(it => (it.row, it.column)) == [(1, Text("Item")), (3, "Column 4")]
+}
+
+test "a file that can't be read is refused, with the reason" {
+  expect refusal(each("", "\n\n", "Title;Kind\nA;B", "Item\tTitle\nA\tB"))
+    .contains("no Item column")
+  expect refusal("Item;Title\nA;B\nC;\"D\nE;F").contains("on line 3")
+  expect refusal([0x50, 0x4b, 3, 4, 0, 0xff]).contains("Save it as CSV")
+  expect refusal(concat(["\u{feff}Item\nChlo", [0xe9]])).contains("Save it as CSV")
+}
+
+test "a file may have 5,000 items and 5 MB, and no more" {
+  rows = "Item;Notes\n\n" + "A\n".repeat(5_000)
+  expect read_sheet(rows).rows.size == 5_000
+  expect refusal(rows + "B").contains("more than 5,000 items")
+
+  full = "Item;Notes\nA;".pad_end(5_000_000, 'x')
+  expect read_sheet(full).rows.size == 1
+  expect refusal(full + "x").contains("larger than 5 MB")
+}
+
+test "the ' that a download puts before a cell is no part of its value" {
+  expect values("Item;Title;Location\n '007 ;'=1+2;'tis") == ["2 007||=1+2|'tis||"]
+  expect values("Item;Title\nA;'\t") == ["2 A|||||"]
+}
+
+const awkward = " \u{a0}\u{feff}\t\n\r\u{0}'\";,=-+@07é"
+
+test "whatever text a download has, its cell leaves that text as it is" (picks: List<u8>) {
+  chars = awkward.chars.list()
+  text = picks.first_items(6).map(pick => Text("{chars[Int(pick) % chars.size]}")).join("")
+  var writer = csv.Writer.for_people(';', [:words, :words, :words])
+  writer.write_row(["Item", "Title", "Location"])
+  writer.write_row(["A", text, text])
+  [row] = read_sheet(writer.take_text()).rows else panic("it has one row")
+  expect row.leaves(:title, text) and row.leaves(:location, text)
+  expect row.leaves(:title, "Other") == row.value(:title).is_empty()
+}
+
+test "any bytes are read or refused" (bytes: List<u8>) {
+  _ = refusal(concat([each("", "Item;Title\n"), bytes]))
+}
