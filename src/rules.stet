@@ -47,11 +47,22 @@ fn items_stay_put(before: State, after: State) -> Bool {
 
 // The source was listed before the item was, so nothing derives from itself, even indirectly.
 fn new_sources_are_in_use(before: State, after: State) -> Bool {
-  after.items.all_changes(before.items, (_, old_item, new_item) => {
+  after.items.all_changes(before.items, (code, old_item, new_item) => {
     (none, some(now)) = (old_item, new_item) else return true
-    code = now.source else return true
-    before.items.has(code) and after.items.get(code) is some(source) and not source.is_retired
+    source = now.source else return true
+    after.items.get(source)?.is_retired == false
+      and (before.items.has(source) or is_listed_first(source, code, before, after))
   })
+}
+
+// If one change lists both items, its entries in the history say which came first.
+fn is_listed_first(source: Str, code: Str, before: State, after: State) -> Bool {
+  later = new_entries(code, before, after)
+  new_entries(source, before, after).any(first => later.all(key => first.1 < key.1))
+}
+
+fn new_entries(code: Str, before: State, after: State) -> List<(Text, Int)> {
+  after.history.all().under(code).keys().filter(key => not before.history.has(key))
 }
 
 fn derived_items_retire_first(before: State, after: State) -> Bool {

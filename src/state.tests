@@ -177,6 +177,25 @@ test "a new item derives only from another that's in use" {
   }) == rule
 }
 
+// Each pair is an item and its source.
+fn broken_by_listing(in_order: [(Str, Str)]) -> Text {
+  broken_by_unlogged("lea", :lead, db => {
+    for (code, source) in in_order {
+      log_as(edit db, "lea", code)
+      db.put_item(code, derived_from(source))
+    }
+  })
+}
+
+test "one change may list an item and then another that derives from it, but never a circle" {
+  rule = "a new item derives only from another that's in use"
+  expect broken_by_listing([("C", "TEST"), ("B", "C"), ("A", "B")]) == ""
+  expect broken_by_listing([("B", "C"), ("C", "TEST")]) == rule
+  expect broken_by_listing([("A", "B"), ("B", "C"), ("C", "A")]) == rule
+  expect broken_by_listing([("A", "B"), ("B", "A"), ("A", "B")]) == rule
+  expect broken_by_listing([("A", "A"), ("A", "A")]) == rule
+}
+
 test "an item is retired only after those derived from it" {
   expect broken_by("lea", :lead, db => retire(edit db, "TEST")) == ""
   expect broken_by("lea", :lead, db => {
