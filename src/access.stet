@@ -164,14 +164,14 @@ pub fn State.history_page(self, _user: User, cursor: Str, size: Int) -> store.Pa
   @history.all_by(it => it.number).reversed().page(cursor, size, (_, event) => some(copy event))
 }
 
-pub fn State.log(edit self, tx: Tx, code: Str, take action: Action) {
+pub fn State.log(edit self, tx: Tx, code: Str, take action: Action, origin: Origin = :by_hand) {
   claim every other: Text {
     @history.count_in(:under(other))
       == (old self).history.count_in(:under(other)) + if other == code { 1 } else { 0 }
   }
 
   number = @history.size()
-  @history.insert((code, number), Event { number, at: tx.now, actor_id: tx.user_id, code, action })
+  @history.insert((code, number), Event { number, at: tx.now, actor_id: tx.user_id, code, action, origin })
 }
 
 // The history has only gained entries, at its end, by this caller and at this time.
@@ -186,12 +186,12 @@ spec fn only_logs(tx: Tx, before: State, after: State) -> Bool {
   }
 }
 
-fn State.log_each(edit self, tx: Tx, codes: [Text], action: Action) {
+fn State.log_each(edit self, tx: Tx, codes: [Text], action: Action, origin: Origin = :by_hand) {
   claim only_logs(tx, old self, self)
   claim every code: Text {
     @history.count_in(:under(code))
       >= (old self).history.count_in(:under(code)) + if codes.has(code) { 1 } else { 0 }
   }
 
-  for code in codes { @log(tx, code, action) }
+  for code in codes { @log(tx, code, action, origin) }
 }

@@ -1,11 +1,19 @@
 // Who did what, and when.
 import server/backend { User }
-import ./records { Action, Event, Item }
+import ./records { Action, Event, Item, Origin }
 import ./state { State }
 import ./team
 
-// It reads as "{actor} {verb} {code}", with the detail under that.
-pub data Entry { key number: Int, at: Moment, actor: Text, verb: Text, code: Text, detail: Text }
+// It reads as "{actor} {verb} {code}", then "by an import" if it was, with the detail under that.
+pub data Entry {
+  key number: Int,
+  at: Moment,
+  actor: Text,
+  verb: Text,
+  code: Text,
+  origin: Origin,
+  detail: Text,
+}
 
 // `next` is what to pass as `before` for the following page, if there is one.
 pub data HistoryPage { entries: List<Entry>, next: Text? }
@@ -28,6 +36,7 @@ fn describe(db: State, user: User, event: Event) -> Entry {
     actor: db.name_of(user, event.actor_id),
     verb: verb_for(event.action),
     code: event.code,
+    origin: event.origin,
     detail: detail_of(db, user, event.action),
   }
 }

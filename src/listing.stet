@@ -1,7 +1,7 @@
 // What a quality lead does to the register.
 import calls { Edit }
 import server/backend { Staff, Tx, User }
-import ./records { Code, Item, Kind, Location, Title }
+import ./records { Code, Item, Kind, Location, Origin, Title }
 import ./state { State }
 
 pub data NewItem {
@@ -23,7 +23,10 @@ export query sources(lead: Staff, db: State) -> List<Source> {
 
 // Returns the code as it was saved.
 export mutation add(lead: Staff, edit db: State, edit tx: Tx, new: NewItem) -> Text {
-  user = User.of_staff(lead)
+  list_item(edit db, tx, User.of_staff(lead), new, :by_hand)
+}
+
+pub fn list_item(edit db: State, tx: Tx, user: User, new: NewItem, origin: Origin) -> Text {
   code = new.code.upper_ascii()
   if db.is_listed(user, code) {
     fail calls.invalid("{code} is already in the register.", field: "code")
@@ -40,7 +43,7 @@ export mutation add(lead: Staff, edit db: State, edit tx: Tx, new: NewItem) -> T
   }
 
   set_qualified(db, edit item, new.qualified)
-  db.log(tx, code, :listed_as(item))
+  db.log(tx, code, :listed_as(item), origin)
   db.put_item(code, item)
   code
 }
@@ -86,9 +89,8 @@ export mutation update(
   }
 
   (user, code) = (User.of_staff(lead), identifier.upper_ascii())
-  was = db.item_in_use(user, code)
-  Details { title, location, qualified } = change.over(details_of(was))
-  outdated = db.outdated_by_edit(user, code, title, location)
+  details = change.over(details_of(db.item_in_use(user, code)))
+  outdated = db.outdated_by_edit(user, code, details.title, details.location)
   warned = Set.of(warned_of)
   if outdated.first_where(other => not warned.has(other)) is some(other) {
     fail calls.invalid(
@@ -96,12 +98,27 @@ export mutation update(
     )
   }
 
+  edit_item(edit db, tx, user, code, details, :by_hand)
+}
+
+// Returns the details as they were saved.
+pub fn edit_item(
+  edit db: State,
+  tx: Tx,
+  user: User,
+  code: Str,
+  details: Details,
+  origin: Origin,
+) -> Details {
+  was = db.item_in_use(user, code)
+  Details { title, location, qualified } = details
+  outdated = db.outdated_by_edit(user, code, title, location)
   var item = Item { ..was, title, location }
-  if title != was.title { db.log(tx, code, :retitled(title)) }
-  if location != was.location { db.log(tx, code, :relocated(location)) }
+  if title != was.title { db.log(tx, code, :retitled(title), origin) }
+  if location != was.location { db.log(tx, code, :relocated(location), origin) }
   if not Set.of(qualified).same_as(Set.of(was.qualified)) {
     set_qualified(db, edit item, qualified)
-    db.log(tx, code, :requalified(item.qualified))
+    db.log(tx, code, :requalified(item.qualified), origin)
   }
 
   prove if db.is_valid() { item.qualified.all_distinct(id => id) }
@@ -115,11 +132,11 @@ export mutation update(
     if (old db).can_lose_approval(other) { db.can_lose_approval(other) }
   }
 
-  prove every other in outdated { warned_of.has(other) }
   db.outdate_approvals(
     tx,
     outdated,
     if location == was.location { :retitled } else { :relocated(code) },
+    origin,
   )
   details_of(item)
 }

@@ -51,9 +51,9 @@ pub fn State.outdated_by_edit(
   affected.filter(other => @has_approval_to_lose(other))
 }
 
-pub fn State.outdate_approvals(edit self, tx: Tx, codes: [Text], why: Lapse) {
+pub fn State.outdate_approvals(edit self, tx: Tx, codes: [Text], why: Lapse, origin: Origin) {
   @begin_rounds(codes)
-  @log_each(tx, codes, :outdated(why))
+  @log_each(tx, codes, :outdated(why), origin)
 }
 
 // Returns false, and changes nothing, if it would leave an item with nobody to review it.

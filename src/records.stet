@@ -92,5 +92,7 @@ pub type Action =
   | voided(cause: Text)  // The code of the item that they signed on to.
   | outdated(Lapse)
 
+pub type Origin = by_hand | by_import
+
 // An entry in the history. They're numbered in order across the whole register.
-pub data Event { number: Int, at: Moment, actor_id: Text, code: Text, action: Action }
+pub data Event { number: Int, at: Moment, actor_id: Text, code: Text, action: Action, origin: Origin = :by_hand }

@@ -14,7 +14,7 @@ import server/backend { User }
 import server/members
 import server/saved_state { Tx }
 import server/store
-import ./records { Action, Baseline, Event, Item, Lapse, Person, Review, Verdict }
+import ./records { Action, Baseline, Event, Item, Lapse, Origin, Person, Review, Verdict }
 import ./roles { Role }
 
 pub type State {
