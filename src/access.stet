@@ -27,8 +27,18 @@ fn State.people_called(self, name: Str) -> List<Text> {
     .filter(id => @people.get(id) is some(person) and words_of(person.name) == wanted)
 }
 
+// The ids of those who have each name, by its `words_of`. An earlier release let people share one.
+pub fn State.people_by_name(self, _user: User) -> Map<Text, List<Text>> {
+  var found = Map<Text, List<Text>>()
+  for row in @people.all() {
+    found.get_or_insert(words_of(row.value().name), []).push(row.key())
+  }
+
+  found
+}
+
 // What a reader takes in of a name, whatever its case, spacing, punctuation and hidden characters.
-fn words_of(name: Str) -> Text {
+pub fn words_of(name: Str) -> Text {
   var visible = ""
   for c in name.chars {
     if not unicode.is_default_ignorable(c) { visible.push_char(c) }
@@ -171,7 +181,14 @@ pub fn State.log(edit self, tx: Tx, code: Str, take action: Action, origin: Orig
   }
 
   number = @history.size()
-  @history.insert((code, number), Event { number, at: tx.now, actor_id: tx.user_id, code, action, origin })
+  @history.insert((code, number), Event {
+    number,
+    at: tx.now,
+    actor_id: tx.user_id,
+    code,
+    action,
+    origin,
+  })
 }
 
 // The history has only gained entries, at its end, by this caller and at this time.

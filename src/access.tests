@@ -104,12 +104,15 @@ fn set_up_users(name: Str) -> Customer {
   user.sign_on("TC-{code}")
   user.revise("TC-{code}")
   clerk.list("SPARE-{code}", [user])
+  _ = clerk.preview("Item;Title\n{code};Spin")
   admin.send(Server.people.invite("Newcomer", "new-{name}@example.com", :engineer))
   admin.send(Server.people.withdraw(id_of(admin, "new-{name}")))
   Customer {
     people: [user.client],
     staff: [copy admin, copy clerk.client],  // They may see every user's data.
-    staff_only: ["/_calls/people/*", "/_calls/listing/*", "/_calls/retiring/*"],
+    staff_only: [
+      "/_calls/people/*", "/_calls/listing/*", "/_calls/retiring/*", "/_calls/importing/*",
+    ],
     refused: [(signed_out, only_for_the_team), (clerk.client, only_for_admins)],
     leavers: [(leaver.client, admin.new_call(Server.people.disable(leaver.id, [])))],
   }

@@ -1,11 +1,14 @@
 // The people that scenes use, and what they do.
 import calls { Edit, ExportCall, Seen }
+import codec
 import test_tabs { BrowserTab }
 import server/scenarios { TestClient }
 import ./account { signed_in }
+import ./importing
 import ./items
 import ./listing { NewItem }
 import ./people { id_of, invited }
+import ./previewing { Preview }
 import ./records { Code, Comment, Location, Title, Verdict }
 import ./register { Summary }
 import ./retiring
@@ -118,4 +121,8 @@ pub fn Actor.disable(self, other: Actor) {
   shown = @client.send(Server.people.list()).first_where(person => person.id == other.id)
     else panic("they aren't listed")
   @client.send(Server.people.disable(other.id, shown.last_reviewer_of))
+}
+
+pub fn Actor.preview(self, file: [u8]) -> Preview {
+  @client.send(Server.importing.preview(codec.base64(file)))
 }

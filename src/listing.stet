@@ -142,7 +142,7 @@ pub fn edit_item(
 }
 
 // Someone who is named twice still counts as one reviewer.
-fn set_qualified(db: State, edit item: Item, ids: [Text]) {
+pub fn set_qualified(db: State, edit item: Item, ids: [Text]) {
   claim if succeeds {
     item == Item { ..old item, qualified: item.qualified } and item.qualified.all_distinct(id => id)
   }

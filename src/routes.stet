@@ -1,6 +1,7 @@
 // The server's routes.
 import server/backend
 import server/http
+import /share/import_limits
 import ./account
 import ./account_mail
 
@@ -16,6 +17,7 @@ import ./retiring
 import ./desk
 import ./matrix
 import ./evidence
+import ./importing
 import ./people
 import ./reset
 import ./state { database }
@@ -43,6 +45,12 @@ pub fn add(edit router: backend.Router) {
   desk.add_routes(edit router)
   matrix.add_routes(edit router)
   evidence.add_routes(edit router)
+
+  // A file is a third larger in base64.
+  router.with(http.Options { max_body: 2 * import_limits.max_bytes }, group => {
+    importing.add_routes(edit group)
+  })
+
   people.add_routes(edit router)
   reset.add_routes(edit router)
   backend.add_sign_out(edit router, database)

@@ -31,6 +31,16 @@ pub fn Row.value(self, column: Column) -> Text {
   unmarked((@cells.get(column) else "").trim_start())
 }
 
+// The different names in a cell, which has commas between them.
+pub fn Row.names(self, column: Column) -> Set<Text> {
+  var names = Set<Text>()
+  for name in @value(column).split(',') {
+    if not is_blank(name) { names.add(unicode.trim(name)) }
+  }
+
+  names
+}
+
 // Whether the cell leaves a saved text as it is. The forms keep the spaces around a text, so a
 // download has them, and whether it marks a cell with a ' depends on them.
 pub fn Row.leaves(self, column: Column, saved: Str) -> Bool {

@@ -2,6 +2,8 @@
 // one were weakened.
 import ./records { UserName }
 
+pub fn empty_state() -> State { State {} }
+
 // Anne wrote REQ, and TEST derives from it. That leaves Bo to review REQ, and Cy to review TEST.
 pub fn sample_state() -> State {
   var sample = State {}
