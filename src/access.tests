@@ -1,8 +1,11 @@
+import calls { Seen }
+import codec
 import server/access_test { Customer }
-import server/scenarios { Reply, anonymous }
+import server/scenarios { Reply, TestClient, anonymous }
 import server/two_worlds
 import ./account { joined, signed_in }
 import ./crew { Actor, hire }
+import ./importing
 import ./main { play }
 import ./people { id_of, invited }
 
@@ -26,13 +29,23 @@ test "each route keeps users apart" with scenarios {
   ])
 }
 
-// The test above lets a `:shared` route send anything. This one plays a scene twice, changing only
+// two_worlds can't make up a file with its preview, so this gives it a call to copy.
+fn try_importing(lead: TestClient, outsiders: [TestClient]) {
+  file = codec.base64("Item\nHLR-1")
+  call = Server.importing.confirm(file, Seen.of(lead.send(Server.importing.preview(file))))
+  for outsider in outsiders {
+    expect outsider.send(call) fails e and e.kind is :forbidden | :signed_out
+  }
+}
+
+// The first test lets a `:shared` route send anything. This one plays a scene twice, changing only
 // a secret, and fails if any route then sends an outsider something different. Copy it for each
 // thing that your app hides, such as a private title or a bid.
 test "only staff can tell what a member's email address is" with scenarios {
   set_time_limit(5m)
   two_worlds.run(play, worlds => {
     (admin, (bo, _)) = (signed_in("admin"), invited("bo"))
+    try_importing(admin, [bo, anonymous()])
     _ = worlds.secretly_either(
       owner: admin,
       outsiders: [bo, anonymous()],
@@ -59,6 +72,7 @@ test "nor does an address show once its owner has signed on, revised and reviewe
   // The outsiders copy the scene's requests, so they would sign in with Ann's own password.
   two_worlds.run(play, except: ["POST /_calls/account/sign_in"], worlds => {
     (lea, bo) = (hire("lea", "Léa", :lead), hire("bo", "Bo"))
+    try_importing(lea.client, [bo.client, anonymous()])
     _ = worlds.secretly_either(
       owner: lea.client,
       outsiders: [bo.client, anonymous()],
@@ -73,6 +87,7 @@ test "a visitor or a leaver can't tell whether the register has anything in it" 
   two_worlds.run(play, worlds => {
     (lea, bo, leaver) = (hire("lea", "Léa", :lead), hire("bo", "Bo"), hire("cy", "Cy", :lead))
     signed_in("admin").send(Server.people.disable(leaver.id, []))
+    try_importing(lea.client, [leaver.client, anonymous()])
     _ = worlds.secretly(owner: lea.client, outsiders: [leaver.client, anonymous()], () => {
       lea.list("HLR-1", [bo])
       bo.client.post_call(bo.reviewing("HLR-1", :approved))
@@ -104,7 +119,7 @@ fn set_up_users(name: Str) -> Customer {
   user.sign_on("TC-{code}")
   user.revise("TC-{code}")
   clerk.list("SPARE-{code}", [user])
-  _ = clerk.preview("Item;Title\n{code};Spin")
+  clerk.import_file("Item\n{code}")  // It changes nothing, so the test can send it again.
   admin.send(Server.people.invite("Newcomer", "new-{name}@example.com", :engineer))
   admin.send(Server.people.withdraw(id_of(admin, "new-{name}")))
   Customer {

@@ -126,3 +126,12 @@ pub fn Actor.disable(self, other: Actor) {
 pub fn Actor.preview(self, file: [u8]) -> Preview {
   @client.send(Server.importing.preview(codec.base64(file)))
 }
+
+// The call that confirms the file's preview as it is now, which a test can send later.
+pub fn Actor.importing(self, file: [u8]) -> ExportCall<()> {
+  Server.importing.confirm(codec.base64(file), Seen.of(@preview(file)))
+}
+
+pub fn Actor.import_file(self, file: [u8]) { @client.send(@importing(file)) }
+
+pub fn Actor.download(self) -> Text { @client.get("/register.csv").body }

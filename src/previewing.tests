@@ -9,7 +9,7 @@ test "a preview has each new item and each change, in the file's order, and save
     (lea, anne, bruno, _) = crew()
     for code in ["HLR-1", "HLR-2"] { lea.list(code, [anne, bruno], location: "SRD 1") }
     anne.sign_on("HLR-2")
-    before = lea.client.get("/register.csv").body
+    before = lea.download()
     file = """
       Item;Kind;Title;Location;Derives from;Qualified;Status
       tc-2;test;Onset;SVCP 2;llr-1;chloé, anne;Verified
@@ -55,7 +55,7 @@ test "a preview has each new item and each change, in the file's order, and save
       problems: [],
     }
 
-    expect lea.client.get("/register.csv").body == before
+    expect lea.download() == before
     expect anne.preview(file) fails e and e.kind is :forbidden
   })
 }

@@ -46,8 +46,8 @@ pub fn add(edit router: backend.Router) {
   matrix.add_routes(edit router)
   evidence.add_routes(edit router)
 
-  // A file is a third larger in base64.
-  router.with(http.Options { max_body: 2 * import_limits.max_bytes }, group => {
+  // Confirming sends the file and its preview, which also has the values that would be replaced.
+  router.with(http.Options { max_body: 10 * import_limits.max_bytes }, group => {
     importing.add_routes(edit group)
   })
 

@@ -1,0 +1,223 @@
+import tasks
+import server/scenarios { kill, start }
+import ./crew { Actor, crew, hire }
+import ./history
+import ./main { play }
+import ./register
+
+with scenarios
+
+const first_file = """
+  Item;Kind;Title;Location;Derives from;Qualified
+  tc-1;test;Shaker onset;;hlr-1;Chloé
+  HLR-1;Requirement;"Warn; then shake";SRD 4.2;SYS-1;anne, BRUNO
+  SYS-1;Requirement;Stall warning;;;Anne, Bruno, Chloé
+  """
+
+const moving_file = "location,ITEM,Status\nSRD 5.1,HLR-1,Verified"
+
+// Léa, Anne, Bruno and Chloé, with Denis on the team and the first file imported.
+fn stocked() -> (Actor, Actor, Actor, Actor) {
+  team = crew()
+  _ = hire("denis", "Denis")
+  team.0.import_file(first_file)
+  team
+}
+
+fn counts(shown: Preview) -> (Int, Int, Int) { (shown.new.size, shown.changed, shown.unchanged) }
+fn faulty_rows(shown: Preview) -> List<Int> { shown.problems.map(problem => problem.row) }
+fn losing(shown: Preview) -> List<Text> { shown.losses.map(loss => loss.code) }
+
+fn statuses(lead: Actor) -> List<Text> {
+  lead.client.send(Server.register.list()).map(it => Text("{it.code} {it.status.label}"))
+}
+
+// Newest first.
+fn entries(lead: Actor) -> List<Text> {
+  lead.client.send(Server.history.recent(none)).entries.map(entry => {
+    Text("{entry.actor} {entry.verb} {entry.code} {entry.origin.name}")
+  })
+}
+
+test "a lead previews a file and confirms it, and an engineer can do neither" {
+  play(() => {
+    (lea, anne, _, _) = crew()
+    shown = lea.preview(first_file)
+    expect counts(shown) == (3, 0, 0) and shown.lone_reviewers.map(it => it.code) == ["TC-1"]
+    expect anne.preview(first_file) fails e and e.kind is :forbidden
+    expect anne.client.send(lea.importing(first_file)) fails e and e.kind is :forbidden
+    expect statuses(lea).is_empty()
+
+    lea.import_file(first_file)
+    expect statuses(lea)
+      == ["HLR-1 Awaiting review", "SYS-1 Awaiting review", "TC-1 Awaiting review"]
+    listed = lea.summary("HLR-1")
+    expect listed.title == "Warn; then shake" and listed.independent == ["Anne", "Bruno"]
+    expect entries(lea) == ["TC-1", "HLR-1", "SYS-1"].map(it => Text("Léa listed {it} by_import"))
+    expect counts(lea.preview(first_file.bytes.replace("é", [0xe9]))) == (0, 0, 3)
+  })
+}
+
+test "every error is shown at once, and nothing can be saved while there's one" {
+  play(() => {
+    lea = stocked().0
+    file = """
+      Item;Kind;Title;Derives from;Qualified
+      LLR-1;Requirement;Good;HLR-1;Anne
+      LLR-2;Requirement;No accent;HLR-1;Anne, Chloe
+      ;;;;
+      LLR-3;Requirement;Circle;LLR-4;Anne
+      LLR-4;Requirement;Circle;LLR-3;Anne
+      LLR-5;Requirement;No person;;Anne, Admin
+      TC-1;Test;;SYS-1;
+      LLR-6;;No kind;;Anne
+      """
+
+    expect lea.preview(file).problems.map(it => Text("{it.row} {it.column}")) == [
+      "3 Qualified", "5 Derives from", "6 Derives from", "7 Qualified", "8 Derives from", "9 Kind",
+    ]
+
+    expect lea.import_file(file) fails e and e.message.contains("the file has errors")
+    expect statuses(lea).size == 3 and entries(lea).size == 3
+  })
+}
+
+test "Qualified replaces the list, has to leave someone independent, and affects no verdict" {
+  play(() => {
+    (lea, anne, _, chloe) = stocked()
+    chloe.approve("TC-1")
+    anne.sign_on("HLR-1")
+    expect faulty_rows(lea.preview("Item;Qualified\nSYS-1;Denis\nTC-1;Anne")) == [3]
+
+    file = "Item;Qualified\nSYS-1;Denis\nTC-1;Anne, Denis"
+    shown = lea.preview(file)
+    expect counts(shown) == (0, 2, 0)
+    expect shown.lone_reviewers.map(it => it.code) == ["SYS-1", "TC-1"]
+    lea.import_file(file)
+    (system, check) = (lea.summary("SYS-1"), lea.summary("TC-1"))
+    expect system.independent == ["Denis"] and system.title == "Stall warning"
+    expect check.independent == ["Denis"] and check.title == "Shaker onset"
+    expect check.status is :verified
+  })
+}
+
+test "a new location costs an item and those derived from it their approvals" {
+  play(() => {
+    (lea, _, bruno, chloe) = stocked()
+    for code in ["SYS-1", "HLR-1"] { bruno.approve(code) }
+    chloe.approve("TC-1")
+    shown = lea.preview(moving_file)
+    expect shown.ignored == ["Status"] and losing(shown) == ["HLR-1", "TC-1"]
+    expect shown.changes.map(it => Text("{it.code} {it.column} {it.was} {it.now}"))
+      == ["HLR-1 Location SRD 4.2 SRD 5.1"]
+
+    lea.import_file(moving_file)
+    expect statuses(lea) == ["HLR-1 Awaiting review", "SYS-1 Verified", "TC-1 Awaiting review"]
+    for code in ["HLR-1", "TC-1"] {
+      latest = lea.file(code).history[0]
+      expect latest.detail == "The location of HLR-1 changed." and latest.origin is :by_import
+    }
+  })
+}
+
+test "a verdict that was begun before an import moved its source is refused" {
+  play(() => {
+    (lea, _, _, chloe) = stocked()
+    begun = chloe.reviewing("TC-1", :approved)
+    lea.import_file(moving_file)
+    expect chloe.client.send(begun) fails e and e.code == "changed_elsewhere"
+  })
+}
+
+test "a newly threatened approval stops an import, and an unrelated one doesn't" {
+  play(() => {
+    (lea, _, bruno, chloe) = stocked()
+    expect losing(lea.preview(moving_file)).is_empty()
+    stale = lea.importing(moving_file)
+    chloe.approve("TC-1")
+    expect lea.client.send(stale) fails e and e.code == "changed_elsewhere"
+    expect lea.file("HLR-1").details.location == "SRD 4.2"
+    expect losing(lea.preview(moving_file)) == ["TC-1"]
+
+    fresh = lea.importing(moving_file)
+    bruno.approve("SYS-1")
+    lea.describe("HLR-1", title: "Spin", location: "SRD 4.2")
+    lea.client.send(fresh)
+    saved = lea.file("HLR-1").details
+    expect saved.location == "SRD 5.1" and saved.title == "Spin"
+  })
+}
+
+const narrowing_file = "Item;Title;Qualified\nHLR-1;;Anne\nTC-1;Spin;"
+
+test "a sign-on that turns a row into an error stops the whole import" {
+  play(() => {
+    (lea, anne, _, _) = stocked()
+    stale = lea.importing(narrowing_file)
+    anne.sign_on("SYS-1")
+    expect lea.client.send(stale) fails e and e.code == "changed_elsewhere"
+    expect lea.summary("TC-1").title == "Shaker onset"
+    expect faulty_rows(lea.preview(narrowing_file)) == [2]
+  })
+}
+
+test "of that import and that sign-on at once, exactly one succeeds" {
+  play(() => {
+    (lea, anne, _, _) = stocked()
+    (actors, requests) = ([lea, anne], [lea.importing(narrowing_file), anne.signing_on("SYS-1")])
+    simulate(only: [], () => {
+      replies = tasks.map_index(2, i => actors[i].client.post_call(requests[i]))
+      expect replies.count(reply => reply.status() == 200) == 1
+      expect (lea.summary("TC-1").title == "Spin") == (replies[0].status() == 200)
+      expect lea.summary("HLR-1").cover is :one
+    })
+  })
+}
+
+test "importing an unedited download changes nothing" {
+  play(() => {
+    (lea, _, bruno, chloe) = stocked()
+    lea.list("007", [hire("roux", "Roux, Anne"), bruno], title: "=1+2")
+    bruno.approve("007")
+    lea.retire("TC-1")
+    lea.disable(chloe)
+    (file, before) = (lea.download(), entries(lea))
+    shown = lea.preview(file)
+    expect counts(shown) == (0, 0, 4) and shown.problems.is_empty()
+    lea.import_file(file)
+    expect lea.summary("007").status is :verified and entries(lea) == before
+    expect faulty_rows(lea.preview(file.replace("Shaker onset", "Spin"))) == [5]
+
+    lea.import_file(file.replace("Bruno", "Denis"))
+    expect lea.summary("007").independent == ["Denis", "Roux, Anne"]
+  })
+}
+
+test "nor does it when the forms have kept spaces, or a name is odd" {
+  play(() => {
+    lea = hire("lea", "Léa", :lead)
+    expect counts(lea.preview(lea.download())) == (0, 0, 0)
+    odd = [hire("ann", " =Anne; \"B\" "), hire("bo", ","), hire("cy", "Léa,Cy")]
+    lea.list("A", odd, title: " 007 ", location: "\u{a0}")
+    lea.list("B", [odd[1]], title: " '007", location: "a;-b\r\n")
+    shown = lea.preview(lea.download())
+    expect counts(shown) == (0, 0, 2) and shown.problems.is_empty()
+  })
+}
+
+test "a preview can't be confirmed with another file, or twice" {
+  play(() => {
+    lea = stocked().0
+    seen = Seen.of(lea.preview("Item;Title\nTC-1;Spin"))
+    other = Server.importing.confirm(codec.base64("Item;Title\nTC-1;Dive"), seen)
+    expect lea.client.send(other) fails e and e.code == "changed_elsewhere"
+
+    (first, second) = (lea.importing(moving_file), lea.importing(moving_file))
+    lea.client.send(first)
+    kill()
+    start([])
+    expect lea.client.send(second) fails e and e.code == "changed_elsewhere"
+    expect entries(lea)[..2]
+      == [Text("Léa changed the location of HLR-1 by_import"), "Léa listed TC-1 by_import"]
+  })
+}
