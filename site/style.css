@@ -75,6 +75,16 @@ hgroup, .node { overflow-wrap: anywhere }
 .timeline time { font-size: 0.875em }
 .timeline small { flex-basis: 100% }
 
+/* Importing */
+.chooser { display: flex; flex-wrap: wrap; align-items: center; justify-content: center; gap: 0.5rem 1rem; padding-block: 1.25rem; overflow-wrap: anywhere }
+.chooser button { margin: 0 }
+.columns-help dl { align-items: baseline; display: grid; grid-template-columns: auto minmax(0, 1fr); gap: 0.375rem 1.5rem }
+.columns-help dd { margin: 0 }
+.listing h2 { font-size: 1rem }
+@media (width >= 48rem) { .listing tr > :first-child { width: 5rem } .listing tr > :nth-child(2) { width: 11rem } }
+@media (width < 48rem) { .listing tbody tr > :first-child::before { content: "Row "; display: inline; font: inherit; color: inherit } }
+.listing .wrap, .ignored { overflow-wrap: anywhere }
+
 /* Forms */
 .finder { flex: none }
 .form { max-width: 42rem }

@@ -1,4 +1,5 @@
 import tasks
+import test_tabs { BrowserTab, becomes_true, css, wait }
 import server/scenarios { kill, start }
 import ./crew { Actor, crew, hire }
 import ./history
@@ -219,5 +220,98 @@ test "a preview can't be confirmed with another file, or twice" {
     expect lea.client.send(second) fails e and e.code == "changed_elsewhere"
     expect entries(lea)[..2]
       == [Text("Léa changed the location of HLR-1 by_import"), "Léa listed TC-1 by_import"]
+  })
+}
+
+// ## The screen
+
+fn choose(tab: BrowserTab, file: [u8]) {
+  tab.add_file("items.csv", "text/csv", file)
+  tab.type(css("input[type=file]"), "items.csv")
+}
+
+fn rows_in(tab: BrowserTab, label: Str) -> List<Text> {
+  tab.texts(css("section[aria-label='{label}'] tbody tr"))
+}
+
+test "a lead chooses a file from the register's screen, reads its preview and confirms"
+    with test_tabs {
+  play(() => {
+    (lea, anne, _, _) = crew()
+    expect not anne.open("/").is_visible("Import")
+    expect anne.open("/import").is_visible("Only a quality lead can import items.")
+    tab = lea.open("/")
+    tab.click("Import")
+    expect tab.texts(css(".columns-help dt")) == spreadsheet.Column.all.map(it => Text(it.label))
+    choose(tab, first_file.bytes.replace("é", [0xe9]))
+    expect tab.texts(css(".stats dd")) == ["3", "0", "0", "0", "1"]
+    expect rows_in(tab, "Items that would have only one independent reviewer") == ["2 TC-1 Chloé"]
+    expect rows_in(tab, "New items") == [
+      "2 TC-1 Test Shaker onset HLR-1 Chloé",
+      "3 HLR-1 Requirement Warn; then shake SRD 4.2 SYS-1 Anne, Bruno",
+      "4 SYS-1 Requirement Stall warning Anne, Bruno, Chloé",
+    ]
+
+    tab.set_network(each(:ok, :lost_reply(1)))
+    tab.click("Confirm the import")
+    expect becomes_true(10s, () => tab.address() == "/" and tab.is_visible("Warn; then shake"))
+    tab.visit("/items/TC-1")
+    expect tab.texts(css(".timeline p")) == ["Léa listed TC-1 by an import"]
+  })
+}
+
+test "the screen keeps a preview until it's confirmed, and then shows the new one" with test_tabs {
+  play(() => {
+    (lea, _, bruno, chloe) = stocked()
+    tab = lea.open("/import")
+    choose(tab, moving_file)
+    expect tab.is_visible("These columns are ignored, so nothing in them comes in: Status.")
+    expect rows_in(tab, "Changes") == ["2 HLR-1 Location SRD 4.2 SRD 5.1"]
+    chloe.approve("TC-1")
+    wait(5s)
+    expect rows_in(tab, "Items that would lose an approval").is_empty()
+
+    tab.click("Confirm the import")
+    expect tab.has_text(css("[role=alert].alert"), "Nothing was saved")
+    expect rows_in(tab, "Items that would lose an approval")
+      == ["2 TC-1 The location of HLR-1 changes."]
+    expect lea.summary("TC-1").status is :verified
+
+    bruno.approve("SYS-1")
+    wait(1s)
+    tab.click("Confirm the import")
+    expect tab.address() == "/" and lea.file("HLR-1").details.location == "SRD 5.1"
+  })
+}
+
+test "the screen shows errors and refusals, and offers nothing to save" with test_tabs {
+  play(() => {
+    tab = stocked().0.open("/import")
+    choose(tab, "Item;Kind;Title;Qualified\nA;Test;Good;Anne\nB;;Bad;Chloe")
+    expect rows_in(tab, "Errors")
+      == ["3 Kind A new item needs a kind.", "3 Qualified Nobody is called “Chloe”."]
+    expect tab.has_text(css(".decision"), "errors in 1 row.")
+      and tab.is_disabled("Confirm the import")
+
+    choose(tab, first_file)
+    expect tab.is_visible("This file changes nothing.") and tab.is_disabled("Confirm the import")
+
+    (file, reason): (Text, Text) =
+      each(("Title\nA", "no Item column"), ("A".repeat(5_000_001), "5 MB"))
+    choose(tab, file)
+    expect tab.has_text(css("[role=alert].alert"), reason)
+      and not tab.is_visible("Confirm the import")
+  })
+}
+
+test "a long list in a preview is in pages, and can be searched" with test_tabs {
+  play(() => {
+    tab = crew().0.open("/import")
+    rows = List.filled_by(30, i => Text("HLR-{i};Requirement;Stall;Anne, Bruno"))
+    choose(tab, "Item;Kind;Title;Qualified\n{rows.join("\n")}")
+    expect rows_in(tab, "New items").size == 10
+    tab.type(css("input[type=search]"), "hlr-27")
+    wait(1s)
+    expect rows_in(tab, "New items") == ["29 HLR-27 Requirement Stall Anne, Bruno"]
   })
 }

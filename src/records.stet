@@ -95,4 +95,11 @@ pub type Action =
 pub type Origin = by_hand | by_import
 
 // An entry in the history. They're numbered in order across the whole register.
-pub data Event { number: Int, at: Moment, actor_id: Text, code: Text, action: Action, origin: Origin = :by_hand }
+pub data Event {
+  number: Int,
+  at: Moment,
+  actor_id: Text,
+  code: Text,
+  action: Action,
+  origin: Origin = :by_hand,
+}

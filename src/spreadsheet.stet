@@ -88,21 +88,22 @@ fn read_with(text: Str, separator: csv.Separator) -> Sheet? {
   reader.max_cells = max_columns
   if not (next_filled(edit reader) catch _ { false }) { return none }
 
-  var sheet = Sheet {}, places = Map<Column, Size>()
+  var sheet = Sheet {}, places = Map<Column, Size>(), repeated = Set<Column>()
   names = reader.row.map(name => Text(unicode.trim(name)))
   for at, name in names {
     match Column.all.first_where(column => column.label.equals_no_case_ascii(name)) {
-      some(column) if places.has(column) => sheet.problems.push(Problem {
-        row: reader.row_number,
-        column: column.label,
-        reason: "This column is named twice.",
-      })
+      some(column) if places.has(column) => { _ = repeated.add(column) }
       some(column) => places[column] = at
       none => if not name.is_empty() { sheet.ignored.push(name) }
     }
   }
 
   if not places.has(:item) { return none }
+  for column in repeated {
+    reason = Text("This column is named more than once.")
+    sheet.problems.push(Problem { row: reader.row_number, column: column.label, reason })
+  }
+
   var unnamed = Set<Size>()
   while next_filled(edit reader) {
     if sheet.rows.size == max_items {

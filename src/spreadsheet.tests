@@ -44,6 +44,7 @@ test "other columns are ignored, and those with a name or a value are listed" {
 test "a column that's named twice is an error, and so is a cell beyond the first row's" {
   problems = read_sheet("Item,Qualified,ITEM\nA,Anne,,,\nB,Anne,Bruno,Chloé,Denis").problems
   expect problems.map(it => (it.row, it.column)) == [(1, Text("Item")), (3, "Column 4")]
+  expect read_sheet("Item;Kind;kind;KIND").problems.map(it => it.column) == ["Kind"]
 }
 
 test "a file that can't be read is refused, with the reason" {

@@ -6,6 +6,7 @@ import ./layout { Entrance, Layout }
 import ./account_screen
 import ./register_screen
 import ./new_item_screen
+import ./import_screen
 import ./item_screen
 import ./history_screen
 import ./desk_screen

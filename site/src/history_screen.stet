@@ -27,7 +27,10 @@ pub view Timeline(entries: List<Entry>) {
   <ol class="timeline">
     for entry in entries {
       <li>
-        <p>"{entry.actor} {entry.verb} " <ItemLink code={entry.code}/> if entry.origin is :by_import { " by an import" }</p>
+        <p>
+          "{entry.actor} {entry.verb} "
+          <ItemLink code={entry.code}/> if entry.origin is :by_import { " by an import" }
+        </p>
         <time class="muted">{locale.date_time(entry.at)}</time>
         if not entry.detail.is_empty() { <small class="muted comment">{entry.detail}</small> }
       </li>

@@ -44,7 +44,12 @@ pub view Shell(children: view()) in Layout {
     <header class="dark">
       <a class="brand" href="/"><Icon name={icons.scan_eye}/>"Second Regard"</a>
       <nav>
-        <a href="/" aria-current={if is_at("") or is_at("items") or is_at("new-item") { "page" }}>
+        <a
+          href="/"
+          aria-current={
+            if is_at("") or is_at("items") or is_at("new-item") or is_at("import") { "page" }
+          }
+        >
           <Icon name={icons.list_checks}/>"Register"
         </a>
         <a href="/desk" aria-current={if is_at("desk") { "page" }}>

@@ -46,6 +46,7 @@ view RegisterScreen(
       <Icon name={icons.download}/>"Download"
     </a>
     if @is_lead {
+      <a class="button ghost" href="/import"><Icon name={icons.upload}/>"Import"</a>
       <a class="button primary" href="/new-item"><Icon name={icons.plus}/>"List an item"</a>
     }
   </header>
