@@ -9,6 +9,7 @@ import { setTimeout as sleep } from "node:timers/promises";
 
 const itemCount = 3000;
 const login = { email: "admin@example.com", password: "a-long-test-password" };
+const leadEmail = "lea@example.com";
 const port = await freePort();
 const origin = `http://127.0.0.1:${port}`;
 let cookie = "";
@@ -43,22 +44,34 @@ async function call(name, parameters = {}) {
 }
 
 async function timed(name, parameters) {
-  console.time(name);
+  const start = performance.now();
   const result = await call(name, parameters);
-  console.timeEnd(name);
+  const seconds = (performance.now() - start) / 1000;
+  console.log(`${name}: ${seconds.toFixed(3)} s`);
+  assert.ok(seconds < 10, `${name} took too long`);
   return result;
 }
 
-// Admin can't review, so it invites a lead, whose link is in the server's log.
-async function signInAsLead() {
-  await call("account/sign_in", login);
-  const lead = { email: "lea@example.com", password: login.password };
-  await call("people/invite", { name: "Léa", email: lead.email, role: "lead" });
+async function signIn(email) {
+  cookie = "";
+  await call("account/sign_in", { ...login, email });
+}
+
+// The invitation's link is in the server's log.
+async function hire(name, email, role) {
+  await signIn(login.email);
+  log = "";
+  await call("people/invite", { name, email, role });
   const link = /\/reset#([\w.-]+)/;
   for (let tries = 0; tries < 300 && !link.test(log); tries++) await sleep(100);
   cookie = "";
-  await call("reset/set_password", { code: log.match(link)[1], password: lead.password });
-  await call("account/sign_in", lead);
+  await call("reset/set_password", { code: log.match(link)[1], password: login.password });
+}
+
+// Admin can't review, so it invites a lead.
+async function signInAsLead() {
+  await hire("Léa", leadEmail, "lead");
+  await signIn(leadEmail);
 }
 
 // Each requirement has 19 tests.
@@ -86,22 +99,7 @@ async function moveApprovedGroup(identifier) {
   assert.ok((await call("register/list")).every((item) => item.status === "awaiting_review"));
 }
 
-const folder = mkdtempSync(`${tmpdir()}/register-`);
-const server = spawn(process.argv[2], {
-  env: {
-    PORT: port,
-    DATA: folder,
-    ADMIN_EMAIL: login.email,
-    ADMIN_PASSWORD: login.password,
-    SMTP: "log",
-  },
-  stdio: ["ignore", "ignore", "pipe"],
-  timeout: 300_000,
-});
-server.stderr.on("data", (text) => (log += text));
-const stopped = once(server, "exit");
-try {
-  await waitForServer();
+async function readScreens() {
   await signInAsLead();
   await fill();
   assert.equal((await timed("register/list")).length, itemCount);
@@ -112,8 +110,85 @@ try {
 
   // An identifier with a dot in it mustn't be taken for a file's name.
   assert.ok((await fetch(`${origin}/items/TC-7.1`, { headers: { accept: "text/html" } })).ok);
-} finally {
-  server.kill();
-  await stopped;
-  rmSync(folder, { recursive: true });
 }
+
+const encoded = (text) => Buffer.from(text).toString("base64");
+const download = () => fetch(`${origin}/register.csv`, { headers: { cookie } }).then((it) => it.text());
+
+// Returns how many items were new, changed and unchanged.
+async function importFile(text) {
+  const file = encoded(text);
+  const seen = await timed("importing/preview", { file });
+  await timed("importing/confirm", { file, seen });
+  return [seen.new.length, seen.changed, seen.unchanged];
+}
+
+// Each item derives from the one in the next row.
+function chain(prefix, count, title = "Stall", location = "") {
+  const rows = Array.from({ length: count }, (_, i) => {
+    const source = i + 1 < count ? `${prefix}-${i + 1}` : "";
+    return `${prefix}-${i};Requirement;${title};${location};${source};Anne, Bruno`;
+  });
+  return ["Item;Kind;Title;Location;Derives from;Qualified", ...rows].join("\r\n");
+}
+
+async function replaceLeaver() {
+  for (const name of ["Anne", "Bruno", "Denis"]) await hire(name, `${name}@example.com`, "engineer");
+  await signInAsLead();
+  assert.deepEqual(await importFile(chain("HLR", itemCount)), [itemCount, 0, 0]);
+  const sheet = await download();
+  assert.deepEqual(await importFile(sheet), [0, 0, itemCount]);
+  assert.deepEqual(await importFile(sheet.replaceAll("Bruno", "Denis")), [0, itemCount, 0]);
+}
+
+async function checkReplacement() {
+  const items = await call("register/list");
+  assert.equal(items.length, itemCount);
+  for (const item of items) assert.deepEqual(item.independent, ["Anne", "Denis"]);
+}
+
+// The files that are accepted have 5,000 items, and nearly 5 MB.
+async function tryLimits() {
+  const fullest = (letter) => chain("LLR", 5000, letter.repeat(160), letter.repeat(300));
+  assert.deepEqual(await importFile(fullest("é")), [5000, 0, 0]);
+  assert.deepEqual(await importFile(fullest("è")), [0, 5000, 0]);
+  const preview = (text) => call("importing/preview", { file: encoded(text) });
+  await assert.rejects(preview(chain("TC", 5001)), /more than 5,000 items/);
+  await assert.rejects(preview("Item;Notes\nA;".padEnd(5_000_001, "x")), /larger than 5 MB/);
+}
+
+async function serve(folder, work) {
+  const server = spawn(process.argv[2], {
+    env: {
+      PORT: port,
+      DATA: folder,
+      ADMIN_EMAIL: login.email,
+      ADMIN_PASSWORD: login.password,
+      SMTP: "log",
+    },
+    stdio: ["ignore", "ignore", "pipe"],
+    timeout: 300_000,
+  });
+  server.stderr.on("data", (text) => (log += text));
+  const stopped = once(server, "exit");
+  try {
+    await waitForServer();
+    await work();
+  } finally {
+    server.kill();
+    await stopped;
+  }
+}
+
+// Starts with no data, and restarts the server between the stages.
+async function inStages(...stages) {
+  const folder = mkdtempSync(`${tmpdir()}/register-`);
+  try {
+    for (const stage of stages) await serve(folder, stage);
+  } finally {
+    rmSync(folder, { recursive: true });
+  }
+}
+
+await inStages(readScreens);
+await inStages(replaceLeaver, checkReplacement, tryLimits);
