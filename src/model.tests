@@ -29,14 +29,23 @@ table Move         | share: Size | is_by_lead: Bool {
   relocate         | 2           | true
   toggle_qualified | 4           | true
   toggle_disabled  | 3           | true
+  import_file      | 5           | true
   sign_on          | 4           | false
   approve          | 4           | false
   object           | 4           | false
   revise           | 4           | false
 }
 
-// `source` and `qualified` are for listing an item.
-data Step { move: Move, person: Int, item: Int, source: Int? = none, qualified: List<Int> = [] }
+// `source` and `qualified` are for listing an item. Each of an import's `rows` is a step that a
+// lead could take by hand.
+data Step {
+  move: Move,
+  person: Int,
+  item: Int,
+  source: Int? = none,
+  qualified: List<Int> = [],
+  rows: List<Step> = [],
+}
 
 // `verdicts` has those that count, newest first: who gave each, and whether it approves.
 data ModelItem {
@@ -100,9 +109,9 @@ fn Model.is_stranded(self, item: Int) -> Bool { @is_in_use(item) and @independen
 
 // Returns none if the step has to be refused.
 fn Model.after(self, step: Step) -> Model? {
-  Step { move, person, item, source, qualified } = step
+  Step { move, person, item, source, qualified, rows } = step
   if @disabled.has(person) and not move.is_by_lead { return none }
-  if move is not :list | :toggle_disabled and not @is_in_use(item) { return none }
+  if move is not :list | :toggle_disabled | :import_file and not @is_in_use(item) { return none }
 
   var next = copy self
   match move {
@@ -129,6 +138,10 @@ fn Model.after(self, step: Step) -> Model? {
       if next.is_stranded(item) { return none }
     }
     :toggle_disabled => next.disabled = toggled(@disabled, person)
+    :import_file => {
+      if Set.of(rows.map(row => row.item)).size < rows.size { return none }
+      for row in by_hand(rows) { next = try next.after(row) }
+    }
     :sign_on => {
       if @items[item].authors.has(person) { return next }
       next.items[item].authors = toggled(@items[item].authors, person)
@@ -152,6 +165,24 @@ fn Model.after(self, step: Step) -> Model? {
 
   for other in @outdated_by(step) { next.items[other].verdicts.retain(verdict => not verdict.1) }
   next
+}
+
+// The order in which a lead would enter the rows: the edits, and then each new item after its
+// source.
+fn by_hand(rows: [Step]) -> List<Step> {
+  var steps = rows.filter(row => row.move is not :list)
+  for row in rows.filter(it => it.move is :list) {
+    var line: List<Step> = [row]
+    while rows.first_where(
+      it => it.move is :list and it.item == line[0].source and not line.has(it)
+    ) is some(source) {
+      line.insert(0, source)
+    }
+
+    steps.append(line.filter(it => not steps.has(it)))
+  }
+
+  steps
 }
 
 fn Model.status(self, item: Int) -> Str {
@@ -181,6 +212,7 @@ fn Model.outdated_by(self, step: Step) -> List<Int> {
     :sign_on => @with_derived(step.item).filter(it => @items[it].verdicts.has((step.person, false)))
     :retitle => [step.item]
     :relocate => @with_derived(step.item)
+    :import_file => Set.of(step.rows.flat_map(row => @outdated_by(row))).into_list()
     else => []
   }
 
@@ -200,6 +232,15 @@ fn Model.entries_for(self, step: Step) -> List<Text> {
     :relocate => ["Léa changed the location of {code}"]
     :toggle_qualified => ["Léa changed who is qualified for {code}"]
     :toggle_disabled => []
+    :import_file => {
+      var model = copy self, entries = List<Text>()
+      for row in by_hand(step.rows) {
+        entries.append(model.entries_for(row).map(entry => Text("{entry} by an import")))
+        model = model.after(row) else panic("the import was accepted")
+      }
+
+      return entries
+    }
     :sign_on if @items[step.item].authors.has(step.person) => []
     :sign_on => {
       voided = coded(@voided_by(step.person, step.item))
@@ -233,6 +274,17 @@ fn steps_from(seed: u64) -> List<Step> {
     ])
   }
 
+  // Nor do they often import an item with its source, so half of the runs begin with that.
+  if seed % 2 == 0 {
+    new = Step { move: :list, person: 0, item: 4, source: 5, qualified: [0, 1] }
+    steps.push(Step {
+      move: :import_file,
+      person: 0,
+      item: 4,
+      rows: [new, Step { ..new, item: 5, source: 1 }],
+    })
+  }
+
   var rng = random.new(seed), model = Model {}
   for step in steps {
     model = model.after(step) else panic("the first steps are valid")
@@ -257,6 +309,10 @@ fn steps_from(seed: u64) -> List<Step> {
 
 fn draw(edit rng: random.Rng, move: Move, model: Model) -> Step {
   var person = rng.below(names.size)
+  if move is :import_file {
+    rows = List.filled_by(2 + rng.below(2), _ => draw_row(edit rng, model))
+    return Step { move, person, item: rows[0].item, rows }
+  }
 
   // Someone who is disabled usually comes back next, or they would be away for half of the run.
   if move is :toggle_disabled and rng.below(4) > 0 { person = model.disabled.first() else person }
@@ -267,6 +323,21 @@ fn draw(edit rng: random.Rng, move: Move, model: Model) -> Step {
     source: if rng.below(4) > 0 { draw_item(edit rng, model, in_use: true) } else { none },
     qualified: people_where(_ => rng.below(4) > 0),
   }
+}
+
+fn draw_row(edit rng: random.Rng, model: Model) -> Step {
+  item = rng.below(codes.size)
+  var row = Step { ..draw(edit rng, :list, model), item }
+  was = model.items.get(item) else {
+    if rng.below(2) == 0 { row.source = draw_item(edit rng, model, in_use: false) }
+    return row
+  }
+
+  // A blank cell changes nothing, so a file can't clear a location or a list.
+  var edits: List<Move> = [:retitle]
+  if was.other_location() != "" { edits.push(:relocate) }
+  if was.qualified != [row.person] { edits.push(:toggle_qualified) }
+  Step { ..row, move: edits[rng.below(edits.size)] }
 }
 
 // One time in five, it's any item at all.
@@ -289,6 +360,13 @@ test "the runs have every move accepted and refused, and reach every status and 
           )
         }
 
+        if step.rows.any(
+          row => row.move is :list
+            and by_hand(step.rows).any(it => it.move is :list and it.item == row.source)
+        ) {
+          reached.add("import_file lists an item and its source")
+        }
+
         model = copy accepted
       }
 
@@ -308,6 +386,9 @@ test "the runs have every move accepted and refused, and reach every status and 
     "retitle outdates it",
     "relocate outdates it",
     "relocate outdates derived",
+    "import_file outdates it",
+    "import_file outdates derived",
+    "import_file lists an item and its source",
   ] {
     expect reached.has(cause)
   }
@@ -346,11 +427,42 @@ fn send(step: Step, model: Model, lead: Actor, engineers: [Actor]) {
       lead.client.send(Server.people.enable(actor.id))
     }
     :toggle_disabled => lead.disable(actor)
+    :import_file => lead.import_file(file_for(step.rows, model))
     :sign_on => actor.sign_on(code)
     :approve => actor.approve(code)
     :object => actor.object(code)
     :revise => actor.revise(code)
   }
+}
+
+fn file_for(rows: [Step], model: Model) -> Text {
+  lines = rows.map(row => {
+    was = model.items.get(row.item) else ModelItem { source: none, qualified: [] }
+    cells: Text = match row.move {
+      :list => "Requirement;{was.title};;{row.source.map(it => codes[it]) else ""};{named(row.qualified).join(", ")}"
+      :retitle => ";{was.other_title()}"
+      :relocate => ";;{was.other_location()}"
+      else => ";;;;{named(toggled(was.qualified, row.person)).join(", ")}"
+    }
+
+    Text("{codes[row.item]};{cells}")
+  })
+
+  "Item;Kind;Title;Location;Derives from;Qualified\n{lines.join("\n")}"
+}
+
+// What a lead is shown of an import has to be what would then happen.
+fn compare_import_preview(model: Model, step: Step, lead: Actor) {
+  shown = lead.preview(file_for(step.rows, model))
+  expect shown.problems.is_empty() == (model.after(step) is not none)
+  next = model.after(step) else return
+  (new, edited) =
+    (step.rows.filter(row => row.move is :list), step.rows.filter(row => row.move is not :list))
+  expect shown.new.map(it => it.code) == coded(new.map(row => row.item))
+  expect shown.changes.map(it => it.code) == coded(edited.map(row => row.item))
+  expect shown.losses.map(it => it.code) == coded(model.outdated_by(step))
+  expect shown.lone_reviewers.map(it => it.code)
+    == coded(step.rows.map(row => row.item).filter(item => next.independent(item).size == 1))
 }
 
 fn compare_register(model: Model, lead: Actor) {
@@ -368,7 +480,9 @@ fn compare_register(model: Model, lead: Actor) {
 
 fn compare_spreadsheet(model: Model, lead: Actor) {
   // A row is put in quotes if it has a comma.
-  lines = lead.client.get("/register.csv").body.lines().map(line => line.replace("\"", ""))
+  sheet = lead.download()
+  expect lead.preview(sheet).unchanged == model.items.size
+  lines = sheet.lines().map(line => line.replace("\"", ""))
   expect lines[1..] == model.listed().map(item => {
     ModelItem { source, authors, verdicts, revision, title, location, .. } = model.items[item]
     cells: List<Text> = [
@@ -458,8 +572,11 @@ fn compare_edit_warnings(model: Model, item: Int, lead: Actor) {
 
 fn compare_history(entries: [Text], lead: Actor) {
   newest = lead.client.send(Server.history.recent(none)).entries
-  expect newest.map(entry => Text("{entry.actor} {entry.verb} {entry.code}"))
-    == entries.reversed().first_items(50)
+  expect newest.map(entry => {
+    Text(
+      "{entry.actor} {entry.verb} {entry.code}{if entry.origin is :by_import { " by an import" } else { "" }}"
+    )
+  }) == entries.reversed().first_items(50)
 }
 
 test "the server accepts, refuses and shows just what the model does" with scenarios {
@@ -470,8 +587,10 @@ test "the server accepts, refuses and shows just what the model does" with scena
     var engineers = [anne, bruno, chloe], model = Model {}, entries = List<Text>()
     for at, step in steps {
       expected = model.after(step)
+      if step.move is :import_file { compare_import_preview(model, step, lea) }
       needed = if step.move is :list { step.source } else { step.item }
-      is_missing = needed is some(item) and not model.items.has(item)
+      is_missing =
+        step.move is not :import_file and needed is some(item) and not model.items.has(item)
       expect (send(step, model, lea, engineers) fails e
           and (e.kind is :invalid | :forbidden | :signed_out
             or (e.kind is :not_found and is_missing)))
