@@ -205,6 +205,10 @@ spec fn only_logs(tx: Tx, before: State, after: State) -> Bool {
 
 fn State.log_each(edit self, tx: Tx, codes: [Text], action: Action, origin: Origin = :by_hand) {
   claim only_logs(tx, old self, self)
+  claim every key: (Text, Int) {
+    if is_new_entry(key, old self, self) { codes.has(key.0) }
+  }
+
   claim every code: Text {
     @history.count_in(:under(code))
       >= (old self).history.count_in(:under(code)) + if codes.has(code) { 1 } else { 0 }

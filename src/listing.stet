@@ -1,7 +1,7 @@
 // What a quality lead does to the register.
 import calls { Edit }
 import server/backend { Staff, Tx, User }
-import ./records { Code, Item, Kind, Location, Origin, Title }
+import ./records { Code, Item, Kind, Lapse, Location, Origin, Title }
 import ./state { State }
 
 pub data NewItem {
@@ -27,6 +27,14 @@ export mutation add(lead: Staff, edit db: State, edit tx: Tx, new: NewItem) -> T
 }
 
 pub fn list_item(edit db: State, tx: Tx, user: User, new: NewItem, origin: Origin) -> Text {
+  claim if succeeds { state.only_lists_and_edits(tx, old db, db) }
+  claim if succeeds and (old db).is_valid() { db.is_valid() }
+  claim if succeeds {
+    (old db).listed(result) is none and is_listed_as(db, result, new) and every other: Text {
+      other == result or db.listed(other) == (old db).listed(other)
+    }
+  }
+
   code = new.code.upper_ascii()
   if db.is_listed(user, code) {
     fail calls.invalid("{code} is already in the register.", field: "code")
@@ -48,10 +56,33 @@ pub fn list_item(edit db: State, tx: Tx, user: User, new: NewItem, origin: Origi
   code
 }
 
+pub spec fn is_listed_as(db: State, code: Text, new: NewItem) -> Bool {
+  code == new.code.upper_ascii()
+    and has_details(db, code, Details {
+      title: new.title,
+      location: new.location,
+      qualified: new.qualified,
+    })
+    and db.listed(code)?.kind == new.kind
+    and db.listed(code)?.source == new.source.map(it => it.upper_ascii())
+}
+
 pub data Details { title: Title, location: Location, qualified: List<Text> }
 
 pub fn details_of(item: Item) -> Details {
   Details { title: item.title, location: item.location, qualified: item.qualified }
+}
+
+pub spec fn has_details(db: State, code: Text, details: Details) -> Bool {
+  db.listed(code) is some(item)
+    and item.title == details.title
+    and item.location == details.location
+    and every id: Text { item.qualified.has(id) == details.qualified.has(id) }
+}
+
+pub spec fn keeps_details(code: Text, before: State, after: State) -> Bool {
+  (was, now) = (before.listed(code), after.listed(code))
+  now?.title == was?.title and now?.location == was?.location and now?.qualified == was?.qualified
 }
 
 // The items that would lose an approval that counts, if these details were saved.
@@ -110,9 +141,66 @@ pub fn edit_item(
   details: Details,
   origin: Origin,
 ) -> Details {
+  claim if succeeds { state.only_lists_and_edits(tx, old db, db) }
+  claim if succeeds { state.rounds_follow_edits(old db, db) }
+  claim if succeeds and (old db).is_valid() { db.is_valid() }
+  claim if succeeds and (old db).is_valid() { state.verdicts_follow_edits(old db, db) }
+  claim if succeeds {
+    (old db).listed(code) is not none
+      and has_details(db, code, details)
+      and every other: Text { other == code or keeps_details(other, old db, db) }
+  }
+
+  spec start = db
   was = db.item_in_use(user, code)
+  outdated = db.outdated_by_edit(user, code, details.title, details.location)
+  item = save_details(edit db, tx, code, was, details, origin)
+  spec saved = db
+  prove every other: Text {
+    outdated.has(other)
+      == (state.is_redescribed(other, start, db) and start.can_lose_approval(other))
+  }
+
+  why: Lapse = if details.location == was.location { :retitled } else { :relocated(code) }
+  db.outdate_approvals(tx, outdated, why, origin)
+  proof state.batches_add_up(tx, start, saved, db)
+  prove every other: Text {
+    state.is_redescribed(other, start, db) == state.is_redescribed(other, start, saved)
+  }
+
+  details_of(item)
+}
+
+fn save_details(
+  edit db: State,
+  tx: Tx,
+  code: Str,
+  was: Item,
+  details: Details,
+  origin: Origin,
+) -> Item {
+  proved require db.listed(code) == was and not was.is_retired
+  claim if succeeds { state.only_lists_and_edits(tx, old db, db) }
+  claim if succeeds and (old db).is_valid() { db.is_valid() }
+  claim if succeeds {
+    db.listed(code) == result
+      and result == Item {
+        ..was,
+        title: details.title,
+        location: details.location,
+        qualified: result.qualified,
+      }
+      and has_details(db, code, details)
+      and every other: Text { other == code or db.listed(other) == (old db).listed(other) }
+  }
+
+  claim if succeeds {
+    every other: Text, number: Int, verdict: records.Verdict {
+      db.counts_as(other, number, verdict) == (old db).counts_as(other, number, verdict)
+    }
+  }
+
   Details { title, location, qualified } = details
-  outdated = db.outdated_by_edit(user, code, title, location)
   var item = Item { ..was, title, location }
   if title != was.title { db.log(tx, code, :retitled(title), origin) }
   if location != was.location { db.log(tx, code, :relocated(location), origin) }
@@ -123,28 +211,17 @@ pub fn edit_item(
 
   prove if db.is_valid() { item.qualified.all_distinct(id => id) }
   if item != was { db.put_item(code, item) }
-  prove if (old db).is_valid() { db.is_valid() }
-  prove every other: Text, number: Int, verdict: records.Verdict {
-    db.counts_as(other, number, verdict) == (old db).counts_as(other, number, verdict)
-  }
-
-  prove every other: Text {
-    if (old db).can_lose_approval(other) { db.can_lose_approval(other) }
-  }
-
-  db.outdate_approvals(
-    tx,
-    outdated,
-    if location == was.location { :retitled } else { :relocated(code) },
-    origin,
-  )
-  details_of(item)
+  item
 }
 
 // Someone who is named twice still counts as one reviewer.
 pub fn set_qualified(db: State, edit item: Item, ids: [Text]) {
   claim if succeeds {
     item == Item { ..old item, qualified: item.qualified } and item.qualified.all_distinct(id => id)
+  }
+
+  claim if succeeds {
+    every id: Text { item.qualified.has(id) == ids.has(id) }
   }
 
   claim if succeeds {

@@ -52,6 +52,20 @@ pub fn State.outdated_by_edit(
 }
 
 pub fn State.outdate_approvals(edit self, tx: Tx, codes: [Text], why: Lapse, origin: Origin) {
+  claim if every code in codes { (old self).items.row(code)?.is_retired == false } {
+    only_lists_and_edits(tx, old self, self)
+  }
+
+  claim has_new_rounds(old self, self, codes)
+  claim if (old self).is_valid() { @is_valid() }
+  claim if (old self).is_valid() {
+    every code: Text, number: Int, verdict: Verdict {
+      @counts_as(code, number, verdict)
+        == ((old self).counts_as(code, number, verdict)
+          and not (verdict is :approved and codes.has(code)))
+    }
+  }
+
   @begin_rounds(codes)
   @log_each(tx, codes, :outdated(why), origin)
 }

@@ -57,11 +57,17 @@ fn new_sources_are_in_use(before: State, after: State) -> Bool {
 
 // If one change lists both items, its entries in the history say which came first.
 fn is_listed_first(source: Str, code: Str, before: State, after: State) -> Bool {
+  claim result == is_logged_first(source, code, before, after)
+
   later = new_entries(code, before, after)
   new_entries(source, before, after).any(first => later.all(key => first.1 < key.1))
 }
 
 fn new_entries(code: Str, before: State, after: State) -> List<(Text, Int)> {
+  claim every key: (Text, Int) {
+    result.has(key) == (key.0 == code and is_new_entry(key, before, after))
+  }
+
   after.history.all().under(code).keys().filter(key => not before.history.has(key))
 }
 

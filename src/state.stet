@@ -1,6 +1,7 @@
 // What the server saves. The tables are private to this module and its parts, so every other
 // module gets its rows from access.stet, and every change has to pass rules.stet.
 part access
+part batches
 part harms
 part independence
 part invariants
