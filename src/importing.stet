@@ -2,11 +2,11 @@
 import calls { Seen }
 import codec
 import server/backend { Staff, Tx, User }
-import ./listing { has_details, is_listed_as, keeps_details }
-import ./planning { Addition, Plan, Update }
-import ./previewing { Preview }
-import ./spreadsheet { Sheet }
-import ./state { State, is_redescribed }
+import ./applying
+import ./planning
+import ./previewing { Preview, shows_change }
+import ./spreadsheet { Column, Sheet }
+import ./state { State }
 
 // `file` has the file's bytes in base64, since a query can't take an upload.
 export query preview(lead: Staff, db: State, file: Text) -> Preview {
@@ -16,6 +16,12 @@ export query preview(lead: Staff, db: State, file: Text) -> Preview {
 
 // The file is planned again within the change, so what's saved is what the preview would show now.
 export mutation confirm(lead: Staff, edit db: State, edit tx: Tx, file: Text, seen: Seen<Preview>) {
+  claim if succeeds { state.only_lists_and_edits(old tx, old db, db) }
+  claim if succeeds { seen.value.problems.is_empty() }
+  claim if succeeds { lists_as_shown(seen.value, old db, db) }
+  claim if succeeds { edits_as_shown(seen.value, old db, db) }
+  claim if succeeds and (old db).is_valid() { outdates_as_shown(seen.value, old db, db) }
+
   (user, sheet) = (User.of_staff(lead), sheet_in(file))
   plan = planning.plan_for(db, user, sheet)
   seen.check_unchanged(
@@ -27,93 +33,51 @@ export mutation confirm(lead: Staff, edit db: State, edit tx: Tx, file: Text, se
     fail calls.invalid("Nothing was saved, since the file has errors.")
   }
 
-  carry_out(edit db, tx, user, plan)
-}
-
-// These are the forms' own steps, one item at a time.
-fn carry_out(edit db: State, tx: Tx, user: User, plan: Plan) {
-  claim if succeeds { state.only_lists_and_edits(tx, old db, db) }
-  claim if succeeds { state.rounds_follow_edits(old db, db) }
-  claim if succeeds and (old db).is_valid() { db.is_valid() }
-  claim if succeeds and (old db).is_valid() { state.verdicts_follow_edits(old db, db) }
-
-  spec start = db
-  edit_each(edit db, tx, user, plan.updates)
-  spec edited = db
-  list_each(edit db, tx, user, plan.additions)
-  proof state.batches_add_up(tx, start, edited, db)
-}
-
-fn edit_each(edit db: State, tx: Tx, user: User, updates: Map<Text, Update>) {
-  claim if succeeds { state.only_lists_and_edits(tx, old db, db) }
-  claim if succeeds { state.rounds_follow_edits(old db, db) }
-  claim if succeeds and (old db).is_valid() { db.is_valid() }
-  claim if succeeds and (old db).is_valid() { state.verdicts_follow_edits(old db, db) }
-  claim if succeeds {
-    every code: Text {
-      match updates.get(code) {
-        some(update) => (old db).listed(code) is not none and has_details(db, code, update.details)
-        none => keeps_details(code, old db, db)
-      }
-    }
-  }
-
-  spec start = db
-  for code, update in updates {
-    invariant state.only_lists_and_edits(tx, start, db)
-    invariant state.rounds_follow_edits(start, db)
-    invariant if start.is_valid() { db.is_valid() }
-    invariant if start.is_valid() { state.verdicts_follow_edits(start, db) }
-    invariant every other: Text {
-      if updates.get(other) is some(done) and not _rest.has(other) {
-        start.listed(other) is not none and has_details(db, other, done.details)
-      } else {
-        keeps_details(other, start, db)
-      }
-    }
-
-    spec before = db
-    _ = listing.edit_item(edit db, tx, user, code, update.details, :by_import)
-    proof state.batches_add_up(tx, start, before, db)
-
-    // No item is edited twice, so no edit undoes another.
-    prove every other: Text {
-      is_redescribed(other, start, db)
-        == (is_redescribed(other, start, before) or is_redescribed(other, before, db))
-    }
-  }
-}
-
-fn list_each(edit db: State, tx: Tx, user: User, additions: [Addition]) {
-  claim if succeeds { state.only_lists_and_edits(tx, old db, db) }
-  claim if succeeds and (old db).is_valid() { db.is_valid() }
-  claim if succeeds { has_only_gained(additions, old db, db) }
-
-  spec start = db
-  for at, addition in additions {
-    invariant state.only_lists_and_edits(tx, start, db)
-    invariant if start.is_valid() { db.is_valid() }
-    invariant has_only_gained(additions[..at], start, db)
-
-    spec before = db
-    _ = listing.list_item(edit db, tx, user, addition.new, :by_import)
-    proof state.batches_add_up(tx, start, before, db)
-  }
-}
-
-spec fn has_only_gained(additions: [Addition], before: State, after: State) -> Bool {
-  (every addition in additions {
-    before.listed(addition.new.code.upper_ascii()) is none
-      and is_listed_as(after, addition.new.code.upper_ascii(), addition.new)
-  })
-    and every code: Text {
-      after.listed(code) == before.listed(code)
-        or any addition in additions { addition.new.code.upper_ascii() == code }
-    }
+  applying.apply(edit db, tx, user, plan)
 }
 
 fn sheet_in(file: Str) -> Sheet {
   spreadsheet.read_sheet(
     codec.from_base64(file) else fail calls.invalid("That file can't be read.")
   )
+}
+
+// ## What it means to save what was shown
+
+// The items that are new are just those that the preview had, and are as it showed them.
+spec fn lists_as_shown(shown: Preview, before: State, after: State) -> Bool {
+  (every row in shown.new {
+    before.listed(row.code.upper_ascii()) is none
+      and after.listed(row.code.upper_ascii()) is some(item)
+      and item.kind.label == row.kind
+      and item.title == row.title
+      and item.location == row.location
+      and (item.source else "") == row.source.upper_ascii()
+  })
+    and every code: Text {
+      if before.listed(code) is none and after.listed(code) is not none {
+        any row in shown.new { row.code.upper_ascii() == code }
+      }
+    }
+}
+
+// A title or a location changes just as the preview showed, and who is qualified only where it did.
+spec fn edits_as_shown(shown: Preview, before: State, after: State) -> Bool {
+  every code: Text {
+    if before.listed(code) is some(was) {
+      after.listed(code) is some(now)
+        and shows_change(shown.changes, code, :title, was.title, now.title)
+        and shows_change(shown.changes, code, :location, was.location, now.location)
+        and ((every id: Text { now.qualified.has(id) == was.qualified.has(id) })
+          or any it in shown.changes { it.code == code and it.column == Column.qualified.label })
+    }
+  }
+}
+
+// The items that lose their approvals are just those that the preview named.
+spec fn outdates_as_shown(shown: Preview, before: State, after: State) -> Bool {
+  every code: Text {
+    (before.can_lose_approval(code) and not after.can_lose_approval(code))
+      == any loss in shown.losses { loss.code == code }
+  }
 }
