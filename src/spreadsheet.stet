@@ -26,9 +26,11 @@ pub type Row { pub number: Int, cells: Map<Column, Text> }
 // `ignored` has the names of the other columns.
 pub data Sheet { rows: List<Row> = [], ignored: List<Text> = [], problems: List<Problem> = [] }
 
-// This is "" for a blank cell or a missing column.
+// This is "" for a blank cell or a missing column. A form's field can't hold a line break, so
+// that becomes a space.
 pub fn Row.value(self, column: Column) -> Text {
-  unmarked((@cells.get(column) else "").trim_start())
+  text = unmarked((@cells.get(column) else "").trim_start())
+  text.replace("\r\n", " ").replace("\r", " ").replace("\n", " ")
 }
 
 // The different names in a cell, which has commas between them.

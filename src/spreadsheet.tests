@@ -33,7 +33,12 @@ test "a file that isn't UTF-8 is read as Windows-1252" {
 
 test "rows are numbered as a spreadsheet shows them, and blank ones are skipped" {
   expect values("\n;\nItem;Title\nA;\"Two\nlines\"\n\n ; \nB\nC;5\" pipe")
-    == ["4 A||Two\nlines|||", "7 B|||||", "8 C||5\" pipe|||"]
+    == ["4 A||Two lines|||", "7 B|||||", "8 C||5\" pipe|||"]
+}
+
+test "a line break in a cell becomes a space, as it does in a form's field" {
+  [row] = read_sheet("Item;Title\nA;\"Two{each("\n", "\r\n", "\r")}lines\"").rows else never
+  expect row.value(:title) == "Two lines" and row.leaves(:title, "Two lines")
 }
 
 test "other columns are ignored, and those with a name or a value are listed" {
