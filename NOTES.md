@@ -1,7 +1,8 @@
 # Notes
 
 ## Open questions
-None.
+- **Should a lead be able to qualify someone as they reinstate an item?** A retired item doesn't hold on to its last reviewer, who may leave or sign on to its source. Reinstating it is then refused (rule 5), and a retired item's reviewers can't be changed. So if all of them are barred, it stays retired for good, as does whatever derives from it. If one is only disabled, a lead can enable them for long enough to reinstate it and qualify another.
+- **Should an item that was Verified come back Verified?** The ticket only says that its verdicts stay on record. It comes back Awaiting review (rule 13), even if it was retired by mistake a minute earlier.
 
 ## Rules that always hold
 An item's *source* is the one that it directly derives from, and it has one at most. Someone is *independent* for an item if they're qualified for it, can sign in, and have signed on to neither it nor its source.
@@ -10,20 +11,22 @@ An item's *source* is the one that it directly derives from, and it has one at m
 2. Signing on is permanent. Nobody can take it back, not even an admin.
 3. Signing on voids that person's verdicts on the item and on those derived directly from it. A void verdict stays on record, and never counts again.
 4. Signing on is refused if the item, or one derived directly from it, would have nobody independent, even when two people try at once.
-5. No item is listed, or has its qualified reviewers changed, so that nobody is independent for it.
+5. No item is listed or reinstated, or has its qualified reviewers changed, so that nobody is independent for it.
 6. Nobody signs on or records a verdict in someone else's name.
 7. A bar can't be lifted: once someone is barred from an item, nothing that anyone does lets them review it. So while an item is listed, its identifier, kind and source never change, and it's never removed once anyone has signed on to its source. The lead is told why, and can retire it instead.
 8. An item that anyone has signed on to, reviewed or derived another from is never removed.
 9. Only a contributor issues a revision of an item.
 10. Verdicts and the history are never edited or removed, and every change to an item is in the history.
-11. Only a quality lead or an admin lists, edits, retires or removes an item, or says who's qualified for it.
+11. Only a quality lead or an admin lists, edits, retires, reinstates or removes an item, or says who's qualified for it.
 12. Only people who were invited see the register. Each of them sees all of it, but only leads and admins see email addresses.
 13. Nothing but a newly recorded approval ever turns an item Verified.
 14. No approval counts for a title or a location that the item was given after it.
 15. An account that ADMIN_EMAIL added is never newly qualified for an item, and never signs on to one.
 16. An import saves exactly what its preview showed, or nothing.
-17. An import does nothing that the lead couldn't have done by hand, one item at a time. It never signs anyone on, records a verdict, or retires or removes an item.
+17. An import does nothing that the lead couldn't have done by hand, one item at a time. It never signs anyone on, records a verdict, or retires, reinstates or removes an item.
 18. Importing a fresh, unedited download changes nothing.
+19. No item in use derives from a retired one, even when two people act at once.
+20. Reinstating an item changes no other item.
 
 ## Other rules
 - Engineers, quality leads and admins can all sign on, and review what they're qualified for. Leads also invite and disable engineers. Admins also give roles.
@@ -39,11 +42,14 @@ An item's *source* is the one that it directly derives from, and it has one at m
 - If a sign-on voids a request for changes that counted on an item in use, the approvals already on that item go out of date. Other people's requests still count, and a new approval from anyone independent can verify it again. Any other sign-on leaves other people's verdicts alone.
 - Any change to an item's title or location makes the approvals on it out of date, and a change of location does the same to the items in use that derive directly from it. Requests for changes still count, changing the text back restores nothing, and revision numbers stay as they are. A verdict that was begun before such an edit is refused, even if the edit has been undone.
 - Before such an edit is saved, the lead is shown each item that would lose an approval that counts. If another has been approved meanwhile, the lead has to confirm again.
-- When an item loses an approval by a sign-on or an edit, its history says why.
+- When an item loses an approval by a sign-on, an edit or being reinstated, its history says why.
 - Changing who is qualified affects no verdict. One still counts after its reviewer is disabled or taken off the qualified list, since they were independent when they gave it. So a leaver's request for changes holds until a revision of the item or its source answers it, however many others approve.
 - Listing an item isn't contributing to it, since the register never holds its wording. A lead who helps write one signs on like anyone else.
 - An item can be reviewed before anyone has signed on to it, as when a supplier wrote it.
-- Retiring an item is final, and waits until those derived from it are retired. It keeps its record, needs no reviewer, takes no more changes, and is left out of the totals.
+- Retiring an item waits until those derived from it are retired. Until it's reinstated, it keeps its record, needs no reviewer, takes no more changes, and is left out of the totals.
+- A reinstated item is in use like any other, with the identifier, details, revision and contributors that it had. Those derived from it stay retired until each is reinstated.
+- Reinstating an item makes the approvals on it out of date, and its dialog says so. A request for changes that counted still does.
+- Reinstating is refused, with the reason, if the item is already in use, if its source is retired, or if nobody would be independent for it.
 - The history gives each item as it was listed, with its kind, source and location. Entries from the first release have only its title and who was qualified.
 - Identifiers are saved in capitals, so `hlr-1` and `HLR-1` are the same item.
 - Nobody is given a name that someone already has, since verdicts and the history show only names. Case, spacing, punctuation and invisible characters make no difference, but accents do. An admin who is added by ADMIN_EMAIL is called Admin, or if that's taken, Admin 2 and so on.
