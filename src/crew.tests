@@ -113,9 +113,17 @@ pub fn Actor.remove(self, code: Str) {
   @client.send(Server.retiring.remove(Seen.of(@file(code).subject)))
 }
 
-pub fn Actor.retire(self, code: Str) {
-  @client.send(Server.retiring.retire(Seen.of(@file(code).subject)))
+pub fn Actor.retiring(self, code: Str) -> ExportCall<()> {
+  Server.retiring.retire(Seen.of(@file(code).subject))
 }
+
+pub fn Actor.retire(self, code: Str) { @client.send(@retiring(code)) }
+
+pub fn Actor.reinstating(self, code: Str) -> ExportCall<()> {
+  Server.retiring.reinstate(Seen.of(@file(code).subject))
+}
+
+pub fn Actor.reinstate(self, code: Str) { @client.send(@reinstating(code)) }
 
 pub fn Actor.disable(self, other: Actor) {
   shown = @client.send(Server.people.list()).first_where(person => person.id == other.id)

@@ -47,6 +47,7 @@ table verb_for(action: Action) -> Str {
   :relocated(_)                  => "changed the location of"
   :requalified(_)                => "changed who is qualified for"
   :retired                       => "retired"
+  :reinstated                    => "reinstated"
   :removed                       => "removed"
   :signed_on                     => "signed on to"
   :revised(_, _)                 => "revised"
@@ -68,6 +69,7 @@ fn detail_of(db: State, user: User, action: Action) -> Text {
       "They signed on to {code}, which voided their request for changes."
     :outdated(:retitled) => "Its title changed."
     :outdated(:relocated(code)) => "The location of {code} changed."
+    :outdated(:reinstated) => "It was reinstated, so it has to be reviewed again."
     else => ""
   }
 }

@@ -6,7 +6,7 @@ pub spec fn State.can_lose_approval(self, code: Text) -> Bool {
   @items.row(code)?.is_retired == false and @has_counting(code, :approved)
 }
 
-fn State.has_approval_to_lose(self, code: Text) -> Bool {
+pub fn State.has_approval_to_lose(self, code: Text) -> Bool {
   claim result == @can_lose_approval(code)
 
   @items.get(code)?.is_retired == false and not @counted(code, :approved).is_empty()

@@ -76,7 +76,7 @@ pub data Review {
 }
 
 // Why an item's approvals went out of date.
-pub type Lapse = objection_voided(signed_on_to: Text) | retitled | relocated(code: Text)
+pub type Lapse = objection_voided(signed_on_to: Text) | retitled | relocated(code: Text) | reinstated
 
 pub type Action =
   | listed_as(Item)
@@ -91,6 +91,7 @@ pub type Action =
   | reviewed(Verdict)
   | voided(cause: Text)  // The code of the item that they signed on to.
   | outdated(Lapse)
+  | reinstated
 
 pub type Origin = by_hand | by_import
 

@@ -1,5 +1,6 @@
 // Taking an item out of use. One that was listed by mistake is removed, which frees its identifier.
-// One that has been used, or that someone is barred from, is retired, and keeps its record.
+// One that has been used, or that someone is barred from, is retired. It keeps its record, and can
+// be reinstated.
 import calls { Seen }
 import server/backend { Staff, Tx, User }
 import ./reviews { Subject }
@@ -34,4 +35,29 @@ export mutation retire(lead: Staff, edit db: State, edit tx: Tx, seen: Seen<Subj
   item.is_retired = true
   db.put_item(code, item)
   db.log(tx, code, :retired)
+}
+
+export mutation reinstate(lead: Staff, edit db: State, edit tx: Tx, seen: Seen<Subject>) {
+  (user, code) = (User.of_staff(lead), seen.value.code)
+  var item = db.item(user, code)
+  if not item.is_retired { fail calls.invalid("{code} is already in use.") }
+  seen.check_unchanged(reviews.subject(db, user, code))
+  if item.source is some(source) and db.item(user, source).is_retired {
+    fail calls.invalid("Reinstate {source} first, since {code} derives from it.")
+  }
+
+  // While it was retired, nothing stopped its last reviewer from signing on to its source.
+  if not db.has_reviewer(item) {
+    fail calls.invalid(
+      "{code} can't be reinstated, since nobody would be left to review it. Everyone who is qualified for it is disabled, or has helped write it or its source."
+    )
+  }
+
+  item.is_retired = false
+  db.put_item(code, item)
+  db.log(tx, code, :reinstated)
+
+  // Only a new approval verifies an item. Its old ones may also have outlasted a move of its
+  // source, or a request for changes that was voided, since neither touches a retired item.
+  if db.has_approval_to_lose(code) { db.outdate_approvals(tx, [code], :reinstated, :by_hand) }
 }

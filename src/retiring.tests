@@ -1,7 +1,13 @@
+import tasks
 import test_tabs { css, wait }
-import server/scenarios
-import ./crew { crew }
+import server/scenarios { kill, start }
+import ./crew { Actor, built_in_admin, crew }
+import ./desk
+import ./history
 import ./main { play }
+import ./matrix
+import ./register
+import ./people
 
 with scenarios
 
@@ -95,5 +101,217 @@ test "a retired item takes no more changes, and stops holding its last reviewer"
     expect lea.qualify("TC-1", [anne]) fails e and e.message == refusal
     expect lea.list("TC-2", [anne], source: "TC-1") fails e and e.message == refusal
     bruno.sign_on("HLR-1")
+  })
+}
+
+// ## Reinstating
+
+// TC-1 derives from HLR-1, and that from SYS-1. Only SYS-1 is still in use, and it's verified.
+fn with_two_retired() -> (Actor, Actor, Actor, Actor) {
+  (lea, anne, bruno, chloe) = crew()
+  lea.list("SYS-1", [anne, bruno, chloe])
+  lea.list("HLR-1", [anne, bruno, chloe], source: "SYS-1", location: "SRD 4.2")
+  lea.list("TC-1", [anne, bruno, chloe], source: "HLR-1")
+  anne.sign_on("HLR-1")
+  anne.revise("HLR-1")
+  bruno.approve("SYS-1")
+  for code in ["TC-1", "HLR-1"] { lea.retire(code) }
+  (lea, anne, bruno, chloe)
+}
+
+fn statuses(lead: Actor) -> List<Text> {
+  lead.client.send(Server.register.list()).map(it => Text("{it.code} {it.status.label}"))
+}
+
+// The whole register's history, newest first.
+fn entries(lead: Actor) -> List<Text> {
+  lead.client.send(Server.history.recent(none)).entries
+    .map(entry => Text("{entry.actor} {entry.verb} {entry.code}"))
+}
+
+test "a reinstated item is back as it was, and no other changes, even after a restart"
+    with test_tabs {
+  play(() => {
+    (lea, _, bruno, chloe) = with_two_retired()
+    before = entries(lea)
+    wait(1h)
+    asked_at = Clock.now()
+    lea.reinstate("HLR-1")
+    if each(false, true) {
+      kill()
+      start([])
+    }
+
+    file = lea.file("HLR-1")
+    expect file.subject.baseline.revision == 2 and file.details.location == "SRD 4.2"
+    expect file.summary.contributors == ["Anne"] and file.summary.independent == ["Bruno", "Chloé"]
+    expect statuses(lea) == ["HLR-1 Awaiting review", "SYS-1 Verified", "TC-1 Retired"]
+    expect lea.client.send(Server.matrix.get()).rows.map(row => row.code) == ["HLR-1", "SYS-1"]
+    for reviewer in [bruno, chloe] {
+      expect reviewer.client.send(Server.desk.mine()).to_review.map(it => it.code) == ["HLR-1"]
+    }
+
+    expect lea.open("/").texts(css(".stats dd"))[0] == "1 of 2"
+    expect entries(lea) == [Text("Léa reinstated HLR-1")] + before
+    expect file.history[..2].map(entry => entry.verb) == ["reinstated", "retired"]
+    expect asked_at <= file.history[0].at < asked_at + 1m
+  })
+}
+
+test "an item's source has to be reinstated first" {
+  play(() => {
+    (lea, _, _, chloe) = with_two_retired()
+    before = entries(lea)
+    expect lea.reinstate("TC-1") fails e
+      and e.message == "Reinstate HLR-1 first, since TC-1 derives from it."
+    expect entries(lea) == before and lea.summary("TC-1").status is :retired
+
+    for code in ["HLR-1", "TC-1"] { lea.reinstate(code) }
+    expect lea.summary("TC-1").independent == ["Bruno", "Chloé"]
+    chloe.approve("TC-1")
+    expect lea.summary("TC-1").status is :verified
+  })
+}
+
+test "an admin can reinstate an item, an engineer can't, and nobody can if it's in use" {
+  play(() => {
+    (lea, anne, _, _) = with_two_retired()
+    (before, late) = (entries(lea), lea.reinstating("HLR-1"))
+    expect anne.reinstate("HLR-1") fails e and e.kind is :forbidden
+    built_in_admin().reinstate("HLR-1")
+    expect lea.client.send(late) fails e and e.message == "HLR-1 is already in use."
+    expect entries(lea) == [Text("Admin reinstated HLR-1")] + before
+  })
+}
+
+test "an item isn't reinstated if it has changed since the lead saw it" {
+  play(() => {
+    (lea, _, _, _) = with_two_retired()
+    (admin, late) = (built_in_admin(), lea.reinstating("HLR-1"))
+    admin.reinstate("HLR-1")
+    admin.describe("HLR-1", title: "Spin")
+    admin.retire("HLR-1")
+    expect lea.client.send(late) fails e and e.code == "changed_elsewhere"
+    expect lea.summary("HLR-1").status is :retired
+  })
+}
+
+test "a request for changes still needs its answer, however often the item is reinstated" {
+  play(() => {
+    (lea, anne, bruno, chloe) = with_two_retired()
+    lea.reinstate("HLR-1")
+    bruno.object("HLR-1", "No tolerance is given")
+    lea.retire("HLR-1")
+    lea.reinstate("HLR-1")
+    file = lea.file("HLR-1")
+    expect file.summary.status is :changes_requested
+    expect file.reviews.map(it => Text("{it.reviewer}: {it.comment}, {it.force.label}"))
+      == ["Bruno: No tolerance is given, Counts"]
+    expect file.history[..5].map(entry => entry.verb)
+      == ["reinstated", "retired", "requested changes to", "reinstated", "retired"]
+
+    anne.revise("HLR-1")
+    chloe.approve("HLR-1")
+    expect lea.summary("HLR-1").status is :verified
+    expect lea.file("HLR-1").subject.baseline.revision == 3
+  })
+}
+
+test "of reinstating an item and retiring its source at once, exactly one succeeds" {
+  play(() => {
+    (lea, admin) = (with_two_retired().0, built_in_admin())
+    lea.reinstate("HLR-1")
+    (actors, requests) = ([lea, admin], [lea.reinstating("TC-1"), admin.retiring("HLR-1")])
+    first = each(0, 1)
+    simulate(only: [], () => {
+      replies = tasks.map_index(2, i => actors[i ^ first].client.post_call(requests[i ^ first]))
+      expect replies.map(reply => Int(reply.status())).sorted() == [200, 400]
+      both = if replies[first].status() == 200 { "Awaiting review" } else { "Retired" }
+      expect statuses(lea) == [Text("HLR-1 {both}"), "SYS-1 Verified", "TC-1 {both}"]
+    })
+  })
+}
+
+test "an import never reinstates an item, but can change one that has been" {
+  play(() => {
+    lea = with_two_retired().0
+    file = "Item;Title;Status\nHLR-1;Shake the stick;Awaiting review"
+    expect lea.preview(file).problems.map(it => Text("{it.row}: {it.reason}"))
+      == ["2: It has been retired, so it can't be changed."]
+    lea.import_file("Item;Status\nHLR-1;Awaiting review")
+    expect lea.summary("HLR-1").status is :retired
+
+    lea.reinstate("HLR-1")
+    expect lea.preview(file).changed == 1
+    lea.import_file(file)
+    sheet = lea.download()
+    cells =
+      sheet.lines()[1..].map(line => line.replace("\"", "").split(';').list().map(it => Text(it)))
+    expect cells.map(row => Text("{row[0]}, {row[2]}, {row[8]}")) == [
+      "HLR-1, Shake the stick, Awaiting review",
+      "SYS-1, Stall warning, Verified",
+      "TC-1, Stall warning, Retired",
+    ]
+
+    expect lea.preview(sheet).unchanged == 3
+  })
+}
+
+type WhileRetired = nothing | source_moved | objection_stands | objection_voided
+
+test "a reinstated item needs a new approval, and its history says why" {
+  play(() => {
+    (lea, _, bruno, chloe) = with_two_retired()
+    meanwhile = WhileRetired.all[each(0..WhileRetired.all.size)]
+    lea.reinstate("HLR-1")
+    chloe.approve("HLR-1")
+    if meanwhile is :objection_stands | :objection_voided { bruno.object("HLR-1") }
+    lea.retire("HLR-1")
+    if meanwhile is :source_moved { lea.describe("SYS-1", location: "SSS 2") }
+    if meanwhile is :objection_voided { bruno.sign_on("SYS-1") }
+
+    lea.reinstate("HLR-1")
+    (file, is_disputed) = (lea.file("HLR-1"), meanwhile is :objection_stands)
+    expect file.summary.status == if is_disputed { :changes_requested } else { :awaiting_review }
+    expect file.reviews.last() is some(it) and it.verdict is :approved and it.force is :out_of_date
+    expect entries(lea)[..2]
+      == [Text("Léa outdated the approvals on HLR-1"), "Léa reinstated HLR-1"]
+    expect file.history[0].detail == "It was reinstated, so it has to be reviewed again."
+
+    chloe.approve("HLR-1")
+    expect lea.summary("HLR-1").status == if is_disputed { :changes_requested } else { :verified }
+  })
+}
+
+test "an item isn't reinstated while nobody could review it" {
+  play(() => {
+    (lea, _, bruno, chloe) = with_two_retired()
+    bruno.sign_on("SYS-1")
+    has_left = each(true, false)
+    if has_left { lea.disable(chloe) } else { chloe.sign_on("SYS-1") }
+    before = entries(lea)
+    expect lea.reinstate("HLR-1") fails e
+      and e.message.starts_with("HLR-1 can't be reinstated, since nobody would be left to review")
+    expect entries(lea) == before and lea.summary("HLR-1").status is :retired
+
+    if not has_left { return }
+    lea.client.send(Server.people.enable(chloe.id))
+    lea.reinstate("HLR-1")
+    expect lea.summary("HLR-1").cover is :one
+  })
+}
+
+test "of reinstating an item and its last reviewer signing on to its source, exactly one succeeds" {
+  play(() => {
+    (lea, _, bruno, chloe) = with_two_retired()
+    bruno.sign_on("SYS-1")
+    (actors, requests) = ([lea, chloe], [lea.reinstating("HLR-1"), chloe.signing_on("SYS-1")])
+    first = each(0, 1)
+    simulate(only: [], () => {
+      replies = tasks.map_index(2, i => actors[i ^ first].client.post_call(requests[i ^ first]))
+      expect replies.map(reply => Int(reply.status())).sorted() == [200, 400]
+      is_reinstated = replies[first].status() == 200
+      expect lea.summary("HLR-1").cover == if is_reinstated { :one } else { :not_needed }
+    })
   })
 }

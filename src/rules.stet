@@ -78,6 +78,18 @@ fn derived_items_retire_first(before: State, after: State) -> Bool {
   })
 }
 
+fn sources_are_reinstated_first(before: State, after: State) -> Bool {
+  after.items.all_changes(before.items, (_, old_item, new_item) => {
+    (some(was), some(now)) = (old_item, new_item) else return true
+    not is_reinstatement(was, now) or after.source_of(now)?.is_retired != true
+  })
+}
+
+// It's back in use as it was, except that its approvals may have gone out of date.
+fn is_reinstatement(was: Item, now: Item) -> Bool {
+  was.is_retired and now == Item { ..was, is_retired: false, round: now.round }
+}
+
 fn only_qualifies_active(before: State, after: State) -> Bool {
   after.items.all_changes(before.items, (_, old_item, new_item) => {
     now = new_item else return true
@@ -101,11 +113,11 @@ fn built_in_takes_no_part(before: State, after: State) -> Bool {
 }
 
 fn records_are_kept(before: State, after: State) -> Bool {
-  after.items.all_old_rows(before.items, item => not item.is_retired)
-    and after.items.all_changes(
-      before.items,
-      (code, _, new_item) => new_item is not none or before.is_unused(code),
-    )
+  after.items.all_changes(before.items, (code, old_item, new_item) => {
+    now = new_item else return before.is_unused(code)
+    was = old_item else return true
+    not was.is_retired or is_reinstatement(was, now)
+  })
 }
 
 // ## Signing on
@@ -138,10 +150,11 @@ fn only_signs_on(user_id: Str, before: State, after: State) -> Bool {
 fn items_keep_a_reviewer(before: State, after: State) -> Bool {
   after.items.all_changes(before.items, (_, old_item, new_item) => {
     now = new_item else return true
-    has_same_people = old_item is some(was)
+    is_unaffected = old_item is some(was)
+      and not is_reinstatement(was, now)
       and now.qualified == was.qualified
       and now.contributors == was.contributors
-    has_same_people or after.has_reviewer(now)
+    is_unaffected or after.has_reviewer(now)
   })
 }
 
@@ -192,7 +205,8 @@ fn only_outdates_with_cause(user_id: Str, before: State, after: State) -> Bool {
     is_edited = now.title != was.title
       or now.location != was.location
       or after.source_of(now)?.location != before.source_of(was)?.location
-    now.round == was.round or (now.round > was.round and (has_signed_on or is_edited))
+    has_cause = has_signed_on or is_edited or is_reinstatement(was, now)
+    now.round == was.round or (now.round > was.round and has_cause)
   })
 }
 

@@ -106,6 +106,12 @@ pub State is saved_state.Stored {
     )
     proved require kept_retirements
 
+    kept_reinstatements = tx.keeps_rule(
+      "an item is reinstated only after its source",
+      sources_are_reinstated_first(before, after),
+    )
+    proved require kept_reinstatements
+
     kept_contributors = tx.keeps_rule("signing on is permanent", contributors_stay(before, after))
     proved require kept_contributors
 
@@ -180,13 +186,13 @@ pub State is saved_state.Stored {
     proved require kept_revisions
 
     kept_approvals = tx.keeps_rule(
-      "approvals go out of date only by signing on or an edit",
+      "approvals go out of date only by signing on, an edit or reinstating",
       only_outdates_with_cause(tx.user_id, before, after),
     )
     proved require kept_approvals
 
     kept_items = tx.keeps_rule(
-      "a used item isn't removed, and a retired one isn't changed",
+      "a used item isn't removed, and a retired one is only reinstated",
       records_are_kept(before, after),
     )
     proved require kept_items

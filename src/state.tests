@@ -37,12 +37,15 @@ fn approval_by(reviewer_id: Str, revision: Int = 1, source_revision: Int? = 1) -
 }
 
 // Returns the name of the first rule that the edit breaks, or "" if it's allowed.
-fn broken_by_unlogged(user_id: Str, role: Role, make_edit: fn(edit State)) -> Text {
-  before = sample_state()
+fn broken_from(before: State, user_id: Str, role: Role, make_edit: fn(edit State)) -> Text {
   var after = copy before, tx = saved_state.fake_tx(user_id, Moment.epoch(), role.rank())
   make_edit(edit after)
   saved_state.run_rules(before, after, edit tx)
   if tx.broken_rule is some(rule) { "{rule.text()}" } else { "" }
+}
+
+fn broken_by_unlogged(user_id: Str, role: Role, make_edit: fn(edit State)) -> Text {
+  broken_from(sample_state(), user_id, role, make_edit)
 }
 
 // The same, for an edit that's put in each item's history.
@@ -208,6 +211,54 @@ test "an item is retired only after those derived from it" {
     == "an item is retired only after those derived from it"
 }
 
+fn with_retired(codes: [Str]) -> State {
+  var db = sample_state()
+  for code in codes { retire(edit db, code) }
+  db
+}
+
+// `make_edit` is what else happens to the item.
+fn broken_by_reinstating(before: State, role: Role, code: Str, make_edit: fn(edit Item)) -> Text {
+  broken_from(before, "di", role, db => {
+    log_as(edit db, "di", code)
+    _ = db.items.update(code, item => {
+      item.is_retired = false
+      make_edit(edit item)
+    })
+  })
+}
+
+test "only a lead or an admin reinstates an item" {
+  before = with_retired(["TEST"])
+  expect broken_by_reinstating(before, each(:lead, :admin), "TEST", _ => {}) == ""
+  expect broken_by_reinstating(before, :engineer, "TEST", _ => {})
+    == "only a lead changes what's listed"
+}
+
+test "an item is reinstated only after its source" {
+  before = with_retired(["TEST", "REQ"])
+  expect broken_by_reinstating(before, :lead, "REQ", _ => {}) == ""
+  expect broken_by_reinstating(before, :lead, "TEST", _ => {})
+    == "an item is reinstated only after its source"
+}
+
+test "an item isn't reinstated with nobody to review it" {
+  var before = with_retired(["TEST"])
+  if each(true, false) { before.set_disabled("cy", true) } else { _ = before.sign_on("cy", "REQ") }
+  expect broken_by_reinstating(before, :lead, "TEST", _ => {})
+    == "an item keeps an independent reviewer"
+}
+
+test "an item is reinstated as it was, but for a new round" {
+  rule = "a used item isn't removed, and a retired one is only reinstated"
+  before = with_retired(["TEST"])
+  expect broken_by_reinstating(before, :lead, "TEST", item => { item.round = 1 }) == ""
+  expect broken_by_reinstating(before, :lead, "TEST", item => { item.round = -1 })
+    == "approvals go out of date only by signing on, an edit or reinstating"
+  expect broken_by_reinstating(before, :lead, "TEST", item => { item.title = "Other" }) == rule
+  expect broken_by_reinstating(before, :lead, "TEST", item => item.qualified.push("bo")) == rule
+}
+
 test "only someone who can sign in is newly qualified" {
   expect broken_by_item_edit("lea", :lead, "TEST", item => item.qualified.push("di")) == ""
   id: Text = each("gone", "invited", "stranger")
@@ -308,8 +359,8 @@ test "a verdict is in the current round" {
     == "a verdict is about the current revisions"
 }
 
-test "approvals go out of date only by signing on or an edit" {
-  rule = "approvals go out of date only by signing on or an edit"
+test "approvals go out of date only by signing on, an edit or reinstating" {
+  rule = "approvals go out of date only by signing on, an edit or reinstating"
   code = each("REQ", "TEST")
   for round in [-1, 1] {
     expect broken_by("di", :engineer, db => {
@@ -382,7 +433,7 @@ test "only a contributor issues a new revision" {
   expect broken_by_item_edit("lea", :admin, "REQ", item => { item.revision = 2 }) == rule
 }
 
-test "a used item isn't removed, and a retired one isn't changed" {
+test "a used item isn't removed, and a retired one is only reinstated" {
   var before = sample_state()
   unused = before.items.get("TEST") else never
   use = each("none", "verdict", "derived item", "retirement")
