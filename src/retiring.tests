@@ -1,5 +1,5 @@
 import tasks
-import test_tabs { css, wait }
+import test_tabs { becomes_true, css, wait }
 import server/scenarios { kill, start }
 import ./crew { Actor, built_in_admin, crew }
 import ./desk
@@ -313,5 +313,61 @@ test "of reinstating an item and its last reviewer signing on to its source, exa
       is_reinstated = replies[first].status() == 200
       expect lea.summary("HLR-1").cover == if is_reinstated { :one } else { :not_needed }
     })
+  })
+}
+
+// ## Reinstating, on an item's screen
+
+test "a lead reinstates an item from its screen, and can retire it again" with test_tabs {
+  play(() => {
+    (lea, anne, _, _) = with_two_retired()
+    expect not anne.open("/items/HLR-1").is_visible("Reinstate")
+    tab = lea.open("/items/HLR-1")
+    tab.click("Reinstate")
+    expect tab.has_text(css("dialog"), "Any approvals that it had will be out of date")
+    tab.click("Cancel")
+    expect lea.summary("HLR-1").status is :retired
+
+    tab.click("Reinstate")
+    tab.set_network(each(:ok, :lost_reply(1)))
+    tab.click("Reinstate it")
+    expect becomes_true(10s, () => tab.texts(css("hgroup .status")) == ["Awaiting review"])
+    expect tab.texts(css(".timeline p"))[..2] == ["Léa reinstated HLR-1", "Léa retired HLR-1"]
+    expect tab.texts(css("#derived .status")) == ["Retired"]
+    expect not tab.is_visible("Reinstate") and tab.is_visible("Sign on to contribute")
+    wait(10s)
+    expect not tab.screen().contains("already in use")
+
+    for button in ["Manage", "Retire"] { tab.click(button) }
+    expect tab.has_text(css("dialog"), "unless it's reinstated.")
+    expect not tab.has_text(css("dialog"), "undone")
+    for button in ["Retire it", "Reinstate", "Reinstate it"] { tab.click(button) }
+    expect entries(lea)[..3]
+      == ["reinstated", "retired", "reinstated"].map(verb => Text("Léa {verb} HLR-1"))
+  })
+}
+
+test "the screen says which source to reinstate first" with test_tabs {
+  play(() => {
+    tab = with_two_retired().0.open("/items/TC-1")
+    for button in ["Reinstate", "Reinstate it"] { tab.click(button) }
+    expect tab.is_visible("Reinstate HLR-1 first, since TC-1 derives from it.")
+    expect tab.texts(css("hgroup .status")) == ["Retired"]
+  })
+}
+
+test "a lead whose dialog was already open is told that the item is in use" with test_tabs {
+  play(() => {
+    (lea, admin) = (with_two_retired().0, built_in_admin())
+    tab = lea.open("/items/HLR-1")
+    tab.click("Reinstate")
+    admin.reinstate("HLR-1")
+    if each(false, true) {
+      expect becomes_true(10s, () => tab.texts(css("hgroup .status")) == ["Awaiting review"])
+    }
+
+    tab.click("Reinstate it")
+    expect tab.is_visible("HLR-1 is already in use.")
+    expect entries(lea)[..2] == ["Admin reinstated HLR-1", "Léa retired HLR-1"]
   })
 }

@@ -9,12 +9,13 @@ import ./history_screen { Timeline }
 import ./labels { StandingBadge, StatusLabel }
 import ./layout { Shell }
 import ./manage_menu { ManageMenu }
+import ./reinstate_dialog { ReinstateDialog }
 import ./revision_dialog { RevisionDialog }
 import ./sign_on_dialog { SignOnDialog }
 import ./trace { Trace }
 import ./verdicts { Verdicts }
 
-type Dialog = sign_on | revision | details
+type Dialog = sign_on | revision | details | reinstatement
 
 view ItemScreen(code: Text) at "/items/{code}" in Shell {
   live file = await Server.items.get(code)
@@ -46,6 +47,10 @@ view ItemScreen(code: Text) at "/items/{code}" in Shell {
           <Icon name={icons.pen_line}/>"Sign on to contribute"
         </button>
       }
+    } else if @is_lead {
+      <button on.click={@opened = :reinstatement}>
+        <Icon name={icons.archive_restore}/>"Reinstate"
+      </button>
     }
   </header>
   <CoverWarning file={@file}/>
@@ -64,6 +69,7 @@ view ItemScreen(code: Text) at "/items/{code}" in Shell {
     some(:sign_on) => <SignOnDialog code={@item.code} on.close={@opened = none}/>
     some(:revision) => <RevisionDialog subject={@file.subject} on.close={@opened = none}/>
     some(:details) => <EditDialog file={@file} active={@active} on.close={@opened = none}/>
+    some(:reinstatement) => <ReinstateDialog subject={@file.subject} on.close={@opened = none}/>
     none => {}
   }
 }

@@ -30,7 +30,7 @@ pub view ManageMenu(file: ItemFile, on.edit) {
     skip if running
 
     detail =
-      "It keeps its record, but takes no more contributions or verdicts. This can't be undone."
+      "It keeps its record, but takes no more contributions or verdicts unless it's reinstated."
     if await dialog.confirm("Retire {@code}?", detail, accept: "Retire it", is_destructive: true) {
       await Server.retiring.retire(@decision.seen)
     }
