@@ -23,7 +23,8 @@ const codes: List<Text> = ["A", "B", "C", "D", "E", "F", "G", "H"]
 // `share` is how often a run makes the move, compared with the others.
 table Move         | share: Size | is_by_lead: Bool {
   list             | 3           | true
-  retire           | 1           | true
+  retire           | 2           | true
+  reinstate        | 2           | true
   remove           | 2           | true
   retitle          | 2           | true
   relocate         | 2           | true
@@ -111,7 +112,8 @@ fn Model.is_stranded(self, item: Int) -> Bool { @is_in_use(item) and @independen
 fn Model.after(self, step: Step) -> Model? {
   Step { move, person, item, source, qualified, rows } = step
   if @disabled.has(person) and not move.is_by_lead { return none }
-  if move is not :list | :toggle_disabled | :import_file and not @is_in_use(item) { return none }
+  needs_item_in_use = move is not :list | :reinstate | :toggle_disabled | :import_file
+  if needs_item_in_use and not @is_in_use(item) { return none }
 
   var next = copy self
   match move {
@@ -124,6 +126,12 @@ fn Model.after(self, step: Step) -> Model? {
     :retire => {
       if @derived(item).any(other => @is_in_use(other)) { return none }
       next.items[item].is_retired = true
+    }
+    :reinstate => {
+      if not @items.has(item) or @is_in_use(item) { return none }
+      if @items[item].source is some(other) and not @is_in_use(other) { return none }
+      next.items[item].is_retired = false
+      if next.is_stranded(item) { return none }
     }
     :remove => {
       if @items[item].was_reviewed or not @items[item].authors.is_empty() { return none }
@@ -210,13 +218,15 @@ fn Model.voided_by(self, person: Int, item: Int) -> List<Int> {
 fn Model.outdated_by(self, step: Step) -> List<Int> {
   affected: List<Int> = match step.move {
     :sign_on => @with_derived(step.item).filter(it => @items[it].verdicts.has((step.person, false)))
-    :retitle => [step.item]
+    :retitle | :reinstate => [step.item]
     :relocate => @with_derived(step.item)
     :import_file => Set.of(step.rows.flat_map(row => @outdated_by(row))).into_list()
     else => []
   }
 
-  affected.filter(it => @is_in_use(it) and @items[it].verdicts.any(verdict => verdict.1))
+  affected
+    .filter(it => @is_in_use(it) or step.move is :reinstate)
+    .filter(it => @items[it].verdicts.any(verdict => verdict.1))
 }
 
 // What a step that's accepted adds to the history, oldest first.
@@ -227,6 +237,7 @@ fn Model.entries_for(self, step: Step) -> List<Text> {
   done: List<Text> = match step.move {
     :list => ["Léa listed {code}"]
     :retire => ["Léa retired {code}"]
+    :reinstate => ["Léa reinstated {code}"]
     :remove => ["Léa removed {code}"]
     :retitle => ["Léa changed the title of {code}"]
     :relocate => ["Léa changed the location of {code}"]
@@ -257,7 +268,7 @@ fn Model.entries_for(self, step: Step) -> List<Text> {
 
 // ## The runs
 
-const seeds: List<u64> = [1, 2, 3, 4, 5, 6]
+const seeds: List<u64> = [1, 2, 3, 4, 5, 6, 7, 8]
 
 // A run starts with a chain of three items and a sibling, so that there's something to act on. The
 // second and third are disputed, which random steps seldom bring about.
@@ -274,8 +285,8 @@ fn steps_from(seed: u64) -> List<Step> {
     ])
   }
 
-  // Nor do they often import an item with its source, so half of the runs begin with that.
-  if seed % 2 == 0 {
+  // Nor do they often import an item with its source, so three of the runs begin with that.
+  if seed is 2 | 4 | 6 {
     new = Step { move: :list, person: 0, item: 4, source: 5, qualified: [0, 1] }
     steps.push(Step {
       move: :import_file,
@@ -285,13 +296,18 @@ fn steps_from(seed: u64) -> List<Step> {
     })
   }
 
+  // Two begin by retiring a source and both disputed items, for later steps to reinstate.
+  if seed is 7 | 8 {
+    for item in [3, 2, 1] { steps.push(Step { move: :retire, person: 0, item }) }
+  }
+
   var rng = random.new(seed), model = Model {}
   for step in steps {
     model = model.after(step) else panic("the first steps are valid")
   }
 
   moves = Move.all.flat_map(move => List.filled(move.share, move))
-  for _ in 0..180 {
+  for _ in 0..195 {
     // Most steps that are drawn blindly are refused, so every other one gets more tries.
     move = moves[rng.below(moves.size)]
     tries =
@@ -319,7 +335,7 @@ fn draw(edit rng: random.Rng, move: Move, model: Model) -> Step {
   Step {
     move,
     person,
-    item: draw_item(edit rng, model, in_use: move is not :list),
+    item: draw_item(edit rng, model, in_use: move is not :list | :reinstate),
     source: if rng.below(4) > 0 { draw_item(edit rng, model, in_use: true) } else { none },
     qualified: people_where(_ => rng.below(4) > 0),
   }
@@ -367,7 +383,16 @@ test "the runs have every move accepted and refused, and reach every status and 
           reached.add("import_file lists an item and its source")
         }
 
+        if step.move is :reinstate { reached.add("reinstate gives {accepted.status(step.item)}") }
         model = copy accepted
+      } else if step.move is :reinstate and model.items.get(step.item) is some(item) {
+        if not item.is_retired {
+          reached.add("reinstate finds it in use")
+        } else if item.source is some(source) and not model.is_in_use(source) {
+          reached.add("reinstate finds its source retired")
+        } else {
+          reached.add("reinstate finds nobody left")
+        }
       }
 
       reached.add("{step.move.name} {if next is none { "refused" } else { "accepted" }}")
@@ -389,10 +414,17 @@ test "the runs have every move accepted and refused, and reach every status and 
     "import_file outdates it",
     "import_file outdates derived",
     "import_file lists an item and its source",
+    "reinstate outdates it",
+    "reinstate gives Awaiting review",
+    "reinstate gives Changes requested",
+    "reinstate finds it in use",
+    "reinstate finds its source retired",
+    "reinstate finds nobody left",
   ] {
     expect reached.has(cause)
   }
 
+  expect not reached.has("reinstate gives Verified")
   expect reached.has("Retired, Not needed")
   for status in ["Awaiting review", "Changes requested", "Verified"] {
     for warning in ["Nobody left", "One left", "Several"] {
@@ -410,6 +442,7 @@ fn send(step: Step, model: Model, lead: Actor, engineers: [Actor]) {
       lead.list(code, step.qualified.map(it => engineers[it]), step.source.map(it => codes[it]))
     }
     :retire => lead.retire(code)
+    :reinstate => lead.reinstate(code)
     :remove => lead.remove(code)
     :retitle | :relocate => {
       was = model.items.get(step.item) else ModelItem { source: none, qualified: [] }
