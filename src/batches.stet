@@ -3,7 +3,7 @@
 part of state
 
 // Items have been listed and edited, and that's all. Nobody has signed on or reviewed, and nothing
-// has been retired or removed.
+// has been retired, reinstated or removed.
 pub spec fn only_lists_and_edits(tx: Tx, before: State, after: State) -> Bool {
   identical(after.people, before.people)
     and identical(after.reviews, before.reviews)

@@ -63,3 +63,56 @@ pub spec fn no_approval_outlives_an_edit(before: State, after: State) -> Bool {
     }
   }
 }
+
+// No item comes to be in use under a retired source, whichever of the two is changed.
+spec fn no_item_loses_its_source(before: State, after: State) -> Bool {
+  every code: Text {
+    if after.is_in_use_under_retired(code) { before.is_in_use_under_retired(code) }
+  }
+}
+
+spec fn State.is_in_use_under_retired(self, code: Text) -> Bool {
+  @items.row(code) is some(item)
+    and not item.is_retired
+    and item.source is some(source)
+    and @items.row(source)?.is_retired == true
+}
+
+spec fn comes_back(code: Text, before: State, after: State) -> Bool {
+  before.items.row(code)?.is_retired == true and after.items.row(code)?.is_retired == false
+}
+
+// Retiring an item and reinstating it isn't a way round its review. It comes back with someone to
+// review it, with no approval to its credit, and with every objection that it had.
+spec fn reinstating_evades_no_review(before: State, after: State) -> Bool {
+  every code: Text {
+    if comes_back(code, before, after) and after.items.row(code) is some(now) {
+      (any id in now.qualified { after.can_review(id, now) })
+        and not after.has_counting(code, :approved)
+        and every number: Int {
+          after.counts_as(code, number, :changes_requested)
+            == before.counts_as(code, number, :changes_requested)
+        }
+    }
+  }
+}
+
+// Every other item keeps its row, its history, its reviewers and the verdicts that count.
+spec fn reinstating_changes_no_other_item(before: State, after: State) -> Bool {
+  every code: Text, other: Text {
+    if comes_back(code, before, after) and other != code {
+      after.items.row(other) == before.items.row(other)
+        and (every number: Int {
+          after.history.row((other, number)) == before.history.row((other, number))
+        })
+        and (every id: Text {
+          if after.items.row(other) is some(item) {
+            after.can_review(id, item) == before.can_review(id, item)
+          }
+        })
+        and every number: Int, verdict: Verdict {
+          after.counts_as(other, number, verdict) == before.counts_as(other, number, verdict)
+        }
+    }
+  }
+}

@@ -21,6 +21,7 @@ export mutation confirm(lead: Staff, edit db: State, edit tx: Tx, file: Text, se
   claim if succeeds { lists_as_shown(seen.value, old db, db) }
   claim if succeeds { edits_as_shown(seen.value, old db, db) }
   claim if succeeds and (old db).is_valid() { outdates_as_shown(seen.value, old db, db) }
+  claim if succeeds and (old db).is_valid() { state.no_approval_outlives_an_edit(old db, db) }
 
   (user, sheet) = (User.of_staff(lead), sheet_in(file))
   plan = planning.plan_for(db, user, sheet)

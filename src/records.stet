@@ -76,7 +76,11 @@ pub data Review {
 }
 
 // Why an item's approvals went out of date.
-pub type Lapse = objection_voided(signed_on_to: Text) | retitled | relocated(code: Text) | reinstated
+pub type Lapse =
+  | objection_voided(signed_on_to: Text)
+  | retitled
+  | relocated(code: Text)
+  | reinstated
 
 pub type Action =
   | listed_as(Item)

@@ -38,6 +38,11 @@ export mutation retire(lead: Staff, edit db: State, edit tx: Tx, seen: Seen<Subj
 }
 
 export mutation reinstate(lead: Staff, edit db: State, edit tx: Tx, seen: Seen<Subject>) {
+  claim if succeeds {
+    (old db).listed(seen.value.code)?.is_retired == true
+      and db.listed(seen.value.code)?.is_retired == false
+  }
+
   (user, code) = (User.of_staff(lead), seen.value.code)
   var item = db.item(user, code)
   if not item.is_retired { fail calls.invalid("{code} is already in use.") }

@@ -208,9 +208,12 @@ pub State is saved_state.Stored {
     if not tx.skips_proof {
       proved require only_disabling_strands_an_item(before, after)
       proved require no_bar_is_lifted(before, after)
+      proved require no_item_loses_its_source(before, after)
       proved require if before.is_valid() { no_verdict_is_revived(before, after) }
       proved require if before.is_valid() { only_an_approval_verifies(before, after) }
       proved require if before.is_valid() { no_approval_outlives_an_edit(before, after) }
+      proved require if before.is_valid() { reinstating_evades_no_review(before, after) }
+      proved require if before.is_valid() { reinstating_changes_no_other_item(before, after) }
     }
   }
 
