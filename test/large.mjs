@@ -99,6 +99,18 @@ async function moveApprovedGroup(identifier) {
   assert.ok((await call("register/list")).every((item) => item.status === "awaiting_review"));
 }
 
+async function reinstateApprovedGroup(identifier) {
+  const { derived, reading } = await call("items/get", { identifier });
+  await call("reviews/record", { seen: reading, verdict: "approved", comment: "" });
+  for (const code of [...derived.map((item) => item.code), identifier]) {
+    await call("retiring/retire", { seen: (await call("items/get", { identifier: code })).subject });
+  }
+  await timed("retiring/reinstate", { seen: reading.subject });
+  const items = await call("register/list");
+  assert.equal(items.find((item) => item.code === identifier).status, "awaiting_review");
+  assert.equal(items.filter((item) => item.status === "retired").length, derived.length);
+}
+
 async function readScreens() {
   await signInAsLead();
   await fill();
@@ -107,6 +119,7 @@ async function readScreens() {
   assert.equal((await timed("desk/mine")).last_reviewer_of.length, itemCount);
   assert.equal((await timed("items/get", { identifier: "HLR-7" })).derived.length, 19);
   await moveApprovedGroup("HLR-7");
+  await reinstateApprovedGroup("HLR-8");
 
   // An identifier with a dot in it mustn't be taken for a file's name.
   assert.ok((await fetch(`${origin}/items/TC-7.1`, { headers: { accept: "text/html" } })).ok);
