@@ -2,7 +2,7 @@
 
 A verification register for avionics software. Every requirement and test has to be checked by someone who helped write neither it nor its *source*, the item that it directly derives from. A quality lead lists the items and who is qualified to review each, engineers sign on before they contribute, and reviewers record verdicts. The register shows who is still independent, warns when only one person is left, and won't let that person sign on.
 
-It also has a desk for each person, a matrix of items against people, revisions that send an item back for review, a history, a spreadsheet for auditors, and an import from one. NOTES.md has the rules and the open questions.
+It also has a desk for each person, a matrix of items against people, revisions that send an item back for review, a history, a spreadsheet for auditors, and an import from one. A lead can retire an item, and later reinstate it from its screen. NOTES.md has the rules and the open questions.
 
 ## Starting it
 With Node 22.15 or later:
@@ -28,7 +28,7 @@ The register's download has all of these columns. So to replace a leaver, downlo
 
 ## What's proved
 For every mutation, including any that's added later (src/state.stet, with rules.stet and harms.stet):
-- Signing on never leaves that item, or one in use that's derived directly from it, without an independent reviewer. Nor is an item listed, or its qualified reviewers changed, so that it has none.
+- Signing on never leaves that item, or one in use that's derived directly from it, without an independent reviewer. Nor is an item listed or reinstated, or its qualified reviewers changed, so that it has none.
 - The only way that an item in use loses its last reviewer is that they're disabled, and only a lead or an admin can disable or enable someone.
 - Signing on is permanent, and nobody does it in someone else's name.
 - Once someone is barred from an item, it stays listed and they stay barred.
@@ -37,8 +37,11 @@ For every mutation, including any that's added later (src/state.stet, with rules
 - A change to an item's title or location leaves no approval on it that counts. A change of location does the same to the items in use that derive directly from it.
 - A verdict that's void stays void, and one that's out of date stays out of date.
 - A new item's source is in use, and was listed before it, if only earlier in the same import. A listed item's kind and source never change, though an unused one can be removed and listed again with others until anyone signs on to its source.
-- An item with a contributor, a verdict or a derived item is never removed. One is retired only after those derived from it, and is then never changed or removed.
-- Only a lead or an admin changes what's listed, and they can only qualify someone who has joined and isn't disabled. Only a contributor issues a revision.
+- An item with a contributor, a verdict or a derived item is never removed. A retired one is never removed, and changes only by being reinstated.
+- No item comes to be in use while its source is retired, whether by listing, retiring or reinstating.
+- A reinstated item has the details, revision and contributors that it had. No approval on it counts, and every request for changes that counted still does.
+- Reinstating an item changes no other item, nor its history, who is independent for it or which of its verdicts count.
+- Only a lead or an admin changes what's listed, which includes retiring and reinstating, and they can only qualify someone who has joined and isn't disabled. Only a contributor issues a revision.
 - An account that's marked as added by ADMIN_EMAIL keeps that mark, is never newly qualified, and never signs on. Marking it, including in an earlier release's data, is only tested.
 - Someone who has joined is never removed or renamed, and nobody is given a name that someone has. Which spellings count as the same name is only tested, and a lookalike letter from another alphabet isn't noticed.
 - Every change to an item, and every verdict, adds to that item's history, with the caller and the time. No entry is edited or removed. What an entry says was done is only tested.
@@ -60,23 +63,24 @@ For an import that's saved (src/importing.stet), compared with the preview that 
 - The new items are just those in the preview, with the kind, title, location and source that it gave.
 - A listed item's title or location changes just as the preview said, from the old value to the new. Its qualified reviewers change only if the preview had a change to them.
 - The items in use that lose their approvals are just those that the preview named.
-- It only lists and edits items. It signs nobody on, records no verdict, retires and removes nothing, and changes no person.
+- It only lists and edits items. It signs nobody on, records no verdict, retires, reinstates and removes nothing, and changes no person.
 
 Reading the file, finding its errors, which people the names stand for, the counts, the warning of one reviewer, and that the page shows the preview that it sends are only tested. So is that a fresh download changes nothing.
 
 ## Where the proofs stop
 - They take Stet's word for its store and its accounts, including who the caller is and what role they have.
 - "Joined" and "disabled" are the register's own record of each account. Keeping that in step with the account is only tested.
-- The rules are proved of this release's changes. Of rows that another release saved, only the facts in src/invariants.stet are checked, at run time: the server won't start if one is false. The proofs of the warnings, including those before disabling, editing and importing, and of when a verdict stops counting or an item turns Verified, rest on those facts.
+- The rules are proved of this release's changes. Of rows that another release saved, only the facts in src/invariants.stet are checked, at run time: the server won't start if one is false. The proofs of the warnings, including those before disabling, editing and importing, of when a verdict stops counting or an item turns Verified, and of what reinstating does to verdicts, reviewers and other items, rest on those facts.
 - They don't say that a mutation accepts a valid request, or saves what was asked for. Both are tested.
 
 ## What's only tested
 Everything else, including the whole page, the spreadsheet, who may see what, and two people acting at once.
-- src/model.tests compares the server with a plain model, over six random runs that list, retitle, move, retire and remove items, change who is qualified, import files, sign on, review, revise, disable people and restart the server. It checks what's accepted and refused, and after each step the register with its warnings, the spreadsheet, the matrix, the accounts, the history, what a lead is told before an edit or an import, that the download would import as unchanged, and one person's desk and preview of signing on.
+- src/model.tests compares the server with a plain model, over eight random runs that list, retitle, move, retire, reinstate and remove items, change who is qualified, import files, sign on, review, revise, disable people and restart the server. It checks what's accepted and refused, and after each step the register with its warnings, the spreadsheet, the matrix, the accounts, the history, what a lead is told before an edit or an import, that the download would import as unchanged, and one person's desk and preview of signing on.
 - src/access.tests checks that no reply to a visitor or a leaver depends on what's in the register, and that none to an engineer depends on a colleague's email address.
 - src/listing.tests and src/people.tests change the register under an open form or dialog, and check that what's saved is what the lead chose.
 - src/importing.tests does that under a preview, and races an import with a sign-on. src/spreadsheet.tests reads back generated text as the download writes it.
 - src/reviews.tests checks that a verdict is refused if it was begun before an edit, even one that was undone.
+- src/retiring.tests races reinstating an item with retiring its source, and with its last reviewer signing on to that. It also checks what the lead is told when reinstating is refused.
 - src/state.tests breaks each rule on purpose.
 - test/large.sh runs the built server with 3,000 items, and imports the largest file that's allowed. The page loads the whole register, so one that's many times larger would need paging on the server.
 
