@@ -27,51 +27,62 @@ A lead or an admin chooses Import on the register's screen, picks a CSV file, re
 The register's download has all of these columns. So to replace a leaver, download it, replace their name in Qualified, and import it.
 
 ## What's proved
-For every mutation, including any that's added later (src/state.stet, with rules.stet and harms.stet):
+The rules in these first four lists hold for every change that the server saves, including kinds that are added later (src/state.stet, with rules.stet, harms.stet and invariants.stet).
+
+Keeping a reviewer:
 - Signing on never leaves that item, or one in use that's derived directly from it, without an independent reviewer. Nor is an item listed or reinstated, or its qualified reviewers changed, so that it has none.
-- The only way that an item in use loses its last reviewer is that they're disabled, and only a lead or an admin can disable or enable someone.
+- An item in use loses its last reviewer only if they're disabled. A retired item has no such protection, and can't be reinstated while nobody could review it.
 - Signing on is permanent, and nobody does it in someone else's name.
 - Once someone is barred from an item, it stays listed and they stay barred.
-- A verdict is recorded in its caller's own name, while they're independent, and on the current revisions of the item and its source. It's never edited, removed or backdated, and a request for changes has a comment.
+
+Verdicts:
+- A verdict is recorded in its reviewer's own name, while they're independent. It's never edited, removed or backdated, and a request for changes has a comment.
+- It's recorded against the current revisions of the item and its source. That the reviewer was looking at those revisions, and at the current title and location, is only tested.
 - Nothing but a newly recorded approval turns an item Verified.
-- A change to an item's title or location leaves no approval on it that counts. A change of location does the same to the items in use that derive directly from it.
-- A verdict that's void stays void, and one that's out of date stays out of date.
-- A new item's source is in use, and was listed before it, if only earlier in the same import. A listed item's kind and source never change, though an unused one can be removed and listed again with others until anyone signs on to its source.
-- An item with a contributor, a verdict or a derived item is never removed. A retired one is never removed, and changes only by being reinstated.
-- No item comes to be in use while its source is retired, whether by listing, retiring or reinstating.
-- A reinstated item has the details, revision and contributors that it had. No approval on it counts, and every request for changes that counted still does.
-- Reinstating an item changes no other item, nor its history, who is independent for it or which of its verdicts count.
-- Only a lead or an admin changes what's listed, which includes retiring and reinstating, and they can only qualify someone who has joined and isn't disabled. Only a contributor issues a revision.
+- After an item's title or location changes, none of its approvals counts. A change of location does the same to the items in use that derive directly from it.
+- A verdict that's void or out of date never counts again.
+
+Items:
+- Only a lead or an admin lists, edits, retires, reinstates or removes an item. Only a contributor issues a revision.
+- An item's source is in the register, and was listed before it. Its kind and source never change while it's listed, though an unused item can be removed and listed again with others.
+- An item is never removed if it's retired, if it has a contributor, a verdict or a derived item, or if anyone has signed on to its source.
+- Nothing leaves an item in use under a retired source: not listing it, reinstating it or retiring the source.
+- While an item is retired, its details, revision, contributors and qualified reviewers stay as they are, and it comes back with them. But a sign-on to its source still voids that person's verdicts on it, and a revision of its source still puts them all out of date.
+- Once an item is reinstated, none of its old approvals counts. A request for changes that counted just before still does.
+- Reinstating an item changes no other item, nor that item's history, who is independent for it or which of its verdicts count.
+- Every change to an item, and every verdict on it, adds to its history, with who did it and when. No entry is edited or removed. What an entry says was done is only tested, and a revision of an item's source is only in the source's history.
+
+People:
+- Only a lead or an admin disables or enables someone, or qualifies them. Someone who is newly qualified has joined and isn't disabled, and nobody is qualified twice for an item.
 - An account that's marked as added by ADMIN_EMAIL keeps that mark, is never newly qualified, and never signs on. Marking it, including in an earlier release's data, is only tested.
-- Someone who has joined is never removed or renamed, and nobody is given a name that someone has. Which spellings count as the same name is only tested, and a lookalike letter from another alphabet isn't noticed.
-- Every change to an item, and every verdict, adds to that item's history, with the caller and the time. No entry is edited or removed. What an entry says was done is only tested.
-- Every source is listed, nobody is qualified twice for an item, and no verdict is about a revision that hasn't been issued, or from a round of review that hasn't begun (src/invariants.stet).
+- Someone who has joined is never removed or renamed, and nobody is given a name that someone has. Which spellings count as the same name is only tested. "Le Goff" and "LeGoff" count as two, and a lookalike letter from another alphabet isn't noticed.
 
-For the functions that decide (src/independence.stet and src/verification.stet):
-- Someone is independent exactly when they're qualified, are recorded as having joined and not being disabled, and have signed on to neither the item nor its source.
-- The test for a last reviewer refuses a sign-on only when nobody else would be left.
-- A verdict is void exactly when its reviewer has signed on to the item or its source. Otherwise it counts exactly when it's their latest, and is about the current revisions, and isn't an approval that has since been put out of date.
-- An item in use is verified exactly when an approval counts and no request for changes does.
+How the server decides (src/independence.stet and verification.stet):
+- Someone is independent exactly when they're qualified, have joined, aren't disabled, and have signed on to neither the item nor its source.
+- The check for a last reviewer refuses a sign-on only when nobody else would be left.
+- A verdict is void exactly when its reviewer has signed on to the item or its source. Otherwise it counts exactly when it's their latest, is about the current revisions, and isn't an approval that has been put out of date.
+- An item in use is Verified exactly when an approval counts and no request for changes does.
 
-For what the server sends (src/register.stet, src/people.stet and src/listing.stet):
-- The register has every item, with the names of those who are independent for it, and the status that its saved verdicts give it. For an item in use, it warns "One left" exactly when one person is independent, and "Nobody left" exactly when nobody is.
-- A request to disable someone is refused unless it names every item in use that only that person can review. That the lead's dialog showed those items is only tested.
-- An edit is refused unless it names every item in use that it would strip of its approvals. That the lead was shown those items is only tested.
+Statuses and warnings (src/register.stet, people.stet and listing.stet):
+- The register that the server sends has every item, with the status that its verdicts give it and the names of those who are independent for it. An item in use is marked "One left" exactly when one person is independent, and "Nobody left" exactly when nobody is.
+- Nobody is disabled unless the lead's confirmation lists every item in use that only that person can review.
+- No edit is saved unless the lead's confirmation lists every item in use that would lose its approvals.
 
-For an import that's saved (src/importing.stet), compared with the preview that its confirmation sent:
+An import that's saved, compared with the preview that the lead confirmed (src/importing.stet):
 - That preview had no errors.
 - The new items are just those in the preview, with the kind, title, location and source that it gave.
-- A listed item's title or location changes just as the preview said, from the old value to the new. Its qualified reviewers change only if the preview had a change to them.
+- A listed item's title or location changes just as the preview said. Its qualified reviewers change only if the preview had a change to them.
 - The items in use that lose their approvals are just those that the preview named.
 - It only lists and edits items. It signs nobody on, records no verdict, retires, reinstates and removes nothing, and changes no person.
 
-Reading the file, finding its errors, which people the names stand for, the counts, the warning of one reviewer, and that the page shows the preview that it sends are only tested. So is that a fresh download changes nothing.
+The rest of importing is only tested: that the preview says what the file does, that the reviewers who are saved are those that it named, its errors, counts and warning of one reviewer, and that a fresh download changes nothing.
 
 ## Where the proofs stop
-- They take Stet's word for its store and its accounts, including who the caller is and what role they have.
+- They're about the server. That the page shows what the server sent, and that a confirmation lists just what the lead was shown, are only tested.
+- They don't say that a valid request is accepted, or that a form saves what was typed. Both are tested.
+- They take Stet's word for its store and its accounts, including who is signed in and what role they have.
 - "Joined" and "disabled" are the register's own record of each account. Keeping that in step with the account is only tested.
-- The rules are proved of this release's changes. Of rows that another release saved, only the facts in src/invariants.stet are checked, at run time: the server won't start if one is false. The proofs of the warnings, including those before disabling, editing and importing, of when a verdict stops counting or an item turns Verified, and of what reinstating does to verdicts, reviewers and other items, rest on those facts.
-- They don't say that a mutation accepts a valid request, or saves what was asked for. Both are tested.
+- They cover the changes that this release makes. An earlier release's data is only checked for a few facts that the proofs rest on, and the server won't start if one is false: every source is listed, nobody is qualified twice for an item, and no verdict is on a missing item, or on a revision or a round of review that's still to come (src/invariants.stet).
 
 ## What's only tested
 Everything else, including the whole page, the spreadsheet, who may see what, and two people acting at once.
