@@ -239,3 +239,52 @@ test "nor does a later one, which still has its other powers" with scenarios, te
     expect tab.texts(css("[role=option]")) == ["Anne", "Léa"]
   })
 }
+
+// ## A leaver's invitations
+
+// Returns the code in the link that's mailed. Their address is their name in small letters.
+pub fn invite_as(staff: TestClient, name: UserName, role: Role = :engineer) -> Text {
+  (login, since) = (name.lower_ascii().replace("é", "e"), checkpoint())
+  staff.send(Server.people.invite(name, "{login}@example.com", role))
+  mailed_code(login, since)
+}
+
+pub fn accept(code: Str) {
+  anonymous().send(Server.reset.set_password(code, "a-password"))
+}
+
+test "disabling or demoting someone withdraws the invitations that they were the last to send"
+    with scenarios, test_tabs {
+  is_demoted = each(false, true)
+  play(() => {
+    (lea, xavier) = (hire("lea", "Léa", :lead), hire("xavier", "Xavier", :admin))
+    for_yves = invite_as(xavier.client, "Yves", :admin)
+    accept(invite_as(xavier.client, "Zoé"))
+    _ = invite_as(xavier.client, "Paul")
+    for_paul = invite_as(lea.client, "Paul")
+    kill()
+    start([])
+
+    admin = signed_in("admin")
+    tab = admin.open_tab("/people")
+    buttons: List<Text> = if is_demoted {
+      ["Make quality lead"]
+    } else {
+      ["Disable", "Disable their account"]
+    }
+
+    for button in [Text("Manage xavier@example.com")] + buttons { tab.click(button) }
+    expect accept(for_yves) fails e and e.code == "bad-link"
+    wait(1m)
+    expect tab.is_visible("Xavier's invitation to Yves (yves@example.com) has been withdrawn.")
+    expect not tab.has_text(css("tbody"), "Yves")
+
+    undoing = if is_demoted { "Make admin" } else { "Enable" }
+    for button in ["Manage xavier@example.com", undoing] { tab.click(button) }
+    expect accept(for_yves) fails e and e.code == "bad-link"
+    expect signed_in("zoe").send(Server.account.my_name()) == "Zoé"
+    accept(for_paul)
+    accept(invite_as(admin, "Yves", :admin))
+    expect signed_in("yves").send(Server.account.is_admin())
+  })
+}
