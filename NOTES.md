@@ -27,6 +27,7 @@ An item's *source* is the one that it directly derives from, and it has one at m
 18. Importing a fresh, unedited download changes nothing.
 19. No item in use derives from a retired one, even when two people act at once.
 20. Reinstating an item changes no other item.
+21. Nobody joins by an invitation whose known sender has since been disabled or demoted.
 
 ## Other rules
 - Engineers, quality leads and admins can all sign on, and review what they're qualified for. Leads also invite and disable engineers. Admins also give roles.
@@ -35,6 +36,7 @@ An item's *source* is the one that it directly derives from, and it has one at m
 - A bar reaches one step down. It doesn't cover an item's source, its siblings or what derives from it indirectly. It does cover derived items that are listed later.
 - Someone can be qualified once they've accepted their invitation, and not while they're disabled.
 - A leaver can always be disabled. That's the only way an item can be left with nobody. It's then flagged, and nobody can sign on to it or to its source until a lead qualifies someone.
+- Disabling someone, or lowering their role at all, withdraws each unaccepted invitation that they were the last to send. Whoever does it is then told the names and addresses. Enabling or promoting them again brings none back. Changing an invitee's role doesn't change who sent their invitation.
 - Before disabling someone, a lead is shown each item that would be left with nobody. If another has come to depend on that person meanwhile, the lead has to confirm again.
 - An item is *verified* if a verdict that counts approves it and none that counts asks for changes. A request for changes has to say what to change.
 - A reviewer's latest verdict on an item replaces their earlier ones.

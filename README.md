@@ -11,6 +11,8 @@ With Node 22.15 or later:
 
 Sign in at http://127.0.0.1:8081, and invite a quality lead and some engineers under People. Nobody can join uninvited. The Admin account can't be qualified or sign on, so invite yourself by name if you do either. Until mail is set up (below), each invitation's link is printed in the terminal. Any admin can demote or disable another.
 
+Disabling or demoting someone withdraws the unaccepted invitations that they were the last to send. Earlier releases didn't record the sender, so an invitation from one of those still works, whatever becomes of whoever sent it. You can withdraw it under People.
+
 ## Importing a spreadsheet
 A lead or an admin chooses Import on the register's screen, picks a CSV file, reads its preview and confirms it. For example:
 
@@ -90,6 +92,7 @@ Everything else, including the whole page, the spreadsheet, who may see what, an
 - src/access.tests checks that no reply to a visitor or a leaver depends on what's in the register, and that none to an engineer depends on a colleague's email address.
 - src/listing.tests and src/people.tests change the register under an open form or dialog, and check that what's saved is what the lead chose.
 - src/importing.tests does that under a preview, and races an import with a sign-on. src/spreadsheet.tests reads back generated text as the download writes it.
+- src/invitations.tests runs random histories of inviting, accepting, disabling and giving roles, and checks which links work. src/people.tests races an invitation with its sender being disabled or demoted.
 - src/reviews.tests checks that a verdict is refused if it was begun before an edit, even one that was undone.
 - src/retiring.tests races reinstating an item with retiring its source, and with its last reviewer signing on to that. It also checks what the lead is told when reinstating is refused.
 - src/state.tests breaks each rule on purpose.

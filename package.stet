@@ -13,7 +13,7 @@ limits src/main.stet
   only src/account, src/people, src/reset, src/routes may use members.Members.get
   only src/people may use members.Members.list
   // people.stet keeps the register's record of each person in step with their account.
-  only src/people may use members.disable, members.enable, members.withdraw_invitation
+  only src/people may use members.disable, members.enable, members.set_role, members.withdraw_invitation
   only src/people may use src/state.State.set_disabled
   nobody may use members.remove_account, members.delete_account
 

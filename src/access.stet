@@ -49,6 +49,23 @@ pub fn words_of(name: Str) -> Text {
   parts.filter(part => not part.is_empty()).join(" ")
 }
 
+pub spec fn State.is_invitee_of(self, id: Text, sender: Str) -> Bool {
+  @people.row(id) is some(person) and not person.has_joined and person.invited_by == sender
+}
+
+// The ids of those who haven't accepted an invitation that this person was the last to send.
+pub fn State.invitees_of(self, sender: Str) -> List<Text> {
+  claim every id: Text { result.has(id) == @is_invitee_of(id, sender) }
+
+  @people.all()
+    .keys()
+    .filter(
+      id => @people.get(id) is some(person)
+        and not person.has_joined
+        and person.invited_by == sender
+    )
+}
+
 pub fn State.add_person(edit self, id: Str, take person: Person) { @people.insert(id, person) }
 
 // Their account has refused this already if they've joined, since it then has a password.

@@ -86,7 +86,7 @@ test "a visitor or a leaver can't tell whether the register has anything in it" 
   set_time_limit(5m)
   two_worlds.run(play, worlds => {
     (lea, bo, leaver) = (hire("lea", "Léa", :lead), hire("bo", "Bo"), hire("cy", "Cy", :lead))
-    signed_in("admin").send(Server.people.disable(leaver.id, []))
+    _ = signed_in("admin").send(Server.people.disable(leaver.id, []))
     try_importing(lea.client, [leaver.client, anonymous()])
     _ = worlds.secretly(owner: lea.client, outsiders: [leaver.client, anonymous()], () => {
       lea.list("HLR-1", [bo])

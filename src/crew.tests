@@ -128,7 +128,7 @@ pub fn Actor.reinstate(self, code: Str) { @client.send(@reinstating(code)) }
 pub fn Actor.disable(self, other: Actor) {
   shown = @client.send(Server.people.list()).first_where(person => person.id == other.id)
     else panic("they aren't listed")
-  @client.send(Server.people.disable(other.id, shown.last_reviewer_of))
+  _ = @client.send(Server.people.disable(other.id, shown.last_reviewer_of))
 }
 
 pub fn Actor.preview(self, file: [u8]) -> Preview {

@@ -119,7 +119,11 @@ Invitation is backend.Change {
       )
     }
 
-    db.add_person(member.id, records.Person { name: @name, has_joined: false })
+    db.add_person(member.id, records.Person {
+      name: @name,
+      has_joined: false,
+      invited_by: tx.user_id,
+    })
   }
 }
 
@@ -129,20 +133,46 @@ export mutation withdraw(staff: Staff, edit db: State, edit tx: Tx, id: Text) {
   db.remove_invitee(id)
 }
 
-export mutation set_role(staff: Staff, edit _db: State, edit tx: Tx, id: Text, role: Role) {
+pub data Invitee { name: Text, email: Text }
+
+// An invitation is sent on its sender's authority, and so ends with it.
+fn withdraw_sent_by(staff: Staff, edit db: State, edit tx: Tx, sender: Str) -> List<Invitee> {
+  var withdrawn = List<Invitee>()
+  for id in db.invitees_of(sender) {
+    member = tx.members.get(id) else panic("an invitee has an account")
+    withdrawn.push(Invitee { name: db.name_of(User.of_staff(staff), id), email: member.name })
+
+    members.withdraw_invitation(edit tx, id, members.as_staff(staff), database)
+    db.remove_invitee(id)
+  }
+
+  withdrawn
+}
+
+// Returns those whose invitations it has withdrawn.
+export mutation set_role(
+  staff: Staff,
+  edit db: State,
+  edit tx: Tx,
+  id: Text,
+  role: Role,
+) -> List<Invitee> {
   roles.check_at_least(staff.role, :admin)
+  is_lowered = tx.members.get(id) is some(member) and role.rank() < member.role
   members.set_role(edit tx, id, role.rank(), members.as_staff(staff), database)
+  if is_lowered { withdraw_sent_by(staff, edit db, edit tx, id) } else { [] }
 }
 
 // For someone who has left. They're signed out and can't sign in, and their rows stay. `warned_of`
-// has the items that the lead was told would be left with nobody.
+// has the items that the lead was told would be left with nobody. Returns those whose invitations
+// it has withdrawn.
 export mutation disable(
   staff: Staff,
   edit db: State,
   edit tx: Tx,
   id: Text,
   warned_of: List<Text>,
-) {
+) -> List<Invitee> {
   claim if succeeds and (old db).is_valid() {
     every code: Text {
       if (old db).is_last_reviewer(id, code) { warned_of.has(code) }
@@ -159,6 +189,7 @@ export mutation disable(
   }
 
   db.set_disabled(id, true)
+  withdraw_sent_by(staff, edit db, edit tx, id)
 }
 
 export mutation enable(staff: Staff, edit db: State, edit tx: Tx, id: Text) {

@@ -1,3 +1,4 @@
+import tasks
 import test_tabs { BrowserTab, css, open_tab, wait }
 import server/scenarios { TestClient, anonymous, checkpoint, kill, start }
 import ./account { mailed_code, signed_in }
@@ -59,7 +60,7 @@ test "leads can't give a role, or change their equals or an admin" with scenario
 test "an admin can disable another, even the first, but not themselves" with scenarios {
   play(() => {
     ((ann, ann_id), first) = (invited("ann", :admin), signed_in("admin"))
-    ann.send(Server.people.disable(id_of(ann, "admin"), []))
+    _ = ann.send(Server.people.disable(id_of(ann, "admin"), []))
     expect first.send(Server.people.list()) fails e and e.kind is :signed_out
     expect ann.send(Server.people.disable(ann_id, [])) fails e and e.kind is :forbidden
   })
@@ -122,7 +123,7 @@ test "a disabled invitee can't get in by their link, or by being invited again" 
     (admin, since) = (signed_in("admin"), checkpoint())
     admin.send(Server.people.invite("Bo", "bo@example.com", :engineer))
     code = mailed_code("bo", since)
-    admin.send(Server.people.disable(id_of(admin, "bo"), []))
+    _ = admin.send(Server.people.disable(id_of(admin, "bo"), []))
     expect admin.send(Server.people.invite("Bo", "bo@example.com", :engineer)) fails e
       and e.code == "taken"
     expect anonymous().send(Server.reset.set_password(code, "a-password")) fails e
@@ -286,5 +287,55 @@ test "disabling or demoting someone withdraws the invitations that they were the
     accept(for_paul)
     accept(invite_as(admin, "Yves", :admin))
     expect signed_in("yves").send(Server.account.is_admin())
+  })
+}
+
+test "the admin is told of each, even if the reply is lost or the sender's row leaves the screen"
+    with scenarios, test_tabs {
+  play(() => {
+    (lea, admin) = (hire("lea", "Léa", :lead), signed_in("admin"))
+    _ = (invite_as(lea.client, "Paul"), invite_as(lea.client, "Yves"))
+    _ = admin.send(Server.people.disable(id_of(admin, "paul"), []))
+    _ = admin.send(Server.people.set_role(id_of(admin, "yves"), :admin))
+
+    tab = admin.open_tab("/people")
+    tab.type(css("input[type=search]"), "lead")
+    wait(1s)
+    tab.click("Manage lea@example.com")
+    tab.set_network(each(:ok, :lost_reply(1)))
+    tab.click("Make engineer")
+    wait(1m)
+    expect not tab.is_visible("Manage lea@example.com")
+    expect tab.is_visible(
+      "Léa's invitations to Paul (paul@example.com) and Yves (yves@example.com) have been withdrawn."
+    )
+    expect admin.send(Server.people.list()).map(it => it.name) == ["Admin", "Léa"]
+  })
+}
+
+test "an invitation that's sent or accepted just as its sender is ousted isn't left waiting"
+    with scenarios {
+  set_time_limit(2m)
+  (is_demoted, is_accepting) = (each(false, true), each(false, true))
+  play(() => {
+    (xavier, admin) = (hire("xavier", "Xavier", :admin), signed_in("admin"))
+    ousting = if is_demoted {
+      Server.people.set_role(xavier.id, :lead)
+    } else {
+      Server.people.disable(xavier.id, [])
+    }
+
+    code = invite_as(xavier.client, "Yves", :admin)
+    simulate(only: [], () => {
+      replies = tasks.map_index(2, i => match i {
+        0 if is_accepting => anonymous().post_call(Server.reset.set_password(code, "a-password"))
+        0 => xavier.client.post_call(Server.people.invite("Zoé", "zoe@example.com", :admin))
+        else => admin.post_call(ousting)
+      })
+
+      has_joined = is_accepting and replies[0].status() == 200
+      expect replies[1].status() == 200 and replies[1].body.contains("Yves") == not has_joined
+      expect admin.send(Server.people.list()).size == if has_joined { 3 } else { 2 }
+    })
   })
 }

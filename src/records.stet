@@ -10,6 +10,7 @@ pub data Person {
   has_joined: Bool = true,
   is_disabled: Bool = false,
   is_built_in: Bool = false,  // ADMIN_EMAIL added this account, so it names no person.
+  invited_by: Text? = none,   // Who last sent their invitation. Earlier releases didn't save that.
 }
 
 pub Person is store.Row {

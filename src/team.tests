@@ -12,7 +12,7 @@ test "someone is on the team once they've accepted, and not while they're disabl
     lead.send(Server.people.invite("Bruno", "bruno@example.com", :engineer))
     (_, id) = invited("emile", :engineer, "Émile")
     expect active_names(lead) == ["Émile", "Léa"]
-    lead.send(Server.people.disable(id, []))
+    _ = lead.send(Server.people.disable(id, []))
     expect active_names(lead) == ["Léa"]
     lead.send(Server.people.enable(id))
     expect active_names(lead) == ["Émile", "Léa"]

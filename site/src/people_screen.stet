@@ -7,7 +7,7 @@ import widgets/dialog
 import widgets/menus { Menu, MenuItem }
 import widgets/toasts
 import ../../src/account
-import ../../src/people { Person }
+import ../../src/people { Invitee, Person }
 import ../../src/roles { Role }
 import ./layout { Field, Shell }
 
@@ -56,6 +56,18 @@ view Cell(person: Person, field: Str, is_admin: Bool) {
   }
 }
 
+// The notice stays until it's dismissed, since nothing else says whom to invite again.
+fn tell_of_withdrawn(sender: Person, invitees: [Invitee]) {
+  if invitees.is_empty() { return }
+  whom = locale.list(invitees.map(it => Text("{it.name} ({it.email})")))
+  (noun, verb) = if invitees.size == 1 { ("invitation", "has") } else { ("invitations", "have") }
+  toasts.show(
+    "{sender.name}'s {noun} to {whom} {verb} been withdrawn.",
+    kind: :warning,
+    duration: 0s,
+  )
+}
+
 view AccountMenu(person: Person, is_admin: Bool) {
   action disable() {
     skip if running
@@ -74,14 +86,14 @@ view AccountMenu(person: Person, is_admin: Bool) {
       accept: "Disable their account",
       is_destructive: true,
     ) {
-      await Server.people.disable(person.id, warned_of)
+      tell_of_withdrawn(person, await Server.people.disable(person.id, warned_of))
     }
   }
 
   <Menu aria-label="Manage {person.email}" class="ghost icon">
     view label() { <Icon name={icons.ellipsis}/> }
     for role in Role.all.filter(it => is_admin and it != person.role) key role {
-      <MenuItem on.click={await Server.people.set_role(person.id, role)}>
+      <MenuItem on.click={tell_of_withdrawn(person, await Server.people.set_role(person.id, role))}>
         "Make {role.label.lower_ascii()}"
       </MenuItem>
     }
