@@ -1,6 +1,6 @@
 import test_tabs { css }
-import server/scenarios
-import ./crew { crew }
+import server/scenarios { kill, start }
+import ./crew { Actor, crew }
 import ./main { play }
 
 with scenarios
@@ -52,5 +52,73 @@ test "a verdict isn't recorded on a revision that its reviewer hasn't seen" {
     anne.revise(revised)
     expect bruno.client.send(stale) fails e and e.code == "changed_elsewhere"
     expect lea.summary("TC-1").status is :awaiting_review
+  })
+}
+
+// ## Revising a source
+
+// TC-1 derives from SYS-1, which Anne has signed on to.
+fn with_derived_test() -> (Actor, Actor, Actor, Actor) {
+  (lea, anne, bruno, chloe) = crew()
+  lea.list("SYS-1", [anne, bruno, chloe])
+  lea.list("TC-1", [anne, bruno, chloe], source: "SYS-1")
+  anne.sign_on("SYS-1")
+  (lea, anne, bruno, chloe)
+}
+
+// TC-1's row, which has quotes around its cells if it has a comma.
+fn downloaded(lead: Actor) -> Text { lead.download().lines()[2].replace("\"", "") }
+
+// Newest first.
+fn verdicts(lead: Actor) -> List<Text> {
+  lead.file("TC-1").reviews.map(it => Text("{it.reviewer}: {it.verdict.label}, {it.force.label}"))
+}
+
+test "a source's revision outdates the approvals on an item, and answers no request for changes"
+    with test_tabs {
+  is_revised = each(false, true)
+  play(() => {
+    (lea, anne, bruno, chloe) = with_derived_test()
+    bruno.approve("TC-1")
+    chloe.object("TC-1", "No onset is given.")
+    anne.revise("SYS-1")
+    expect verdicts(lea) == ["Chloé: Changes requested, Counts", "Bruno: Approved, Out of date"]
+    tab = lea.open("/items/TC-1")
+    expect tab.texts(css("hgroup .status")) == ["Changes requested"]
+    expect tab.texts(css(".review:not(.lapsed) .comment")) == ["No onset is given."]
+    expect tab.texts(css(".timeline p"))[0] == "Anne outdated the approvals on TC-1"
+    expect tab.texts(css(".timeline small"))[0] == "Its source, SYS-1, was revised."
+
+    bruno.approve("TC-1")
+    expect lea.summary("TC-1").status is :changes_requested
+    kill()
+    start([])
+    expect lea.summary("TC-1").status is :changes_requested
+
+    if is_revised {
+      bruno.sign_on("TC-1")
+      bruno.revise("TC-1")
+    } else {
+      chloe.approve("TC-1")
+    }
+
+    expect lea.summary("TC-1").status == if is_revised { :awaiting_review } else { :verified }
+  })
+}
+
+test "a source's revision leaves a retired item's verdicts as they were" {
+  is_approved = each(true, false)
+  play(() => {
+    (lea, anne, bruno, _) = with_derived_test()
+    if is_approved { bruno.approve("TC-1") } else { bruno.object("TC-1") }
+    lea.retire("TC-1")
+    history = lea.file("TC-1").history
+    anne.revise("SYS-1")
+    expect downloaded(lea).contains(if is_approved { ";Retired;Bruno;" } else { ";Retired;;" })
+    expect lea.file("TC-1").history == history
+
+    lea.reinstate("TC-1")
+    status = if is_approved { "Awaiting review" } else { "Changes requested" }
+    expect downloaded(lea).contains(";{status};;")
   })
 }
