@@ -64,6 +64,52 @@ pub spec fn no_approval_outlives_an_edit(before: State, after: State) -> Bool {
   }
 }
 
+// Nor does one count for a later revision of the item, or for an item in use, of its source.
+spec fn no_approval_outlives_a_revision(before: State, after: State) -> Bool {
+  every code: Text {
+    if after.has_counting(code, :approved)
+        and before.items.row(code) is some(was)
+        and after.items.row(code) is some(now) {
+      now.revision == was.revision
+        and if not now.is_retired and now.source is some(source) {
+          after.items.row(source)?.revision == before.items.row(source)?.revision
+        }
+    }
+  }
+}
+
+// A request for changes counts until the item itself is revised, or its reviewer gives another
+// verdict or becomes barred from the item.
+spec fn no_objection_is_lost(before: State, after: State) -> Bool {
+  every code: Text, number: Int {
+    if before.counts_as(code, number, :changes_requested)
+        and before.reviews.row((code, number)) is some(request) {
+      after.counts_as(code, number, :changes_requested)
+        or after.items.row(code)?.revision != before.items.row(code)?.revision
+        or after.is_barred(request.reviewer_id, code)
+        or any later: Int {
+          before.reviews.row((code, later)) is none
+            and after.reviews.row((code, later))?.reviewer_id == request.reviewer_id
+        }
+    }
+  }
+}
+
+// The verdicts that counted when an item was retired go on doing so, unless a reviewer is barred.
+spec fn retired_items_keep_their_verdicts(before: State, after: State) -> Bool {
+  every code: Text, number: Int, verdict: Verdict {
+    if after.items.row(code)?.is_retired == true
+        and before.counts_as(code, number, verdict)
+        and before.reviews.row((code, number)) is some(review) {
+      after.counts_as(code, number, verdict) or after.is_barred(review.reviewer_id, code)
+    }
+  }
+}
+
+spec fn State.is_barred(self, id: Text, code: Text) -> Bool {
+  @items.row(code) is some(item) and not @wrote_neither(id, item)
+}
+
 // No item comes to be in use under a retired source, whichever of the two is changed.
 spec fn no_item_loses_its_source(before: State, after: State) -> Bool {
   every code: Text {

@@ -167,7 +167,7 @@ fn Model.after(self, step: Step) -> Model? {
     :revise => {
       if not @items[item].authors.has(person) { return none }
       next.items[item].revision += 1
-      for other in @with_derived(item) { next.items[other].verdicts.clear() }
+      next.items[item].verdicts.clear()
     }
   }
 
@@ -214,12 +214,13 @@ fn Model.voided_by(self, person: Int, item: Int) -> List<Int> {
   @with_derived(item).filter(other => @items[other].verdicts.any(verdict => verdict.0 == person))
 }
 
-// The items that lose their approvals by a step that's accepted, other than by a revision.
+// The items that lose their approvals by a step that's accepted, other than by their own revision.
 fn Model.outdated_by(self, step: Step) -> List<Int> {
   affected: List<Int> = match step.move {
     :sign_on => @with_derived(step.item).filter(it => @items[it].verdicts.has((step.person, false)))
     :retitle | :reinstate => [step.item]
     :relocate => @with_derived(step.item)
+    :revise => @derived(step.item)
     :import_file => Set.of(step.rows.flat_map(row => @outdated_by(row))).into_list()
     else => []
   }
@@ -383,6 +384,13 @@ test "the runs have every move accepted and refused, and reach every status and 
           reached.add("import_file lists an item and its source")
         }
 
+        if step.move is :revise {
+          for item in model.derived(step.item)
+              .filter(it => not accepted.items[it].verdicts.is_empty()) {
+            reached.add("revise leaves verdicts on a derived item that's {accepted.status(item)}")
+          }
+        }
+
         if step.move is :reinstate { reached.add("reinstate gives {accepted.status(step.item)}") }
         model = copy accepted
       } else if step.move is :reinstate and model.items.get(step.item) is some(item) {
@@ -411,6 +419,9 @@ test "the runs have every move accepted and refused, and reach every status and 
     "retitle outdates it",
     "relocate outdates it",
     "relocate outdates derived",
+    "revise outdates derived",
+    "revise leaves verdicts on a derived item that's Changes requested",
+    "revise leaves verdicts on a derived item that's Retired",
     "import_file outdates it",
     "import_file outdates derived",
     "import_file lists an item and its source",

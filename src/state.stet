@@ -212,6 +212,9 @@ pub State is saved_state.Stored {
       proved require if before.is_valid() { no_verdict_is_revived(before, after) }
       proved require if before.is_valid() { only_an_approval_verifies(before, after) }
       proved require if before.is_valid() { no_approval_outlives_an_edit(before, after) }
+      proved require if before.is_valid() { no_approval_outlives_a_revision(before, after) }
+      proved require if before.is_valid() { no_objection_is_lost(before, after) }
+      proved require if before.is_valid() { retired_items_keep_their_verdicts(before, after) }
       proved require if before.is_valid() { reinstating_evades_no_review(before, after) }
       proved require if before.is_valid() { reinstating_changes_no_other_item(before, after) }
     }
