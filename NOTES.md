@@ -28,6 +28,7 @@ An item's *source* is the one that it directly derives from, and it has one at m
 19. No item in use derives from a retired one, even when two people act at once.
 20. Reinstating an item changes no other item.
 21. Nobody joins by an invitation whose known sender has since been disabled or demoted.
+22. A revision of an item's source never stops a request for changes on that item from counting.
 
 ## Other rules
 - Engineers, quality leads and admins can all sign on, and review what they're qualified for. Leads also invite and disable engineers. Admins also give roles.
@@ -40,12 +41,13 @@ An item's *source* is the one that it directly derives from, and it has one at m
 - Before disabling someone, a lead is shown each item that would be left with nobody. If another has come to depend on that person meanwhile, the lead has to confirm again.
 - An item is *verified* if a verdict that counts approves it and none that counts asks for changes. A request for changes has to say what to change.
 - A reviewer's latest verdict on an item replaces their earlier ones.
-- A new revision of an item, or of its source, makes the verdicts on it out of date.
+- A new revision of an item makes all the verdicts on it out of date. It also makes the approvals out of date on the items in use that derive directly from it. Requests for changes on those still count, and a retired item's verdicts stay as they were. A verdict that was begun before a revision of its item, or of that item's source, is refused.
+- Under earlier releases, a source's revision made every verdict on its derived items out of date. Those verdicts stay so.
 - If a sign-on voids a request for changes that counted on an item in use, the approvals already on that item go out of date. Other people's requests still count, and a new approval from anyone independent can verify it again. Any other sign-on leaves other people's verdicts alone.
 - Any change to an item's title or location makes the approvals on it out of date, and a change of location does the same to the items in use that derive directly from it. Requests for changes still count, changing the text back restores nothing, and revision numbers stay as they are. A verdict that was begun before such an edit is refused, even if the edit has been undone.
 - Before such an edit is saved, the lead is shown each item that would lose an approval that counts. If another has been approved meanwhile, the lead has to confirm again.
-- When an item loses an approval by a sign-on, an edit or being reinstated, its history says why.
-- Changing who is qualified affects no verdict. One still counts after its reviewer is disabled or taken off the qualified list, since they were independent when they gave it. So a leaver's request for changes holds until a revision of the item or its source answers it, however many others approve.
+- When an item loses an approval by a sign-on, an edit, its source's revision or being reinstated, its history says why.
+- Changing who is qualified affects no verdict. One still counts after its reviewer is disabled or taken off the qualified list, since they were independent when they gave it. So a leaver's request for changes holds until a revision of the item itself answers it, however many others approve.
 - Listing an item isn't contributing to it, since the register never holds its wording. A lead who helps write one signs on like anyone else.
 - An item can be reviewed before anyone has signed on to it, as when a supplier wrote it.
 - Retiring an item waits until those derived from it are retired. Until it's reinstated, it keeps its record, needs no reviewer, takes no more changes, and is left out of the totals.

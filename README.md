@@ -42,6 +42,8 @@ Verdicts:
 - It's recorded against the current revisions of the item and its source. That the reviewer was looking at those revisions, and at the current title and location, is only tested.
 - Nothing but a newly recorded approval turns an item Verified.
 - After an item's title or location changes, none of its approvals counts. A change of location does the same to the items in use that derive directly from it.
+- After an item is revised, none of its approvals counts, and nor do those on the items in use that derive directly from it.
+- A request for changes stops counting only if the item itself is revised, or its reviewer gives another verdict on it or becomes barred from it. So revising its source never clears one.
 - A verdict that's void or out of date never counts again.
 
 Items:
@@ -49,10 +51,10 @@ Items:
 - An item's source is in the register, and was listed before it. Its kind and source never change while it's listed, though an unused item can be removed and listed again with others.
 - An item is never removed if it's retired, if it has a contributor, a verdict or a derived item, or if anyone has signed on to its source.
 - Nothing leaves an item in use under a retired source: not listing it, reinstating it or retiring the source.
-- While an item is retired, its details, revision, contributors and qualified reviewers stay as they are, and it comes back with them. But a sign-on to its source still voids that person's verdicts on it, and a revision of its source still puts them all out of date.
+- While an item is retired, its details, revision, contributors and qualified reviewers stay as they are, and it comes back with them. The verdicts that counted go on counting, unless a reviewer signs on to its source.
 - Once an item is reinstated, none of its old approvals counts. A request for changes that counted just before still does.
 - Reinstating an item changes no other item, nor that item's history, who is independent for it or which of its verdicts count.
-- Every change to an item, and every verdict on it, adds to its history, with who did it and when. No entry is edited or removed. What an entry says was done is only tested, and a revision of an item's source is only in the source's history.
+- Every change to an item, and every verdict on it, adds to its history, with who did it and when. No entry is edited or removed. What an entry says was done is only tested, and a revision of an item's source is only in the item's own history if it cost it an approval.
 
 People:
 - Only a lead or an admin disables or enables someone, or qualifies them. Someone who is newly qualified has joined and isn't disabled, and nobody is qualified twice for an item.
@@ -62,7 +64,7 @@ People:
 How the server decides (src/independence.stet and verification.stet):
 - Someone is independent exactly when they're qualified, have joined, aren't disabled, and have signed on to neither the item nor its source.
 - The check for a last reviewer refuses a sign-on only when nobody else would be left.
-- A verdict is void exactly when its reviewer has signed on to the item or its source. Otherwise it counts exactly when it's their latest, is about the current revisions, and isn't an approval that has been put out of date.
+- A verdict is void exactly when its reviewer has signed on to the item or its source. Otherwise it counts exactly when it's their latest, is about the item's current revision, wasn't put out of date by its source's revision under an earlier release, and isn't an approval that has been put out of date.
 - An item in use is Verified exactly when an approval counts and no request for changes does.
 
 Statuses and warnings (src/register.stet, people.stet and listing.stet):
@@ -84,7 +86,7 @@ The rest of importing is only tested: that the preview says what the file does, 
 - They don't say that a valid request is accepted, or that a form saves what was typed. Both are tested.
 - They take Stet's word for its store and its accounts, including who is signed in and what role they have.
 - "Joined" and "disabled" are the register's own record of each account. Keeping that in step with the account is only tested.
-- They cover the changes that this release makes. An earlier release's data is only checked for a few facts that the proofs rest on, and the server won't start if one is false: every source is listed, nobody is qualified twice for an item, and no verdict is on a missing item, or on a revision or a round of review that's still to come (src/invariants.stet).
+- They cover the changes that this release makes. An earlier release's data is only checked for a few facts that the proofs rest on, and the server won't start if one is false: every source is listed, nobody is qualified twice for an item, no verdict is on a missing item, and nothing refers to a revision or a round of review that's still to come (src/invariants.stet). That such data opens with every status as it was is only tested.
 
 ## What's only tested
 Everything else, including the whole page, the spreadsheet, who may see what, and two people acting at once.

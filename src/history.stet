@@ -69,6 +69,7 @@ fn detail_of(db: State, user: User, action: Action) -> Text {
       "They signed on to {code}, which voided their request for changes."
     :outdated(:retitled) => "Its title changed."
     :outdated(:relocated(code)) => "The location of {code} changed."
+    :outdated(:source_revised(code)) => "Its source, {code}, was revised."
     :outdated(:reinstated) => "It was reinstated, so it has to be reviewed again."
     else => ""
   }

@@ -8,10 +8,12 @@ pub spec fn State.is_valid(self) -> Bool {
 pub proof fn new_state_is_valid() { claim State {}.is_valid() }
 
 // One person who was qualified twice would look like two, so the register wouldn't warn. And
-// `standing` would take a missing source for one that nobody wrote.
+// `standing` would take a missing source for one that nobody wrote. A sweeping revision that was
+// still to come would put new verdicts out of date.
 fn State.is_valid_item(self, code: Str) -> Bool {
   item = @items.get(code) else return true
   has_no_repeats(item.qualified)
+    and item.sweeping_revision <= item.revision
     and if item.source is some(source) { source != code and @items.has(source) } else { true }
 }
 

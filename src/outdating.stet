@@ -1,5 +1,5 @@
-// Putting an item's approvals out of date without a revision. That begins a new round, in which
-// the earlier requests for changes still count.
+// Putting an item's approvals out of date without a revision of its own. That begins a new round,
+// in which the earlier requests for changes still count.
 part of state
 
 pub spec fn State.can_lose_approval(self, code: Text) -> Bool {
@@ -49,6 +49,15 @@ pub fn State.outdated_by_edit(
   if title == was.title and location == was.location { return [] }
   affected: List<Text> = if location == was.location { [code] } else { @reach_of(code) }
   affected.filter(other => @has_approval_to_lose(other))
+}
+
+// The items derived from this one that would lose an approval if it were revised.
+pub fn State.outdated_by_revision(self, _user: User, code: Str) -> List<Text> {
+  claim every other: Text {
+    result.has(other) == (@items.row(other)?.source == code and @can_lose_approval(other))
+  }
+
+  @items.all_with_key(it => it.source, code).keys().filter(other => @has_approval_to_lose(other))
 }
 
 pub fn State.outdate_approvals(edit self, tx: Tx, codes: [Text], why: Lapse, origin: Origin) {

@@ -54,8 +54,47 @@ pub data Item {
   contributors: List<Text> = [],  // The ids of those who have signed on.
   revision: Int = 1,
   is_retired: Bool = false,
-  round: Int = 0,  // Goes up when its approvals go out of date with no revision.
+  round: Int = 0,  // Goes up when its approvals go out of date with no revision of its own.
+
+  // Under earlier releases, each revision put every verdict on a derived item out of date. This is
+  // the last that did, so that the verdicts from before it stay out of date.
+  sweeping_revision: Int = 1,
 }
+
+pub Item is store.Row {
+  version = 2
+
+  fn upgrade(take old: ItemV1) -> Item {
+    ItemV1 { kind, title, location, source, qualified, contributors, revision, is_retired, round } =
+      old
+    Item {
+      kind,
+      title,
+      location,
+      source,
+      qualified,
+      contributors,
+      revision,
+      is_retired,
+      round,
+      sweeping_revision: revision,
+    }
+  }
+}
+
+data ItemV1 {
+  kind: Kind,
+  title: Title,
+  location: Location = "",
+  source: Text? = none,
+  qualified: List<Text>,
+  contributors: List<Text> = [],
+  revision: Int = 1,
+  is_retired: Bool = false,
+  round: Int = 0,
+}
+
+pub ItemV1 is store.Row
 
 pub type Comment = Text where it.char_count() <= 4_000, "Keep this to 4,000 characters."
 
@@ -82,6 +121,7 @@ pub type Lapse =
   | retitled
   | relocated(code: Text)
   | reinstated
+  | source_revised(code: Text)
 
 pub type Action =
   | listed_as(Item)

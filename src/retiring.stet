@@ -62,7 +62,8 @@ export mutation reinstate(lead: Staff, edit db: State, edit tx: Tx, seen: Seen<S
   db.put_item(code, item)
   db.log(tx, code, :reinstated)
 
-  // Only a new approval verifies an item. Its old ones may also have outlasted a move of its
-  // source, or a request for changes that was voided, since neither touches a retired item.
+  // Only a new approval verifies an item. Its old ones may also have outlasted a move or a revision
+  // of its source, or a request for changes that was voided, since none of those touches a retired
+  // item.
   if db.has_approval_to_lose(code) { db.outdate_approvals(tx, [code], :reinstated, :by_hand) }
 }

@@ -1,7 +1,11 @@
 import test_tabs { css }
+import server/backend
+import server/saved_state
 import server/scenarios { kill, start }
 import ./crew { Actor, crew }
 import ./main { play }
+import ./records { Baseline, Item, Review, Verdict, upgraded }
+import ./state { empty_state }
 
 with scenarios
 
@@ -121,4 +125,32 @@ test "a source's revision leaves a retired item's verdicts as they were" {
     status = if is_approved { "Awaiting review" } else { "Changes requested" }
     expect downloaded(lea).contains(";{status};;")
   })
+}
+
+fn verdict_by(reviewer_id: Str, verdict: Verdict, source_revision: Int) -> Review {
+  baseline = Baseline { revision: 1, source_revision }
+  Review { reviewer_id, baseline, verdict, comment: "Why", at: Moment.epoch() }
+}
+
+test "a verdict that an earlier release's revision put out of date stays so, and no other is" {
+  var db = empty_state(), tx = saved_state.fake_tx("anne", Moment.epoch())
+  (anne, usual) = (backend.fake_user("anne"), Item { kind: :test, title: "Stall", qualified: [] })
+  db.put_item("SYS-1", upgraded(Item { ..usual, contributors: ["anne"], revision: 2 }))
+  db.put_item("TC-1", upgraded(Item { ..usual, source: "SYS-1" }))
+  latest = each(Verdict.all)
+  db.add_review("TC-1", verdict_by("chloe", :changes_requested, 1))
+  db.add_review("TC-1", verdict_by("denis", :approved, 1))
+  db.add_review("TC-1", verdict_by("bruno", latest, 2))
+
+  for is_revised in [false, true] {
+    if is_revised {
+      issue(anne, edit db, edit tx, Seen.of(reviews.subject(db, anne, "SYS-1")), "Again")
+    }
+
+    expect reviews.newest_first(db, anne, "TC-1")[1..].all(it => it.force is :out_of_date)
+    expect db.status(db.item(anne, "TC-1"), db.reviews_of(anne, "TC-1")) == match latest {
+      :changes_requested => :changes_requested
+      :approved => if is_revised { :awaiting_review } else { :verified }
+    }
+  }
 }

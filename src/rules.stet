@@ -205,7 +205,8 @@ fn only_outdates_with_cause(user_id: Str, before: State, after: State) -> Bool {
     is_edited = now.title != was.title
       or now.location != was.location
       or after.source_of(now)?.location != before.source_of(was)?.location
-    has_cause = has_signed_on or is_edited or is_reinstatement(was, now)
+    is_source_revised = after.source_of(now)?.revision != before.source_of(was)?.revision
+    has_cause = has_signed_on or is_edited or is_source_revised or is_reinstatement(was, now)
     now.round == was.round or (now.round > was.round and has_cause)
   })
 }

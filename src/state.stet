@@ -186,7 +186,7 @@ pub State is saved_state.Stored {
     proved require kept_revisions
 
     kept_approvals = tx.keeps_rule(
-      "approvals go out of date only by signing on, an edit or reinstating",
+      "approvals go out of date only by signing on, an edit, a revision or reinstating",
       only_outdates_with_cause(tx.user_id, before, after),
     )
     proved require kept_approvals

@@ -254,7 +254,7 @@ test "an item is reinstated as it was, but for a new round" {
   before = with_retired(["TEST"])
   expect broken_by_reinstating(before, :lead, "TEST", item => { item.round = 1 }) == ""
   expect broken_by_reinstating(before, :lead, "TEST", item => { item.round = -1 })
-    == "approvals go out of date only by signing on, an edit or reinstating"
+    == "approvals go out of date only by signing on, an edit, a revision or reinstating"
   expect broken_by_reinstating(before, :lead, "TEST", item => { item.title = "Other" }) == rule
   expect broken_by_reinstating(before, :lead, "TEST", item => item.qualified.push("bo")) == rule
 }
@@ -359,8 +359,8 @@ test "a verdict is in the current round" {
     == "a verdict is about the current revisions"
 }
 
-test "approvals go out of date only by signing on, an edit or reinstating" {
-  rule = "approvals go out of date only by signing on, an edit or reinstating"
+test "approvals go out of date only by signing on, an edit, a revision or reinstating" {
+  rule = "approvals go out of date only by signing on, an edit, a revision or reinstating"
   code = each("REQ", "TEST")
   for round in [-1, 1] {
     expect broken_by("di", :engineer, db => {
@@ -381,6 +381,16 @@ test "approvals go out of date only by signing on, an edit or reinstating" {
 
     _ = db.items.update(code, item => { item.round = 1 })
   }) == if is_moved or code == "REQ" { "" } else { rule }
+}
+
+test "a revision may begin a new round only for what derives from it" {
+  code = each("REQ", "TEST")
+  rule = broken_by("ann", :engineer, db => {
+    _ = db.items.update("REQ", item => { item.revision = 2 })
+    _ = db.items.update(code, item => { item.round = 1 })
+  })
+
+  expect if code == "TEST" { rule == "" } else { rule.starts_with("approvals go out of date only") }
 }
 
 test "a request for changes says what to change" {
@@ -466,6 +476,13 @@ test "an item isn't valid with a missing source, or with someone qualified twice
   expect not is_valid_with(db => db.put_item("NEW", derived_from(each("NONE", "NEW"))))
   twice = Item { ..derived_from("TEST"), qualified: ["di", "bo", "di"] }
   expect not is_valid_with(db => db.put_item("NEW", twice))
+}
+
+test "an item isn't valid if its sweeping revision is still to come" {
+  expect not is_valid_with(db => db.put_item("NEW", Item {
+    ..derived_from("TEST"),
+    sweeping_revision: 2,
+  }))
 }
 
 test "a verdict isn't valid unless its item and its revisions exist" {

@@ -14,9 +14,20 @@ spec fn State.is_at(self, item: Item, baseline: Baseline) -> Bool {
     }
 }
 
+// Whether the item itself has been revised since, or its source has under an earlier release. Any
+// other revision of its source only begins a new round.
+spec fn State.is_superseded(self, item: Item, baseline: Baseline) -> Bool {
+  baseline.revision != item.revision
+    or if item.source is some(code) and @items.row(code) is some(source) {
+      not (baseline.source_revision is some(seen) and seen >= source.sweeping_revision)
+    } else {
+      baseline.source_revision is not none
+    }
+}
+
 // A request for changes lasts from one round to the next, and an approval doesn't.
 spec fn State.is_up_to_date(self, item: Item, review: Review) -> Bool {
-  @is_at(item, review.baseline)
+  not @is_superseded(item, review.baseline)
     and (review.verdict is :changes_requested or review.round == item.round)
 }
 
@@ -100,9 +111,16 @@ pub fn State.force(self, item: Item, reviews: [Review], at: Size) -> Force {
 
   id = reviews[at].reviewer_id
   if @standing(id, item) is :wrote_item | :wrote_source { return :void }
-  if not @is_current(item, reviews[at].baseline) { return :out_of_date }
+  if not @still_applies(item, reviews[at].baseline) { return :out_of_date }
   if reviews[at].verdict is :approved and reviews[at].round != item.round { return :out_of_date }
   if reviews[at + 1..].any(later => later.reviewer_id == id) { :replaced } else { :counts }
+}
+
+fn State.still_applies(self, item: Item, baseline: Baseline) -> Bool {
+  baseline.revision == item.revision and match (baseline.source_revision, @source_of(item)) {
+    (some(seen), some(source)) => seen >= source.sweeping_revision
+    (seen, source) => seen is none and source is none
+  }
 }
 
 pub fn State.baseline(self, item: Item) -> Baseline {
@@ -118,8 +136,8 @@ pub fn State.is_current(self, item: Item, baseline: Baseline) -> Bool {
 pub fn State.status(self, item: Item, reviews: [Review]) -> Status {
   claim @has_status(item, reviews, result)
 
-  // Nothing is verified on the word of someone who helped write it or its source, or who saw an
-  // earlier revision.
+  // Nothing is verified on the word of someone who helped write it or its source, or whose approval
+  // is out of date.
   claim if result is :verified {
     any review in reviews {
       review.verdict is :approved

@@ -15,7 +15,9 @@ pub view RevisionDialog(subject: Subject, on.close) {
       }
     >
       <h2>"Issue revision {subject.baseline.revision + 1} of {subject.code}"</h2>
-      <p>"This item, and those derived directly from it, will have to be reviewed again."</p>
+      <p>
+        "This item, and those derived directly from it, will have to be reviewed again. A request for changes on a derived item will still need its own answer."
+      </p>
       <div>
         <label>"What has changed" <textarea name="note" required autofocus></textarea></label>
       </div>
