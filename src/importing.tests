@@ -315,3 +315,27 @@ test "a long list in a preview is in pages, and can be searched" with test_tabs 
     expect rows_in(tab, "New items") == ["29 HLR-27 Requirement Stall Anne, Bruno"]
   })
 }
+
+// ## Headings and apostrophes
+
+// SYS-1 is listed, and Anne has signed on to it.
+fn with_source() -> (Actor, Actor, Actor, Actor) {
+  (lea, anne, bruno, chloe) = crew()
+  lea.list("SYS-1", [anne, bruno, chloe])
+  lea.list("TC-1", [anne, bruno, chloe], source: "SYS-1")
+  anne.sign_on("SYS-1")
+  (lea, anne, bruno, chloe)
+}
+
+test "a heading that's wrapped, or has a no-break space or two spaces, still names its column" {
+  heading = each("\"Derives\nfrom\"", "Derives\u{a0}from", "Derives  from")
+  play(() => {
+    lea = with_source().0
+    file = "Item;Kind;Title;{heading};Qualified\nTC-2;Test;Onset;SYS-1;Anne, Bruno"
+    expect lea.preview(file).ignored.is_empty()
+    expect faulty_rows(lea.preview(file.replace("Qualified", "Qualified;Derives from"))) == [1]
+    lea.import_file(file)
+    listed = lea.summary("TC-2")
+    expect listed.source == "SYS-1" and listed.independent == ["Bruno"]
+  })
+}
