@@ -18,6 +18,20 @@ test "columns come in any order and case, with either separator and any line end
   expect values(each("", "\u{feff}") + file) == ["2 hlr-1||A \"b\"||SYS-1|Anne, Bruno"]
 }
 
+const blanks: List<Text> = [" ", "\u{a0}", "\u{202f}", "\t", "\n", "\r\n", "\r"]
+
+test "a file is read the same, whatever run of blanks stands for each space in its headings" (
+  first: u8,
+  others: List<u8>,
+) {
+  run = ([first] + others.first_items(4)).map(pick => blanks[Int(pick) % blanks.size]).join("")
+  (separator, ending) = (each(";", ","), each("\n", "\r\n", "\r"))
+  headings = Column.all.reversed().map(it => Text(it.label)) + [Text("Not for import")]
+  cells = "{ending}Anne;SYS-1;SRD 1;Onset;Test;TC-1;x".replace(";", separator)
+  typed = headings.map(it => Text("\"{" {it} ".replace(" ", run)}\""))
+  expect read_sheet(typed.join(separator) + cells) == read_sheet(headings.join(separator) + cells)
+}
+
 test "the first row decides the separator" {
   expect values("Item;Qualified\nA;Anne, Bruno, Chloé") == ["2 A|||||Anne, Bruno, Chloé"]
   expect values("Item,Title\nA,One; two; three") == ["2 A||One; two; three|||"]
