@@ -21,7 +21,7 @@ A lead or an admin chooses Import on the register's screen, picks a CSV file, re
     HLR-1;Requirement;"Warn; then shake";SRD 4.2;SYS-1;Anne, Bruno
     TC-1;Test;Shaker onset;;HLR-1;Bruno, Chloé
 
-- The first row names the columns, in any order and case. Only Item is required, and other columns are ignored.
+- The first row names the columns, in any order and case. Only Item is required, and other columns are ignored. In a heading, any run of spaces, no-break spaces, tabs or line breaks counts as one space.
 - A new identifier lists an item, and needs a kind, a title and qualified reviewers. Its source may be in the register or anywhere in the file.
 - A listed identifier updates that item's title, location and qualified reviewers. Qualified replaces the whole list, and a blank cell leaves its detail as it is.
 - The file may have semicolons or commas, in UTF-8 or Windows-1252, with up to 5,000 items and 5 MB (5,000,000 bytes).

@@ -91,7 +91,7 @@ fn read_with(text: Str, separator: csv.Separator) -> Sheet? {
   if not (next_filled(edit reader) catch _ { false }) { return none }
 
   var sheet = Sheet {}, places = Map<Column, Size>(), repeated = Set<Column>()
-  names = reader.row.map(name => Text(unicode.trim(name)))
+  names = reader.row.map(name => unicode.words(name).join(" "))  // A heading may be wrapped.
   for at, name in names {
     match Column.all.first_where(column => column.label.equals_no_case_ascii(name)) {
       some(column) if places.has(column) => { _ = repeated.add(column) }
