@@ -339,3 +339,27 @@ test "a heading that's wrapped, or has a no-break space or two spaces, still nam
     expect listed.source == "SYS-1" and listed.independent == ["Bruno"]
   })
 }
+
+test "an import keeps the apostrophes that a download wouldn't have added" {
+  play(() => {
+    (lea, anne, bruno, chloe) = with_source()
+    lea.list("HLR-1", [anne, bruno, chloe], title: "'0' means no stall")
+    lea.list("HLR-2", [anne, bruno, chloe], title: "Accept '+','-'")
+    for code in ["HLR-1", "HLR-2"] { bruno.approve(code) }
+    file = """
+      Item;Kind;Title;Location;Qualified
+      HLR-1;;'0' means no stall;;
+      HLR-2;;Accept '+','-';;
+      HLR-3;Test;'28 V' bus is monitored;'3 Interfaces'!B2;Anne
+      HLR-4;Test;'-5 V rail;'007;Anne
+      """
+
+    expect counts(lea.preview(file)) == (2, 0, 2)
+    lea.import_file(file)
+    expect statuses(lea)[..2] == ["HLR-1 Verified", "HLR-2 Verified"]
+    (third, fourth) = (lea.file("HLR-3").details, lea.file("HLR-4").details)
+    expect third.title == "'28 V' bus is monitored" and third.location == "'3 Interfaces'!B2"
+    expect fourth.title == "-5 V rail" and fourth.location == "007"
+    expect counts(lea.preview(lea.download())) == (0, 0, 6)
+  })
+}
