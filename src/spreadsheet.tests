@@ -91,15 +91,54 @@ test "the ' that a download puts before a cell is no part of its value" {
 
 const awkward = " \u{a0}\u{feff}\t\n\r\u{0}'\";,=-+@07é"
 
+fn spelled(picks: [u8], alphabet: Str) -> Text {
+  chars = alphabet.chars.list()
+  picks.first_items(6).map(pick => Text("{chars[Int(pick) % chars.size]}")).join("")
+}
+
 test "whatever text a download has, its cell leaves that text as it is" (picks: List<u8>) {
-  chars = awkward.chars.list()
-  text = picks.first_items(6).map(pick => Text("{chars[Int(pick) % chars.size]}")).join("")
+  text = spelled(picks, awkward)
   var writer = csv.Writer.for_people(';', [:words, :words, :words])
   writer.write_row(["Item", "Title", "Location"])
   writer.write_row(["A", text, text])
   [row] = read_sheet(writer.take_text()).rows else panic("it has one row")
   expect row.leaves(:title, text) and row.leaves(:location, text)
   expect row.leaves(:title, "Other") == row.value(:title).is_empty()
+}
+
+// A row whose title is exactly this cell.
+fn row_with(cell: Str) -> Row {
+  var writer = csv.Writer.for_programs(';')
+  writer.write_row(["Item", "Title"])
+  writer.write_row(["A", cell])
+  copy read_sheet(writer.take_text()).rows[0]
+}
+
+test "a cell that has the saved text leaves it, even if it's padded or wrapped" (picks: List<u8>) {
+  text = each("", "'") + spelled(picks, awkward)
+  expect row_with(each("", " ") + text + each("", " ")).leaves(:title, text)
+  line = text.replace("\r", "").replace("\n", "")
+  expect row_with("{line}\nend").leaves(:title, "{line} end")
+}
+
+// Every text that's left when some of the cell's apostrophes are dropped, or none.
+fn remainders(cell: Str) -> List<Text> {
+  (before, some(after)) = cell.cut('\'') else return [cell]
+  remainders(after).flat_map(rest => [Text("{before}'{rest}"), "{before}{rest}"])
+}
+
+fn downloaded(text: Str) -> Text {
+  var writer = csv.Writer.for_people(';', [:words, :words])
+  writer.write_row(["A", text])
+  copy csv.rows(writer.take_text(), ';')[0][1]
+}
+
+test "a cell is read as written, unless it's just what a download writes for another text" (
+  picks: List<u8>,
+) {
+  cell = each("", "'") + spelled(picks, "''',;\"=-+@07a") + each("", " V")
+  meant = remainders(cell).first_where(text => downloaded(text) == cell) else cell
+  expect row_with(cell).value(:title) == meant.trim()
 }
 
 test "any bytes are read or refused" (bytes: List<u8>) {
