@@ -68,6 +68,7 @@ README.md has the file's columns and limits.
 - The preview stays as it is until the lead confirms. If it would then be different in any way, nothing is saved and they get the new one. Nothing else stops an import.
 - An import makes its edits in the file's order, and then lists its new items, each after its source. Each entry in the history is the one that the form would add, and says that it came from an import. An unchanged item gets none.
 - A title or a location that differs from the saved one only in the spaces around it is unchanged. So are the same reviewers in another order.
+- The spaces around a cell don't stop it from being what the download would write, so ` '007 ` is read as `007`.
 - A line break in a cell becomes a space, since the forms' fields have one line.
 - The download writes the names in Qualified without their own commas, so "Roux, Anne" is "Roux Anne", which is the same name. A file has to write it that way too.
 - If an earlier release let two people share a name, a file can't use that name to change who is qualified. The item's form still can.

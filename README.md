@@ -93,7 +93,7 @@ Everything else, including the whole page, the spreadsheet, who may see what, an
 - src/model.tests compares the server with a plain model, over eight random runs that list, retitle, move, retire, reinstate and remove items, change who is qualified, import files, sign on, review, revise, disable people and restart the server. It checks what's accepted and refused, and after each step the register with its warnings, the spreadsheet, the matrix, the accounts, the history, what a lead is told before an edit or an import, that the download would import as unchanged, and one person's desk and preview of signing on.
 - src/access.tests checks that no reply to a visitor or a leaver depends on what's in the register, and that none to an engineer depends on a colleague's email address.
 - src/listing.tests and src/people.tests change the register under an open form or dialog, and check that what's saved is what the lead chose.
-- src/importing.tests does that under a preview, and races an import with a sign-on. src/spreadsheet.tests reads back generated text as the download writes it.
+- src/importing.tests does that under a preview, and races an import with a sign-on. src/spreadsheet.tests reads back generated text, both as the download writes it and as a person does.
 - src/invitations.tests runs random histories of inviting, accepting, disabling and giving roles, and checks which links work. src/people.tests races an invitation with its sender being disabled or demoted.
 - src/reviews.tests checks that a verdict is refused if it was begun before an edit, even one that was undone.
 - src/retiring.tests races reinstating an item with retiring its source, and with its last reviewer signing on to that. It also checks what the lead is told when reinstating is refused.
@@ -108,6 +108,7 @@ To run the proofs and the tests:
 ## Limits
 - The register only knows what people tell it. It can't notice someone who writes without signing on, or who has two accounts.
 - A spreadsheet program may show an identifier such as DEC-01 as a date. Only those that look like numbers are marked as text, as in '007.
+- The download puts a ' before text that a spreadsheet would take for a number or a formula, even after a comma. An import drops apostrophes only from a cell that's exactly what the download would write for the rest, and never from one that's the item's saved text. So some new text can't be imported as it's written: `Accept '+','-'` comes in as `Accept '+',-'`, and `'007` as `007`. The preview shows what would be saved. Enter such text by the form.
 - An import can't clear a location, since a blank cell leaves it as it is. A download that's over an import's limits has to be split first, and a row of more than 16,384 cells, which is the most that Excel has, can't be read.
 - The page is in English.
 

@@ -6,6 +6,7 @@ import server/sheets
 import server/verbs { Verbs }
 import ./register { Summary }
 import ./reviews
+import ./spreadsheet
 import ./state { database, State }
 import ./team
 
@@ -34,8 +35,7 @@ const headings: List<Text> = [
 ]
 
 fn sheet(db: State, user: User) -> csv.Writer {
-  // A French spreadsheet expects semicolons. `:words` keeps it from reading 007 as a number.
-  var writer = csv.Writer.for_people(';', headings.map(_ => csv.ColumnFormat.words))
+  var writer = spreadsheet.download_writer(headings.size)
   writer.write_row(headings)
   for summary in register.summaries(db, user, db.codes(user)) {
     writer.write_row(row(db, user, summary))

@@ -26,12 +26,8 @@ pub type Row { pub number: Int, cells: Map<Column, Text> }
 // `ignored` has the names of the other columns.
 pub data Sheet { rows: List<Row> = [], ignored: List<Text> = [], problems: List<Problem> = [] }
 
-// This is "" for a blank cell or a missing column. A form's field can't hold a line break, so
-// that becomes a space.
-pub fn Row.value(self, column: Column) -> Text {
-  text = unmarked((@cells.get(column) else "").trim_start())
-  text.replace("\r\n", " ").replace("\r", " ").replace("\n", " ")
-}
+// This is "" for a blank cell or a missing column.
+pub fn Row.value(self, column: Column) -> Text { on_one_line(unmarked(@cells.get(column) else "")) }
 
 // The different names in a cell, which has commas between them.
 pub fn Row.names(self, column: Column) -> Set<Text> {
@@ -43,14 +39,41 @@ pub fn Row.names(self, column: Column) -> Set<Text> {
   names
 }
 
-// Whether the cell leaves a saved text as it is. The forms keep the spaces around a text, so a
-// download has them, and whether it marks a cell with a ' depends on them.
+// Whether the cell is blank, or has the saved text, either as it is or as a download marks it. The
+// forms keep the spaces around a text, which make no difference here.
 pub fn Row.leaves(self, column: Column, saved: Str) -> Bool {
-  written = @cells.get(column) else return true
-  [@value(column), unmarked(written)].any(it => it.is_empty() or it == unicode.trim(saved))
+  cell = @cells.get(column) else return true
+  wanted = unicode.trim(saved)
+  [unmarked(cell), unicode.trim(cell)].any(
+    it => it.is_empty() or it == wanted or on_one_line(it) == wanted
+  )
 }
 
-fn unmarked(cell: Str) -> Text { unicode.trim(csv.unescape_formula(cell)) }
+// A form's field can't hold a line break, so that becomes a space.
+fn on_one_line(text: Str) -> Text {
+  text.replace("\r\n", " ").replace("\r", " ").replace("\n", " ")
+}
+
+// A French spreadsheet expects semicolons. `:words` keeps it from reading 007 as a number, by
+// marking that with a '.
+pub fn download_writer(column_count: Size) -> csv.Writer {
+  csv.Writer.for_people(';', List.filled(column_count, csv.ColumnFormat.words))
+}
+
+// The spaces around a cell may be the text's own, on which its marks depend, or may be padding.
+fn unmarked(cell: Str) -> Text {
+  unicode.trim(marked_text(cell) else marked_text(unicode.trim(cell)) else cell)
+}
+
+// The text that a download writes as exactly this cell by adding apostrophes, if there is one.
+fn marked_text(cell: Str) -> Text? {
+  text = csv.unescape_formula(cell)
+  if text == cell { return none }
+  var writer = download_writer(1)
+  writer.write_row([text])
+  rows = csv.rows(writer.take_text(), ';') catch _ { panic("what a writer writes can be read") }
+  if rows is [[written]] and written == cell { text } else { none }
+}
 
 // Fails if the file as a whole is refused.
 pub fn read_sheet(bytes: [u8]) -> Sheet {

@@ -98,7 +98,7 @@ fn spelled(picks: [u8], alphabet: Str) -> Text {
 
 test "whatever text a download has, its cell leaves that text as it is" (picks: List<u8>) {
   text = spelled(picks, awkward)
-  var writer = csv.Writer.for_people(';', [:words, :words, :words])
+  var writer = download_writer(3)
   writer.write_row(["Item", "Title", "Location"])
   writer.write_row(["A", text, text])
   [row] = read_sheet(writer.take_text()).rows else panic("it has one row")
@@ -128,7 +128,7 @@ fn remainders(cell: Str) -> List<Text> {
 }
 
 fn downloaded(text: Str) -> Text {
-  var writer = csv.Writer.for_people(';', [:words, :words])
+  var writer = download_writer(2)
   writer.write_row(["A", text])
   copy csv.rows(writer.take_text(), ';')[0][1]
 }
