@@ -257,7 +257,7 @@ fn fill_in(tab: BrowserTab, reviewers: [Str]) {
   for name in reviewers { pick(tab, "#qualified", name) }
 }
 
-fn pick(tab: BrowserTab, field: Literal, label: Str) {
+pub fn pick(tab: BrowserTab, field: Literal, label: Str) {
   tab.type(css(field), label)
   tab.click(css("[role=option]", text: label))
 }

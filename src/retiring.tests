@@ -4,6 +4,7 @@ import server/scenarios { kill, start }
 import ./crew { Actor, built_in_admin, crew }
 import ./desk
 import ./history
+import ./listing { pick }
 import ./main { play }
 import ./matrix
 import ./register
@@ -369,5 +370,45 @@ test "a lead whose dialog was already open is told that the item is in use" with
     tab.click("Reinstate it")
     expect tab.is_visible("HLR-1 is already in use.")
     expect entries(lea)[..2] == ["Admin reinstated HLR-1", "Léa retired HLR-1"]
+  })
+}
+
+// ## Changing who is qualified, on reinstating
+
+// Only Bruno is qualified for LLR-1, which is retired. Anne has signed on to its source.
+fn with_brunos_retired() -> (Actor, Actor, Actor, Actor) {
+  (lea, anne, bruno, chloe) = crew()
+  lea.list("SYS-1", [lea, anne, bruno, chloe])
+  anne.sign_on("SYS-1")
+  lea.list("LLR-1", [bruno], source: "SYS-1")
+  lea.retire("LLR-1")
+  (lea, anne, bruno, chloe)
+}
+
+fn qualified_names(lead: Actor) -> List<Text> {
+  lead.file("LLR-1").reviewers.map(it => it.person.name).sorted()
+}
+
+test "a lead reinstates an item whose only reviewer is barred, by qualifying another"
+    with test_tabs {
+  play(() => {
+    (lea, _, bruno, _) = with_brunos_retired()
+    bruno.sign_on("SYS-1")
+    (before, tab) = (entries(lea), lea.open("/items/LLR-1"))
+    tab.click("Reinstate")
+    pick(tab, "#qualified", "Anne (barred)")
+    tab.click("Reinstate it")
+    expect tab.is_visible("Qualify at least one person who is independent for this item.")
+    expect lea.summary("LLR-1").status is :retired
+    expect qualified_names(lea) == ["Bruno"] and entries(lea) == before
+
+    tab.click("Remove: Anne (barred)")
+    pick(tab, "#qualified", "Chloé")
+    tab.click("Reinstate it")
+    expect tab.texts(css("hgroup .status")) == ["Awaiting review"]
+    expect lea.summary("LLR-1").independent == ["Chloé"]
+    expect entries(lea)
+      == [Text("Léa reinstated LLR-1"), "Léa changed who is qualified for LLR-1"] + before
+    expect tab.texts(css(".timeline small"))[0] == "Now qualified: Bruno, Chloé."
   })
 }
