@@ -412,3 +412,42 @@ test "a lead reinstates an item whose only reviewer is barred, by qualifying ano
     expect tab.texts(css(".timeline small"))[0] == "Now qualified: Bruno, Chloé."
   })
 }
+
+type Fate = stays | signs_on_to_source | leaves
+
+test "whatever becomes of its reviewers, a retired item can be reinstated, and never by halves"
+    with test_tabs {
+  set_time_limit(2m)
+  (fates, are_chosen) = ([each(Fate.all), each(Fate.all)], [each(true, false), each(true, false)])
+  play(() => {
+    (lea, _, bruno, chloe) = with_brunos_retired()
+    (people, names) = ([bruno, chloe], [Text("Bruno"), "Chloé"])
+    tab = lea.open("/items/LLR-1")
+    tab.click("Reinstate")
+    if are_chosen[1] { pick(tab, "#qualified", "Chloé") }
+    if not are_chosen[0] { tab.click("Remove: Bruno") }
+    for at, person in people {
+      if fates[at] is :signs_on_to_source { person.sign_on("SYS-1") }
+      if fates[at] is :leaves { lea.disable(person) }
+    }
+
+    wait(5s)
+    (before, chosen) = (entries(lea), [0, 1].filter(at => are_chosen[at]))
+    tab.click("Reinstate it")
+
+    // A leaver may stay qualified, but can't become so.
+    if chosen.any(at => fates[at] is :stays) and not (are_chosen[1] and fates[1] is :leaves) {
+      expect qualified_names(lea) == chosen.map(at => names[at])
+      expect entries(lea).size == before.size + if chosen == [0] { 1 } else { 2 }
+    } else {
+      expect lea.summary("LLR-1").status is :retired
+      expect qualified_names(lea) == ["Bruno"] and entries(lea) == before
+      for button in ["Cancel", "Reinstate"] { tab.click(button) }
+      pick(tab, "#qualified", "Léa")
+      tab.click("Reinstate it")
+      expect qualified_names(lea) == ["Bruno", "Léa"]
+    }
+
+    expect lea.summary("LLR-1").status is :awaiting_review
+  })
+}
