@@ -1,8 +1,7 @@
 # Notes
 
 ## Open questions
-- **Should a lead be able to qualify someone as they reinstate an item?** A retired item doesn't hold on to its last reviewer, who may leave or sign on to its source. Reinstating it is then refused (rule 5), and a retired item's reviewers can't be changed. So if all of them are barred, it stays retired for good, as does whatever derives from it. If one is only disabled, a lead can enable them for long enough to reinstate it and qualify another.
-- **Should an item that was Verified come back Verified?** The ticket only says that its verdicts stay on record. It comes back Awaiting review (rule 13), even if it was retired by mistake a minute earlier.
+None.
 
 ## Rules that always hold
 An item's *source* is the one that it directly derives from, and it has one at most. Someone is *independent* for an item if they're qualified for it, can sign in, and have signed on to neither it nor its source.
@@ -52,8 +51,9 @@ An item's *source* is the one that it directly derives from, and it has one at m
 - An item can be reviewed before anyone has signed on to it, as when a supplier wrote it.
 - Retiring an item waits until those derived from it are retired. Until it's reinstated, it keeps its record, needs no reviewer, takes no more changes, and is left out of the totals.
 - A reinstated item is in use like any other, with the identifier, details, revision and contributors that it had. Those derived from it stay retired until each is reinstated.
-- Reinstating an item makes the approvals on it out of date, and its dialog says so. A request for changes that counted still does.
-- Reinstating is refused, with the reason, if the item is already in use, if its source is retired, or if nobody would be independent for it.
+- As they reinstate an item, a lead or an admin may change who is qualified for it, by the usual rules. Both are saved, each with its entry in the history, or neither is.
+- Reinstating an item makes the approvals on it out of date, so it never comes back Verified, and its dialog says so. A request for changes that counted still does.
+- Reinstating is refused, with the reason, if the item is already in use, if its source is retired, if nobody would be independent for it, or if someone else has changed it or its reviewers since the lead saw it.
 - The history gives each item as it was listed, with its kind, source and location. Entries from the first release have only its title and who was qualified.
 - Identifiers are saved in capitals, so `hlr-1` and `HLR-1` are the same item.
 - Nobody is given a name that someone already has, since verdicts and the history show only names. Case, spacing, punctuation and invisible characters make no difference, but accents do. An admin who is added by ADMIN_EMAIL is called Admin, or if that's taken, Admin 2 and so on.

@@ -2,7 +2,7 @@
 
 A verification register for avionics software. Every requirement and test has to be checked by someone who helped write neither it nor its *source*, the item that it directly derives from. A quality lead lists the items and who is qualified to review each, engineers sign on before they contribute, and reviewers record verdicts. The register shows who is still independent, warns when only one person is left, and won't let that person sign on.
 
-It also has a desk for each person, a matrix of items against people, revisions that send an item back for review, a history, a spreadsheet for auditors, and an import from one. A lead can retire an item, and later reinstate it from its screen. NOTES.md has the rules and the open questions.
+It also has a desk for each person, a matrix of items against people, revisions that send an item back for review, a history, a spreadsheet for auditors, and an import from one. A lead can retire an item, and later reinstate it from its screen, with other reviewers if need be. NOTES.md has the rules and the open questions.
 
 ## Starting it
 With Node 22.15 or later:
@@ -33,7 +33,7 @@ The rules in these first four lists hold for every change that the server saves,
 
 Keeping a reviewer:
 - Signing on never leaves that item, or one in use that's derived directly from it, without an independent reviewer. Nor is an item listed or reinstated, or its qualified reviewers changed, so that it has none.
-- An item in use loses its last reviewer only if they're disabled. A retired item has no such protection, and can't be reinstated while nobody could review it.
+- An item in use loses its last reviewer only if they're disabled. A retired item has no such protection, and is only reinstated with someone qualified who can review it.
 - Signing on is permanent, and nobody does it in someone else's name.
 - Once someone is barred from an item, it stays listed and they stay barred.
 
@@ -51,7 +51,7 @@ Items:
 - An item's source is in the register, and was listed before it. Its kind and source never change while it's listed, though an unused item can be removed and listed again with others.
 - An item is never removed if it's retired, if it has a contributor, a verdict or a derived item, or if anyone has signed on to its source.
 - Nothing leaves an item in use under a retired source: not listing it, reinstating it or retiring the source.
-- While an item is retired, its details, revision, contributors and qualified reviewers stay as they are, and it comes back with them. The verdicts that counted go on counting, unless a reviewer signs on to its source.
+- While an item is retired, its details, revision, contributors and qualified reviewers stay as they are. It comes back with them, except that who is qualified may change as it's reinstated. The verdicts that counted go on counting, unless a reviewer signs on to its source.
 - Once an item is reinstated, none of its old approvals counts. A request for changes that counted just before still does.
 - Reinstating an item changes no other item, nor that item's history, who is independent for it or which of its verdicts count.
 - Every change to an item, and every verdict on it, adds to its history, with who did it and when. No entry is edited or removed. What an entry says was done is only tested, and a revision of an item's source is only in the item's own history if it cost it an approval.
@@ -96,7 +96,7 @@ Everything else, including the whole page, the spreadsheet, who may see what, an
 - src/importing.tests does that under a preview, and races an import with a sign-on. src/spreadsheet.tests reads back generated text, both as the download writes it and as a person does.
 - src/invitations.tests runs random histories of inviting, accepting, disabling and giving roles, and checks which links work. src/people.tests races an invitation with its sender being disabled or demoted.
 - src/reviews.tests checks that a verdict is refused if it was begun before an edit, even one that was undone.
-- src/retiring.tests races reinstating an item with retiring its source, and with its last reviewer signing on to that. It also checks what the lead is told when reinstating is refused.
+- src/retiring.tests races reinstating an item with retiring its source, and with its last reviewer signing on to that. It also checks what the lead is told when reinstating is refused, and that there's a way back whichever reviewers have left or been barred.
 - src/state.tests breaks each rule on purpose.
 - test/large.sh runs the built server with 3,000 items, and imports the largest file that's allowed. The page loads the whole register, so one that's many times larger would need paging on the server.
 

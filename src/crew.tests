@@ -119,11 +119,23 @@ pub fn Actor.retiring(self, code: Str) -> ExportCall<()> {
 
 pub fn Actor.retire(self, code: Str) { @client.send(@retiring(code)) }
 
-pub fn Actor.reinstating(self, code: Str) -> ExportCall<()> {
-  Server.retiring.reinstate(Seen.of(@file(code).subject))
+// `qualified` is none to leave who is qualified as it is.
+pub fn Actor.reinstating(
+  self,
+  code: Str,
+  qualified: List<Actor>? = none,
+) -> ExportCall<List<Text>> {
+  shown = @file(code)
+  was = shown.details.qualified
+  Server.retiring.reinstate(
+    Seen.of(shown.subject),
+    Edit.of(was, qualified.map(it => ids(it)) else was),
+  )
 }
 
-pub fn Actor.reinstate(self, code: Str) { @client.send(@reinstating(code)) }
+pub fn Actor.reinstate(self, code: Str, qualified: List<Actor>? = none) {
+  _ = @client.send(@reinstating(code, qualified))
+}
 
 pub fn Actor.disable(self, other: Actor) {
   shown = @client.send(Server.people.list()).first_where(person => person.id == other.id)

@@ -204,14 +204,18 @@ fn save_details(
   var item = Item { ..was, title, location }
   if title != was.title { db.log(tx, code, :retitled(title), origin) }
   if location != was.location { db.log(tx, code, :relocated(location), origin) }
-  if not Set.of(qualified).same_as(Set.of(was.qualified)) {
-    set_qualified(db, edit item, qualified)
-    db.log(tx, code, :requalified(item.qualified), origin)
-  }
-
+  requalify(edit db, tx, code, edit item, qualified, origin)
   prove if db.is_valid() { item.qualified.all_distinct(id => id) }
   if item != was { db.put_item(code, item) }
   item
+}
+
+// If these are other people than the item has, this qualifies them and says so in the history. The
+// caller saves the item.
+pub fn requalify(edit db: State, tx: Tx, code: Str, edit item: Item, ids: [Text], origin: Origin) {
+  if Set.of(ids).same_as(Set.of(item.qualified)) { return }
+  set_qualified(db, edit item, ids)
+  db.log(tx, code, :requalified(item.qualified), origin)
 }
 
 // Someone who is named twice still counts as one reviewer.

@@ -37,14 +37,15 @@ table Move         | share: Size | is_by_lead: Bool {
   revise           | 4           | false
 }
 
-// `source` and `qualified` are for listing an item. Each of an import's `rows` is a step that a
-// lead could take by hand.
+// `source` and `qualified` are for listing an item, and `requalified` for reinstating one. Each of
+// an import's `rows` is a step that a lead could take by hand.
 data Step {
   move: Move,
   person: Int,
   item: Int,
   source: Int? = none,
   qualified: List<Int> = [],
+  requalified: List<Int>? = none,
   rows: List<Step> = [],
 }
 
@@ -110,7 +111,7 @@ fn Model.is_stranded(self, item: Int) -> Bool { @is_in_use(item) and @independen
 
 // Returns none if the step has to be refused.
 fn Model.after(self, step: Step) -> Model? {
-  Step { move, person, item, source, qualified, rows } = step
+  Step { move, person, item, source, qualified, requalified, rows } = step
   if @disabled.has(person) and not move.is_by_lead { return none }
   needs_item_in_use = move is not :list | :reinstate | :toggle_disabled | :import_file
   if needs_item_in_use and not @is_in_use(item) { return none }
@@ -130,6 +131,14 @@ fn Model.after(self, step: Step) -> Model? {
     :reinstate => {
       if not @items.has(item) or @is_in_use(item) { return none }
       if @items[item].source is some(other) and not @is_in_use(other) { return none }
+      if requalified is some(chosen) {
+        if chosen.any(it => @disabled.has(it) and not @items[item].qualified.has(it)) {
+          return none
+        }
+
+        next.items[item].qualified = chosen
+      }
+
       next.items[item].is_retired = false
       if next.is_stranded(item) { return none }
     }
@@ -238,6 +247,10 @@ fn Model.entries_for(self, step: Step) -> List<Text> {
   done: List<Text> = match step.move {
     :list => ["Léa listed {code}"]
     :retire => ["Léa retired {code}"]
+    :reinstate if step.requalified is some(chosen) and chosen != @items[step.item].qualified => [
+      "Léa changed who is qualified for {code}",
+      "Léa reinstated {code}",
+    ]
     :reinstate => ["Léa reinstated {code}"]
     :remove => ["Léa removed {code}"]
     :retitle => ["Léa changed the title of {code}"]
@@ -339,6 +352,11 @@ fn draw(edit rng: random.Rng, move: Move, model: Model) -> Step {
     item: draw_item(edit rng, model, in_use: move is not :list | :reinstate),
     source: if rng.below(4) > 0 { draw_item(edit rng, model, in_use: true) } else { none },
     qualified: people_where(_ => rng.below(4) > 0),
+    requalified: if move is :reinstate and rng.below(2) == 0 {
+      people_where(_ => rng.below(2) > 0)
+    } else {
+      none
+    },
   }
 }
 
@@ -392,6 +410,10 @@ test "the runs have every move accepted and refused, and reach every status and 
         }
 
         if step.move is :reinstate { reached.add("reinstate gives {accepted.status(step.item)}") }
+        if step.move is :reinstate and model.after(Step { ..step, requalified: none }) is none {
+          reached.add("reinstate needs another reviewer")
+        }
+
         model = copy accepted
       } else if step.move is :reinstate and model.items.get(step.item) is some(item) {
         if not item.is_retired {
@@ -428,6 +450,7 @@ test "the runs have every move accepted and refused, and reach every status and 
     "reinstate outdates it",
     "reinstate gives Awaiting review",
     "reinstate gives Changes requested",
+    "reinstate needs another reviewer",
     "reinstate finds it in use",
     "reinstate finds its source retired",
     "reinstate finds nobody left",
@@ -453,7 +476,8 @@ fn send(step: Step, model: Model, lead: Actor, engineers: [Actor]) {
       lead.list(code, step.qualified.map(it => engineers[it]), step.source.map(it => codes[it]))
     }
     :retire => lead.retire(code)
-    :reinstate => lead.reinstate(code)
+    :reinstate =>
+      lead.reinstate(code, step.requalified.map(chosen => chosen.map(it => engineers[it])))
     :remove => lead.remove(code)
     :retitle | :relocate => {
       was = model.items.get(step.item) else ModelItem { source: none, qualified: [] }

@@ -1,8 +1,9 @@
 // Taking an item out of use. One that was listed by mistake is removed, which frees its identifier.
 // One that has been used, or that someone is barred from, is retired. It keeps its record, and can
 // be reinstated.
-import calls { Seen }
+import calls { Edit, Seen }
 import server/backend { Staff, Tx, User }
+import ./listing
 import ./reviews { Subject }
 import ./state { State }
 
@@ -37,7 +38,15 @@ export mutation retire(lead: Staff, edit db: State, edit tx: Tx, seen: Seen<Subj
   db.log(tx, code, :retired)
 }
 
-export mutation reinstate(lead: Staff, edit db: State, edit tx: Tx, seen: Seen<Subject>) {
+// Nothing holds a retired item's reviewers, so the lead may have to qualify others. Returns who is
+// qualified, as it was saved.
+export mutation reinstate(
+  lead: Staff,
+  edit db: State,
+  edit tx: Tx,
+  seen: Seen<Subject>,
+  qualified: Edit<List<Text>>,
+) -> List<Text> {
   claim if succeeds {
     (old db).listed(seen.value.code)?.is_retired == true
       and db.listed(seen.value.code)?.is_retired == false
@@ -51,10 +60,10 @@ export mutation reinstate(lead: Staff, edit db: State, edit tx: Tx, seen: Seen<S
     fail calls.invalid("Reinstate {source} first, since {code} derives from it.")
   }
 
-  // While it was retired, nothing stopped its last reviewer from signing on to its source.
+  listing.requalify(edit db, tx, code, edit item, qualified.over(item.qualified), :by_hand)
   if not db.has_reviewer(item) {
     fail calls.invalid(
-      "{code} can't be reinstated, since nobody would be left to review it. Everyone who is qualified for it is disabled, or has helped write it or its source."
+      "{code} can't be reinstated, since nobody would be left to review it. Everyone who is qualified for it is disabled, or has helped write it or its source. Qualify someone else."
     )
   }
 
@@ -66,4 +75,5 @@ export mutation reinstate(lead: Staff, edit db: State, edit tx: Tx, seen: Seen<S
   // of its source, or a request for changes that was voided, since none of those touches a retired
   // item.
   if db.has_approval_to_lose(code) { db.outdate_approvals(tx, [code], :reinstated, :by_hand) }
+  item.qualified
 }

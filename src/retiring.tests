@@ -222,10 +222,15 @@ test "of reinstating an item and retiring its source at once, exactly one succee
   play(() => {
     (lea, admin) = (with_two_retired().0, built_in_admin())
     lea.reinstate("HLR-1")
-    (actors, requests) = ([lea, admin], [lea.reinstating("TC-1"), admin.retiring("HLR-1")])
+    (reinstating, retiring) = (lea.reinstating("TC-1"), admin.retiring("HLR-1"))
     first = each(0, 1)
     simulate(only: [], () => {
-      replies = tasks.map_index(2, i => actors[i ^ first].client.post_call(requests[i ^ first]))
+      replies = tasks.map_index(2, i => if i == first {
+        lea.client.post_call(reinstating)
+      } else {
+        admin.client.post_call(retiring)
+      })
+
       expect replies.map(reply => Int(reply.status())).sorted() == [200, 400]
       both = if replies[first].status() == 200 { "Awaiting review" } else { "Retired" }
       expect statuses(lea) == [Text("HLR-1 {both}"), "SYS-1 Verified", "TC-1 {both}"]
@@ -306,10 +311,15 @@ test "of reinstating an item and its last reviewer signing on to its source, exa
   play(() => {
     (lea, _, bruno, chloe) = with_two_retired()
     bruno.sign_on("SYS-1")
-    (actors, requests) = ([lea, chloe], [lea.reinstating("HLR-1"), chloe.signing_on("SYS-1")])
+    (reinstating, signing_on) = (lea.reinstating("HLR-1"), chloe.signing_on("SYS-1"))
     first = each(0, 1)
     simulate(only: [], () => {
-      replies = tasks.map_index(2, i => actors[i ^ first].client.post_call(requests[i ^ first]))
+      replies = tasks.map_index(2, i => if i == first {
+        lea.client.post_call(reinstating)
+      } else {
+        chloe.client.post_call(signing_on)
+      })
+
       expect replies.map(reply => Int(reply.status())).sorted() == [200, 400]
       is_reinstated = replies[first].status() == 200
       expect lea.summary("HLR-1").cover == if is_reinstated { :one } else { :not_needed }
@@ -449,5 +459,17 @@ test "whatever becomes of its reviewers, a retired item can be reinstated, and n
     }
 
     expect lea.summary("LLR-1").status is :awaiting_review
+  })
+}
+
+test "reinstating doesn't qualify Admin, or undo another lead's choice of reviewers" {
+  play(() => {
+    ((lea, _, bruno, chloe), admin) = (with_brunos_retired(), built_in_admin())
+    expect lea.reinstate("LLR-1", [bruno, admin]) fails e and e.message.contains("names no person")
+    late = lea.reinstating("LLR-1", [bruno, lea])
+    admin.reinstate("LLR-1", [chloe])
+    admin.retire("LLR-1")
+    expect lea.client.send(late) fails e and e.code == "changed_elsewhere"
+    expect lea.summary("LLR-1").status is :retired and qualified_names(lea) == ["Chloé"]
   })
 }

@@ -85,9 +85,11 @@ fn sources_are_reinstated_first(before: State, after: State) -> Bool {
   })
 }
 
-// It's back in use as it was, except that its approvals may have gone out of date.
+// It's back in use as it was, except for who is qualified, and that its approvals may have gone out
+// of date.
 fn is_reinstatement(was: Item, now: Item) -> Bool {
-  was.is_retired and now == Item { ..was, is_retired: false, round: now.round }
+  was.is_retired
+    and now == Item { ..was, is_retired: false, qualified: now.qualified, round: now.round }
 }
 
 fn only_qualifies_active(before: State, after: State) -> Bool {

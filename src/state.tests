@@ -249,14 +249,22 @@ test "an item isn't reinstated with nobody to review it" {
     == "an item keeps an independent reviewer"
 }
 
-test "an item is reinstated as it was, but for a new round" {
+test "an item is reinstated as it was, but for a new round and who is qualified" {
   rule = "a used item isn't removed, and a retired one is only reinstated"
   before = with_retired(["TEST"])
   expect broken_by_reinstating(before, :lead, "TEST", item => { item.round = 1 }) == ""
   expect broken_by_reinstating(before, :lead, "TEST", item => { item.round = -1 })
     == "approvals go out of date only by signing on, an edit, a revision or reinstating"
   expect broken_by_reinstating(before, :lead, "TEST", item => { item.title = "Other" }) == rule
-  expect broken_by_reinstating(before, :lead, "TEST", item => item.qualified.push("bo")) == rule
+  expect broken_by_reinstating(before, :lead, "TEST", item => item.qualified.push("bo")) == ""
+  expect broken_by_reinstating(before, :lead, "TEST", item => item.qualified.push("gone"))
+    == "only someone who can sign in is newly qualified"
+  expect broken_by_reinstating(before, :lead, "TEST", item => { item.qualified = ["ann"] })
+    == "an item keeps an independent reviewer"
+  expect broken_by_reinstating(before, :lead, "TEST", item => {
+    item.qualified.push("bo")
+    item.is_retired = true
+  }) == rule
 }
 
 test "only someone who can sign in is newly qualified" {

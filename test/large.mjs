@@ -100,12 +100,14 @@ async function moveApprovedGroup(identifier) {
 }
 
 async function reinstateApprovedGroup(identifier) {
-  const { derived, reading } = await call("items/get", { identifier });
+  const { derived, details, reading } = await call("items/get", { identifier });
   await call("reviews/record", { seen: reading, verdict: "approved", comment: "" });
   for (const code of [...derived.map((item) => item.code), identifier]) {
     await call("retiring/retire", { seen: (await call("items/get", { identifier: code })).subject });
   }
-  await timed("retiring/reinstate", { seen: reading.subject });
+  const everyone = (await call("team/active")).map((person) => person.id);
+  const qualified = { was: details.qualified, now: everyone };
+  assert.equal((await timed("retiring/reinstate", { seen: reading.subject, qualified })).length, 2);
   const items = await call("register/list");
   assert.equal(items.find((item) => item.code === identifier).status, "awaiting_review");
   assert.equal(items.filter((item) => item.status === "retired").length, derived.length);
@@ -119,6 +121,8 @@ async function readScreens() {
   assert.equal((await timed("desk/mine")).last_reviewer_of.length, itemCount);
   assert.equal((await timed("items/get", { identifier: "HLR-7" })).derived.length, 19);
   await moveApprovedGroup("HLR-7");
+  await hire("Anne", "anne@example.com", "engineer");
+  await signIn(leadEmail);
   await reinstateApprovedGroup("HLR-8");
 
   // An identifier with a dot in it mustn't be taken for a file's name.

@@ -8,12 +8,10 @@ import ../../src/items { ItemFile }
 import ../../src/listing { Details }
 import ../../src/team { Colleague }
 import ./layout { Field }
-import ./reviewer_picker { ReviewerPicker }
+import ./reviewer_picker { QualifiedField }
 
 pub view EditDialog(file: ItemFile, active: List<Colleague>, on.close) {
   live code = file.summary.code
-  live leavers = file.reviewers.map(it => it.person).filter(person => not active.has(person))
-  live people = active + @leavers
   var draft = Draft.of(file.details)
 
   fn save(change: Edit<Details>) {
@@ -40,14 +38,7 @@ pub view EditDialog(file: ItemFile, active: List<Colleague>, on.close) {
       <h2>"Edit {@code}"</h2>
       <Field label="Title" value={edit @draft.title} required/>
       <Field label="Where to find it" value={edit @draft.location}/>
-      <div form-part={edit @draft.qualified}>
-        <ReviewerPicker
-          people={@people}
-          barred={file.barred}
-          chosen={@draft.qualified.value() else []}
-          on.change={@draft.qualified.set(value)}
-        />
-      </div>
+      <QualifiedField file={file} active={active} qualified={edit @draft.qualified}/>
       <footer>
         <button type="button" on.click={on.close()}>"Cancel"</button>
         <button class="primary">"Save"</button>

@@ -69,7 +69,11 @@ view ItemScreen(code: Text) at "/items/{code}" in Shell {
     some(:sign_on) => <SignOnDialog code={@item.code} on.close={@opened = none}/>
     some(:revision) => <RevisionDialog subject={@file.subject} on.close={@opened = none}/>
     some(:details) => <EditDialog file={@file} active={@active} on.close={@opened = none}/>
-    some(:reinstatement) => <ReinstateDialog subject={@file.subject} on.close={@opened = none}/>
+    some(:reinstatement) => <ReinstateDialog
+      file={@file}
+      active={@active}
+      on.close={@opened = none}
+    />
     none => {}
   }
 }

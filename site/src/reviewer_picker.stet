@@ -1,6 +1,8 @@
 // The field in which a lead chooses who is qualified.
+import editing { Draft }
 import text_search
 import widgets/combobox { MultiSelect, Option }
+import ../../src/items { ItemFile }
 import ../../src/team { Colleague }
 
 // `chosen` and `barred` have ids. Someone who is picked keeps their chip if they then leave
@@ -38,5 +40,23 @@ pub view ReviewerPicker(
     <small class="muted">
       "Choose two or more if you can. Any of them who helps write the item or its source stops counting."
     </small>
+  </div>
+}
+
+// The same for an item that's listed, whose leavers may stay qualified.
+pub view QualifiedField(
+  file: ItemFile,
+  active: List<Colleague>,
+  edit qualified: Draft<List<Text>>,
+) {
+  live leavers = file.reviewers.map(it => it.person).filter(person => not active.has(person))
+
+  <div form-part={edit @qualified}>
+    <ReviewerPicker
+      people={active + @leavers}
+      barred={file.barred}
+      chosen={@qualified.value() else []}
+      on.change={@qualified.set(value)}
+    />
   </div>
 }
