@@ -58,6 +58,7 @@ Items:
 
 People:
 - Only a lead or an admin disables or enables someone, or qualifies them. Someone who is newly qualified has joined and isn't disabled, and nobody is qualified twice for an item.
+- A new invitation records who sent it. Disabling someone leaves none of theirs waiting in the register. The call that changes someone's role removes just their invitees, if it lowers it. That their links then stop working, that none is saved as its sender is being disabled or demoted, and what the admin is told, are only tested.
 - An account that's marked as added by ADMIN_EMAIL keeps that mark, is never newly qualified, and never signs on. Marking it, including in an earlier release's data, is only tested.
 - Someone who has joined is never removed or renamed, and nobody is given a name that someone has. Which spellings count as the same name is only tested. "Le Goff" and "LeGoff" count as two, and a lookalike letter from another alphabet isn't noticed.
 

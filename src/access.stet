@@ -49,6 +49,8 @@ pub fn words_of(name: Str) -> Text {
   parts.filter(part => not part.is_empty()).join(" ")
 }
 
+pub spec fn State.person(self, id: Str) -> Person? { @people.row(id) }
+
 pub spec fn State.is_invitee_of(self, id: Text, sender: Str) -> Bool {
   @people.row(id) is some(person) and not person.has_joined and person.invited_by == sender
 }

@@ -135,10 +135,33 @@ export mutation withdraw(staff: Staff, edit db: State, edit tx: Tx, id: Text) {
 
 pub data Invitee { name: Text, email: Text }
 
+// This person's invitees are gone, and everyone else is as they were.
+spec fn loses_just_invitees_of(sender: Str, before: State, after: State) -> Bool {
+  every id: Text {
+    if before.is_invitee_of(id, sender) {
+      after.person(id) is none
+    } else {
+      after.person(id) == before.person(id)
+    }
+  }
+}
+
 // An invitation is sent on its sender's authority, and so ends with it.
 fn withdraw_sent_by(staff: Staff, edit db: State, edit tx: Tx, sender: Str) -> List<Invitee> {
+  claim if succeeds { loses_just_invitees_of(sender, old db, db) }
+
   var withdrawn = List<Invitee>()
-  for id in db.invitees_of(sender) {
+  invitees = db.invitees_of(sender)
+  spec start = db
+  for at, id in invitees {
+    invariant every other: Text {
+      if invitees[..at].has(other) {
+        db.person(other) is none
+      } else {
+        db.person(other) == start.person(other)
+      }
+    }
+
     member = tx.members.get(id) else panic("an invitee has an account")
     withdrawn.push(Invitee { name: db.name_of(User.of_staff(staff), id), email: member.name })
 
@@ -157,6 +180,10 @@ export mutation set_role(
   id: Text,
   role: Role,
 ) -> List<Invitee> {
+  claim if succeeds and (old tx).members.get(id) is some(was) and role.rank() < was.role {
+    loses_just_invitees_of(id, old db, db)
+  }
+
   roles.check_at_least(staff.role, :admin)
   is_lowered = tx.members.get(id) is some(member) and role.rank() < member.role
   members.set_role(edit tx, id, role.rank(), members.as_staff(staff), database)

@@ -29,6 +29,22 @@ fn same_people_are_disabled(before: State, after: State) -> Bool {
   })
 }
 
+// So only an earlier release's invitations have no sender.
+fn invitations_name_their_sender(user_id: Str, before: State, after: State) -> Bool {
+  after.people.all_changes(before.people, (_, old_person, new_person) => {
+    now = new_person else return true
+    now.has_joined
+      or now.invited_by == user_id
+      or (old_person is some(was) and was.invited_by == now.invited_by)
+  })
+}
+
+fn leavers_have_no_invitees(before: State, after: State) -> Bool {
+  after.people.all_changes(before.people, (id, was, now) => {
+    was?.is_disabled == true or now?.is_disabled != true or after.invitees_of(id).is_empty()
+  })
+}
+
 // ## Listing
 
 fn is_same_listing(before: State, after: State) -> Bool {

@@ -86,6 +86,18 @@ pub State is saved_state.Stored {
     )
     proved require kept_accounts
 
+    kept_senders = tx.keeps_rule(
+      "an invitation names whoever sent it",
+      invitations_name_their_sender(tx.user_id, before, after),
+    )
+    proved require kept_senders
+
+    kept_invitations = tx.keeps_rule(
+      "disabling someone leaves none of their invitations waiting",
+      leavers_have_no_invitees(before, after),
+    )
+    proved require kept_invitations
+
     kept_listing =
       tx.keeps_rule("only a lead changes what's listed", is_lead or is_same_listing(before, after))
     proved require kept_listing

@@ -142,6 +142,28 @@ test "only a lead disables or enables someone" {
   expect broken_by("gone", :engineer, db => db.set_disabled("gone", false)) == rule
 }
 
+fn invitee_of(invited_by: Text?) -> Person { Person { name: "New", has_joined: false, invited_by } }
+
+test "an invitation names whoever sent it" {
+  expect broken_by("lea", :lead, db => db.add_person("new", invitee_of("lea"))) == ""
+  expect broken_by("lea", :lead, db => db.set_disabled("invited", true)) == ""
+  expect broken_by("lea", :lead, db => db.add_person("new", invitee_of(each(none, "bo"))))
+    == "an invitation names whoever sent it"
+}
+
+test "disabling someone leaves none of their invitations waiting" {
+  var before = sample_state()
+  before.add_person("new", invitee_of("bo"))
+  expect broken_from(before, "lea", :admin, db => db.set_disabled("bo", true))
+    == "disabling someone leaves none of their invitations waiting"
+
+  // The invitation of "invited" is from an earlier release, and stays.
+  expect broken_from(before, "lea", :admin, db => {
+    db.set_disabled("bo", true)
+    if each(true, false) { db.remove_invitee("new") } else { db.set_joined("new") }
+  }) == ""
+}
+
 test "only a lead changes what's listed" {
   rule = "only a lead changes what's listed"
   expect broken_by_item_edit("lea", :lead, "REQ", item => { item.title = "Other" }) == ""
