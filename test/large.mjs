@@ -10,6 +10,7 @@ import { setTimeout as sleep } from "node:timers/promises";
 const itemCount = 3000;
 const login = { email: "admin@example.com", password: "a-long-test-password" };
 const leadEmail = "lea@example.com";
+const engineerEmail = "anne@example.com";
 const port = await freePort();
 const origin = `http://127.0.0.1:${port}`;
 let cookie = "";
@@ -113,6 +114,21 @@ async function reinstateApprovedGroup(identifier) {
   assert.equal(items.filter((item) => item.status === "retired").length, derived.length);
 }
 
+async function reviseApprovedGroup(identifier) {
+  const { derived, subject } = await call("items/get", { identifier });
+  for (const [at, { code }] of derived.entries()) {
+    const { reading } = await call("items/get", { identifier: code });
+    const verdict = at === 0 ? "changes_requested" : "approved";
+    await call("reviews/record", { seen: reading, verdict, comment: "Read it." });
+  }
+  await signIn(engineerEmail);
+  const { commitment } = await call("signing_on/preview", { identifier });
+  await call("signing_on/sign_on", { seen: commitment });
+  await timed("revisions/issue", { seen: subject, note: "Gave the tolerance." });
+  const statuses = (await call("items/get", { identifier })).derived.map((item) => item.status);
+  assert.deepEqual(statuses, ["changes_requested", ...Array(18).fill("awaiting_review")]);
+}
+
 async function readScreens() {
   await signInAsLead();
   await fill();
@@ -121,9 +137,10 @@ async function readScreens() {
   assert.equal((await timed("desk/mine")).last_reviewer_of.length, itemCount);
   assert.equal((await timed("items/get", { identifier: "HLR-7" })).derived.length, 19);
   await moveApprovedGroup("HLR-7");
-  await hire("Anne", "anne@example.com", "engineer");
+  await hire("Anne", engineerEmail, "engineer");
   await signIn(leadEmail);
   await reinstateApprovedGroup("HLR-8");
+  await reviseApprovedGroup("HLR-9");
 
   // An identifier with a dot in it mustn't be taken for a file's name.
   assert.ok((await fetch(`${origin}/items/TC-7.1`, { headers: { accept: "text/html" } })).ok);
