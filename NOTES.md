@@ -1,7 +1,8 @@
 # Notes
 
 ## Open questions
-None.
+- **How is a leaver's request for changes answered on an item that nobody on the team wrote?** Only the item's own revision answers it, and only a contributor issues one. So for a supplier's item, someone has to sign on for good to what they didn't write.
+- **Should giving an invitee a higher role count as sending their invitation?** It doesn't. If Xavier makes Léa's invitee an admin and is then disabled, that link still makes its holder an admin, just as anyone else whom he promoted stays one.
 
 ## Rules that always hold
 An item's *source* is the one that it directly derives from, and it has one at most. Someone is *independent* for an item if they're qualified for it, can sign in, and have signed on to neither it nor its source.
