@@ -2,7 +2,7 @@
 
 A verification register for avionics software. Every requirement and test has to be checked by someone who helped write neither it nor its *source*, the item that it directly derives from. A quality lead lists the items and who is qualified to review each, engineers sign on before they contribute, and reviewers record verdicts. The register shows who is still independent, warns when only one person is left, and won't let that person sign on.
 
-It also has a desk for each person, a matrix of items against people, revisions that send an item back for review, a history, a spreadsheet for auditors, and an import from one. A lead can retire an item, and later reinstate it from its screen, with other reviewers if need be. NOTES.md has the rules and the open questions.
+It also has a desk for each person, a matrix of items against people, revisions that send an item back for review, a history, a spreadsheet for auditors, and an import from one. A lead can retire an item, and later reinstate it from its screen, with other reviewers if need be. NOTES.md has the rules.
 
 ## Starting it
 With Node 22.15 or later:
@@ -107,11 +107,27 @@ To run the proofs and the tests:
     stet test --thorough --scripts
 
 ## Limits
-- The register only knows what people tell it. It can't notice someone who writes without signing on, or who has two accounts.
-- A spreadsheet program may show an identifier such as DEC-01 as a date. Only those that look like numbers are marked as text, as in '007.
-- The download puts a ' before text that a spreadsheet would take for a number or a formula, even after a comma. An import drops apostrophes only from a cell that's exactly what the download would write for the rest, and never from one that's the item's saved text. So some new text can't be imported as it's written: `Accept '+','-'` comes in as `Accept '+',-'`, and `'007` as `007`. The preview shows what would be saved. Enter such text by the form.
-- An import can't clear a location, since a blank cell leaves it as it is. A download that's over an import's limits has to be split first, and a row of more than 16,384 cells, which is the most that Excel has, can't be read.
-- The page is in English.
+People:
+- The register only knows what people tell it. It can't notice someone who writes without signing on, or who has two accounts. Nor does it notice a name that has a lookalike letter from another alphabet.
+- Promoting an invitee isn't sending their invitation, so their link still works, with its higher role, after whoever promoted them is disabled. An invitation from an earlier release has no known sender, and works whatever becomes of them. You can withdraw either under People.
+- The history doesn't show who was disabled.
+- A lead isn't told of an invitation that couldn't be delivered. Only the server's log has that.
+
+Items:
+- An item has one source at most. That can't be corrected once the item has been used, or once anyone has signed on to that source.
+- Only an item's own revision answers a leaver's request for changes, even on a supplier's item. Someone then has to sign on to it for good, so as to revise it.
+- An unused item usually can't be retired from its screen, which offers only to remove it.
+- Nothing marks an item that was Verified under an earlier release's looser rules.
+- A desk has no pages, so one with thousands of items is slow. The page also loads the whole register, and is only in English.
+
+Spreadsheets:
+- Importing an older download undoes the changes that have been made since. The preview lists those among the file's own.
+- Replacing a leaver in a retired item's row is an error, so delete that row from the file.
+- In a file with commas between its cells, a list of names that has no quotes can be cut short when ignored columns follow it.
+- A spreadsheet program may take an identifier such as DEC-01 for a date, and it can then come back as a new item. The download marks only those that look like numbers as text, as in '007.
+- The download puts a ' before text that a spreadsheet would take for a number or a formula, even after a comma. An import drops apostrophes only from a cell that's exactly what the download would write for the rest, and never from one that's the item's saved text. So a new `'007` comes in as `007`, and `Accept '+','-'` as `Accept '+',-'`. The preview shows that, and you can enter such text by the form.
+- An import can't clear a location, since a blank cell leaves it as it is. A download that's over an import's limits has to be split first, and a row of more than 16,384 cells can't be read.
+- The download doesn't name whoever requested changes. Outside its Qualified column, a name such as "Roux, Anne" reads as two people.
 
 ## The code
 src/records.stet has the saved rows, and src/state.stet their rules. The tables are private, and src/access.stet gives out their rows only to a signed-in user. src/outdating.stet puts an item's approvals out of date, by beginning a new *round* of review. An import goes through src/spreadsheet.stet, planning.stet, previewing.stet and applying.stet, which calls the same functions as the forms. The other files in src/ export what the screens in site/src/ call. After changing a saved type, run `stet accept`.
