@@ -29,6 +29,16 @@ pub fn crew() -> (Actor, Actor, Actor, Actor) {
   (hire("lea", "Léa", :lead), hire("anne", "Anne"), hire("bruno", "Bruno"), hire("chloe", "Chloé"))
 }
 
+// The crew, where TC-1 derives from SYS-1, and Anne has signed on to SYS-1. The three engineers are
+// qualified for both.
+pub fn with_derived_test() -> (Actor, Actor, Actor, Actor) {
+  (lea, anne, bruno, chloe) = crew()
+  lea.list("SYS-1", [anne, bruno, chloe])
+  lea.list("TC-1", [anne, bruno, chloe], source: "SYS-1")
+  anne.sign_on("SYS-1")
+  (lea, anne, bruno, chloe)
+}
+
 // The account that ADMIN_EMAIL added.
 pub fn built_in_admin(login: Str = "admin") -> Actor {
   client = signed_in(login)

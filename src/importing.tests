@@ -1,7 +1,7 @@
 import tasks
 import test_tabs { BrowserTab, becomes_true, css, wait }
 import server/scenarios { kill, start }
-import ./crew { Actor, crew, hire }
+import ./crew { Actor, built_in_admin, crew, hire, with_derived_test }
 import ./history
 import ./main { play }
 import ./register
@@ -206,6 +206,25 @@ test "nor does it when the forms have kept spaces, or a name is odd" {
   })
 }
 
+test "a download can't replace a leaver in a retired item, and undoes a change that came after it" {
+  play(() => {
+    (lea, _) = (with_derived_test().0, hire("denis", "Denis"))
+    lea.retire("TC-1")
+    file = lea.download().replace("Chloé", "Denis")
+    expect lea.preview(file).problems.map(it => Text("{it.row} {it.column}: {it.reason}"))
+      == ["3 Qualified: It has been retired, so it can't be changed."]
+
+    shortened = file.lines()[..2].join("\n")
+    built_in_admin().describe("SYS-1", title: "Spin")
+    shown = lea.preview(shortened)
+    expect shown.problems.is_empty()
+    expect shown.changes.map(it => Text("{it.code} {it.column}: {it.now}"))
+      == ["SYS-1 Title: Stall warning", "SYS-1 Qualified: Anne, Bruno, Denis"]
+    lea.import_file(shortened)
+    expect lea.summary("SYS-1").independent == ["Bruno", "Denis"]
+  })
+}
+
 test "a preview can't be confirmed with another file, or twice" {
   play(() => {
     lea = stocked().0
@@ -318,19 +337,10 @@ test "a long list in a preview is in pages, and can be searched" with test_tabs 
 
 // ## Headings and apostrophes
 
-// SYS-1 is listed, and Anne has signed on to it.
-fn with_source() -> (Actor, Actor, Actor, Actor) {
-  (lea, anne, bruno, chloe) = crew()
-  lea.list("SYS-1", [anne, bruno, chloe])
-  lea.list("TC-1", [anne, bruno, chloe], source: "SYS-1")
-  anne.sign_on("SYS-1")
-  (lea, anne, bruno, chloe)
-}
-
 test "a heading that's wrapped, or has a no-break space or two spaces, still names its column" {
   heading = each("\"Derives\nfrom\"", "Derives\u{a0}from", "Derives  from")
   play(() => {
-    lea = with_source().0
+    lea = with_derived_test().0
     file = "Item;Kind;Title;{heading};Qualified\nTC-2;Test;Onset;SYS-1;Anne, Bruno"
     expect lea.preview(file).ignored.is_empty()
     expect faulty_rows(lea.preview(file.replace("Qualified", "Qualified;Derives from"))) == [1]
@@ -342,7 +352,7 @@ test "a heading that's wrapped, or has a no-break space or two spaces, still nam
 
 test "an import keeps the apostrophes that a download wouldn't have added" {
   play(() => {
-    (lea, anne, bruno, chloe) = with_source()
+    (lea, anne, bruno, chloe) = with_derived_test()
     lea.list("HLR-1", [anne, bruno, chloe], title: "'0' means no stall")
     lea.list("HLR-2", [anne, bruno, chloe], title: "Accept '+','-'")
     for code in ["HLR-1", "HLR-2"] { bruno.approve(code) }
@@ -361,5 +371,18 @@ test "an import keeps the apostrophes that a download wouldn't have added" {
     expect third.title == "'28 V' bus is monitored" and third.location == "'3 Interfaces'!B2"
     expect fourth.title == "-5 V rail" and fourth.location == "007"
     expect counts(lea.preview(lea.download())) == (0, 0, 6)
+  })
+}
+
+test "the apostrophe that marks a new title as text doesn't count toward its length" {
+  play(() => {
+    lea = with_derived_test().0
+    title: Text = "-{"a".repeat(159)}"
+    file: Text = "Item;Kind;Derives from;Qualified;Title\nTC-2;Test;SYS-1;Anne, Bruno;'{title}"
+    shown = lea.preview(file)
+    expect shown.problems.is_empty() and shown.new.map(it => it.title) == [title]
+    expect shown.lone_reviewers.map(it => Text("{it.code} {it.reviewer}")) == ["TC-2 Bruno"]
+    expect lea.preview(file + "a").problems.map(it => Text("{it.row} {it.column}: {it.reason}"))
+      == ["2 Title: Keep this to 160 characters."]
   })
 }

@@ -2,7 +2,7 @@ import tasks
 import test_tabs { BrowserTab, css, open_tab, wait }
 import server/scenarios { TestClient, anonymous, checkpoint, kill, start }
 import ./account { mailed_code, signed_in }
-import ./crew { built_in_admin, crew, hire }
+import ./crew { built_in_admin, crew, hire, with_derived_test }
 import ./main { play }
 import ./people
 import ./programme { programme }
@@ -201,6 +201,21 @@ test "nobody is given someone's name with an extra space in it" with scenarios {
   })
 }
 
+test "Le Goff is one name however its words are joined, and LeGoff is another" with scenarios {
+  play(() => {
+    (lea, _) = (with_derived_test().0, hire("yann", "Yann Le Goff"))
+    inviting = Server.people.invite("yann  le-goff", "other@example.com", :engineer)
+    expect lea.client.send(inviting) fails e
+      and e.message.starts_with("Someone already has that name.")
+    lea.client.send(Server.people.invite("Yann LeGoff", "other@example.com", :engineer))
+
+    shown = lea.preview("Item;Qualified\nTC-1;YANN LE-GOFF")
+    expect shown.problems.is_empty() and shown.changes.map(it => it.now) == ["Yann Le Goff"]
+    expect lea.preview("Item;Qualified\nTC-1;Yann LeGoff").problems.map(it => it.reason)
+      == ["You can only qualify people who have joined and can still sign in."]
+  })
+}
+
 // ## The account that ADMIN_EMAIL added
 
 test "Admin isn't qualified and doesn't sign on, but an admin who was invited by name does"
@@ -310,6 +325,24 @@ test "the admin is told of each, even if the reply is lost or the sender's row l
       "Léa's invitations to Paul (paul@example.com) and Yves (yves@example.com) have been withdrawn."
     )
     expect admin.send(Server.people.list()).map(it => it.name) == ["Admin", "Léa"]
+  })
+}
+
+test "promoting an invitee isn't sending their invitation, which its sender can still withdraw"
+    with scenarios, test_tabs {
+  play(() => {
+    (lea, xavier) = (with_derived_test().0, hire("xavier", "Xavier", :admin))
+    (for_yves, for_paul) = (invite_as(lea.client, "Yves"), invite_as(lea.client, "Paul"))
+    _ = xavier.client.send(Server.people.set_role(id_of(xavier.client, "yves"), :admin))
+    expect signed_in("admin").send(Server.people.disable(xavier.id, [])).is_empty()
+    accept(for_yves)
+    expect signed_in("yves").send(Server.account.is_admin())
+
+    tab = lea.open("/people")
+    expect tab.has_text(css("tbody"), "Paul")
+    for button in ["Manage paul@example.com", "Withdraw the invitation"] { tab.click(button) }
+    expect not tab.has_text(css("tbody"), "Paul")
+    expect accept(for_paul) fails e and e.code == "bad-link"
   })
 }
 

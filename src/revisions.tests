@@ -2,7 +2,7 @@ import test_tabs { css }
 import server/backend
 import server/saved_state
 import server/scenarios { kill, start }
-import ./crew { Actor, crew }
+import ./crew { Actor, crew, with_derived_test }
 import ./main { play }
 import ./records { Baseline, Item, Review, Verdict, upgraded }
 import ./state { empty_state }
@@ -59,16 +59,25 @@ test "a verdict isn't recorded on a revision that its reviewer hasn't seen" {
   })
 }
 
-// ## Revising a source
-
-// TC-1 derives from SYS-1, which Anne has signed on to.
-fn with_derived_test() -> (Actor, Actor, Actor, Actor) {
-  (lea, anne, bruno, chloe) = crew()
-  lea.list("SYS-1", [anne, bruno, chloe])
-  lea.list("TC-1", [anne, bruno, chloe], source: "SYS-1")
-  anne.sign_on("SYS-1")
-  (lea, anne, bruno, chloe)
+test "only its own revision answers a leaver's request for changes, even on a supplier's item" {
+  play(() => {
+    (lea, anne, bruno, chloe) = with_derived_test()
+    lea.list("SUP-1", [anne, bruno, chloe])
+    bruno.object("SUP-1")
+    lea.disable(bruno)
+    lea.describe("SUP-1", location: "Delivery 2")
+    chloe.approve("SUP-1")
+    expect lea.summary("SUP-1").status is :changes_requested
+    anne.sign_on("SUP-1")
+    expect lea.summary("SUP-1").status is :changes_requested
+    anne.revise("SUP-1")
+    expect lea.summary("SUP-1").status is :awaiting_review
+    chloe.approve("SUP-1")
+    expect lea.summary("SUP-1").status is :verified
+  })
 }
+
+// ## Revising a source
 
 // TC-1's row, which has quotes around its cells if it has a comma.
 fn downloaded(lead: Actor) -> Text { lead.download().lines()[2].replace("\"", "") }
@@ -124,6 +133,23 @@ test "a source's revision leaves a retired item's verdicts as they were" {
     lea.reinstate("TC-1")
     status = if is_approved { "Awaiting review" } else { "Changes requested" }
     expect downloaded(lea).contains(";{status};;")
+  })
+}
+
+test "a source's revision changes the note under an approval that was already out of date"
+    with test_tabs {
+  play(() => {
+    (lea, anne, bruno, _) = with_derived_test()
+    bruno.approve("TC-1")
+    lea.describe("TC-1", title: "Spin")
+    (tab, history) = (lea.open("/items/TC-1"), lea.file("TC-1").history)
+    expect tab.texts(css(".review .why")) == ["Out of date. The history below says why."]
+
+    anne.revise("SYS-1")
+    tab.reload()
+    expect lea.file("TC-1").history == history
+    expect tab.texts(css(".review .why"))
+      == ["Out of date, since this item or its source has been revised."]
   })
 }
 

@@ -1,6 +1,6 @@
 import tasks
 import server/scenarios { kill, start }
-import ./crew { crew }
+import ./crew { crew, with_derived_test }
 import ./main { play }
 
 with scenarios
@@ -89,5 +89,24 @@ test "a reviewer who has been disabled doesn't count as the one who's left" {
     lea.disable(anne)
     expect lea.summary("HLR-1").cover is :nobody
     expect chloe.sign_on("HLR-1") fails e and e.message.contains("nobody would be left")
+  })
+}
+
+test "the history has a sign-on, then the verdict that it voided, then the approvals that it outdated" {
+  play(() => {
+    (lea, anne, bruno, chloe) = with_derived_test()
+    chloe.object("TC-1")
+    history = lea.file("TC-1").history
+    anne.revise("SYS-1")
+    expect lea.file("TC-1").history == history
+
+    bruno.approve("TC-1")
+    chloe.sign_on("TC-1")
+    file = lea.file("TC-1")
+    expect file.summary.status is :awaiting_review
+    expect file.reviews.map(it => (it.reviewer, it.force))
+      == [("Bruno", :out_of_date), ("Chloé", :void)]
+    expect file.history[..3].reversed().map(it => Text("{it.actor} {it.verb}"))
+      == ["Chloé signed on to", "Chloé voided their verdict on", "Chloé outdated the approvals on"]
   })
 }
