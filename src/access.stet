@@ -160,7 +160,7 @@ pub fn State.reviews_of(self, _user: User, code: Str) -> List<Review> {
 pub fn State.add_review(edit self, code: Str, take review: Review) {
   claim if @items.row(code) is some(item)
       and @wrote_neither(review.reviewer_id, item)
-      and @is_up_to_date(item, review) {
+      and not @is_out_of_date_spec(item, review) {
     only_an_approval_verifies(old self, self)
   }
 
@@ -177,7 +177,7 @@ pub fn State.add_review(edit self, code: Str, take review: Review) {
     if (old self).counts_as(other, earlier, verdict)
         and not @counts_as(other, earlier, verdict)
         and @items.row(code) is some(item)
-        and @is_up_to_date(item, added) {
+        and not @is_out_of_date_spec(item, added) {
       other == code and @counts_as(code, number, added.verdict)
     }
   }

@@ -31,8 +31,8 @@ spec fn no_verdict_is_revived(before: State, after: State) -> Bool {
   every code: Text, number: Int {
     if before.reviews.row((code, number)) is some(review) and before.items.row(code) is some(was) {
       after.items.row(code) is some(now)
-        and (after.is_superseded(now, review.baseline)
-          or not before.is_superseded(was, review.baseline))
+        and (after.is_ended_by_revision(now, review.baseline)
+          or not before.is_ended_by_revision(was, review.baseline))
         and (review.round == was.round or review.round != now.round)
     }
   }

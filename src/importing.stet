@@ -78,7 +78,7 @@ spec fn edits_as_shown(shown: Preview, before: State, after: State) -> Bool {
 // The items that lose their approvals are just those that the preview named.
 spec fn outdates_as_shown(shown: Preview, before: State, after: State) -> Bool {
   every code: Text {
-    (before.can_lose_approval(code) and not after.can_lose_approval(code))
+    (before.can_lose_approval_spec(code) and not after.can_lose_approval_spec(code))
       == any loss in shown.losses { loss.code == code }
   }
 }

@@ -111,7 +111,9 @@ export mutation update(
 ) -> Details {
   claim if succeeds and (old db).is_valid() {
     every other: Text {
-      if (old db).can_lose_approval(other) { db.can_lose_approval(other) or warned_of.has(other) }
+      if (old db).can_lose_approval_spec(other) {
+        db.can_lose_approval_spec(other) or warned_of.has(other)
+      }
     }
   }
 
@@ -158,7 +160,7 @@ pub fn edit_item(
   spec saved = db
   prove every other: Text {
     outdated.has(other)
-      == (state.is_redescribed(other, start, db) and start.can_lose_approval(other))
+      == (state.is_redescribed(other, start, db) and start.can_lose_approval_spec(other))
   }
 
   why: Lapse = if details.location == was.location { :retitled } else { :relocated(code) }

@@ -179,7 +179,7 @@ fn changes_to(db: State, user: User, code: Str, item: Item, update: Update) -> L
 // ## Warnings
 
 spec fn is_outdated_by(db: State, other: Text, code: Text, now: Details) -> Bool {
-  db.can_lose_approval(other)
+  db.can_lose_approval_spec(other)
     and db.listed(code) is some(was)
     and ((other == code and (now.title != was.title or now.location != was.location))
       or (db.listed(other)?.source == code and now.location != was.location))

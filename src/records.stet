@@ -54,10 +54,9 @@ pub data Item {
   contributors: List<Text> = [],  // The ids of those who have signed on.
   revision: Int = 1,
   is_retired: Bool = false,
-  round: Int = 0,  // Goes up when its approvals go out of date with no revision of its own.
 
-  // Under earlier releases, each revision put every verdict on a derived item out of date. This is
-  // the last that did, so that the verdicts from before it stay out of date.
+  // outdating.stet explains these two. Only an earlier release's data needs the second.
+  round: Int = 0,
   sweeping_revision: Int = 1,
 }
 

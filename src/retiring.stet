@@ -74,6 +74,6 @@ export mutation reinstate(
   // Only a new approval verifies an item. Its old ones may also have outlasted a move or a revision
   // of its source, or a request for changes that was voided, since none of those touches a retired
   // item.
-  if db.has_approval_to_lose(code) { db.outdate_approvals(tx, [code], :reinstated, :by_hand) }
+  if db.can_lose_approval(code) { db.outdate_approvals(tx, [code], :reinstated, :by_hand) }
   item.qualified
 }

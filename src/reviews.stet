@@ -55,7 +55,7 @@ pub fn newest_first(db: State, user: User, code: Str) -> List<ShownReview> {
       comment: review.comment,
       at: review.at,
       force: db.force(item, reviews, number),
-      is_before_revision: not db.is_current(item, review.baseline),
+      is_before_revision: not db.is_latest_baseline(item, review.baseline),
     })
   }
 

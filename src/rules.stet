@@ -210,7 +210,7 @@ fn new_verdicts_are_current(before: State, after: State) -> Bool {
   after.reviews.all_changes(before.reviews, ((code, _), _, new_review) => {
     review = new_review else return true
     after.items.get(code) is some(item)
-      and after.is_current(item, review.baseline)
+      and after.is_latest_baseline(item, review.baseline)
       and review.round == item.round
   })
 }

@@ -1,35 +1,9 @@
 // Which verdicts count, and what they add up to. That's worked out from the rows each time, so
-// signing on has nothing to mark as void, and can't miss one.
+// signing on has nothing to mark as void, and can't miss one. A verdict counts unless it's void,
+// replaced by its reviewer's later one, or out of date, which outdating.stet explains.
 part of state
 
 // ## What the words mean
-
-// Whether these are the revisions that the item and its source are at now.
-spec fn State.is_at(self, item: Item, baseline: Baseline) -> Bool {
-  baseline.revision == item.revision
-    and if item.source is some(code) and @items.row(code) is some(source) {
-      baseline.source_revision == source.revision
-    } else {
-      baseline.source_revision is none
-    }
-}
-
-// Whether the item itself has been revised since, or its source has under an earlier release. Any
-// other revision of its source only begins a new round.
-spec fn State.is_superseded(self, item: Item, baseline: Baseline) -> Bool {
-  baseline.revision != item.revision
-    or if item.source is some(code) and @items.row(code) is some(source) {
-      not (baseline.source_revision is some(seen) and seen >= source.sweeping_revision)
-    } else {
-      baseline.source_revision is not none
-    }
-}
-
-// A request for changes lasts from one round to the next, and an approval doesn't.
-spec fn State.is_up_to_date(self, item: Item, review: Review) -> Bool {
-  not @is_superseded(item, review.baseline)
-    and (review.verdict is :changes_requested or review.round == item.round)
-}
 
 // These are in the order of their numbers, and so oldest first.
 pub spec fn State.verdicts_on(self, code: Str) -> [Review] { @reviews.all().under(code).values() }
@@ -37,7 +11,7 @@ pub spec fn State.verdicts_on(self, code: Str) -> [Review] { @reviews.all().unde
 spec fn State.counts(self, item: Item, reviews: [Review], at: Int) -> Bool {
   review = reviews.get(at) else return false
   @wrote_neither(review.reviewer_id, item)
-    and @is_up_to_date(item, review)
+    and not @is_out_of_date_spec(item, review)
     and every later in reviews[at + 1..] { later.reviewer_id != review.reviewer_id }
 }
 
@@ -66,7 +40,7 @@ pub spec fn State.counts_as(self, code: Text, number: Int, verdict: Verdict) -> 
     and @reviews.row((code, number)) is some(review)
     and review.verdict == verdict
     and @wrote_neither(review.reviewer_id, item)
-    and @is_up_to_date(item, review)
+    and not @is_out_of_date_spec(item, review)
     and every later: Int {
       if later > number and @reviews.row((code, later)) is some(other) {
         other.reviewer_id != review.reviewer_id
@@ -106,31 +80,13 @@ pub fn State.force(self, item: Item, reviews: [Review], at: Size) -> Force {
   spec review = reviews[at]
   claim (result is :void) == not @wrote_neither(review.reviewer_id, item)
   claim (result is :out_of_date)
-    == (@wrote_neither(review.reviewer_id, item) and not @is_up_to_date(item, review))
+    == (@wrote_neither(review.reviewer_id, item) and @is_out_of_date_spec(item, review))
   claim (result is :counts) == @counts(item, reviews, at)
 
   id = reviews[at].reviewer_id
   if @standing(id, item) is :wrote_item | :wrote_source { return :void }
-  if not @still_applies(item, reviews[at].baseline) { return :out_of_date }
-  if reviews[at].verdict is :approved and reviews[at].round != item.round { return :out_of_date }
+  if @is_out_of_date(item, reviews[at]) { return :out_of_date }
   if reviews[at + 1..].any(later => later.reviewer_id == id) { :replaced } else { :counts }
-}
-
-fn State.still_applies(self, item: Item, baseline: Baseline) -> Bool {
-  baseline.revision == item.revision and match (baseline.source_revision, @source_of(item)) {
-    (some(seen), some(source)) => seen >= source.sweeping_revision
-    (seen, source) => seen is none and source is none
-  }
-}
-
-pub fn State.baseline(self, item: Item) -> Baseline {
-  Baseline { revision: item.revision, source_revision: @source_of(item)?.revision }
-}
-
-pub fn State.is_current(self, item: Item, baseline: Baseline) -> Bool {
-  claim result == @is_at(item, baseline)
-
-  baseline == @baseline(item)
 }
 
 pub fn State.status(self, item: Item, reviews: [Review]) -> Status {
@@ -142,7 +98,7 @@ pub fn State.status(self, item: Item, reviews: [Review]) -> Status {
     any review in reviews {
       review.verdict is :approved
         and @wrote_neither(review.reviewer_id, item)
-        and @is_up_to_date(item, review)
+        and not @is_out_of_date_spec(item, review)
     }
   }
 
