@@ -1,5 +1,5 @@
-// Who is independent for an item, and what signing on does to that. The rules, the mutations and
-// the page all go by these answers, so each has a claim that's worded from the rows alone.
+// Who is independent for an item. The rules, the mutations and the page all go by these answers, so
+// each has a claim that's worded from the rows alone.
 part of state
 
 // ## What the words mean
@@ -85,8 +85,6 @@ pub fn State.last_reviewer(self, user: User, code: Str) -> Text? {
   if not item.is_retired and @independent_for(item) is [id] { id } else { none }
 }
 
-// ## Signing on
-
 // The items that a contribution to this one bars its author from.
 fn State.reach_of(self, code: Str) -> List<Text> {
   claim every other: Text {
@@ -97,38 +95,4 @@ fn State.reach_of(self, code: Str) -> List<Text> {
   var codes = @items.all_with_key(it => it.source, code).keys()
   codes.insert(0, code)
   codes
-}
-
-// Whether the item needs a reviewer, and nobody else is independent for it.
-fn State.depends_on(self, id: Str, code: Str) -> Bool {
-  item = @items.get(code) else return false
-  not item.is_retired
-    and not item.qualified.any(other => other != id and @is_independent(other, item))
-}
-
-// Returns false, and changes nothing, if it would leave an item with nobody to review it.
-pub fn State.sign_on(edit self, id: Str, code: Str) -> Bool {
-  // It's refused just when it has to be.
-  claim result == every other: Text {
-    if (old self).items.row(other) is some(item)
-        and not item.is_retired
-        and (other == code or item.source == code) {
-      any reviewer in item.qualified { reviewer != id and (old self).can_review(reviewer, item) }
-    }
-  }
-
-  claim if result and (old self).items.row(code) is not none { @wrote(id, code) }
-
-  // No item in use, anywhere in the register, loses its last reviewer.
-  claim every other: Text {
-    if (old self).items.row(other) is some(was)
-        and not was.is_retired
-        and (old self).has_reviewer(was) {
-      @items.row(other) is some(now) and @has_reviewer(now)
-    }
-  }
-
-  if @reach_of(code).any(other => @depends_on(id, other)) { return false }
-  _ = @items.update(code, item => { item.contributors.push(id) })
-  true
 }

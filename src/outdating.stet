@@ -91,23 +91,6 @@ pub fn State.can_lose_approval(self, code: Text) -> Bool {
   @items.get(code)?.is_retired == false and not @counted(code, :approved).is_empty()
 }
 
-// The items that would lose an approval if this person signed on. Voiding their request for changes
-// doesn't mend the defect, so the approvals that it was holding back mustn't take over.
-fn State.outdated_by_signing_on(self, id: Str, code: Str) -> List<Text> {
-  claim every other: Text {
-    result.has(other)
-      == ((other == code or @items.row(other)?.source == code)
-        and @can_lose_approval_spec(other)
-        and any number: Int {
-          @counts_as(other, number, :changes_requested)
-            and @reviews.row((other, number))?.reviewer_id == id
-        })
-  }
-
-  @reach_of(code)
-    .filter(other => @counted(other, :changes_requested).has(id) and @can_lose_approval(other))
-}
-
 // The items that would lose an approval if this one had that title and location.
 pub fn State.outdated_by_edit(
   self,
@@ -159,69 +142,6 @@ pub fn State.outdate_approvals(edit self, tx: Tx, codes: [Text], why: Lapse, ori
 
   @begin_rounds(codes)
   @log_each(tx, codes, :outdated(why), origin)
-}
-
-// Returns false, and changes nothing, if it would leave an item with nobody to review it.
-pub fn State.record_signing_on(edit self, tx: Tx, code: Str, voided: [Text]) -> Bool {
-  claim only_logs(tx, old self, self)
-  claim only_disabling_strands_an_item(old self, self)
-  claim if (old self).is_valid() { @is_valid() }
-  claim every other: Text {
-    @items.row(other) == (old self).items.row(other)
-      or @history.count_in(:under(other)) > (old self).history.count_in(:under(other))
-  }
-
-  claim if result {
-    every other: Text {
-      if @items.row(other) is some(item)
-          and not item.is_retired
-          and (other == code or item.source == code) {
-        any id in item.qualified { @can_review(id, item) }
-      }
-    }
-  }
-
-  claim if (old self).is_valid() {
-    every other: Text {
-      if @is_verified(other) { (old self).is_verified(other) }
-    }
-  }
-
-  outdated = @outdated_by_signing_on(tx.user_id, code)
-  if not @sign_on(tx.user_id, code) { return false }
-  prove if (old self).is_valid() { @is_valid() }
-  prove every other: Text, number: Int, verdict: Verdict {
-    if @counts_as(other, number, verdict) { (old self).counts_as(other, number, verdict) }
-  }
-
-  prove every other: Text, number: Int {
-    if (old self).counts_as(other, number, :changes_requested)
-        and (old self).can_lose_approval_spec(other) {
-      @counts_as(other, number, :changes_requested) or outdated.has(other)
-    }
-  }
-
-  prove every other: Text {
-    if @items.row(other) is some(item)
-        and not item.is_retired
-        and (other == code or item.source == code) {
-      any id in item.qualified { @can_review(id, item) }
-    }
-  }
-
-  prove every other: Text {
-    other == code or @items.row(other) == (old self).items.row(other)
-  }
-
-  @begin_rounds(outdated)
-  prove every other: Text {
-    other == code or outdated.has(other) or @items.row(other) == (old self).items.row(other)
-  }
-
-  @log(tx, code, :signed_on)
-  @log_each(tx, voided, :voided(code))
-  @log_each(tx, outdated, :outdated(:objection_voided(code)))
-  true
 }
 
 spec fn has_new_rounds(before: State, after: State, codes: [Text]) -> Bool {

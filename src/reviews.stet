@@ -62,13 +62,6 @@ pub fn newest_first(db: State, user: User, code: Str) -> List<ShownReview> {
   shown
 }
 
-// Whether the user has given a verdict on the item that still counts.
-pub fn has_reviewed(db: State, user: User, code: Str) -> Bool {
-  (item, reviews) = (db.item(user, code), db.reviews_of(user, code))
-  latest = reviews.find_last_where(review => review.reviewer_id == user.id) else return false
-  db.force(item, reviews, latest) is :counts
-}
-
 export mutation record(
   user: User,
   edit db: State,

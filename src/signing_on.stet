@@ -1,7 +1,7 @@
-// Signing on to an item, which a person does before they contribute to it.
+// Signing on to an item, which a person does before they contribute to it. This is what they're
+// shown and told, and contributing.stet has what it does.
 import calls { Seen }
 import server/backend { Tx, User }
-import ./reviews
 import ./state { State }
 import ./team
 
@@ -30,19 +30,20 @@ export mutation sign_on(user: User, edit db: State, edit tx: Tx, seen: Seen<Comm
   code = seen.value.code
   if db.item_in_use(user, code).contributors.has(tx.user_id) { return }
   if db.is_built_in(tx.user_id) { fail calls.forbidden(built_in_refusal) }
-  commitment = commitment_to(db, user, code)
-  seen.check_unchanged(commitment)
-  if not db.record_signing_on(tx, code, commitment.voids) {
+  seen.check_unchanged(commitment_to(db, user, code))
+  if not db.sign_on(tx, code) {
     reason = refusal_for(effects_of(db, user, code)) else panic("a refusal has a reason")
     fail calls.invalid(reason)
   }
 }
 
 fn commitment_to(db: State, user: User, code: Str) -> Commitment {
-  title = db.item(user, code).title
-  barred_from = db.with_derived(user, code)
-  voids = barred_from.filter(other => reviews.has_reviewed(db, user, other))
-  Commitment { code, title, barred_from, voids }
+  Commitment {
+    code,
+    title: db.item(user, code).title,
+    barred_from: db.with_derived(user, code),
+    voids: db.voided_by_signing_on(user.id, code),
+  }
 }
 
 fn effects_of(db: State, user: User, code: Str) -> List<Effect> {

@@ -2,6 +2,7 @@
 // module gets its rows from access.stet, and every change has to pass rules.stet.
 part access
 part batches
+part contributing
 part harms
 part independence
 part invariants

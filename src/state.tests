@@ -266,7 +266,12 @@ test "an item is reinstated only after its source" {
 
 test "an item isn't reinstated with nobody to review it" {
   var before = with_retired(["TEST"])
-  if each(true, false) { before.set_disabled("cy", true) } else { _ = before.sign_on("cy", "REQ") }
+  if each(true, false) {
+    before.set_disabled("cy", true)
+  } else {
+    _ = before.add_contributor("cy", "REQ")
+  }
+
   expect broken_by_reinstating(before, :lead, "TEST", _ => {})
     == "an item keeps an independent reviewer"
 }
@@ -394,7 +399,7 @@ test "approvals go out of date only by signing on, an edit, a revision or reinst
   code = each("REQ", "TEST")
   for round in [-1, 1] {
     expect broken_by("di", :engineer, db => {
-      _ = db.sign_on("di", "REQ")
+      _ = db.add_contributor("di", "REQ")
       _ = db.items.update(code, item => { item.round = round })
     }) == if round > 0 { "" } else { rule }
   }
@@ -462,7 +467,7 @@ test "the history only gains the caller's own entries" {
 
 test "every change to an item is in the history" {
   rule = "every change to an item is in the history"
-  expect broken_by_unlogged("di", :engineer, db => { _ = db.sign_on("di", "REQ") }) == rule
+  expect broken_by_unlogged("di", :engineer, db => { _ = db.add_contributor("di", "REQ") }) == rule
   expect broken_by_unlogged("cy", :engineer, db => db.add_review("TEST", approval_by("cy"))) == rule
 }
 

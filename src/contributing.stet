@@ -1,0 +1,133 @@
+// All that signing on does to the rows. signing_on.stet has the calls that the page makes.
+part of state
+
+// Signs the caller on, which voids their verdicts, and outdates the approvals that those held back.
+// Returns false, and changes nothing, if it would leave an item with nobody to review it.
+pub fn State.sign_on(edit self, tx: Tx, code: Str) -> Bool {
+  claim only_logs(tx, old self, self)
+  claim only_disabling_strands_an_item(old self, self)
+  claim if (old self).is_valid() { @is_valid() }
+  claim every other: Text {
+    @items.row(other) == (old self).items.row(other)
+      or @history.count_in(:under(other)) > (old self).history.count_in(:under(other))
+  }
+
+  claim if result {
+    every other: Text {
+      if @items.row(other) is some(item)
+          and not item.is_retired
+          and (other == code or item.source == code) {
+        any id in item.qualified { @can_review(id, item) }
+      }
+    }
+  }
+
+  claim if (old self).is_valid() {
+    every other: Text {
+      if @is_verified(other) { (old self).is_verified(other) }
+    }
+  }
+
+  // These go by the verdicts that count, so they're found before the sign-on voids any.
+  voided = @voided_by_signing_on(tx.user_id, code)
+  outdated = @outdated_by_signing_on(tx.user_id, code)
+  if not @add_contributor(tx.user_id, code) { return false }
+  prove if (old self).is_valid() { @is_valid() }
+  prove every other: Text, number: Int, verdict: Verdict {
+    if @counts_as(other, number, verdict) { (old self).counts_as(other, number, verdict) }
+  }
+
+  prove every other: Text, number: Int {
+    if (old self).counts_as(other, number, :changes_requested)
+        and (old self).can_lose_approval_spec(other) {
+      @counts_as(other, number, :changes_requested) or outdated.has(other)
+    }
+  }
+
+  prove every other: Text {
+    if @items.row(other) is some(item)
+        and not item.is_retired
+        and (other == code or item.source == code) {
+      any id in item.qualified { @can_review(id, item) }
+    }
+  }
+
+  prove every other: Text {
+    other == code or @items.row(other) == (old self).items.row(other)
+  }
+
+  @log(tx, code, :signed_on)
+  @log_each(tx, voided, :voided(code))
+  @outdate_approvals(tx, outdated, :objection_voided(code), :by_hand)
+  prove every other: Text {
+    other == code or outdated.has(other) or @items.row(other) == (old self).items.row(other)
+  }
+
+  true
+}
+
+// ## Keeping a reviewer
+
+// Returns false, and changes nothing, if it would leave an item with nobody to review it.
+fn State.add_contributor(edit self, id: Str, code: Str) -> Bool {
+  // It's refused just when it has to be.
+  claim result == every other: Text {
+    if (old self).items.row(other) is some(item)
+        and not item.is_retired
+        and (other == code or item.source == code) {
+      any reviewer in item.qualified { reviewer != id and (old self).can_review(reviewer, item) }
+    }
+  }
+
+  claim if result and (old self).items.row(code) is not none { @wrote(id, code) }
+
+  // No item in use, anywhere in the register, loses its last reviewer.
+  claim every other: Text {
+    if (old self).items.row(other) is some(was)
+        and not was.is_retired
+        and (old self).has_reviewer(was) {
+      @items.row(other) is some(now) and @has_reviewer(now)
+    }
+  }
+
+  if @reach_of(code).any(other => @depends_on(id, other)) { return false }
+  _ = @items.update(code, item => { item.contributors.push(id) })
+  true
+}
+
+// Whether the item needs a reviewer, and nobody else is independent for it.
+fn State.depends_on(self, id: Str, code: Str) -> Bool {
+  item = @items.get(code) else return false
+  not item.is_retired
+    and not item.qualified.any(other => other != id and @is_independent(other, item))
+}
+
+// ## What it costs in verdicts
+
+// The items on which this person would lose a verdict that counts, if they signed on.
+pub fn State.voided_by_signing_on(self, id: Str, code: Str) -> List<Text> {
+  @reach_of(code).filter(other => @has_counting_verdict_by(id, other))
+}
+
+fn State.has_counting_verdict_by(self, id: Str, code: Str) -> Bool {
+  reviews = @reviews.all().under(code).values()
+  latest = reviews.find_last_where(review => review.reviewer_id == id) else return false
+  @items.get(code) is some(item) and @force(item, reviews, latest) is :counts
+}
+
+// The items that would lose an approval if this person signed on. Voiding their request for changes
+// doesn't mend the defect, so the approvals that it was holding back mustn't take over.
+fn State.outdated_by_signing_on(self, id: Str, code: Str) -> List<Text> {
+  claim every other: Text {
+    result.has(other)
+      == ((other == code or @items.row(other)?.source == code)
+        and @can_lose_approval_spec(other)
+        and any number: Int {
+          @counts_as(other, number, :changes_requested)
+            and @reviews.row((other, number))?.reviewer_id == id
+        })
+  }
+
+  @reach_of(code)
+    .filter(other => @counted(other, :changes_requested).has(id) and @can_lose_approval(other))
+}
