@@ -54,10 +54,6 @@ spec fn State.may_qualify(self, item: Item, already: [Text]) -> Bool {
     and every id in item.qualified { already.has(id) or (@is_active(id) and not @is_built_in(id)) }
 }
 
-spec fn is_new_entry(key: (Text, Int), before: State, after: State) -> Bool {
-  after.history.row(key) is not none and before.history.row(key) is none
-}
-
 spec fn is_logged_first(source: Text, code: Text, before: State, after: State) -> Bool {
   any first: Int {
     is_new_entry((source, first), before, after) and every later: Int {

@@ -4,12 +4,6 @@ part of state
 
 // ## What the words mean
 
-pub spec fn State.listed(self, code: Str) -> Item? { @items.row(code) }
-
-pub spec fn State.is_called(self, id: Str, name: Str) -> Bool {
-  @people.row(id) is some(person) and person.name == name
-}
-
 spec fn State.wrote(self, id: Str, code: Str) -> Bool {
   @items.row(code) is some(item) and item.contributors.has(id)
 }
@@ -57,8 +51,6 @@ pub fn State.standing(self, id: Str, item: Item) -> Standing {
   if @is_active(id) { :independent } else { :disabled }
 }
 
-fn State.source_of(self, item: Item) -> Item? { @items.get(try item.source) }
-
 pub fn State.is_independent(self, id: Str, item: Item) -> Bool {
   @standing(id, item) is :independent
 }
@@ -83,16 +75,4 @@ pub fn State.last_reviewer(self, user: User, code: Str) -> Text? {
 
   item = @item(user, code)
   if not item.is_retired and @independent_for(item) is [id] { id } else { none }
-}
-
-// The items that a contribution to this one bars its author from.
-fn State.reach_of(self, code: Str) -> List<Text> {
-  claim every other: Text {
-    result.has(other)
-      == (other == code or (@items.row(other) is some(item) and item.source == code))
-  }
-
-  var codes = @items.all_with_key(it => it.source, code).keys()
-  codes.insert(0, code)
-  codes
 }

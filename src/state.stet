@@ -1,14 +1,21 @@
 // What the server saves. The tables are private to this module and its parts, so every other
-// module gets its rows from access.stet, and every change has to pass rules.stet.
-part access
-part batches
-part contributing
-part harms
-part independence
-part invariants
-part outdating
-part rules
-part verification
+// module gets its rows from access.stet, and every change has to pass `State.rules`, below.
+part access  // who may see the rows
+
+part roster   // people and invitees
+part names    // when two names are the same
+part catalog  // items
+part logbook  // adding to the history
+
+part independence  // who can review an item
+part contributing  // what signing on does
+part verification  // which verdicts count, and an item's status
+part outdating     // how revisions and rounds end a verdict
+
+part rules       // what each rule tests
+part harms       // what no change may ever do
+part invariants  // what's true of all the rows
+part batches     // what any number of a lead's forms do, as in an import
 
 import calls
 import unicode

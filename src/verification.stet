@@ -172,3 +172,31 @@ fn State.counted(self, code: Text, verdict: Verdict) -> List<Text> {
 
   ids
 }
+
+// ## Recording one
+
+pub fn State.add_review(edit self, code: Str, take review: Review) {
+  claim if @items.row(code) is some(item)
+      and @wrote_neither(review.reviewer_id, item)
+      and not @is_out_of_date_spec(item, review) {
+    only_an_approval_verifies(old self, self)
+  }
+
+  spec added = review
+  spec number = @reviews.count_in(:under(code))
+  @reviews.insert((code, @reviews.count_under(code)), review)
+  prove every other: Text, earlier: Int, verdict: Verdict {
+    if @counts_as(other, earlier, verdict) {
+      (other == code and earlier == number) or (old self).counts_as(other, earlier, verdict)
+    }
+  }
+
+  prove every other: Text, earlier: Int, verdict: Verdict {
+    if (old self).counts_as(other, earlier, verdict)
+        and not @counts_as(other, earlier, verdict)
+        and @items.row(code) is some(item)
+        and not @is_out_of_date_spec(item, added) {
+      other == code and @counts_as(code, number, added.verdict)
+    }
+  }
+}
