@@ -3,11 +3,10 @@ import codec
 import server/access_test { Customer }
 import server/scenarios { Reply, TestClient, anonymous }
 import server/two_worlds
-import ./account { joined, signed_in }
-import ./crew { Actor, hire }
+import ./crew { Actor, hire, id_of, signed_in }
 import ./importing
 import ./main { play }
-import ./people { id_of, invited }
+import ./people
 
 // This fails if a user can see or change what's another's, or use what's only for staff. It finds
 // each export by itself. What the whole team shares is listed here.
@@ -44,7 +43,7 @@ fn try_importing(lead: TestClient, outsiders: [TestClient]) {
 test "only staff can tell what a member's email address is" with scenarios {
   set_time_limit(5m)
   two_worlds.run(play, worlds => {
-    (admin, (bo, _)) = (signed_in("admin"), invited("bo"))
+    (admin, bo) = (signed_in("admin"), hire("bo", "Bo").client)
     try_importing(admin, [bo, anonymous()])
     _ = worlds.secretly_either(
       owner: admin,
@@ -109,7 +108,8 @@ const only_for_the_team = """
 // This is called for each of two users, on one server. If the test can't make an export work, it
 // prints a line to add here, and a release waits for that.
 fn set_up_users(name: Str) -> Customer {
-  (user, signed_out, admin) = (hire(name, name), joined("old-{name}"), signed_in("admin"))
+  (user, admin) = (hire(name, name), signed_in("admin"))
+  signed_out = hire("old-{name}", "old-{name}").client
   expect signed_out.post("/_calls/sign_out", "").status() == 204
   (clerk, leaver) =
     (hire("clerk-{name}", "Clerk {name}", :lead), hire("left-{name}", "Leaver {name}", :lead))

@@ -1,27 +1,73 @@
-// The people that scenes use, and what they do.
+// The helpers that scenes share: the people, what they do and what they read. A scene runs in
+// `play`, from main.tests, and programme.tests has a fuller register.
+//
+// `Server.FILE.NAME(…)` makes the call that the page would. A client's `send` sends it and returns
+// the result, or fails as it would on the page. `post_call` returns the whole reply.
 import calls { Edit, ExportCall, Seen }
 import codec
-import test_tabs { BrowserTab }
-import server/scenarios { TestClient }
-import ./account { signed_in }
+import test_tabs { BrowserTab, css }
+import server/scenarios {
+  Checkpoint, TestClient, anonymous, as_user, becomes_true, checkpoint, last_as_reply,
+}
+import ./account { UserName }
+import ./history
 import ./importing
 import ./items
 import ./listing { NewItem }
-import ./people { id_of, invited }
+import ./people
 import ./previewing { Preview }
 import ./records { Code, Comment, Location, Title, Verdict }
 import ./register { Summary }
+import ./reset
 import ./retiring
 import ./reviews
 import ./revisions
 import ./roles { Role }
 import ./signing_on
 
+// ## Accounts
+// Someone's address is their login at example.com.
+
+// The settings in `play` add an admin, who is `signed_in("admin")`.
+pub fn signed_in(login: Str) -> TestClient {
+  signing_in = Server.account.sign_in("{login}@example.com", "a-password")
+  as_user(login).with_login(anonymous().post_call(signing_in))
+}
+
+pub fn id_of(staff: TestClient, login: Str) -> Text {
+  everyone = staff.send(Server.people.list())
+  copy (everyone.first_where(it => it.email == "{login}@example.com") else panic("not listed")).id
+}
+
+// Returns the code at the end of the link in the newest mail to them.
+pub fn mailed_code(login: Str, since: Checkpoint) -> Text {
+  to_them: Text = "MAIL {login.lower_ascii()}@example.com"
+  expect becomes_true(20s, () => not since.outgoing_calls(to_them).is_empty())
+  line = copy last_as_reply(since.outgoing_calls(to_them)).body.lines()[0]
+  Text(line.cut('#').1 else panic("the mail starts with a link"))
+}
+
+// Returns the code in the link that's mailed. Their login is their name in small letters.
+pub fn invite_as(staff: TestClient, name: UserName, role: Role = :engineer) -> Text {
+  (login, since) = (name.lower_ascii().replace("é", "e"), checkpoint())
+  staff.send(Server.people.invite(name, "{login}@example.com", role))
+  mailed_code(login, since)
+}
+
+pub fn accept(code: Str) {
+  anonymous().send(Server.reset.set_password(code, "a-password"))
+}
+
+// ## The people
+
 pub data Actor { client: TestClient, id: Text }
 
+// Someone whom Admin has invited, and who has accepted and signed in.
 pub fn hire(login: Str, name: Str, role: Role = :engineer) -> Actor {
-  (client, id) = invited(login, role, name)
-  Actor { client, id }
+  (admin, since) = (signed_in("admin"), checkpoint())
+  admin.send(Server.people.invite(name, "{login}@example.com", role))
+  accept(mailed_code(login, since))
+  Actor { client: signed_in(login), id: id_of(admin, login) }
 }
 
 // Léa is the quality lead, and the others are engineers.
@@ -47,7 +93,8 @@ pub fn built_in_admin(login: Str = "admin") -> Actor {
 
 pub fn ids(people: [Actor]) -> List<Text> { people.map(person => person.id) }
 
-pub fn Actor.open(self, address: Str) -> BrowserTab { @client.open_tab(address) }
+// ## What they do
+// A helper whose name ends in -ing makes the call that the page would make now, to be sent later.
 
 // An item is a test if its code starts with TC.
 pub fn Actor.list(
@@ -69,19 +116,11 @@ pub fn Actor.list(
   }))
 }
 
-pub fn Actor.summary(self, code: Str) -> Summary {
-  @client.send(Server.register.list()).first_where(item => item.code == code)
-    else panic("it isn't listed")
-}
-
-// The call that the page would make now, which a test can send later.
 pub fn Actor.signing_on(self, code: Str) -> ExportCall<()> {
   Server.signing_on.sign_on(Seen.of(@client.send(Server.signing_on.preview(code)).commitment))
 }
 
 pub fn Actor.sign_on(self, code: Str) { @client.send(@signing_on(code)) }
-
-pub fn Actor.file(self, code: Str) -> items.ItemFile { @client.send(Server.items.get(code)) }
 
 pub fn Actor.reviewing(self, code: Str, verdict: Verdict, comment: Comment = "") -> ExportCall<()> {
   Server.reviews.record(Seen.of(@file(code).reading), verdict, comment)
@@ -153,15 +192,52 @@ pub fn Actor.disable(self, other: Actor) {
   _ = @client.send(Server.people.disable(other.id, shown.last_reviewer_of))
 }
 
-pub fn Actor.preview(self, file: [u8]) -> Preview {
-  @client.send(Server.importing.preview(codec.base64(file)))
-}
-
-// The call that confirms the file's preview as it is now, which a test can send later.
 pub fn Actor.importing(self, file: [u8]) -> ExportCall<()> {
   Server.importing.confirm(codec.base64(file), Seen.of(@preview(file)))
 }
 
 pub fn Actor.import_file(self, file: [u8]) { @client.send(@importing(file)) }
 
+// ## What they read
+
+pub fn Actor.summary(self, code: Str) -> Summary {
+  @client.send(Server.register.list()).first_where(item => item.code == code)
+    else panic("it isn't listed")
+}
+
+pub fn Actor.file(self, code: Str) -> items.ItemFile { @client.send(Server.items.get(code)) }
+
+// Each item in the register, as in "TC-1 Verified".
+pub fn Actor.statuses(self) -> List<Text> {
+  @client.send(Server.register.list()).map(it => Text("{it.code} {it.status.label}"))
+}
+
+// The first page of the whole register's history, newest first, as the page words it.
+pub fn Actor.entries(self) -> List<Text> {
+  @client.send(Server.history.recent(none)).entries.map(entry => {
+    origin = if entry.origin is :by_import { " by an import" } else { "" }
+    Text("{entry.actor} {entry.verb} {entry.code}{origin}")
+  })
+}
+
+pub fn Actor.preview(self, file: [u8]) -> Preview {
+  @client.send(Server.importing.preview(codec.base64(file)))
+}
+
 pub fn Actor.download(self) -> Text { @client.get("/register.csv").body }
+
+// ## On the page
+
+pub fn Actor.open(self, address: Str) -> BrowserTab { @client.open_tab(address) }
+
+pub fn sign_in_by_form(tab: BrowserTab, login: Str, password: Str) {
+  tab.type("Email", "{login}@example.com")
+  tab.type("Password", password)
+  tab.click("Sign in")
+}
+
+// Chooses an option in a combobox.
+pub fn pick(tab: BrowserTab, field: Literal, label: Str) {
+  tab.type(css(field), label)
+  tab.click(css("[role=option]", text: label))
+}

@@ -2,9 +2,7 @@ import tasks
 import test_tabs { BrowserTab, becomes_true, css, wait }
 import server/scenarios { kill, start }
 import ./crew { Actor, built_in_admin, crew, hire, with_derived_test }
-import ./history
 import ./main { play }
-import ./register
 
 with scenarios
 
@@ -29,17 +27,6 @@ fn counts(shown: Preview) -> (Int, Int, Int) { (shown.new.size, shown.changed, s
 fn faulty_rows(shown: Preview) -> List<Int> { shown.problems.map(problem => problem.row) }
 fn losing(shown: Preview) -> List<Text> { shown.losses.map(loss => loss.code) }
 
-fn statuses(lead: Actor) -> List<Text> {
-  lead.client.send(Server.register.list()).map(it => Text("{it.code} {it.status.label}"))
-}
-
-// Newest first.
-fn entries(lead: Actor) -> List<Text> {
-  lead.client.send(Server.history.recent(none)).entries.map(entry => {
-    Text("{entry.actor} {entry.verb} {entry.code} {entry.origin.name}")
-  })
-}
-
 test "a lead previews a file and confirms it, and an engineer can do neither" {
   play(() => {
     (lea, anne, _, _) = crew()
@@ -47,14 +34,15 @@ test "a lead previews a file and confirms it, and an engineer can do neither" {
     expect counts(shown) == (3, 0, 0) and shown.lone_reviewers.map(it => it.code) == ["TC-1"]
     expect anne.preview(first_file) fails e and e.kind is :forbidden
     expect anne.client.send(lea.importing(first_file)) fails e and e.kind is :forbidden
-    expect statuses(lea).is_empty()
+    expect lea.statuses().is_empty()
 
     lea.import_file(first_file)
-    expect statuses(lea)
+    expect lea.statuses()
       == ["HLR-1 Awaiting review", "SYS-1 Awaiting review", "TC-1 Awaiting review"]
     listed = lea.summary("HLR-1")
     expect listed.title == "Warn; then shake" and listed.independent == ["Anne", "Bruno"]
-    expect entries(lea) == ["TC-1", "HLR-1", "SYS-1"].map(it => Text("Léa listed {it} by_import"))
+    expect lea.entries()
+      == ["TC-1", "HLR-1", "SYS-1"].map(it => Text("Léa listed {it} by an import"))
     expect counts(lea.preview(first_file.bytes.replace("é", [0xe9]))) == (0, 0, 3)
   })
 }
@@ -79,7 +67,7 @@ test "every error is shown at once, and nothing can be saved while there's one" 
     ]
 
     expect lea.import_file(file) fails e and e.message.contains("the file has errors")
-    expect statuses(lea).size == 3 and entries(lea).size == 3
+    expect lea.statuses().size == 3 and lea.entries().size == 3
   })
 }
 
@@ -113,7 +101,7 @@ test "a new location costs an item and those derived from it their approvals" {
       == ["HLR-1 Location SRD 4.2 SRD 5.1"]
 
     lea.import_file(moving_file)
-    expect statuses(lea) == ["HLR-1 Awaiting review", "SYS-1 Verified", "TC-1 Awaiting review"]
+    expect lea.statuses() == ["HLR-1 Awaiting review", "SYS-1 Verified", "TC-1 Awaiting review"]
     for code in ["HLR-1", "TC-1"] {
       latest = lea.file(code).history[0]
       expect latest.detail == "The location of HLR-1 changed." and latest.origin is :by_import
@@ -182,11 +170,11 @@ test "importing an unedited download changes nothing" {
     bruno.approve("007")
     lea.retire("TC-1")
     lea.disable(chloe)
-    (file, before) = (lea.download(), entries(lea))
+    (file, before) = (lea.download(), lea.entries())
     shown = lea.preview(file)
     expect counts(shown) == (0, 0, 4) and shown.problems.is_empty()
     lea.import_file(file)
-    expect lea.summary("007").status is :verified and entries(lea) == before
+    expect lea.summary("007").status is :verified and lea.entries() == before
     expect faulty_rows(lea.preview(file.replace("Shaker onset", "Spin"))) == [5]
 
     lea.import_file(file.replace("Bruno", "Denis"))
@@ -237,8 +225,8 @@ test "a preview can't be confirmed with another file, or twice" {
     kill()
     start([])
     expect lea.client.send(second) fails e and e.code == "changed_elsewhere"
-    expect entries(lea)[..2]
-      == [Text("Léa changed the location of HLR-1 by_import"), "Léa listed TC-1 by_import"]
+    expect lea.entries()[..2]
+      == [Text("Léa changed the location of HLR-1 by an import"), "Léa listed TC-1 by an import"]
   })
 }
 
@@ -366,7 +354,7 @@ test "an import keeps the apostrophes that a download wouldn't have added" {
 
     expect counts(lea.preview(file)) == (2, 0, 2)
     lea.import_file(file)
-    expect statuses(lea)[..2] == ["HLR-1 Verified", "HLR-2 Verified"]
+    expect lea.statuses()[..2] == ["HLR-1 Verified", "HLR-2 Verified"]
     (third, fourth) = (lea.file("HLR-3").details, lea.file("HLR-4").details)
     expect third.title == "'28 V' bus is monitored" and third.location == "'3 Interfaces'!B2"
     expect fourth.title == "-5 V rail" and fourth.location == "007"

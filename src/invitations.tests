@@ -2,10 +2,10 @@
 // step just which invitations are still waiting. In the end it tries every link that was mailed.
 import random
 import server/scenarios { TestClient, kill, start }
-import ./account { UserName, signed_in }
-import ./crew { hire }
+import ./account { UserName }
+import ./crew { accept, hire, invite_as, signed_in }
 import ./main { play }
-import ./people { accept, invite_as }
+import ./people
 import ./roles { Role }
 
 data Sender { login: Text, id: Text, client: TestClient, role: Role, is_disabled: Bool = false }

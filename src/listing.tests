@@ -1,7 +1,7 @@
 import tasks
 import test_tabs { BrowserTab, css, wait }
 import server/scenarios
-import ./crew { Actor, crew }
+import ./crew { Actor, crew, pick }
 import ./main { play }
 import ./register { Summary }
 import ./state { sample_state }
@@ -255,11 +255,6 @@ fn fill_in(tab: BrowserTab, reviewers: [Str]) {
   tab.type("Identifier", "TC-1")
   tab.type("Title", "Stall at low speed")
   for name in reviewers { pick(tab, "#qualified", name) }
-}
-
-pub fn pick(tab: BrowserTab, field: Literal, label: Str) {
-  tab.type(css(field), label)
-  tab.click(css("[role=option]", text: label))
 }
 
 fn listed(lead: Actor, code: Str) -> Summary? {

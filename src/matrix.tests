@@ -1,6 +1,6 @@
 import test_tabs { BrowserTab, css }
 import server/scenarios
-import ./account { signed_in }
+import ./crew { signed_in }
 import ./main { play }
 import ./programme { programme }
 

@@ -3,10 +3,8 @@
 // counting.
 import random
 import server/scenarios { kill, start }
-import ./account
-import ./crew { Actor, crew }
+import ./crew { Actor, crew, signed_in }
 import ./desk
-import ./history
 import ./listing
 import ./main { play }
 import ./matrix
@@ -639,12 +637,7 @@ fn compare_edit_warnings(model: Model, item: Int, lead: Actor) {
 }
 
 fn compare_history(entries: [Text], lead: Actor) {
-  newest = lead.client.send(Server.history.recent(none)).entries
-  expect newest.map(entry => {
-    Text(
-      "{entry.actor} {entry.verb} {entry.code}{if entry.origin is :by_import { " by an import" } else { "" }}"
-    )
-  }) == entries.reversed().first_items(50)
+  expect lead.entries() == entries.reversed().first_items(50)
 }
 
 test "the server accepts, refuses and shows just what the model does" with scenarios {
@@ -664,7 +657,7 @@ test "the server accepts, refuses and shows just what the model does" with scena
             or (e.kind is :not_found and is_missing)))
         == (expected is none)
       if step.move is :toggle_disabled and model.disabled.has(step.person) {
-        engineers[step.person].client = account.signed_in(logins[step.person])
+        engineers[step.person].client = signed_in(logins[step.person])
       }
 
       if expected is some(next) {

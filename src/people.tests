@@ -1,27 +1,14 @@
 import tasks
 import test_tabs { BrowserTab, css, open_tab, wait }
-import server/scenarios { TestClient, anonymous, checkpoint, kill, start }
-import ./account { mailed_code, signed_in }
-import ./crew { built_in_admin, crew, hire, with_derived_test }
+import server/scenarios { anonymous, checkpoint, kill, start }
+import ./crew {
+  accept, built_in_admin, crew, hire, id_of, invite_as, mailed_code, signed_in, with_derived_test,
+}
 import ./main { play }
 import ./people
 import ./programme { programme }
 import ./reset
-import ./roles { Role }
 import ./team
-
-// Returns someone whom the admin has invited, and their account's id.
-pub fn invited(name: Str, role: Role = :engineer, full_name: Str? = none) -> (TestClient, Text) {
-  (admin, since) = (signed_in("admin"), checkpoint())
-  admin.send(Server.people.invite(full_name else name, "{name}@example.com", role))
-  anonymous().send(Server.reset.set_password(mailed_code(name, since), "a-password"))
-  (signed_in(name), id_of(admin, name))
-}
-
-pub fn id_of(staff: TestClient, name: Str) -> Text {
-  everyone = staff.send(Server.people.list())
-  copy (everyone.first_where(it => it.email == "{name}@example.com") else panic("not listed")).id
-}
 
 test "an admin invites someone as a lead, demotes them, and disables them"
     with scenarios, test_tabs {
@@ -32,7 +19,7 @@ test "an admin invites someone as a lead, demotes them, and disables them"
     office.type("Their email", "ann@example.com")
     office.type("Their role", "lead")
     office.click("Invite")
-    anonymous().send(Server.reset.set_password(mailed_code("ann", since), "a-password"))
+    accept(mailed_code("ann", since))
 
     ann = signed_in("ann")
     expect ann.send(Server.people.list()).size == 2
@@ -48,7 +35,7 @@ test "an admin invites someone as a lead, demotes them, and disables them"
 
 test "leads can't give a role, or change their equals or an admin" with scenarios {
   play(() => {
-    ((ann, _), _) = (invited("ann", :lead), invited("bo", :lead))
+    (ann, _) = (hire("ann", "Ann", :lead).client, hire("bo", "Bo", :lead))
     inviting = Server.people.invite("cy", "cy@example.com", :lead)
     expect ann.send(inviting) fails e and e.kind is :forbidden
     for person in ann.send(Server.people.list()) {
@@ -59,10 +46,10 @@ test "leads can't give a role, or change their equals or an admin" with scenario
 
 test "an admin can disable another, even the first, but not themselves" with scenarios {
   play(() => {
-    ((ann, ann_id), first) = (invited("ann", :admin), signed_in("admin"))
-    _ = ann.send(Server.people.disable(id_of(ann, "admin"), []))
+    (ann, first) = (hire("ann", "Ann", :admin), signed_in("admin"))
+    _ = ann.client.send(Server.people.disable(id_of(ann.client, "admin"), []))
     expect first.send(Server.people.list()) fails e and e.kind is :signed_out
-    expect ann.send(Server.people.disable(ann_id, [])) fails e and e.kind is :forbidden
+    expect ann.client.send(Server.people.disable(ann.id, [])) fails e and e.kind is :forbidden
   })
 }
 
@@ -100,17 +87,17 @@ test "an invitation can be withdrawn, which frees its name, but not once it's ac
     admin = signed_in("admin")
     admin.send(Server.people.invite("Anne", "wrong@example.com", :engineer))
     admin.send(Server.people.withdraw(id_of(admin, "wrong")))
-    (anne, id) = invited("anne", :engineer, "Anne")
-    expect admin.send(Server.people.withdraw(id)) fails e and e.kind is :invalid
+    anne = hire("anne", "Anne")
+    expect admin.send(Server.people.withdraw(anne.id)) fails e and e.kind is :invalid
     expect admin.send(Server.people.invite("Annie", "anne@example.com", :engineer)) fails e
       and e.kind is :invalid
-    expect anne.send(Server.account.my_name()) == "Anne"
+    expect anne.client.send(Server.account.my_name()) == "Anne"
   })
 }
 
 test "an admin who is added by a later ADMIN_EMAIL gets a name of their own" with scenarios {
   play(() => {
-    _ = invited("ann", :engineer, "admin 2")
+    _ = hire("ann", "admin 2")
     kill()
     start(["ADMIN_EMAIL=second@example.com"])
     expect signed_in("second").send(Server.account.my_name()) == "Admin 3"
@@ -126,8 +113,7 @@ test "a disabled invitee can't get in by their link, or by being invited again" 
     _ = admin.send(Server.people.disable(id_of(admin, "bo"), []))
     expect admin.send(Server.people.invite("Bo", "bo@example.com", :engineer)) fails e
       and e.code == "taken"
-    expect anonymous().send(Server.reset.set_password(code, "a-password")) fails e
-      and e.code == "bad-link"
+    expect accept(code) fails e and e.code == "bad-link"
     expect admin.send(Server.team.active()).is_empty()
   })
 }
@@ -194,7 +180,7 @@ fn ask_to_disable(tab: BrowserTab, login: Str) {
 
 test "nobody is given someone's name with an extra space in it" with scenarios {
   play(() => {
-    _ = invited("anne", :engineer, "Anne Roux")
+    _ = hire("anne", "Anne Roux")
     inviting = Server.people.invite("Anne  Roux", "other@example.com", :engineer)
     expect signed_in("admin").send(inviting) fails e
       and e.message.starts_with("Someone already has that name.")
@@ -257,17 +243,6 @@ test "nor does a later one, which still has its other powers" with scenarios, te
 }
 
 // ## A leaver's invitations
-
-// Returns the code in the link that's mailed. Their address is their name in small letters.
-pub fn invite_as(staff: TestClient, name: UserName, role: Role = :engineer) -> Text {
-  (login, since) = (name.lower_ascii().replace("é", "e"), checkpoint())
-  staff.send(Server.people.invite(name, "{login}@example.com", role))
-  mailed_code(login, since)
-}
-
-pub fn accept(code: Str) {
-  anonymous().send(Server.reset.set_password(code, "a-password"))
-}
 
 test "disabling or demoting someone withdraws the invitations that they were the last to send"
     with scenarios, test_tabs {

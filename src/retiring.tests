@@ -1,13 +1,10 @@
 import tasks
 import test_tabs { becomes_true, css, wait }
 import server/scenarios { kill, start }
-import ./crew { Actor, built_in_admin, crew }
+import ./crew { Actor, built_in_admin, crew, pick }
 import ./desk
-import ./history
-import ./listing { pick }
 import ./main { play }
 import ./matrix
-import ./register
 import ./people
 
 with scenarios
@@ -120,21 +117,11 @@ fn with_two_retired() -> (Actor, Actor, Actor, Actor) {
   (lea, anne, bruno, chloe)
 }
 
-fn statuses(lead: Actor) -> List<Text> {
-  lead.client.send(Server.register.list()).map(it => Text("{it.code} {it.status.label}"))
-}
-
-// The whole register's history, newest first.
-fn entries(lead: Actor) -> List<Text> {
-  lead.client.send(Server.history.recent(none)).entries
-    .map(entry => Text("{entry.actor} {entry.verb} {entry.code}"))
-}
-
 test "a reinstated item is back as it was, and no other changes, even after a restart"
     with test_tabs {
   play(() => {
     (lea, _, bruno, chloe) = with_two_retired()
-    before = entries(lea)
+    before = lea.entries()
     wait(1h)
     asked_at = Clock.now()
     lea.reinstate("HLR-1")
@@ -146,14 +133,14 @@ test "a reinstated item is back as it was, and no other changes, even after a re
     file = lea.file("HLR-1")
     expect file.subject.baseline.revision == 2 and file.details.location == "SRD 4.2"
     expect file.summary.contributors == ["Anne"] and file.summary.independent == ["Bruno", "Chloé"]
-    expect statuses(lea) == ["HLR-1 Awaiting review", "SYS-1 Verified", "TC-1 Retired"]
+    expect lea.statuses() == ["HLR-1 Awaiting review", "SYS-1 Verified", "TC-1 Retired"]
     expect lea.client.send(Server.matrix.get()).rows.map(row => row.code) == ["HLR-1", "SYS-1"]
     for reviewer in [bruno, chloe] {
       expect reviewer.client.send(Server.desk.mine()).to_review.map(it => it.code) == ["HLR-1"]
     }
 
     expect lea.open("/").texts(css(".stats dd"))[0] == "1 of 2"
-    expect entries(lea) == [Text("Léa reinstated HLR-1")] + before
+    expect lea.entries() == [Text("Léa reinstated HLR-1")] + before
     expect file.history[..2].map(entry => entry.verb) == ["reinstated", "retired"]
     expect asked_at <= file.history[0].at < asked_at + 1m
   })
@@ -162,10 +149,10 @@ test "a reinstated item is back as it was, and no other changes, even after a re
 test "an item's source has to be reinstated first" {
   play(() => {
     (lea, _, _, chloe) = with_two_retired()
-    before = entries(lea)
+    before = lea.entries()
     expect lea.reinstate("TC-1") fails e
       and e.message == "Reinstate HLR-1 first, since TC-1 derives from it."
-    expect entries(lea) == before and lea.summary("TC-1").status is :retired
+    expect lea.entries() == before and lea.summary("TC-1").status is :retired
 
     for code in ["HLR-1", "TC-1"] { lea.reinstate(code) }
     expect lea.summary("TC-1").independent == ["Bruno", "Chloé"]
@@ -177,11 +164,11 @@ test "an item's source has to be reinstated first" {
 test "an admin can reinstate an item, an engineer can't, and nobody can if it's in use" {
   play(() => {
     (lea, anne, _, _) = with_two_retired()
-    (before, late) = (entries(lea), lea.reinstating("HLR-1"))
+    (before, late) = (lea.entries(), lea.reinstating("HLR-1"))
     expect anne.reinstate("HLR-1") fails e and e.kind is :forbidden
     built_in_admin().reinstate("HLR-1")
     expect lea.client.send(late) fails e and e.message == "HLR-1 is already in use."
-    expect entries(lea) == [Text("Admin reinstated HLR-1")] + before
+    expect lea.entries() == [Text("Admin reinstated HLR-1")] + before
   })
 }
 
@@ -233,7 +220,7 @@ test "of reinstating an item and retiring its source at once, exactly one succee
 
       expect replies.map(reply => Int(reply.status())).sorted() == [200, 400]
       both = if replies[first].status() == 200 { "Awaiting review" } else { "Retired" }
-      expect statuses(lea) == [Text("HLR-1 {both}"), "SYS-1 Verified", "TC-1 {both}"]
+      expect lea.statuses() == [Text("HLR-1 {both}"), "SYS-1 Verified", "TC-1 {both}"]
     })
   })
 }
@@ -280,7 +267,7 @@ test "a reinstated item needs a new approval, and its history says why" {
     (file, is_disputed) = (lea.file("HLR-1"), meanwhile is :objection_stands)
     expect file.summary.status == if is_disputed { :changes_requested } else { :awaiting_review }
     expect file.reviews.last() is some(it) and it.verdict is :approved and it.force is :out_of_date
-    expect entries(lea)[..2]
+    expect lea.entries()[..2]
       == [Text("Léa outdated the approvals on HLR-1"), "Léa reinstated HLR-1"]
     expect file.history[0].detail == "It was reinstated, so it has to be reviewed again."
 
@@ -295,10 +282,10 @@ test "an item isn't reinstated while nobody could review it" {
     bruno.sign_on("SYS-1")
     has_left = each(true, false)
     if has_left { lea.disable(chloe) } else { chloe.sign_on("SYS-1") }
-    before = entries(lea)
+    before = lea.entries()
     expect lea.reinstate("HLR-1") fails e
       and e.message.starts_with("HLR-1 can't be reinstated, since nobody would be left to review")
-    expect entries(lea) == before and lea.summary("HLR-1").status is :retired
+    expect lea.entries() == before and lea.summary("HLR-1").status is :retired
 
     if not has_left { return }
     lea.client.send(Server.people.enable(chloe.id))
@@ -353,7 +340,7 @@ test "a lead reinstates an item from its screen, and can retire it again" with t
     expect tab.has_text(css("dialog"), "unless it's reinstated.")
     expect not tab.has_text(css("dialog"), "undone")
     for button in ["Retire it", "Reinstate", "Reinstate it"] { tab.click(button) }
-    expect entries(lea)[..3]
+    expect lea.entries()[..3]
       == ["reinstated", "retired", "reinstated"].map(verb => Text("Léa {verb} HLR-1"))
   })
 }
@@ -379,7 +366,7 @@ test "a lead whose dialog was already open is told that the item is in use" with
 
     tab.click("Reinstate it")
     expect tab.is_visible("HLR-1 is already in use.")
-    expect entries(lea)[..2] == ["Admin reinstated HLR-1", "Léa retired HLR-1"]
+    expect lea.entries()[..2] == ["Admin reinstated HLR-1", "Léa retired HLR-1"]
   })
 }
 
@@ -404,20 +391,20 @@ test "a lead reinstates an item whose only reviewer is barred, by qualifying ano
   play(() => {
     (lea, _, bruno, _) = with_brunos_retired()
     bruno.sign_on("SYS-1")
-    (before, tab) = (entries(lea), lea.open("/items/LLR-1"))
+    (before, tab) = (lea.entries(), lea.open("/items/LLR-1"))
     tab.click("Reinstate")
     pick(tab, "#qualified", "Anne (barred)")
     tab.click("Reinstate it")
     expect tab.is_visible("Qualify at least one person who is independent for this item.")
     expect lea.summary("LLR-1").status is :retired
-    expect qualified_names(lea) == ["Bruno"] and entries(lea) == before
+    expect qualified_names(lea) == ["Bruno"] and lea.entries() == before
 
     tab.click("Remove: Anne (barred)")
     pick(tab, "#qualified", "Chloé")
     tab.click("Reinstate it")
     expect tab.texts(css("hgroup .status")) == ["Awaiting review"]
     expect lea.summary("LLR-1").independent == ["Chloé"]
-    expect entries(lea)
+    expect lea.entries()
       == [Text("Léa reinstated LLR-1"), "Léa changed who is qualified for LLR-1"] + before
     expect tab.texts(css(".timeline small"))[0] == "Now qualified: Bruno, Chloé."
   })
@@ -442,16 +429,16 @@ test "whatever becomes of its reviewers, a retired item can be reinstated, and n
     }
 
     wait(5s)
-    (before, chosen) = (entries(lea), [0, 1].filter(at => are_chosen[at]))
+    (before, chosen) = (lea.entries(), [0, 1].filter(at => are_chosen[at]))
     tab.click("Reinstate it")
 
     // A leaver may stay qualified, but can't become so.
     if chosen.any(at => fates[at] is :stays) and not (are_chosen[1] and fates[1] is :leaves) {
       expect qualified_names(lea) == chosen.map(at => names[at])
-      expect entries(lea).size == before.size + if chosen == [0] { 1 } else { 2 }
+      expect lea.entries().size == before.size + if chosen == [0] { 1 } else { 2 }
     } else {
       expect lea.summary("LLR-1").status is :retired
-      expect qualified_names(lea) == ["Bruno"] and entries(lea) == before
+      expect qualified_names(lea) == ["Bruno"] and lea.entries() == before
       for button in ["Cancel", "Reinstate"] { tab.click(button) }
       pick(tab, "#qualified", "Léa")
       tab.click("Reinstate it")
