@@ -5,6 +5,7 @@
 // the result, or fails as it would on the page. `post_call` returns the whole reply.
 import calls { Edit, ExportCall, Seen }
 import codec
+import csv
 import test_tabs { BrowserTab, css }
 import server/scenarios {
   Checkpoint, TestClient, anonymous, as_user, becomes_true, checkpoint, last_as_reply,
@@ -225,6 +226,19 @@ pub fn Actor.preview(self, file: [u8]) -> Preview {
 }
 
 pub fn Actor.download(self) -> Text { @client.get("/register.csv").body }
+
+// The download's rows of cells, with the headings first.
+pub fn Actor.downloaded_rows(self) -> List<List<Text>> {
+  csv.rows(@download(), ';') catch e { panic("the download can't be read: {e}") }
+}
+
+// An item's Status and Approved by in the download, such as "Verified;Anne".
+pub fn Actor.status_and_approvers(self, code: Str) -> Text {
+  rows = @downloaded_rows()
+  expect rows[0][8..10] == ["Status", "Approved by"]
+  row = rows.first_where(it => it[0] == code) else panic("it isn't listed")
+  row[8..10].join(";")
+}
 
 // ## On the page
 

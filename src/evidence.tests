@@ -6,9 +6,7 @@ import ./records { Code }
 
 test "the spreadsheet has every item, and leaves out a void approval" with scenarios {
   play(() => {
-    // A row is put in quotes if it has a comma.
-    lines =
-      programme().1.client.get("/register.csv").body.lines().map(line => line.replace("\"", ""))
+    lines = programme().1.downloaded_rows().map(row => row.join(";"))
     expect lines.size == 8
     expect lines[1]
       == "HLR-9;Requirement;Trigger the stick shaker at the threshold;1;SYS-1;Bruno Keita;Anne Roux;Chloé Vidal;Changes requested;;;Anne Roux, Bruno Keita, Chloé Vidal"
@@ -25,8 +23,7 @@ test "an identifier or a title that looks like a number or a date is marked as t
     lea = hire("lea", "Léa", :lead)
     lea.list(code, [lea], title: code)
     lea.list("TC-1", [lea], source: code)
-    lines = lea.client.get("/register.csv").body.lines().map(line => line.replace("\"", ""))
-    expect lines[1..] == [
+    expect lea.downloaded_rows()[1..].map(row => row.join(";")) == [
       Text("'{code};Requirement;'{code};1;;;;Léa;Awaiting review;;;Léa"),
       "TC-1;Test;Stall warning;1;'{code};;;Léa;Awaiting review;;;Léa",
     ]
@@ -39,8 +36,9 @@ test "the last two columns have the location, and all who are qualified" with sc
     lea.list("HLR-1", [hire("roux", "Roux, Anne"), bruno, anne], location: "SRD 4.2")
     anne.sign_on("HLR-1")
     lea.disable(bruno)
-    lines = lea.client.get("/register.csv").body.lines().map(line => line.replace("\"", ""))
-    expect lines[0].ends_with(";Status;Approved by;Location;Qualified")
-    expect lines[1].ends_with(";Roux, Anne;Awaiting review;;SRD 4.2;Anne, Bruno, Roux Anne")
+    [first, row] = lea.downloaded_rows() else panic("there's one item")
+    expect first.join(";")
+      == "Item;Kind;Title;Revision;Derives from;Contributors;Contributors to its source;Independent;Status;Approved by;Location;Qualified"
+    expect row[7..] == ["Roux, Anne", "Awaiting review", "", "SRD 4.2", "Anne, Bruno, Roux Anne"]
   })
 }

@@ -545,14 +545,14 @@ fn compare_register(model: Model, lead: Actor) {
 }
 
 fn compare_spreadsheet(model: Model, lead: Actor) {
-  // A row is put in quotes if it has a comma.
-  sheet = lead.download()
-  expect lead.preview(sheet).unchanged == model.items.size
-  lines = sheet.lines().map(line => line.replace("\"", ""))
-  expect lines[1..] == model.listed().map(item => {
+  expect lead.preview(lead.download()).unchanged == model.items.size
+  expect lead.downloaded_rows()[1..] == model.listed().map(item => {
     ModelItem { source, authors, verdicts, revision, title, location, .. } = model.items[item]
     cells: List<Text> = [
-      "{codes[item]};Requirement;{title};{revision}",
+      codes[item],
+      "Requirement",
+      title,
+      "{revision}",
       source.map(it => codes[it]) else "",
       named(authors).join(", "),
       named(model.source_authors(item)).join(", "),
@@ -563,7 +563,7 @@ fn compare_spreadsheet(model: Model, lead: Actor) {
       named(model.items[item].qualified).join(", "),
     ]
 
-    cells.join(";")
+    cells
   })
 }
 

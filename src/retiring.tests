@@ -237,16 +237,13 @@ test "an import never reinstates an item, but can change one that has been" {
     lea.reinstate("HLR-1")
     expect lea.preview(file).changed == 1
     lea.import_file(file)
-    sheet = lea.download()
-    cells =
-      sheet.lines()[1..].map(line => line.replace("\"", "").split(';').list().map(it => Text(it)))
-    expect cells.map(row => Text("{row[0]}, {row[2]}, {row[8]}")) == [
+    expect lea.downloaded_rows()[1..].map(row => Text("{row[0]}, {row[2]}, {row[8]}")) == [
       "HLR-1, Shake the stick, Awaiting review",
       "SYS-1, Stall warning, Verified",
       "TC-1, Stall warning, Retired",
     ]
 
-    expect lea.preview(sheet).unchanged == 3
+    expect lea.preview(lea.download()).unchanged == 3
   })
 }
 

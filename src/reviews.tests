@@ -105,14 +105,6 @@ test "someone who approves and signs on at once never verifies their own work" {
 
 // ## Approvals that go out of date
 
-// The spreadsheet's last two columns.
-fn status_and_approvers(actor: Actor, code: Str) -> Text {
-  sheet = actor.client.get("/register.csv").body.replace("\"", "")
-  row = sheet.lines().first_where(it => it.starts_with("{code};")) else panic("it isn't listed")
-  cells = row.split(';').list()
-  cells[8..10].join(";")
-}
-
 test "signing on to mend a defect doesn't verify the item" {
   play(() => {
     (lea, anne, bruno, chloe) = crew()
@@ -125,11 +117,11 @@ test "signing on to mend a defect doesn't verify the item" {
       start([])
     }
 
-    expect status_and_approvers(lea, "HLR-1") == "Awaiting review;"
+    expect lea.status_and_approvers("HLR-1") == "Awaiting review;"
     expect forces(lea, "HLR-1") == [:void, :out_of_date]
     expect anne.client.send(Server.desk.mine()).to_review.map(item => item.code) == ["HLR-1"]
     anne.approve("HLR-1")
-    expect status_and_approvers(lea, "HLR-1") == "Verified;Anne"
+    expect lea.status_and_approvers("HLR-1") == "Verified;Anne"
   })
 }
 
@@ -143,13 +135,13 @@ test "nor does signing on to its source, and other people's objections still cou
     chloe.object("TC-1")
     anne.approve("TC-1")
     bruno.sign_on("HLR-1")
-    expect status_and_approvers(lea, "HLR-1") == "Verified;Anne"
-    expect status_and_approvers(lea, "TC-1") == "Changes requested;"
+    expect lea.status_and_approvers("HLR-1") == "Verified;Anne"
+    expect lea.status_and_approvers("TC-1") == "Changes requested;"
     expect forces(lea, "TC-1") == [:out_of_date, :counts, :void]
     chloe.sign_on("TC-1")
-    expect status_and_approvers(lea, "TC-1") == "Awaiting review;"
+    expect lea.status_and_approvers("TC-1") == "Awaiting review;"
     denis.approve("TC-1")
-    expect status_and_approvers(lea, "TC-1") == "Verified;Denis"
+    expect lea.status_and_approvers("TC-1") == "Verified;Denis"
   })
 }
 
@@ -161,7 +153,7 @@ test "signing on after withdrawing an objection leaves other people's approvals 
     bruno.approve("HLR-1")
     anne.approve("HLR-1")
     bruno.sign_on("HLR-1")
-    expect status_and_approvers(lea, "HLR-1") == "Verified;Anne"
+    expect lea.status_and_approvers("HLR-1") == "Verified;Anne"
   })
 }
 
@@ -175,7 +167,7 @@ test "a retired item keeps its approvals when its source is moved, or an objecto
     lea.retire("TC-1")
     lea.describe("HLR-1", location: "SRD 1")
     bruno.sign_on("HLR-1")
-    expect status_and_approvers(lea, "TC-1") == "Retired;Anne"
+    expect lea.status_and_approvers("TC-1") == "Retired;Anne"
   })
 }
 
@@ -211,7 +203,7 @@ test "a new title sends an item back for review, and a new location its derived 
     anne.approve("HLR-3")
     for location in [Location("SRD 4"), "SRD 3"] {
       lea.describe("HLR-3", title: "Stick shaker", location: location)
-      expect codes.map(code => status_and_approvers(lea, code))
+      expect codes.map(code => lea.status_and_approvers(code))
         == ["Awaiting review;", "Awaiting review;", "Verified;Anne"]
     }
 
@@ -240,9 +232,9 @@ test "an edit never clears an objection, and changing who is qualified affects n
     expect lea.summary("HLR-4").status is :changes_requested
     expect forces(lea, "HLR-4") == [:counts, :out_of_date]
     bruno.approve("HLR-4")
-    expect status_and_approvers(lea, "HLR-4") == "Verified;Bruno"
+    expect lea.status_and_approvers("HLR-4") == "Verified;Bruno"
     lea.qualify("HLR-4", [anne, bruno, chloe])
-    expect status_and_approvers(lea, "HLR-4") == "Verified;Bruno"
+    expect lea.status_and_approvers("HLR-4") == "Verified;Bruno"
   })
 }
 

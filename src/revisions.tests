@@ -79,9 +79,6 @@ test "only its own revision answers a leaver's request for changes, even on a su
 
 // ## Revising a source
 
-// TC-1's row, which has quotes around its cells if it has a comma.
-fn downloaded(lead: Actor) -> Text { lead.download().lines()[2].replace("\"", "") }
-
 // Newest first.
 fn verdicts(lead: Actor) -> List<Text> {
   lead.file("TC-1").reviews.map(it => Text("{it.reviewer}: {it.verdict.label}, {it.force.label}"))
@@ -127,12 +124,13 @@ test "a source's revision leaves a retired item's verdicts as they were" {
     lea.retire("TC-1")
     history = lea.file("TC-1").history
     anne.revise("SYS-1")
-    expect downloaded(lea).contains(if is_approved { ";Retired;Bruno;" } else { ";Retired;;" })
+    expect lea.status_and_approvers("TC-1")
+      == if is_approved { "Retired;Bruno" } else { "Retired;" }
     expect lea.file("TC-1").history == history
 
     lea.reinstate("TC-1")
     status = if is_approved { "Awaiting review" } else { "Changes requested" }
-    expect downloaded(lea).contains(";{status};;")
+    expect lea.status_and_approvers("TC-1") == "{status};"
   })
 }
 
