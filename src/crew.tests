@@ -6,9 +6,10 @@
 import calls { Edit, ExportCall, Seen }
 import codec
 import csv
+import tasks
 import test_tabs { BrowserTab, css }
 import server/scenarios {
-  Checkpoint, TestClient, anonymous, as_user, becomes_true, checkpoint, last_as_reply,
+  Call, Checkpoint, Reply, TestClient, anonymous, as_user, becomes_true, checkpoint, last_as_reply,
 }
 import ./account { UserName }
 import ./history
@@ -198,6 +199,17 @@ pub fn Actor.importing(self, file: [u8]) -> ExportCall<()> {
 }
 
 pub fn Actor.import_file(self, file: [u8]) { @client.send(@importing(file)) }
+
+// ## At the same time
+
+// A call that this person is about to make, for `race`.
+pub fn Actor.ready<T: Owned>(self, call: ExportCall<T>) -> Call { @client.new_call(call) }
+
+// Sends the calls at once, and returns each one's reply. The whole test is run again for each order
+// that's tried.
+pub fn race(racing: [Call]) -> List<Reply> {
+  simulate(only: [], () => tasks.map_index(racing.size, i => racing[i].send()))
+}
 
 // ## What they read
 

@@ -1,7 +1,6 @@
-import tasks
 import test_tabs { BrowserTab, becomes_true, css, wait }
 import server/scenarios { kill, start }
-import ./crew { Actor, built_in_admin, crew, hire, with_derived_test }
+import ./crew { Actor, built_in_admin, crew, hire, race, with_derived_test }
 import ./main { play }
 
 with scenarios
@@ -153,13 +152,10 @@ test "a sign-on that turns a row into an error stops the whole import" {
 test "of that import and that sign-on at once, exactly one succeeds" {
   play(() => {
     (lea, anne, _, _) = stocked()
-    (actors, requests) = ([lea, anne], [lea.importing(narrowing_file), anne.signing_on("SYS-1")])
-    simulate(only: [], () => {
-      replies = tasks.map_index(2, i => actors[i].client.post_call(requests[i]))
-      expect replies.count(reply => reply.status() == 200) == 1
-      expect (lea.summary("TC-1").title == "Spin") == (replies[0].status() == 200)
-      expect lea.summary("HLR-1").cover is :one
-    })
+    replies = race([lea.ready(lea.importing(narrowing_file)), anne.ready(anne.signing_on("SYS-1"))])
+    expect replies.count(reply => reply.status() == 200) == 1
+    expect (lea.summary("TC-1").title == "Spin") == (replies[0].status() == 200)
+    expect lea.summary("HLR-1").cover is :one
   })
 }
 

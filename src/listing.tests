@@ -1,7 +1,6 @@
-import tasks
 import test_tabs { BrowserTab, css, wait }
 import server/scenarios
-import ./crew { Actor, crew, pick }
+import ./crew { Actor, crew, pick, race }
 import ./main { play }
 import ./register { Summary }
 import ./state { sample_state }
@@ -117,16 +116,9 @@ test "if a lead drops one reviewer just as the other signs on, one of the two is
     (lea, anne, bruno, _) = crew()
     lea.list("HLR-1", [anne, bruno])
     (dropping, signing) = (lea.qualifying("HLR-1", [anne]), anne.signing_on("HLR-1"))
-    simulate(only: [], () => {
-      replies = tasks.map_index(2, i => if i == 0 {
-        lea.client.post_call(dropping)
-      } else {
-        anne.client.post_call(signing)
-      })
-
-      expect replies.count(reply => reply.status() == 200) == 1
-      expect lea.summary("HLR-1").cover is :one
-    })
+    replies = race([lea.ready(dropping), anne.ready(signing)])
+    expect replies.count(reply => reply.status() == 200) == 1
+    expect lea.summary("HLR-1").cover is :one
   })
 }
 
@@ -234,18 +226,10 @@ test "if a lead moves an item just as it's approved, one of the two is refused" 
     seen = lea.file("HLR-1").details
     moving =
       Server.listing.update("HLR-1", Edit.of(seen, Details { ..seen, location: "SRD 1" }), [])
-    approving = anne.reviewing("HLR-1", :approved)
-    simulate(only: [], () => {
-      replies = tasks.map_index(2, i => if i == 0 {
-        lea.client.post_call(moving)
-      } else {
-        anne.client.post_call(approving)
-      })
-
-      expect replies.count(reply => reply.status() == 200) == 1
-      file = lea.file("HLR-1")
-      expect (file.summary.status is :verified) == (file.details.location == "")
-    })
+    replies = race([lea.ready(moving), anne.ready(anne.reviewing("HLR-1", :approved))])
+    expect replies.count(reply => reply.status() == 200) == 1
+    file = lea.file("HLR-1")
+    expect (file.summary.status is :verified) == (file.details.location == "")
   })
 }
 

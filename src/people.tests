@@ -1,8 +1,8 @@
-import tasks
 import test_tabs { BrowserTab, css, open_tab, wait }
 import server/scenarios { anonymous, checkpoint, kill, start }
 import ./crew {
-  accept, built_in_admin, crew, hire, id_of, invite_as, mailed_code, signed_in, with_derived_test,
+  accept, built_in_admin, crew, hire, id_of, invite_as, mailed_code, race, signed_in,
+  with_derived_test,
 }
 import ./main { play }
 import ./people
@@ -334,16 +334,15 @@ test "an invitation that's sent or accepted just as its sender is ousted isn't l
     }
 
     code = invite_as(xavier.client, "Yves", :admin)
-    simulate(only: [], () => {
-      replies = tasks.map_index(2, i => match i {
-        0 if is_accepting => anonymous().post_call(Server.reset.set_password(code, "a-password"))
-        0 => xavier.client.post_call(Server.people.invite("Zoé", "zoe@example.com", :admin))
-        else => admin.post_call(ousting)
-      })
+    rival = if is_accepting {
+      anonymous().new_call(Server.reset.set_password(code, "a-password"))
+    } else {
+      xavier.ready(Server.people.invite("Zoé", "zoe@example.com", :admin))
+    }
 
-      has_joined = is_accepting and replies[0].status() == 200
-      expect replies[1].status() == 200 and replies[1].body.contains("Yves") == not has_joined
-      expect admin.send(Server.people.list()).size == if has_joined { 3 } else { 2 }
-    })
+    replies = race([rival, admin.new_call(ousting)])
+    has_joined = is_accepting and replies[0].status() == 200
+    expect replies[1].status() == 200 and replies[1].body.contains("Yves") == not has_joined
+    expect admin.send(Server.people.list()).size == if has_joined { 3 } else { 2 }
   })
 }

@@ -1,7 +1,6 @@
-import tasks
 import test_tabs { becomes_true, css, wait }
 import server/scenarios { kill, start }
-import ./crew { Actor, built_in_admin, crew, pick }
+import ./crew { Actor, built_in_admin, crew, pick, race }
 import ./desk
 import ./main { play }
 import ./matrix
@@ -209,19 +208,13 @@ test "of reinstating an item and retiring its source at once, exactly one succee
   play(() => {
     (lea, admin) = (with_two_retired().0, built_in_admin())
     lea.reinstate("HLR-1")
-    (reinstating, retiring) = (lea.reinstating("TC-1"), admin.retiring("HLR-1"))
+    var racing = [lea.ready(lea.reinstating("TC-1")), admin.ready(admin.retiring("HLR-1"))]
     first = each(0, 1)
-    simulate(only: [], () => {
-      replies = tasks.map_index(2, i => if i == first {
-        lea.client.post_call(reinstating)
-      } else {
-        admin.client.post_call(retiring)
-      })
-
-      expect replies.map(reply => Int(reply.status())).sorted() == [200, 400]
-      both = if replies[first].status() == 200 { "Awaiting review" } else { "Retired" }
-      expect lea.statuses() == [Text("HLR-1 {both}"), "SYS-1 Verified", "TC-1 {both}"]
-    })
+    racing.swap(0, first)
+    replies = race(racing)
+    expect replies.map(reply => Int(reply.status())).sorted() == [200, 400]
+    both = if replies[first].status() == 200 { "Awaiting review" } else { "Retired" }
+    expect lea.statuses() == [Text("HLR-1 {both}"), "SYS-1 Verified", "TC-1 {both}"]
   })
 }
 
@@ -295,19 +288,13 @@ test "of reinstating an item and its last reviewer signing on to its source, exa
   play(() => {
     (lea, _, bruno, chloe) = with_two_retired()
     bruno.sign_on("SYS-1")
-    (reinstating, signing_on) = (lea.reinstating("HLR-1"), chloe.signing_on("SYS-1"))
+    var racing = [lea.ready(lea.reinstating("HLR-1")), chloe.ready(chloe.signing_on("SYS-1"))]
     first = each(0, 1)
-    simulate(only: [], () => {
-      replies = tasks.map_index(2, i => if i == first {
-        lea.client.post_call(reinstating)
-      } else {
-        chloe.client.post_call(signing_on)
-      })
-
-      expect replies.map(reply => Int(reply.status())).sorted() == [200, 400]
-      is_reinstated = replies[first].status() == 200
-      expect lea.summary("HLR-1").cover == if is_reinstated { :one } else { :not_needed }
-    })
+    racing.swap(0, first)
+    replies = race(racing)
+    expect replies.map(reply => Int(reply.status())).sorted() == [200, 400]
+    is_reinstated = replies[first].status() == 200
+    expect lea.summary("HLR-1").cover == if is_reinstated { :one } else { :not_needed }
   })
 }
 

@@ -1,7 +1,6 @@
-import tasks
 import test_tabs { css, wait }
 import server/scenarios { kill, start }
-import ./crew { Actor, crew, hire }
+import ./crew { Actor, crew, hire, race }
 import ./desk
 import ./items
 import ./main { play }
@@ -93,13 +92,11 @@ test "someone who approves and signs on at once never verifies their own work" {
   play(() => {
     (lea, anne, bruno, _) = crew()
     lea.list("HLR-1", [anne, bruno])
-    requests = [anne.reviewing("HLR-1", :approved), anne.signing_on("HLR-1")]
-    simulate(only: [], () => {
-      replies = tasks.map_index(2, i => anne.client.post_call(requests[i]))
-      expect replies.count(reply => reply.status() == 200) == 1
-      item = lea.summary("HLR-1")
-      expect (item.status is :verified) == item.contributors.is_empty()
-    })
+    (approving, signing) = (anne.reviewing("HLR-1", :approved), anne.signing_on("HLR-1"))
+    replies = race([anne.ready(approving), anne.ready(signing)])
+    expect replies.count(reply => reply.status() == 200) == 1
+    item = lea.summary("HLR-1")
+    expect (item.status is :verified) == item.contributors.is_empty()
   })
 }
 
@@ -177,15 +174,12 @@ test "an approval that arrives as an objector signs on counts only if it comes s
     (lea, anne, bruno, _) = crew()
     lea.list("HLR-1", [anne, bruno])
     bruno.object("HLR-1")
-    (actors, requests) =
-      ([anne, bruno], [anne.reviewing("HLR-1", :approved), bruno.signing_on("HLR-1")])
-    simulate(only: [], () => {
-      replies = tasks.map_index(2, i => actors[i].client.post_call(requests[i]))
-      expect replies.all(reply => reply.status() == 200)
-      file = lea.file("HLR-1")
-      expect file.summary.status
-        == if file.history[0].verb == "approved" { Status.verified } else { Status.awaiting_review }
-    })
+    (approving, signing) = (anne.reviewing("HLR-1", :approved), bruno.signing_on("HLR-1"))
+    replies = race([anne.ready(approving), bruno.ready(signing)])
+    expect replies.all(reply => reply.status() == 200)
+    file = lea.file("HLR-1")
+    expect file.summary.status
+      == if file.history[0].verb == "approved" { Status.verified } else { Status.awaiting_review }
   })
 }
 

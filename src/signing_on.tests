@@ -1,6 +1,5 @@
-import tasks
 import server/scenarios { kill, start }
-import ./crew { crew, with_derived_test }
+import ./crew { crew, race, with_derived_test }
 import ./main { play }
 
 with scenarios
@@ -46,13 +45,10 @@ test "when all three reviewers sign on at once, to an item or its source, just o
     lea.list("HLR-1", [lea])
     lea.list("TC-1", reviewers, source: "HLR-1")
     codes = ["TC-1", "HLR-1", "TC-1"]
-    requests = List.filled_by(3, i => reviewers[i].signing_on(codes[i]))
-    simulate(only: [], () => {
-      replies = tasks.map_index(3, i => reviewers[i].client.post_call(requests[i]))
-      expect replies.count(reply => reply.status() == 200) == 2
-      expect replies.count(reply => reply.contains("nobody would be left to review TC-1")) == 1
-      expect lea.summary("TC-1").independent.size == 1
-    })
+    replies = race(List.filled_by(3, i => reviewers[i].ready(reviewers[i].signing_on(codes[i]))))
+    expect replies.count(reply => reply.status() == 200) == 2
+    expect replies.count(reply => reply.contains("nobody would be left to review TC-1")) == 1
+    expect lea.summary("TC-1").independent.size == 1
   })
 }
 
