@@ -6,7 +6,7 @@ import server/sheets
 import server/verbs { Verbs }
 import ./register { Summary }
 import ./reviews
-import ./spreadsheet
+import ./spreadsheet { Column }
 import ./state { database, State }
 import ./team
 
@@ -19,19 +19,20 @@ pub fn add_routes(edit router: backend.Router) {
   })
 }
 
+// An import reads the ones that are a Column, and ignores the rest.
 const headings: List<Text> = [
-  "Item",
-  "Kind",
-  "Title",
+  Column.item.label,
+  Column.kind.label,
+  Column.title.label,
   "Revision",
-  "Derives from",
+  Column.source.label,
   "Contributors",
   "Contributors to its source",
   "Independent",
   "Status",
   "Approved by",
-  "Location",
-  "Qualified",
+  Column.location.label,
+  Column.qualified.label,
 ]
 
 fn sheet(db: State, user: User) -> csv.Writer {

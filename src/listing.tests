@@ -1,5 +1,6 @@
 import test_tabs { BrowserTab, css, wait }
 import server/scenarios
+import /share/item_limits { max_location, max_title }
 import ./crew { Actor, crew, pick, race }
 import ./main { play }
 import ./register { Summary }
@@ -51,6 +52,18 @@ test "a lead lists an item by the form, which explains their mistakes" with test
 
     added = lea.summary("TC-1.2")
     expect added.kind is :test and added.source == "HLR-1" and added.independent == ["Chloé"]
+  })
+}
+
+test "the form's messages give the limits that it goes by" with test_tabs {
+  play(() => {
+    tab = crew().0.open("/new-item")
+    fill_in(tab, ["Anne"])
+    tab.type("Title", "a".repeat(max_title + 1))
+    tab.type("Where to find it", "a".repeat(max_location + 1))
+    tab.click("Add to the register")
+    expect tab.is_visible("Enter a title of up to {max_title} characters.")
+    expect tab.is_visible("Keep this to {max_location} characters.")
   })
 }
 

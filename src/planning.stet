@@ -1,6 +1,7 @@
 // Works out what a spreadsheet's rows would do to the register, and which of them are errors.
 import graph
 import server/backend { User }
+import /share/item_limits { max_location, max_title }
 import ./evidence
 import ./listing { Details, NewItem }
 import ./records { Code, Item, Kind, Location, Title }
@@ -150,7 +151,7 @@ fn fill_in_texts(row: Row, edit item: Item, edit faults: Faults) {
     match Title.of(row.value(:title)) {
       _ if item.is_retired => faults[:title] = retired
       some(title) => item.title = title
-      none => faults[:title] = "Keep this to 160 characters."
+      none => faults[:title] = "Keep this to {max_title} characters."
     }
   }
 
@@ -158,7 +159,7 @@ fn fill_in_texts(row: Row, edit item: Item, edit faults: Faults) {
     match Location.of(row.value(:location)) {
       _ if item.is_retired => faults[:location] = retired
       some(location) => item.location = location
-      none => faults[:location] = "Keep this to 300 characters."
+      none => faults[:location] = "Keep this to {max_location} characters."
     }
   }
 }

@@ -1,5 +1,6 @@
 // The rows that the server saves. A form shows the message that follows each `where`.
 import server/store
+import /share/item_limits { max_location, max_title }
 
 pub type UserName = Text
   where not it.is_blank() and it.char_count() <= 100, "Enter a name of up to 100 characters."
@@ -36,9 +37,9 @@ pub type Code = Text
     "Use up to 40 letters, digits, hyphens and dots, as in HLR-012."
 
 pub type Title = Text
-  where not it.is_blank() and it.char_count() <= 160, "Enter a title of up to 160 characters."
+  where not it.is_blank() and it.char_count() <= max_title, "Enter a title of up to 160 characters."
 
-pub type Location = Text where it.char_count() <= 300, "Keep this to 300 characters."
+pub type Location = Text where it.char_count() <= max_location, "Keep this to 300 characters."
 
 pub table Kind | label: Str {
   requirement  | "Requirement"
