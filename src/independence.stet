@@ -76,3 +76,20 @@ pub fn State.last_reviewer(self, user: User, code: Str) -> Text? {
   item = @item(user, code)
   if not item.is_retired and @independent_for(item) is [id] { id } else { none }
 }
+
+// Who would be independent for an item that's about to be listed, and so has no contributors.
+pub fn State.independent_for_new(self, source: Text?, qualified: [Text]) -> List<Text> {
+  claim every item: Item, id: Text {
+    if item.source == source and item.qualified == qualified and item.contributors.is_empty() {
+      result.has(id) == @can_review(id, item)
+    }
+  }
+
+  barred: List<Text> = if source is some(code) {
+    @items.get(code)?.contributors else []
+  } else {
+    []
+  }
+
+  qualified.filter(id => @is_active(id) and not barred.has(id))
+}

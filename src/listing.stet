@@ -42,15 +42,8 @@ pub fn list_item(edit db: State, tx: Tx, user: User, new: NewItem, origin: Origi
 
   source = new.source.map(it => it.upper_ascii())
   if source is some(other) { _ = db.item_in_use(user, other) }
-  var item = Item {
-    kind: new.kind,
-    title: new.title,
-    location: new.location,
-    source,
-    qualified: [],
-  }
-
-  set_qualified(db, edit item, new.qualified)
+  qualified = first_qualified(db, source, new.qualified)
+  item = Item { kind: new.kind, title: new.title, location: new.location, source, qualified }
   db.log(tx, code, :listed_as(item), origin)
   db.put_item(code, item)
   code
@@ -212,6 +205,9 @@ fn save_details(
   item
 }
 
+// ## Who is qualified
+// Someone who is named twice still counts as one reviewer.
+
 // If these are other people than the item has, this qualifies them and says so in the history. The
 // caller saves the item.
 pub fn requalify(edit db: State, tx: Tx, code: Str, edit item: Item, ids: [Text], origin: Origin) {
@@ -220,7 +216,6 @@ pub fn requalify(edit db: State, tx: Tx, code: Str, edit item: Item, ids: [Text]
   db.log(tx, code, :requalified(item.qualified), origin)
 }
 
-// Someone who is named twice still counts as one reviewer.
 pub fn set_qualified(db: State, edit item: Item, ids: [Text]) {
   claim if succeeds {
     item == Item { ..old item, qualified: item.qualified } and item.qualified.all_distinct(id => id)
@@ -236,16 +231,28 @@ pub fn set_qualified(db: State, edit item: Item, ids: [Text]) {
     }
   }
 
-  if ids.any(id => not db.is_active(id) and not item.qualified.has(id)) {
+  check_may_be_qualified(db, ids, item.qualified)
+  item.qualified = Set.of(ids).into_list()
+  if not db.has_reviewer(item) { fail calls.invalid(needs_reviewer) }
+}
+
+// Returns who is qualified for a new item with this source.
+pub fn first_qualified(db: State, source: Text?, ids: [Text]) -> List<Text> {
+  check_may_be_qualified(db, ids, [])
+  qualified = Set.of(ids).into_list()
+  if db.independent_for_new(source, qualified).is_empty() { fail calls.invalid(needs_reviewer) }
+  qualified
+}
+
+const needs_reviewer = "Qualify at least one person who is independent for this item."
+
+// Those who are already qualified may stay so.
+fn check_may_be_qualified(db: State, ids: [Text], already: [Text]) {
+  if ids.any(id => not db.is_active(id) and not already.has(id)) {
     fail calls.invalid("You can only qualify people who have joined and can still sign in.")
   }
 
-  if ids.any(id => db.is_built_in(id) and not item.qualified.has(id)) {
+  if ids.any(id => db.is_built_in(id) and not already.has(id)) {
     fail calls.invalid("Admin can't be qualified, since that account names no person.")
-  }
-
-  item.qualified = Set.of(ids).into_list()
-  if not db.has_reviewer(item) {
-    fail calls.invalid("Qualify at least one person who is independent for this item.")
   }
 }

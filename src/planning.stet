@@ -22,19 +22,23 @@ pub data Plan {
 // What's wrong with a row's cells.
 type Faults = Map<Column, Text>
 
+// The ids of those who have each name.
+type People = Map<Text, List<Text>>
+
+// What a row does, if it has no fault.
+type Effect = lists(NewItem) | updates(Details) | nothing
+
 pub fn plan_for(db: State, user: User, sheet: Sheet) -> Plan {
   (people, outline) = (db.people_by_name(user), outline_of(db, user, sheet.rows))
   var plan = Plan { problems: sheet.problems }, additions = Map<Size, Addition>()
   malformed = Set.of(sheet.problems.map(problem => problem.row))
   for at, row in sheet.rows {
     code = code_in(row, :item)
-    was: Item? = if db.is_listed(user, code) { db.item(user, code) } else { none }
     var faults = copy outline.faults[at]
-    var item = copy was else start_item(db, user, row, outline, edit faults)
-    if was is not none { check_place(row, item, edit faults) }
-    fill_in_texts(row, edit item, edit faults)
-    if not row.leaves(:qualified, evidence.qualified_cell(db, user, item.qualified)) {
-      fill_in_qualified(db, people, row, edit item, edit faults)
+    effect: Effect? = if db.is_listed(user, code) {
+      effect_on(db, user, people, row, db.item(user, code), edit faults)
+    } else {
+      new_item_in(db, user, people, row, outline, edit faults).map(new => Effect.lists(new))
     }
 
     for column in Column.all {
@@ -43,12 +47,10 @@ pub fn plan_for(db: State, user: User, sheet: Sheet) -> Plan {
     }
 
     if not faults.is_empty() or malformed.has(row.number) { continue }
-    if was is none {
-      additions[at] = Addition { row: row.number, new: new_item(code, item) }
-    } else if item != was {
-      plan.updates[code] = Update { row: row.number, details: listing.details_of(item) }
-    } else {
-      plan.unchanged += 1
+    match effect else panic("a row that gives no item has a fault") {
+      :lists(new) => additions[at] = Addition { row: row.number, new }
+      :updates(details) => plan.updates[code] = Update { row: row.number, details }
+      :nothing => plan.unchanged += 1
     }
   }
 
@@ -58,12 +60,6 @@ pub fn plan_for(db: State, user: User, sheet: Sheet) -> Plan {
 }
 
 fn code_in(row: Row, column: Column) -> Text { row.value(column).upper_ascii() }
-
-fn new_item(code: Str, item: Item) -> NewItem {
-  Item { kind, title, location, source, qualified, .. } = item
-  valid = Code.of(code) else panic("a row with an invalid identifier has a fault")
-  NewItem { code: valid, kind, title, location, source, qualified }
-}
 
 // ## The file as a whole
 
@@ -102,35 +98,88 @@ fn outline_of(db: State, user: User, rows: [Row]) -> Outline {
   Outline { rows_of, faults, sources_first: order.map(at => Size(at)) }
 }
 
-// ## One row
+// ## A row that lists an item
 
-// The title is a stand-in, as is the kind if there's none. The row replaces them, or has a fault.
-fn start_item(db: State, user: User, row: Row, outline: Outline, edit faults: Faults) -> Item {
-  if row.value(:kind).is_empty() { faults[:kind] = "A new item needs a kind." }
-  if row.value(:title).is_empty() { faults[:title] = "A new item needs a title." }
-  if row.value(:qualified).is_empty() {
-    faults[:qualified] = "A new item needs qualified reviewers."
+// Reads every cell, so that each fault is found. Returns none if one that the item needs has one.
+fn new_item_in(
+  db: State,
+  user: User,
+  people: People,
+  row: Row,
+  outline: Outline,
+  edit faults: Faults,
+) -> NewItem? {
+  kind = kind_in(row, edit faults)
+  title = title_in(row, edit faults)
+  location = location_in(row, edit faults)
+  source = source_in(db, user, row, outline, edit faults)
+  qualified = first_qualified_in(db, people, row, source, edit faults)
+
+  // For a blank cell, this takes the place of any other reason.
+  for (column, need) in needs {
+    if row.value(column).is_empty() { faults[column] = "A new item needs {need}." }
   }
 
-  var item = Item { kind: kind_in(row, edit faults) else :requirement, title: "?", qualified: [] }
+  NewItem {
+    code: try Code.of(code_in(row, :item)),
+    kind: try kind,
+    title: try title,
+    location: try location,
+    source,
+    qualified: try qualified,
+  }
+}
+
+const needs: List<(Column, Text)> = [
+  (:kind, "a kind"),
+  (:title, "a title"),
+  (:qualified, "qualified reviewers"),
+]
+
+fn source_in(db: State, user: User, row: Row, outline: Outline, edit faults: Faults) -> Text? {
   source = code_in(row, :source)
-  if source.is_empty() { return item }
+  if source.is_empty() { return none }
   if db.is_listed(user, source) {
     if db.item(user, source).is_retired { faults[:source] = "{source} has been retired." }
   } else if not outline.rows_of.has(source) {
     faults[:source] = "{source} is neither in the register nor in this file."
   }
 
-  item.source = source
-  item
+  source
 }
 
-fn kind_in(row: Row, edit faults: Faults) -> Kind? {
-  written = row.value(:kind)
-  if written.is_empty() { return none }
-  kind = Kind.all.first_where(it => it.label.equals_no_case_ascii(written))
-  if kind is none { faults[:kind] = "Write Requirement or Test." }
-  kind
+fn first_qualified_in(
+  db: State,
+  people: People,
+  row: Row,
+  source: Text?,
+  edit faults: Faults,
+) -> List<Text>? {
+  ids = try people_in(people, row, edit faults)
+  listing.first_qualified(db, source, ids.into_list()) catch e {
+    faults[:qualified] = e.message
+    none
+  }
+}
+
+// ## A row for an item that's listed
+
+fn effect_on(
+  db: State,
+  user: User,
+  people: People,
+  row: Row,
+  was: Item,
+  edit faults: Faults,
+) -> Effect {
+  check_place(row, was, edit faults)
+  var item = copy was
+  fill_in_texts(row, edit item, edit faults)
+  if not row.leaves(:qualified, evidence.qualified_cell(db, user, was.qualified)) {
+    fill_in_qualified(db, people, row, edit item, edit faults)
+  }
+
+  if item == was { :nothing } else { :updates(listing.details_of(item)) }
 }
 
 fn check_place(row: Row, item: Item, edit faults: Faults) {
@@ -148,29 +197,61 @@ const retired = "It has been retired, so it can't be changed."
 
 fn fill_in_texts(row: Row, edit item: Item, edit faults: Faults) {
   if not row.leaves(:title, item.title) {
-    match Title.of(row.value(:title)) {
-      _ if item.is_retired => faults[:title] = retired
-      some(title) => item.title = title
-      none => faults[:title] = "Keep this to {max_title} characters."
+    if item.is_retired {
+      faults[:title] = retired
+    } else if title_in(row, edit faults) is some(title) {
+      item.title = title
     }
   }
 
   if not row.leaves(:location, item.location) {
-    match Location.of(row.value(:location)) {
-      _ if item.is_retired => faults[:location] = retired
-      some(location) => item.location = location
-      none => faults[:location] = "Keep this to {max_location} characters."
+    if item.is_retired {
+      faults[:location] = retired
+    } else if location_in(row, edit faults) is some(location) {
+      item.location = location
     }
   }
 }
 
-fn fill_in_qualified(
-  db: State,
-  people: Map<Text, List<Text>>,
-  row: Row,
-  edit item: Item,
-  edit faults: Faults,
-) {
+fn fill_in_qualified(db: State, people: People, row: Row, edit item: Item, edit faults: Faults) {
+  ids = people_in(people, row, edit faults) else return
+  if ids.same_as(Set.of(item.qualified)) and not ids.is_empty() { return }
+  if item.is_retired {
+    faults[:qualified] = retired
+  } else {
+    listing.set_qualified(db, edit item, ids.into_list()) catch e { faults[:qualified] = e.message }
+  }
+}
+
+// ## One cell
+// Each of these returns none if it finds a fault.
+
+// A blank cell has no kind, and no fault either.
+fn kind_in(row: Row, edit faults: Faults) -> Kind? {
+  written = row.value(:kind)
+  if written.is_empty() { return none }
+  kind = Kind.all.first_where(it => it.label.equals_no_case_ascii(written))
+  if kind is none { faults[:kind] = "Write Requirement or Test." }
+  kind
+}
+
+fn title_in(row: Row, edit faults: Faults) -> Title? {
+  title = Title.of(row.value(:title))
+  if title is none { faults[:title] = "Keep this to {max_title} characters." }
+  title
+}
+
+fn location_in(row: Row, edit faults: Faults) -> Location? {
+  location = Location.of(row.value(:location))
+  if location is none {
+    faults[:location] = "Keep this to {max_location} characters."
+  }
+
+  location
+}
+
+// The ids of those whom Qualified names.
+fn people_in(people: People, row: Row, edit faults: Faults) -> Set<Text>? {
   var ids = Set<Text>(), unknown = Set<Text>()
   for name in row.names(:qualified) {
     match people.get(state.words_of(name)) else [] {
@@ -178,18 +259,12 @@ fn fill_in_qualified(
       [id] => ids.add(id)
       else => {
         faults[:qualified] = "Several people are called “{name}”, so use the item's form."
-        return
+        return none
       }
     }
   }
 
-  if not unknown.is_empty() {
-    faults[:qualified] = "Nobody is called {unknown.into_list().join(" or ")}."
-  } else if ids.same_as(Set.of(item.qualified)) and not ids.is_empty() {
-    return
-  } else if item.is_retired {
-    faults[:qualified] = retired
-  } else {
-    listing.set_qualified(db, edit item, ids.into_list()) catch e { faults[:qualified] = e.message }
-  }
+  if unknown.is_empty() { return ids }
+  faults[:qualified] = "Nobody is called {unknown.into_list().join(" or ")}."
+  none
 }

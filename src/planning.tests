@@ -53,6 +53,11 @@ test "a new item needs a kind, a title and reviewers, and each cell's error is g
   expect problems("NEW;Test;Spin;;OLD;Bo") == ["2 Derives from: OLD has been retired."]
 }
 
+test "a new item's reviewers are checked even if its other cells have errors" {
+  expect problems("NEW;;;;REQ;Anne").last()
+    == "2 Qualified: Qualify at least one person who is independent for this item."
+}
+
 test "names are compared as they are elsewhere, and one that's given twice counts once" {
   [addition] = plan("NEW;Test;Spin;;;CHLOE\u{301}, bo ,roux  anne,, Bo,").additions else never
   expect addition.new.qualified == ["Chloé", "Bo", "Roux, Anne"]

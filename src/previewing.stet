@@ -229,20 +229,18 @@ fn losses_by(db: State, user: User, updates: Map<Text, Update>) -> List<Loss> {
 
 // A source that's new isn't in the register yet, but nor has anyone signed on to it.
 fn lone_reviewers(db: State, user: User, plan: Plan) -> List<LoneReviewer> {
-  var items = List<(Int, Text, Item)>()
+  var found = List<LoneReviewer>()
   for addition in plan.additions {
-    NewItem { code, kind, title, source, qualified, .. } = addition.new
-    items.push((addition.row, code, Item { kind, title, source, qualified }))
+    NewItem { code, source, qualified, .. } = addition.new
+    [id] = db.independent_for_new(source, qualified) else continue
+    found.push(LoneReviewer { row: addition.row, code, reviewer: db.name_of(user, id) })
   }
 
   for code, update in plan.updates {
-    items.push(
-      (update.row, code, Item { ..db.item(user, code), qualified: update.details.qualified })
-    )
+    item = Item { ..db.item(user, code), qualified: update.details.qualified }
+    [id] = db.independent_for(item) else continue
+    found.push(LoneReviewer { row: update.row, code, reviewer: db.name_of(user, id) })
   }
 
-  items.sorted_by(it => it.0).filter_map(((row, code, item)) => {
-    [id] = db.independent_for(item) else return none
-    LoneReviewer { row, code, reviewer: db.name_of(user, id) }
-  })
+  found.sorted_by(it => it.row)
 }
