@@ -84,7 +84,7 @@ pub fn read_sheet(bytes: [u8]) -> Sheet {
 
   separators: List<csv.Separator> = [';', ',']
   for separator in separators {
-    found = read_with(text, separator) catch csv.ParseError(e) {
+    found = read_separated_by(separator, text) catch csv.ParseError(e) {
       fail calls.invalid("That file can't be read, since on line {e.line}, {e.kind.message()}.")
     }
 
@@ -106,58 +106,86 @@ fn decode(bytes: [u8]) -> Text? {
 const max_columns = 16_384
 
 // Returns none if this separator doesn't give an Item column.
-fn read_with(text: Str, separator: csv.Separator) -> Sheet? {
+fn read_separated_by(separator: csv.Separator, text: Str) -> Sheet? {
   leniency = csv.Leniency { quotes: :allow_bare, trim_around_quotes: true }
   repaired = csv.repair(text, separator, leniency)
   var reader = csv.reader(repaired, separator)
   reader.max_cells = max_columns
+  headings = try read_headings(edit reader)
+  read_rows(edit reader, headings, separator)
+}
+
+// ## The first row
+
+// `names` has each of its cells, and `places` the position of each column that's read.
+data Headings {
+  names: List<Text>,
+  places: Map<Column, Size> = Map(),
+  ignored: List<Text> = [],
+  problems: List<Problem> = [],
+}
+
+// Returns none if they can't be read, or have no Item column.
+fn read_headings(edit reader: csv.Reader) -> Headings? {
   if not (next_filled(edit reader) catch _ { false }) { return none }
 
-  var sheet = Sheet {}, places = Map<Column, Size>(), repeated = Set<Column>()
   names = reader.row.map(name => unicode.words(name).join(" "))  // A heading may be wrapped.
+  var headings = Headings { names }, repeated = Set<Column>()
   for at, name in names {
     match Column.all.first_where(column => column.label.equals_no_case_ascii(name)) {
-      some(column) if places.has(column) => { _ = repeated.add(column) }
-      some(column) => places[column] = at
-      none => if not name.is_empty() { sheet.ignored.push(name) }
+      some(column) if headings.places.has(column) => { _ = repeated.add(column) }
+      some(column) => headings.places[column] = at
+      none => if not name.is_empty() { headings.ignored.push(name) }
     }
   }
 
-  if not places.has(:item) { return none }
   for column in repeated {
     reason = Text("This column is named more than once.")
-    sheet.problems.push(Problem { row: reader.row_number, column: column.label, reason })
+    headings.problems.push(Problem { row: reader.row_number, column: column.label, reason })
   }
 
+  if headings.places.has(:item) { headings } else { none }
+}
+
+// ## The other rows
+
+fn read_rows(edit reader: csv.Reader, headings: Headings, separator: csv.Separator) -> Sheet {
+  var sheet = Sheet { ignored: headings.ignored, problems: headings.problems }
   var unnamed = Set<Size>()
   while next_filled(edit reader) {
-    if sheet.rows.size == max_items {
-      fail calls.invalid(
-        "That file has more than {max_items.with_commas()} items, which is the limit. Split it into several."
-      )
-    }
-
+    check_item_count(sheet.rows.size + 1)
     for at, cell in reader.row {
       if is_blank(cell) { continue }
-      if at >= names.size {
-        sheet.problems.push(Problem {
-          row: reader.row_number,
-          column: "Column {at + 1}",
-          reason: "This row has more cells than the first. Put quotes around a cell that has “{Char(separator)}” in it.",
-        })
-
+      name = headings.names.get(at) else {
+        sheet.problems.push(extra_cell(reader.row_number, at, separator))
         break
       }
 
-      if names[at].is_empty() and unnamed.add(at) { sheet.ignored.push("Column {at + 1}") }
+      if name.is_empty() and unnamed.add(at) { sheet.ignored.push("Column {at + 1}") }
     }
 
     var cells = Map<Column, Text>()
-    for column, at in places { cells[column] = reader.row.get(at) else "" }
+    for column, at in headings.places { cells[column] = reader.row.get(at) else "" }
     sheet.rows.push(Row { number: reader.row_number, cells })
   }
 
   sheet
+}
+
+fn check_item_count(count: Int) {
+  if count > max_items {
+    fail calls.invalid(
+      "That file has more than {max_items.with_commas()} items, which is the limit. Split it into several."
+    )
+  }
+}
+
+fn extra_cell(row: Int, at: Size, separator: csv.Separator) -> Problem {
+  Problem {
+    row,
+    column: "Column {at + 1}",
+    reason: "This row has more cells than the first. Put quotes around a cell that has “{Char(separator)}” in it.",
+  }
 }
 
 // Goes to the next row that isn't blank, and returns false if there's none.
