@@ -3,6 +3,8 @@
 ## Rules that always hold
 An item's *source* is the one that it directly derives from. Someone is *barred* from an item once they've signed on to it or to its source. They're *independent* for it if they're qualified for it, can sign in, and aren't barred.
 
+The code cites these numbers beside their checks, starting from `State.rules` in src/state.stet.
+
 People:
 
 1. Only people who were invited see the register. Each of them sees all of it, but only leads and admins see email addresses.

@@ -1,3 +1,4 @@
+// Rule 1 in NOTES.md: who sees the register, and who sees email addresses.
 import calls { Seen }
 import codec
 import server/access_test { Customer }

@@ -16,11 +16,16 @@ export query preview(lead: Staff, db: State, file: Text) -> Preview {
 
 // The file is planned again within the change, so what's saved is what the preview would show now.
 export mutation confirm(lead: Staff, edit db: State, edit tx: Tx, file: Text, seen: Seen<Preview>) {
+  // Rule 19 in NOTES.md.
   claim if succeeds { state.only_lists_and_edits(old tx, old db, db) }
+
+  // Rule 18.
   claim if succeeds { seen.value.problems.is_empty() }
   claim if succeeds { lists_as_shown(seen.value, old db, db) }
   claim if succeeds { edits_as_shown(seen.value, old db, db) }
   claim if succeeds and (old db).is_valid() { outdates_as_shown(seen.value, old db, db) }
+
+  // Rule 15.
   claim if succeeds and (old db).is_valid() { state.no_approval_outlives_an_edit(old db, db) }
 
   (user, sheet) = (User.of_staff(lead), sheet_in(file))

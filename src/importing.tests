@@ -159,6 +159,7 @@ test "of that import and that sign-on at once, exactly one succeeds" {
   })
 }
 
+// Rule 20 in NOTES.md.
 test "importing an unedited download changes nothing" {
   play(() => {
     (lea, _, bruno, chloe) = stocked()

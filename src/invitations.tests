@@ -1,5 +1,6 @@
 // Runs random histories of inviting, accepting, disabling and giving roles, and checks after each
 // step just which invitations are still waiting. In the end it tries every link that was mailed.
+// That's rule 2 in NOTES.md.
 import random
 import server/scenarios { TestClient, kill, start }
 import ./account { UserName }

@@ -545,7 +545,7 @@ fn compare_register(model: Model, lead: Actor) {
 }
 
 fn compare_spreadsheet(model: Model, lead: Actor) {
-  expect lead.preview(lead.download()).unchanged == model.items.size
+  expect lead.preview(lead.download()).unchanged == model.items.size  // Rule 20 in NOTES.md.
   expect lead.downloaded_rows()[1..] == model.listed().map(item => {
     ModelItem { source, authors, verdicts, revision, title, location, .. } = model.items[item]
     cells: List<Text> = [

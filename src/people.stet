@@ -146,7 +146,7 @@ spec fn loses_just_invitees_of(sender: Str, before: State, after: State) -> Bool
   }
 }
 
-// An invitation is sent on its sender's authority, and so ends with it.
+// An invitation is sent on its sender's authority, and so ends with it (rule 2 in NOTES.md).
 fn withdraw_sent_by(staff: Staff, edit db: State, edit tx: Tx, sender: Str) -> List<Invitee> {
   claim if succeeds { loses_just_invitees_of(sender, old db, db) }
 

@@ -1,7 +1,12 @@
-// What each of the rules in state.stet tests. They look only at the rows that a change has touched.
+// What each of the rules in state.stet tests, in the same order. They look only at the rows that a
+// change has touched.
 part of state
 
 // ## People
+
+fn only_changes_own_record(user_id: Str, before: State, after: State) -> Bool {
+  after.people.all_changes(before.people, (id, _, _) => id == user_id)
+}
 
 // Verdicts, sign-ons and the history hold only a person's id, and get the name from this row.
 fn people_stay(before: State, after: State) -> Bool {
@@ -45,7 +50,7 @@ fn leavers_have_no_invitees(before: State, after: State) -> Bool {
   })
 }
 
-// ## Listing
+// ## Listing items
 
 fn is_same_listing(before: State, after: State) -> Bool {
   after.items.all_changes(before.items, (_, old_item, new_item) => {
@@ -87,66 +92,7 @@ fn new_entries(code: Str, before: State, after: State) -> List<(Text, Int)> {
   after.history.all().under(code).keys().filter(key => not before.history.has(key))
 }
 
-fn derived_items_retire_first(before: State, after: State) -> Bool {
-  after.items.all_changes(before.items, (code, _, new_item) => {
-    new_item?.is_retired != true
-      or after.reach_of(code).all(other => after.items.get(other)?.is_retired == true)
-  })
-}
-
-fn sources_are_reinstated_first(before: State, after: State) -> Bool {
-  after.items.all_changes(before.items, (_, old_item, new_item) => {
-    (some(was), some(now)) = (old_item, new_item) else return true
-    not is_reinstatement(was, now) or after.source_of(now)?.is_retired != true
-  })
-}
-
-// It's back in use as it was, except for who is qualified, and that its approvals may have gone out
-// of date.
-fn is_reinstatement(was: Item, now: Item) -> Bool {
-  was.is_retired
-    and now == Item { ..was, is_retired: false, qualified: now.qualified, round: now.round }
-}
-
-fn only_qualifies_active(before: State, after: State) -> Bool {
-  after.items.all_changes(before.items, (_, old_item, new_item) => {
-    now = new_item else return true
-    now.qualified.all(
-      id => after.is_active(id) or (old_item is some(was) and was.qualified.has(id))
-    )
-  })
-}
-
-// What an earlier release let it do stays.
-fn built_in_takes_no_part(before: State, after: State) -> Bool {
-  after.items.all_changes(before.items, (_, old_item, new_item) => {
-    now = new_item else return true
-    now.qualified.all(
-      id => not after.is_built_in(id) or (old_item is some(was) and was.qualified.has(id))
-    )
-      and now.contributors.all(
-        id => not after.is_built_in(id) or (old_item is some(was) and was.contributors.has(id))
-      )
-  })
-}
-
-fn records_are_kept(before: State, after: State) -> Bool {
-  after.items.all_changes(before.items, (code, old_item, new_item) => {
-    now = new_item else return before.is_unused(code)
-    was = old_item else return true
-    not was.is_retired or is_reinstatement(was, now)
-  })
-}
-
-// ## Signing on
-
-// It could be listed again with another source, or none.
-fn barred_items_stay(before: State, after: State) -> Bool {
-  after.items.all_changes(
-    before.items,
-    (code, _, new_item) => new_item is not none or not before.source_has_contributor(code),
-  )
-}
+// ## Signing on, and keeping a reviewer
 
 fn contributors_stay(before: State, after: State) -> Bool {
   after.items.all_changes(before.items, (_, old_item, new_item) => {
@@ -185,11 +131,72 @@ fn derived_items_keep_a_reviewer(before: State, after: State) -> Bool {
   })
 }
 
-fn only_revises_own(user_id: Str, before: State, after: State) -> Bool {
+fn only_qualifies_active(before: State, after: State) -> Bool {
+  after.items.all_changes(before.items, (_, old_item, new_item) => {
+    now = new_item else return true
+    now.qualified.all(
+      id => after.is_active(id) or (old_item is some(was) and was.qualified.has(id))
+    )
+  })
+}
+
+// What an earlier release let it do stays.
+fn built_in_takes_no_part(before: State, after: State) -> Bool {
+  after.items.all_changes(before.items, (_, old_item, new_item) => {
+    now = new_item else return true
+    now.qualified.all(
+      id => not after.is_built_in(id) or (old_item is some(was) and was.qualified.has(id))
+    )
+      and now.contributors.all(
+        id => not after.is_built_in(id) or (old_item is some(was) and was.contributors.has(id))
+      )
+  })
+}
+
+// ## Retiring and removing items
+
+fn derived_items_retire_first(before: State, after: State) -> Bool {
+  after.items.all_changes(before.items, (code, _, new_item) => {
+    new_item?.is_retired != true
+      or after.reach_of(code).all(other => after.items.get(other)?.is_retired == true)
+  })
+}
+
+fn sources_are_reinstated_first(before: State, after: State) -> Bool {
   after.items.all_changes(before.items, (_, old_item, new_item) => {
     (some(was), some(now)) = (old_item, new_item) else return true
-    now.revision == was.revision or (now.revision > was.revision and was.contributors.has(user_id))
+    not is_reinstatement(was, now) or after.source_of(now)?.is_retired != true
   })
+}
+
+// It's back in use as it was, except for who is qualified, and that its approvals may have gone out
+// of date.
+fn is_reinstatement(was: Item, now: Item) -> Bool {
+  was.is_retired
+    and now == Item { ..was, is_retired: false, qualified: now.qualified, round: now.round }
+}
+
+fn retired_items_are_only_reinstated(before: State, after: State) -> Bool {
+  after.items.all_changes(before.items, (_, old_item, new_item) => {
+    (some(was), some(now)) = (old_item, new_item) else return true
+    not was.is_retired or is_reinstatement(was, now)
+  })
+}
+
+// A retired item counts as used.
+fn used_items_stay(before: State, after: State) -> Bool {
+  after.items.all_changes(
+    before.items,
+    (code, _, new_item) => new_item is not none or before.is_unused(code),
+  )
+}
+
+// It could be listed again with another source, or none.
+fn barred_items_stay(before: State, after: State) -> Bool {
+  after.items.all_changes(
+    before.items,
+    (code, _, new_item) => new_item is not none or not before.source_has_contributor(code),
+  )
 }
 
 // ## Verdicts
@@ -215,20 +222,6 @@ fn new_verdicts_are_current(before: State, after: State) -> Bool {
   })
 }
 
-fn only_outdates_with_cause(user_id: Str, before: State, after: State) -> Bool {
-  after.items.all_changes(before.items, (_, old_item, new_item) => {
-    (some(was), some(now)) = (old_item, new_item) else return true
-    has_signed_on = before.standing(user_id, was) is not :wrote_item | :wrote_source
-      and after.standing(user_id, now) is :wrote_item | :wrote_source
-    is_edited = now.title != was.title
-      or now.location != was.location
-      or after.source_of(now)?.location != before.source_of(was)?.location
-    is_source_revised = after.source_of(now)?.revision != before.source_of(was)?.revision
-    has_cause = has_signed_on or is_edited or is_source_revised or is_reinstatement(was, now)
-    now.round == was.round or (now.round > was.round and has_cause)
-  })
-}
-
 fn objections_have_reasons(before: State, after: State) -> Bool {
   after.reviews.all_changes(before.reviews, (_, _, new_review) => {
     review = new_review else return true
@@ -245,7 +238,28 @@ fn verdicts_go_last(now: Moment, before: State, after: State) -> Bool {
   })
 }
 
-// ## History
+fn only_revises_own(user_id: Str, before: State, after: State) -> Bool {
+  after.items.all_changes(before.items, (_, old_item, new_item) => {
+    (some(was), some(now)) = (old_item, new_item) else return true
+    now.revision == was.revision or (now.revision > was.revision and was.contributors.has(user_id))
+  })
+}
+
+fn only_outdates_with_cause(user_id: Str, before: State, after: State) -> Bool {
+  after.items.all_changes(before.items, (_, old_item, new_item) => {
+    (some(was), some(now)) = (old_item, new_item) else return true
+    has_signed_on = before.standing(user_id, was) is not :wrote_item | :wrote_source
+      and after.standing(user_id, now) is :wrote_item | :wrote_source
+    is_edited = now.title != was.title
+      or now.location != was.location
+      or after.source_of(now)?.location != before.source_of(was)?.location
+    is_source_revised = after.source_of(now)?.revision != before.source_of(was)?.revision
+    has_cause = has_signed_on or is_edited or is_source_revised or is_reinstatement(was, now)
+    now.round == was.round or (now.round > was.round and has_cause)
+  })
+}
+
+// ## The history
 
 fn only_adds_own_events(user_id: Str, before: State, after: State) -> Bool {
   after.history.all_changes(before.history, (_, old_event, new_event) => {

@@ -277,7 +277,7 @@ test "an item isn't reinstated with nobody to review it" {
 }
 
 test "an item is reinstated as it was, but for a new round and who is qualified" {
-  rule = "a used item isn't removed, and a retired one is only reinstated"
+  rule = "a retired item changes only by being reinstated"
   before = with_retired(["TEST"])
   expect broken_by_reinstating(before, :lead, "TEST", item => { item.round = 1 }) == ""
   expect broken_by_reinstating(before, :lead, "TEST", item => { item.round = -1 })
@@ -436,7 +436,7 @@ test "a request for changes says what to change" {
 }
 
 test "no verdict is backdated" {
-  rule = "no verdict or entry is backdated"
+  rule = "no verdict is backdated"
   expect broken_by_verdict(Review { ..approval_by("cy"), at: Moment.epoch() - 1h }) == rule
   expect broken_by_verdict(approval_by("cy"), number: each(-1, 1)) == rule
 }
@@ -446,7 +446,7 @@ fn broken_by_event(number: Int, event: Event) -> Text {
 }
 
 test "no entry is backdated" {
-  rule = "no verdict or entry is backdated"
+  rule = "no entry is backdated"
   next = Event { number: 1, at: Moment.epoch(), actor_id: "ann", code: "TEST", action: :signed_on }
   expect broken_by_event(1, next) == ""
   expect broken_by_event(1, Event { ..next, at: next.at - 1h }) == rule
@@ -488,9 +488,19 @@ test "a used item isn't removed, and a retired one is only reinstated" {
 
   var after = copy before
   after.put_item("TEST", Item { ..unused, title: "Other" })
-  expect records_are_kept(before, after) == (use != "retirement")
+  expect retired_items_are_only_reinstated(before, after) == (use != "retirement")
+  expect used_items_stay(before, after)
   after.remove_item("TEST")
-  expect records_are_kept(before, after) == (use == "none")
+  expect used_items_stay(before, after) == (use == "none")
+  expect retired_items_are_only_reinstated(before, after)
+}
+
+test "a change that removes a reviewed item is refused" {
+  var before = sample_state()
+  before.put_item("NEW", derived_from("TEST"))
+  before.add_review("NEW", approval_by("di"))
+  expect broken_from(before, "lea", :admin, db => db.remove_item("NEW"))
+    == "a used item isn't removed"
 }
 
 test "an item isn't removed once anyone has signed on to its source" {

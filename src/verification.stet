@@ -74,7 +74,7 @@ pub table Status    | label: Str {
   retired           | "Retired"
 }
 
-// `reviews` has all of the item's, oldest first.
+// `reviews` has all of the item's, oldest first. The first claim is rule 12 in NOTES.md.
 pub fn State.force(self, item: Item, reviews: [Review], at: Size) -> Force {
   require at < reviews.size
   spec review = reviews[at]
