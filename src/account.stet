@@ -1,9 +1,6 @@
-// Joining, signing in, and a user's own account.
+// Signing in, and a user's own account.
 import calls
-import error
 import server/backend { Password, Session, User }
-import ../share/joining { anyone_may_join }
-import ./account_mail
 import ./records
 import ./roles { Role }
 import ./state { database, State }
@@ -15,10 +12,8 @@ export query my_name(user: User, db: State) -> Text { db.name_of(user, user.id) 
 export query is_lead(user: User) -> Bool { user.role >= Role.lead.rank() }
 export query is_admin(user: User) -> Bool { user.role >= Role.admin.rank() }
 
-// The page calls this twice: the first call mails a code, and the second brings it. Without that, a
-// stranger could take someone's address, and be given their records by staff who go by it. The
-// function that's passed last runs in the transaction that adds the user. It can refuse them or
-// save rows.
+// People only join by invitation, which people.stet sends. The page never calls this, but a
+// stranger who does is told so.
 export mutation join(
   edit session: Session,
   name: UserName,
@@ -28,12 +23,8 @@ export mutation join(
 ) by anyone {
   safe to repeat
 
-  if not anyone_may_join { fail calls.forbidden("You need an invitation to join.") }
-  account_mail.check_can_send()
-  backend.sign_up_with_code(edit session, email, password, code, database, (draft, user) => {
-    if draft.state.is_name_taken(name) { fail error.conflict(code: "name_taken") }
-    draft.state.add_person(user.id, records.Person { name })
-  })
+  _ = (session, name, email, password, code)  // A call is still read as it always was.
+  fail calls.forbidden("You need an invitation to join.")
 }
 
 export mutation sign_in(edit session: Session, email: Text, password: Password) by anyone {
