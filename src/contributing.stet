@@ -12,6 +12,13 @@ pub fn State.sign_on(edit self, tx: Tx, code: Str) -> Bool {
       or @history.count_in(:under(other)) > (old self).history.count_in(:under(other))
   }
 
+  // No item changes, except in its contributors and its round.
+  claim every other: Text {
+    if (old self).items.row(other) is some(was) and @items.row(other) is some(now) {
+      now == Item { ..was, contributors: now.contributors, round: now.round }
+    }
+  }
+
   claim if result {
     every other: Text {
       if @items.row(other) is some(item)
@@ -56,11 +63,29 @@ pub fn State.sign_on(edit self, tx: Tx, code: Str) -> Bool {
     other == code or @items.row(other) == (old self).items.row(other)
   }
 
+  spec signed = self
   @log(tx, code, :signed_on)
   @log_each(tx, voided, :voided(code))
+  prove if (old self).is_valid() { @is_valid() }
+  prove every other: Text, number: Int, verdict: Verdict {
+    @counts_as(other, number, verdict) == signed.counts_as(other, number, verdict)
+  }
+
   @outdate_approvals(tx, outdated, :objection_voided(code), :by_hand)
   prove every other: Text {
     other == code or outdated.has(other) or @items.row(other) == (old self).items.row(other)
+  }
+
+  prove every other: Text, number: Int {
+    if (old self).is_valid() and @counts_as(other, number, :approved) {
+      (old self).counts_as(other, number, :approved) and not outdated.has(other)
+    }
+  }
+
+  prove every other: Text, number: Int {
+    if (old self).is_valid() and signed.counts_as(other, number, :changes_requested) {
+      @counts_as(other, number, :changes_requested)
+    }
   }
 
   true

@@ -44,6 +44,7 @@ pub fn list_item(edit db: State, tx: Tx, user: User, new: NewItem, origin: Origi
   if source is some(other) { _ = db.item_in_use(user, other) }
   qualified = first_qualified(db, source, new.qualified)
   item = Item { kind: new.kind, title: new.title, location: new.location, source, qualified }
+  prove db.has_reviewer(item)
   db.log(tx, code, :listed_as(item), origin)
   db.put_item(code, item)
   code
@@ -238,6 +239,22 @@ pub fn set_qualified(db: State, edit item: Item, ids: [Text]) {
 
 // Returns who is qualified for a new item with this source.
 pub fn first_qualified(db: State, source: Text?, ids: [Text]) -> List<Text> {
+  claim if succeeds {
+    result.all_distinct(id => id) and every id: Text { result.has(id) == ids.has(id) }
+  }
+
+  claim if succeeds {
+    every id in result { db.is_active(id) and not db.is_built_in(id) }
+  }
+
+  claim if succeeds {
+    every item: Item {
+      if item.source == source and item.qualified == result and item.contributors.is_empty() {
+        db.has_reviewer(item)
+      }
+    }
+  }
+
   check_may_be_qualified(db, ids, [])
   qualified = Set.of(ids).into_list()
   if db.independent_for_new(source, qualified).is_empty() { fail calls.invalid(needs_reviewer) }
