@@ -4,6 +4,7 @@ part of state
 // Signs the caller on, which voids their verdicts, and outdates the approvals that those held back.
 // Returns false, and changes nothing, if it would leave an item with nobody to review it.
 pub fn State.sign_on(edit self, tx: Tx, code: Str) -> Bool {
+  proved require @items.row(code) is not none
   claim only_logs(tx, old self, self)
   claim only_disabling_strands_an_item(old self, self)
   claim if (old self).is_valid() { @is_valid() }
@@ -12,13 +13,7 @@ pub fn State.sign_on(edit self, tx: Tx, code: Str) -> Bool {
       or @history.count_in(:under(other)) > (old self).history.count_in(:under(other))
   }
 
-  // No item changes, except in its contributors and its round.
-  claim every other: Text {
-    if (old self).items.row(other) is some(was) and @items.row(other) is some(now) {
-      now == Item { ..was, contributors: now.contributors, round: now.round }
-    }
-  }
-
+  claim has_only_signed_on(tx.user_id, code, old self, self)
   claim if result {
     every other: Text {
       if @items.row(other) is some(item)
@@ -37,7 +32,7 @@ pub fn State.sign_on(edit self, tx: Tx, code: Str) -> Bool {
 
   // These go by the verdicts that count, so they're found before the sign-on voids any.
   voided = @voided_by_signing_on(tx.user_id, code)
-  outdated = @outdated_by_signing_on(tx.user_id, code)
+  outdated = @outdated_by_voiding(tx.user_id, voided)
   if not @add_contributor(tx.user_id, code) { return false }
   prove if (old self).is_valid() { @is_valid() }
   prove every other: Text, number: Int, verdict: Verdict {
@@ -61,6 +56,14 @@ pub fn State.sign_on(edit self, tx: Tx, code: Str) -> Bool {
 
   prove every other: Text {
     other == code or @items.row(other) == (old self).items.row(other)
+  }
+
+  prove has_only_signed_on(tx.user_id, code, old self, self)
+  prove every other in outdated {
+    (old self).items.row(other) is some(was)
+      and not was.is_retired
+      and (old self).wrote_neither(tx.user_id, was)
+      and @is_barred(tx.user_id, other)
   }
 
   spec signed = self
@@ -88,7 +91,26 @@ pub fn State.sign_on(edit self, tx: Tx, code: Str) -> Bool {
     }
   }
 
+  prove has_new_rounds(signed, self, outdated)
   true
+}
+
+// This item may have gained the person as a contributor, and those in use that they've just become
+// barred from may have begun a new round. No item has changed in any other way.
+spec fn has_only_signed_on(id: Str, code: Str, before: State, after: State) -> Bool {
+  every other: Text {
+    match (before.items.row(other), after.items.row(other)) {
+      (some(was), some(now)) => {
+        is_newly_barred = before.wrote_neither(id, was) and not after.wrote_neither(id, now)
+        now == Item { ..was, contributors: now.contributors, round: now.round }
+          and (now.contributors == was.contributors
+            or (other == code and now.contributors == was.contributors + [id]))
+          and (now.round == was.round
+            or (now.round > was.round and is_newly_barred and not was.is_retired))
+      }
+      (was, now) => was is none and now is none
+    }
+  }
 }
 
 // ## Keeping a reviewer
@@ -131,28 +153,27 @@ fn State.depends_on(self, id: Str, code: Str) -> Bool {
 
 // The items on which this person would lose a verdict that counts, if they signed on.
 pub fn State.voided_by_signing_on(self, id: Str, code: Str) -> List<Text> {
-  @reach_of(code).filter(other => @has_counting_verdict_by(id, other))
-}
-
-fn State.has_counting_verdict_by(self, id: Str, code: Str) -> Bool {
-  reviews = @reviews.all().under(code).values()
-  latest = reviews.find_last_where(review => review.reviewer_id == id) else return false
-  @items.get(code) is some(item) and @force(item, reviews, latest) is :counts
-}
-
-// The items that would lose an approval if this person signed on. Voiding their request for changes
-// doesn't mend the defect, so the approvals that it was holding back mustn't take over.
-fn State.outdated_by_signing_on(self, id: Str, code: Str) -> List<Text> {
   claim every other: Text {
     result.has(other)
       == ((other == code or @items.row(other)?.source == code)
-        and @can_lose_approval_spec(other)
-        and any number: Int {
-          @counts_as(other, number, :changes_requested)
-            and @reviews.row((other, number))?.reviewer_id == id
-        })
+        and any verdict: Verdict { @has_counting_from(id, other, verdict) })
   }
 
-  @reach_of(code)
-    .filter(other => @counted(other, :changes_requested).has(id) and @can_lose_approval(other))
+  @reach_of(code).filter(other => @counting_verdict_of(id, other) is not none)
+}
+
+// Those of the items that would lose an approval if this person's verdicts on them were void.
+// Voiding a request for changes doesn't mend the defect, so the approvals that it was holding back
+// mustn't take over.
+fn State.outdated_by_voiding(self, id: Str, codes: [Text]) -> List<Text> {
+  claim every code: Text {
+    result.has(code)
+      == (codes.has(code)
+        and @can_lose_approval_spec(code)
+        and @has_counting_from(id, code, :changes_requested))
+  }
+
+  codes.filter(
+    code => @counting_verdict_of(id, code) is some(:changes_requested) and @can_lose_approval(code)
+  )
 }

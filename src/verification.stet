@@ -52,6 +52,12 @@ spec fn State.has_counting(self, code: Text, verdict: Verdict) -> Bool {
   any number: Int { @counts_as(code, number, verdict) }
 }
 
+spec fn State.has_counting_from(self, id: Str, code: Text, verdict: Verdict) -> Bool {
+  any number: Int {
+    @counts_as(code, number, verdict) and @reviews.row((code, number))?.reviewer_id == id
+  }
+}
+
 spec fn State.is_verified(self, code: Text) -> Bool {
   @items.row(code)?.is_retired == false
     and @has_counting(code, :approved)
@@ -138,24 +144,9 @@ fn State.counted(self, code: Text, verdict: Verdict) -> List<Text> {
   }
 
   item = @items.get(code) else return []
-  rows = @reviews.all().under(code).to_list()
+  rows = @verdict_rows(code)
   reviews = rows.map(row => row.1)
   prove if @reviews.all().under(code).values() returns listed { identical(listed, reviews) }
-  prove every at in 0..rows.size { @reviews.row((code, rows[at].0.1)) == reviews[at] }
-  prove every at in 0..rows.size {
-    every earlier in 0..at { rows[earlier].0.1 < rows[at].0.1 }
-  }
-
-  prove every number: Int {
-    if @reviews.row((code, number)) is not none {
-      any at in 0..rows.size { rows[at].0.1 == number }
-    }
-  }
-
-  prove every at in 0..rows.size {
-    @counts_as(code, rows[at].0.1, verdict)
-      == (reviews[at].verdict == verdict and @counts(item, reviews, at))
-  }
 
   var ids = List<Text>()
   for at, review in reviews {
@@ -171,6 +162,48 @@ fn State.counted(self, code: Text, verdict: Verdict) -> List<Text> {
   }
 
   ids
+}
+
+// This person's verdict on the item, if they have one that counts.
+fn State.counting_verdict_of(self, id: Str, code: Text) -> Verdict? {
+  claim every verdict: Verdict { (result == verdict) == @has_counting_from(id, code, verdict) }
+
+  rows = @verdict_rows(code)
+  latest = try rows.find_last_where(row => row.1.reviewer_id == id)
+  (item, reviews) = (try @items.get(code), rows.map(row => row.1))
+  if @force(item, reviews, latest) is :counts { reviews[latest].verdict } else { none }
+}
+
+// An item's verdicts with their keys, oldest first. They count in this list just as they do row by
+// row.
+fn State.verdict_rows(self, code: Text) -> List<((Text, Int), Review)> {
+  claim every at in 0..result.size { @reviews.row((code, result[at].0.1)) == result[at].1 }
+  claim every number: Int {
+    if @reviews.row((code, number)) is not none {
+      any at in 0..result.size { result[at].0.1 == number }
+    }
+  }
+
+  claim if @items.row(code) is some(item) {
+    every at in 0..result.size, verdict: Verdict {
+      @counts_as(code, result[at].0.1, verdict)
+        == (result[at].1.verdict == verdict and @counts(item, result.map(row => row.1), at))
+    }
+  }
+
+  rows = @reviews.all().under(code).to_list()
+  prove every at in 0..rows.size { @reviews.row((code, rows[at].0.1)) == rows[at].1 }
+  prove every at in 0..rows.size {
+    every earlier in 0..at { rows[earlier].0.1 < rows[at].0.1 }
+  }
+
+  prove every number: Int {
+    if @reviews.row((code, number)) is not none {
+      any at in 0..rows.size { rows[at].0.1 == number }
+    }
+  }
+
+  rows
 }
 
 // ## Recording one
