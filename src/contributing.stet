@@ -32,7 +32,7 @@ pub fn State.sign_on(edit self, tx: Tx, code: Str) -> Bool {
 
   // These go by the verdicts that count, so they're found before the sign-on voids any.
   voided = @voided_by_signing_on(tx.user_id, code)
-  outdated = @outdated_by_voiding(tx.user_id, voided)
+  outdated = @outdated_by_voiding(voided)
   if not @add_contributor(tx.user_id, code) { return false }
   prove if (old self).is_valid() { @is_valid() }
   prove every other: Text, number: Int, verdict: Verdict {
@@ -68,7 +68,7 @@ pub fn State.sign_on(edit self, tx: Tx, code: Str) -> Bool {
 
   spec signed = self
   @log(tx, code, :signed_on)
-  @log_each(tx, voided, :voided(code))
+  @log_each(tx, voided.map(it => it.code), :voided(code))
   prove if (old self).is_valid() { @is_valid() }
   prove every other: Text, number: Int, verdict: Verdict {
     @counts_as(other, number, verdict) == signed.counts_as(other, number, verdict)
@@ -151,29 +151,32 @@ fn State.depends_on(self, id: Str, code: Str) -> Bool {
 
 // ## What it costs in verdicts
 
-// The items on which this person would lose a verdict that counts, if they signed on.
-pub fn State.voided_by_signing_on(self, id: Str, code: Str) -> List<Text> {
-  claim every other: Text {
-    result.has(other)
-      == ((other == code or @items.row(other)?.source == code)
-        and any verdict: Verdict { @has_counting_from(id, other, verdict) })
+pub data VoidedVerdict { code: Text, verdict: Verdict }
+
+// The verdicts that count, and that this person would lose if they signed on.
+pub fn State.voided_by_signing_on(self, id: Str, code: Str) -> List<VoidedVerdict> {
+  claim every it: VoidedVerdict {
+    result.has(it)
+      == ((it.code == code or @items.row(it.code)?.source == code)
+        and @has_counting_from(id, it.code, it.verdict))
   }
 
-  @reach_of(code).filter(other => @counting_verdict_of(id, other) is not none)
+  @reach_of(code).filter_map(other => VoidedVerdict {
+    code: other,
+    verdict: try @counting_verdict_of(id, other),
+  })
 }
 
-// Those of the items that would lose an approval if this person's verdicts on them were void.
-// Voiding a request for changes doesn't mend the defect, so the approvals that it was holding back
-// mustn't take over.
-fn State.outdated_by_voiding(self, id: Str, codes: [Text]) -> List<Text> {
+// The items that would lose an approval with these verdicts. Voiding a request for changes doesn't
+// mend the defect, so the approvals that it was holding back mustn't take over.
+fn State.outdated_by_voiding(self, voided: [VoidedVerdict]) -> List<Text> {
   claim every code: Text {
     result.has(code)
-      == (codes.has(code)
-        and @can_lose_approval_spec(code)
-        and @has_counting_from(id, code, :changes_requested))
+      == (voided.has(VoidedVerdict { code, verdict: :changes_requested })
+        and @can_lose_approval_spec(code))
   }
 
-  codes.filter(
-    code => @counting_verdict_of(id, code) is some(:changes_requested) and @can_lose_approval(code)
-  )
+  voided
+    .filter(it => it.verdict is :changes_requested and @can_lose_approval(it.code))
+    .map(it => it.code)
 }

@@ -42,7 +42,7 @@ fn commitment_to(db: State, user: User, code: Str) -> Commitment {
     code,
     title: db.item(user, code).title,
     barred_from: db.with_derived(user, code),
-    voids: db.voided_by_signing_on(user.id, code),
+    voids: db.voided_by_signing_on(user.id, code).map(it => it.code),
   }
 }
 
