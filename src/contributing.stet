@@ -5,25 +5,21 @@ part of state
 // Returns false, and changes nothing, if it would leave an item with nobody to review it.
 pub fn State.sign_on(edit self, tx: Tx, code: Str) -> Bool {
   proved require @items.row(code) is not none
-  claim only_logs(tx, old self, self)
-  claim only_disabling_strands_an_item(old self, self)
+  claim has_only_signed_on(tx.user_id, code, old self, self)
   claim if (old self).is_valid() { @is_valid() }
+
+  // Every item that changes says so in its history.
+  claim only_logs(tx, old self, self)
   claim every other: Text {
     @items.row(other) == (old self).items.row(other)
       or @history.count_in(:under(other)) > (old self).history.count_in(:under(other))
   }
 
-  claim has_only_signed_on(tx.user_id, code, old self, self)
-  claim if result {
-    every other: Text {
-      if @items.row(other) is some(item)
-          and not item.is_retired
-          and (other == code or item.source == code) {
-        any id in item.qualified { @can_review(id, item) }
-      }
-    }
-  }
+  // A reviewer is left.
+  claim only_disabling_strands_an_item(old self, self)
+  claim if result { @has_reviewers_in_reach_of(code) }
 
+  // No item turns Verified.
   claim if (old self).is_valid() {
     every other: Text {
       if @is_verified(other) { (old self).is_verified(other) }
@@ -35,6 +31,16 @@ pub fn State.sign_on(edit self, tx: Tx, code: Str) -> Bool {
   outdated = @outdated_by_voiding(voided)
   if not @add_contributor(tx.user_id, code) { return false }
   prove if (old self).is_valid() { @is_valid() }
+  prove @has_reviewers_in_reach_of(code) and has_only_signed_on(tx.user_id, code, old self, self)
+  prove every other in outdated {
+    (old self).items.row(other) is some(was)
+      and not was.is_retired
+      and (old self).wrote_neither(tx.user_id, was)
+      and @is_barred(tx.user_id, other)
+  }
+
+  // No verdict has begun to count, and wherever an objection has stopped holding back an approval,
+  // that approval is about to go.
   prove every other: Text, number: Int, verdict: Verdict {
     if @counts_as(other, number, verdict) { (old self).counts_as(other, number, verdict) }
   }
@@ -46,52 +52,21 @@ pub fn State.sign_on(edit self, tx: Tx, code: Str) -> Bool {
     }
   }
 
-  prove every other: Text {
-    if @items.row(other) is some(item)
-        and not item.is_retired
-        and (other == code or item.source == code) {
-      any id in item.qualified { @can_review(id, item) }
-    }
-  }
-
-  prove every other: Text {
-    other == code or @items.row(other) == (old self).items.row(other)
-  }
-
-  prove has_only_signed_on(tx.user_id, code, old self, self)
-  prove every other in outdated {
-    (old self).items.row(other) is some(was)
-      and not was.is_retired
-      and (old self).wrote_neither(tx.user_id, was)
-      and @is_barred(tx.user_id, other)
-  }
-
   spec signed = self
   @log(tx, code, :signed_on)
   @log_each(tx, voided.map(it => it.code), :voided(code))
-  prove if (old self).is_valid() { @is_valid() }
-  prove every other: Text, number: Int, verdict: Verdict {
-    @counts_as(other, number, verdict) == signed.counts_as(other, number, verdict)
-  }
-
   @outdate_approvals(tx, outdated, :objection_voided(code), :by_hand)
-  prove every other: Text {
-    other == code or outdated.has(other) or @items.row(other) == (old self).items.row(other)
-  }
 
-  prove every other: Text, number: Int {
-    if (old self).is_valid() and @counts_as(other, number, :approved) {
-      (old self).counts_as(other, number, :approved) and not outdated.has(other)
-    }
-  }
-
-  prove every other: Text, number: Int {
-    if (old self).is_valid() and signed.counts_as(other, number, :changes_requested) {
-      @counts_as(other, number, :changes_requested)
-    }
-  }
-
+  // Since the sign-on itself, only those approvals have changed.
   prove has_new_rounds(signed, self, outdated)
+  prove every other: Text, number: Int, verdict: Verdict {
+    if (old self).is_valid() {
+      @counts_as(other, number, verdict)
+        == (signed.counts_as(other, number, verdict)
+          and not (verdict is :approved and outdated.has(other)))
+    }
+  }
+
   true
 }
 
@@ -114,6 +89,16 @@ spec fn has_only_signed_on(id: Str, code: Str, before: State, after: State) -> B
 }
 
 // ## Keeping a reviewer
+
+spec fn State.has_reviewers_in_reach_of(self, code: Str) -> Bool {
+  every other: Text {
+    if @items.row(other) is some(item)
+        and not item.is_retired
+        and (other == code or item.source == code) {
+      any id in item.qualified { @can_review(id, item) }
+    }
+  }
+}
 
 // Returns false, and changes nothing, if it would leave an item with nobody to review it.
 fn State.add_contributor(edit self, id: Str, code: Str) -> Bool {
