@@ -47,7 +47,6 @@ Importing:
 - An account that ADMIN_EMAIL adds is called Admin, or if that's taken, Admin 2 and so on. It isn't offered as a reviewer, and its sign-on dialog says to use an account in one's own name.
 - Nobody is given a name that someone already has, since verdicts and the history show only names. Two names are the same if they have the same words, whatever their case, their invisible characters, and the spaces or punctuation between the words. So "le-goff" is "Le Goff", but "LeGoff" is another person. Accents make a difference.
 - Someone's name can be corrected, by inviting them again, until they've joined.
-- Someone can be qualified once they've accepted their invitation, and not while they're disabled.
 - A leaver can always be disabled, though the lead is first shown each item that would be left with nobody, and has to confirm again if another has been added meanwhile. Such an item is flagged, and nobody can sign on to it or to its source until a lead qualifies someone.
 - Disabling someone, or lowering their role at all, withdraws each unaccepted invitation that they were the last to send. Whoever does it is then told the names and addresses. Enabling or promoting them again brings none back.
 

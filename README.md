@@ -50,7 +50,7 @@ Stet's prover shows that these hold for every change that the server saves, incl
 - Nothing but a newly recorded approval turns an item Verified. No approval outlasts the item's revision, its reinstatement, or a change to its title or location. For an item in use, none outlasts its source's revision or change of location.
 - A request for changes counts until the item itself is revised, or its reviewer gives another verdict on it or becomes barred from it.
 - Only a lead or an admin lists, edits, retires, reinstates or removes an item, or disables someone. Only a contributor issues a revision.
-- An item that has been used or retired is never removed. Nothing leaves an item in use under a retired source, and reinstating an item changes no other.
+- An item is never removed if it's retired, or has a contributor, a verdict or a derived item. Nothing leaves an item in use under a retired source, and reinstating an item changes no other.
 - Every change to an item adds to its history, with who made it and when. No entry or verdict is edited, removed or backdated.
 - Someone who is newly qualified has joined and isn't disabled. An account that's marked as added by ADMIN_EMAIL is never newly qualified, and never signs on.
 - Someone who has joined is never removed or renamed. Disabling someone leaves no invitation in the register that's recorded as theirs.
@@ -88,7 +88,7 @@ People:
 - A lead isn't told of an invitation that couldn't be delivered. Only the server's log has that.
 
 Items:
-- An item has one source at most. That can't be corrected once the item has been used, or once anyone has signed on to that source.
+- An item has one source at most. That can't be corrected once the item has a contributor, a verdict or a derived item, or once anyone has signed on to that source.
 - Only an item's own revision answers a leaver's request for changes, even on a supplier's item. Someone then has to sign on to it for good, so as to revise it.
 - An unused item usually can't be retired from its screen, which offers only to remove it.
 - Nothing marks an item that was Verified under an earlier release's looser rules.
